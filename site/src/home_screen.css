@@ -1,0 +1,10 @@
+.game-cards {
+  display: grid;
+  grid-template-columns: repeat(auto-fill, minmax(16rem, 1fr));
+  gap: 1rem;
+  padding: 0;
+  list-style: none;
+}
+
+.game-card { position: relative; display: grid; gap: 0.4rem; align-content: start; margin: 0 }
+.game-card h3, .game-card p { margin: 0; overflow-wrap: anywhere }

@@ -1,0 +1,35 @@
+// The first screen has a player's games, and the ways into a new one.
+import locale
+import widgets/relative_time { RelativeTime }
+import ../../src/games { ListedGame }
+import ./layout { Field, Shell }
+
+view HomeScreen() at "/" in Shell {
+  live my_games = await Server.games.mine()
+
+  <title>"Which Spot Is Mine"</title>
+  <main class="flow">
+    <h1>"Your observatory"</h1>
+    <div class="columns"><HostForm/></div>
+    <h2>"Under way"</h2>
+    if @my_games.is_empty() { <p class="empty">"You have no games under way."</p> }
+    <ul class="game-cards">
+      for listed in @my_games { <GameCard listed={listed}/> }
+    </ul>
+  </main>
+}
+
+view HostForm() {
+  <form class="card" on.submit={_ = await Server.games.host(form)}>
+    <Field label="Name your game" name="name" placeholder="Friday stargazers" required/>
+    <button class="primary">"Host a game"</button>
+  </form>
+}
+
+view GameCard(listed: ListedGame) {
+  <li class="card game-card">
+    <h3>{listed.name}</h3>
+    <p>{locale.list(listed.crew)}</p>
+    <small class="muted"><RelativeTime at={listed.created} is_past={true}/></small>
+  </li>
+}
