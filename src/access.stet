@@ -1,6 +1,8 @@
 // Who may see and do what. Queries and mutations get their rows from these functions, and don't
 // test the user themselves.
+import calls
 import server/backend { User }
+import ./codes
 import ./game { Game }
 import ./state { State }
 
@@ -15,6 +17,36 @@ pub check Player {
 fn find_player(db: State, user_id: Str, game_id: Str) -> Player? {
   saved = try db.games.get(game_id)
   Player { user_id, game_id, seat: try saved.seat_of(user_id), game: saved }
+}
+
+// A stranger is told the same whether or not the game exists.
+pub fn player(db: State, user: User, game_id: Str) -> Player {
+  find_player(db, user.id, game_id)
+    else fail calls.not_found("You aren't in this game, or it has been canceled.")
+}
+
+pub fn Player.is_host(self) -> Bool { @user_id == @game.host_id }
+
+pub fn host(db: State, user: User, game_id: Str) -> Player {
+  found = player(db, user, game_id)
+  if not found.is_host() { fail calls.forbidden("Only the host can do that.") }
+  found
+}
+
+// A player other than the host.
+pub fn guest(db: State, user: User, game_id: Str) -> Player {
+  found = player(db, user, game_id)
+  if found.is_host() {
+    fail calls.forbidden("The host can't leave, but can end the game.")
+  }
+
+  found
+}
+
+// Whoever has a game's code may see who is in it, and ask for a seat.
+pub fn game_with_code(db: State, typed: Str) -> (Text, Game) {
+  db.games.find(it => it.code, codes.from_typed(typed))
+    else fail calls.not_found("No game has that code. Check it, or ask the host for a new one.")
 }
 
 // The user's seats in all of their games, with the newest first.

@@ -3,7 +3,7 @@ import ../share/setup { GameName, MirrorCount, max_players }
 
 pub data Seat { player_id: Text?, mirror_count: MirrorCount = 2 }
 
-pub data Game { name: GameName, host_id: Text, created: Moment, seats: List<Seat> }
+pub data Game { name: GameName, code: Text, host_id: Text, created: Moment, seats: List<Seat> }
   where 1 <= seats.size <= max_players
 
 pub fn Game.seat_of(self, user_id: Str) -> Int? {
@@ -11,3 +11,29 @@ pub fn Game.seat_of(self, user_id: Str) -> Int? {
 }
 
 pub fn Game.player_ids(self) -> List<Text> { @seats.filter_map(seat => seat.player_id) }
+
+pub fn Game.has_player(self, user_id: Str) -> Bool { @seat_of(user_id) is not none }
+
+// Returns why this person can't have a seat, or none if they can or already do.
+pub fn Game.refusal_to_seat(self, user_id: Str) -> Text? {
+  if @has_player(user_id) or @seats.size < max_players { return none }
+  "This game is full. It has room for {max_players} players."
+}
+
+pub fn Game.add_player(edit self, user_id: Str) {
+  if not @has_player(user_id) { @seats.push(Seat { player_id: user_id }) }
+}
+
+pub fn Game.remove_player(edit self, user_id: Str) {
+  @seats.retain(seat => seat.player_id != user_id)
+}
+
+// Whether nothing differs but this person's coming or going.
+pub fn Game.is_same_but_for(self, earlier: Game, user_id: Str) -> Bool {
+  (@name, @code, @host_id) == (earlier.name, earlier.code, earlier.host_id)
+    and @seats_of_others(user_id) == earlier.seats_of_others(user_id)
+}
+
+fn Game.seats_of_others(self, user_id: Str) -> List<Seat> {
+  @seats.filter(seat => seat.player_id is some(id) and id != user_id)
+}

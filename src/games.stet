@@ -1,8 +1,9 @@
-// Hosting a game, and the list of a player's games.
-import server/backend { Tx, User }
+// Hosting a game, and what a player is shown of their games.
+import server/backend { After, Tx, User }
 import ../share/setup { GameName }
 import ./access { Player }
 import ./account
+import ./codes
 import ./game { Game, Seat }
 import ./state { State }
 
@@ -21,10 +22,49 @@ fn listed(db: State, player: Player) -> ListedGame {
   }
 }
 
+pub data Crewmate { key seat: Int, id: Text?, name: Text, is_host: Bool }
+
+pub data ShownGame {
+  id: Text,
+  name: Text,
+  code: Text,
+  crew: List<Crewmate>,
+  my_seat: Int,
+  is_host: Bool,
+}
+
+export query show(user: User, db: State, id: Text) -> ShownGame {
+  player = access.player(db, user, id)
+  ShownGame {
+    id,
+    name: player.game.name,
+    code: player.game.code,
+    crew: crew_of(db, player.game),
+    my_seat: player.seat,
+    is_host: player.is_host(),
+  }
+}
+
+fn crew_of(db: State, game: Game) -> List<Crewmate> {
+  List.filled_by(game.seats.size, seat => {
+    id = game.seats[seat].player_id
+    name = if id is some(player_id) { account.name_of(db, player_id) } else { "Open seat" }
+    Crewmate { seat, id, name, is_host: id == game.host_id }
+  })
+}
+
 // Returns the new game's id.
-export mutation host(user: User, edit db: State, edit tx: Tx, name: GameName) -> Text {
-  id = tx.new_id()
-  seats: List<Seat> = [Seat { player_id: user.id }]
-  db.games.insert(id, Game { name, host_id: user.id, created: tx.now, seats })
-  id
+export mutation host(_user: User, name: GameName) -> After<NewGame, Text> {
+  After(NewGame { name, code: codes.draw() })
+}
+
+data NewGame { name: GameName, code: Text }
+
+NewGame is backend.Change {
+  fn save(self, user: User, edit db: State, edit tx: Tx) -> Text {
+    id = tx.new_id()
+    seats: List<Seat> = [Seat { player_id: user.id }]
+    db.games.insert(id, Game { name: @name, code: @code, host_id: user.id, created: tx.now, seats })
+    id
+  }
 }

@@ -10,10 +10,11 @@ import ./roles { Role }
 pub type UserName = Text
   where not it.is_blank() and it.char_count() <= 100, "Enter a name of up to 100 characters."
 
-pub data GameIndexes { player: store.Index<Text> }
+pub data GameIndexes { player: store.Index<Text>, code: store.Index<Text> }
 
 pub GameIndexes is store.Indexes<Text, Game> {
   fn add_keys(edit self, _id: Text, saved: Game) {
+    @code.add_unique(saved.code)
     for player_id in saved.player_ids() { @player.add(player_id) }
   }
 }
@@ -57,5 +58,19 @@ pub State is saved_state.Stored {
 
     is_host = games.all_new_values(before.games, saved => saved.host_id, id => id == tx.user_id)
     tx.guard_rule("nobody hosts a game in someone else's name", is_host)
+
+    only_own_seat = games.all_changes(before.games, (_, old_game, new_game) => {
+      seated = old_game?.player_ids() else []
+      (new_game?.player_ids() else []).all(id => id == tx.user_id or seated.has(id))
+    })
+
+    tx.guard_rule("nobody is put in a game by someone else", only_own_seat)
+
+    only_host = games.all_changes(before.games, (_, old_game, new_game) => {
+      was = old_game else return true
+      was.host_id == tx.user_id or (new_game is some(now) and now.is_same_but_for(was, tx.user_id))
+    })
+
+    tx.guard_rule("only the host can change a game, apart from one's own seat", only_host)
   }
 }

@@ -6,9 +6,10 @@ import ./game { Seat }
 fn anns_game() -> Game {
   Game {
     name: "Orion",
+    code: "ORION",
     host_id: "ann",
     created: Moment.epoch(),
-    seats: [Seat { player_id: "ann" }],
+    seats: [Seat { player_id: "ann" }, Seat { player_id: "bo" }],
   }
 }
 
@@ -30,6 +31,23 @@ test "only staff can set someone else's name" {
 }
 
 test "nobody hosts a game in someone else's name" {
-  expect is_allowed("ann", current => current.games.put("2", anns_game()))
-  expect not is_allowed("bo", current => current.games.put("2", anns_game()))
+  another = Game { ..anns_game(), code: "LYRA", seats: [Seat { player_id: "ann" }] }
+  expect is_allowed("ann", current => current.games.put("2", another))
+  expect not is_allowed("ann", current => current.games.put("2", Game { ..another, host_id: "bo" }))
+}
+
+test "nobody is put in a game by someone else" {
+  var with_cy = anns_game()
+  with_cy.add_player("cy")
+  expect is_allowed("cy", current => current.games.put("1", with_cy))
+  expect not is_allowed(each("ann", "bo"), current => current.games.put("1", with_cy))
+}
+
+test "only the host can change a game, apart from one's own seat" {
+  var without_bo = anns_game()
+  without_bo.remove_player("bo")
+  expect is_allowed(each("ann", "bo"), current => current.games.put("1", without_bo))
+  expect not is_allowed("cy", current => current.games.put("1", without_bo))
+  expect not is_allowed("bo", current => current.games.put("1", Game { ..anns_game(), code: "X" }))
+  expect not is_allowed("bo", current => current.games.remove("1"))
 }

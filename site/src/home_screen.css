@@ -8,3 +8,8 @@
 
 .game-card { position: relative; display: grid; gap: 0.4rem; align-content: start; margin: 0 }
 .game-card h3, .game-card p { margin: 0; overflow-wrap: anywhere }
+.game-card:hover { border-color: var(--primary) }
+
+/* The title's link covers the whole card. */
+.game-card a { color: inherit; text-decoration: none }
+.game-card a::after { content: ""; position: absolute; inset: 0 }

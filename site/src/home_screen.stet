@@ -1,6 +1,8 @@
 // The first screen has a player's games, and the ways into a new one.
 import locale
+import router
 import widgets/relative_time { RelativeTime }
+import ../../src/crew
 import ../../src/games { ListedGame }
 import ./layout { Field, Shell }
 
@@ -10,7 +12,7 @@ view HomeScreen() at "/" in Shell {
   <title>"Which Spot Is Mine"</title>
   <main class="flow">
     <h1>"Your observatory"</h1>
-    <div class="columns"><HostForm/></div>
+    <div class="columns"><HostForm/><JoinForm/></div>
     <h2>"Under way"</h2>
     if @my_games.is_empty() { <p class="empty">"You have no games under way."</p> }
     <ul class="game-cards">
@@ -20,15 +22,40 @@ view HomeScreen() at "/" in Shell {
 }
 
 view HostForm() {
-  <form class="card" on.submit={_ = await Server.games.host(form)}>
+  <form
+    class="card"
+    on.submit={
+      id = await Server.games.host(form)
+      router.push("/games/{id}")
+    }
+  >
     <Field label="Name your game" name="name" placeholder="Friday stargazers" required/>
     <button class="primary">"Host a game"</button>
   </form>
 }
 
+view JoinForm() {
+  <form
+    class="card"
+    on.submit={
+      id = await Server.crew.join(form)
+      router.push("/games/{id}")
+    }
+  >
+    <Field
+      label="Have a friend's code?"
+      name="code"
+      placeholder="K7QM-2X9D"
+      autocomplete="off"
+      required
+    />
+    <button>"Join their game"</button>
+  </form>
+}
+
 view GameCard(listed: ListedGame) {
   <li class="card game-card">
-    <h3>{listed.name}</h3>
+    <h3><a href="/games/{listed.id}">{listed.name}</a></h3>
     <p>{locale.list(listed.crew)}</p>
     <small class="muted"><RelativeTime at={listed.created} is_past={true}/></small>
   </li>

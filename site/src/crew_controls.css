@@ -1,0 +1,6 @@
+.code {
+  font: 600 1.5rem ui-monospace, monospace;
+  letter-spacing: 0.08em;
+  color: var(--primary-text);
+  user-select: all;
+}

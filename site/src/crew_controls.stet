@@ -1,0 +1,55 @@
+// The controls that bring people into a game and take them out.
+import browser
+import icons { Icon }
+import router
+import widgets/dialog
+import widgets/toasts
+import ../../src/crew
+import ../../src/games { Crewmate, ShownGame }
+
+pub view Invite(code: Str) {
+  fn copy_link() {
+    if await Clipboard.write("{window.origin}/join/{code}") {
+      toasts.show("The link has been copied.", kind: :success)
+    } else {
+      toasts.show("This browser wouldn't copy the link. Share the code instead.", kind: :error)
+    }
+  }
+
+  <div class="row">
+    <output class="code" aria-label="Game code">"{code[..4]}-{code[4..]}"</output>
+    <button on.click={await copy_link()}><Icon name={icons.link}/>"Copy invite link"</button>
+  </div>
+}
+
+pub view RemoveButton(game: ShownGame, mate: Crewmate) {
+  fn remove() {
+    player_id = mate.id else return
+    detail = "The game will get a new code, so links that you've sent will stop working."
+    if await dialog.confirm(
+      "Remove {mate.name}?",
+      detail: detail,
+      accept: "Remove",
+      is_destructive: true,
+    ) {
+      await Server.crew.remove(game.id, player_id)
+    }
+  }
+
+  <button class="ghost icon small" aria-label="Remove {mate.name}" on.click={await remove()}>
+    <Icon name={icons.x}/>
+  </button>
+}
+
+pub view LeaveButton(game: ShownGame) {
+  action leave(id: Text) {
+    skip if running
+
+    if await dialog.confirm("Leave this game?", accept: "Leave", is_destructive: true) {
+      await Server.crew.leave(id)
+      router.replace("/")
+    }
+  }
+
+  <button class="ghost" on.click={leave(game.id)}>"Leave game"</button>
+}

@@ -1,0 +1,35 @@
+// Where an invitation's link leads.
+import locale
+import router
+import ../../src/crew
+import ./layout { Shell }
+
+view JoinScreen(code: Text) at "/join/{code}" in Shell {
+  live invitation = await Server.crew.invitation(code)
+
+  <title>"Join {@invitation.name}"</title>
+  <main class="flow narrow">
+    <div class="card stack">
+      <hgroup>
+        <p>"{@invitation.host} invites you to"</p>
+        <h1>{@invitation.name}</h1>
+      </hgroup>
+      <p>"The crew so far: {locale.list(@invitation.crew)}."</p>
+      if @invitation.joined_id is some(id) {
+        <a class="button primary" href="/games/{id}">"Go to the game"</a>
+      } else if @invitation.refusal is some(reason) {
+        <p class="alert warning">{reason}</p>
+      } else {
+        <button
+          class="primary"
+          on.click={
+            id = await Server.crew.join(code)
+            router.replace("/games/{id}")
+          }
+        >
+          "Take a seat"
+        </button>
+      }
+    </div>
+  </main>
+}

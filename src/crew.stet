@@ -1,0 +1,63 @@
+// Joining and leaving a game.
+import calls
+import server/backend { After, Tx, User }
+import ./access
+import ./account
+import ./codes
+import ./state { State }
+
+// All that a code shows to someone who hasn't joined.
+pub data Invitation {
+  code: Text,
+  name: Text,
+  host: Text,
+  crew: List<Text>,
+  refusal: Text?,    // why there's no seat for them
+  joined_id: Text?,  // the game's id, if they're already in it
+}
+
+export query invitation(user: User, db: State, code: Text) -> Invitation {
+  (id, game) = access.game_with_code(db, code)
+  Invitation {
+    code: game.code,
+    name: game.name,
+    host: account.name_of(db, game.host_id),
+    crew: game.player_ids().map(player_id => account.name_of(db, player_id)),
+    refusal: game.refusal_to_seat(user.id),
+    joined_id: if game.has_player(user.id) { id } else { none },
+  }
+}
+
+// Returns the game's id. Joining twice does no harm.
+export mutation join(user: User, edit db: State, code: Text) -> Text {
+  (id, found) = access.game_with_code(db, code)
+  if found.refusal_to_seat(user.id) is some(reason) { fail calls.invalid(reason) }
+  var game = copy found
+  game.add_player(user.id)
+  db.games.put(id, game)
+  id
+}
+
+export mutation leave(user: User, edit db: State, id: Text) {
+  var game = copy access.guest(db, user, id).game
+  game.remove_player(user.id)
+  db.games.put(id, game)
+}
+
+// The game gets a new code, so that whoever is removed can't walk back in.
+export mutation remove(_user: User, id: Text, player_id: Text) -> After<Removal, ()> {
+  After(Removal { id, player_id, new_code: codes.draw() })
+}
+
+data Removal { id: Text, player_id: Text, new_code: Text }
+
+Removal is backend.Change {
+  fn save(self, user: User, edit db: State, edit _tx: Tx) {
+    var game = copy access.host(db, user, @id).game
+    if @player_id == game.host_id { fail calls.invalid("The host can't be removed.") }
+    if not game.has_player(@player_id) { fail calls.invalid("That player has already left.") }
+    game.remove_player(@player_id)
+    game.code = @new_code
+    db.games.put(@id, game)
+  }
+}

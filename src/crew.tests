@@ -1,0 +1,87 @@
+import tasks
+import test_tabs { css }
+import server/scenarios { TestClient, wait }
+import ./account { joined }
+import ./games
+import ./main { play }
+
+// Returns the id of a new game that these friends have joined, in this order.
+pub fn gather(name: Str, host: TestClient, friends: [TestClient]) -> Text {
+  id = host.send(Server.games.host(name))
+  for friend in friends { _ = friend.send(Server.crew.join(code_of(host, id))) }
+  id
+}
+
+pub fn code_of(player: TestClient, id: Str) -> Text { player.send(Server.games.show(id)).code }
+
+pub fn id_in_seat(player: TestClient, id: Str, seat: Int) -> Text {
+  copy player.send(Server.games.show(id)).crew[seat].id else panic("the seat is open")
+}
+
+pub fn names_in(player: TestClient, id: Str) -> List<Text> {
+  player.send(Server.games.show(id)).crew.map(mate => mate.name)
+}
+
+test "friends join by the link or the code, and the host sees them come" with scenarios, test_tabs {
+  play(() => {
+    (ann, bo, cy) = (joined("ann"), joined("bo"), joined("cy"))
+    id = gather("Orion", ann, [])
+    lobby = ann.open_tab("/games/{id}")
+    lobby.click("Copy invite link")
+    path: Text = "/join/{code_of(ann, id)}"
+    expect lobby.copied() is some(link) and link.starts_with("http") and link.ends_with(path)
+
+    bos = bo.open_tab(path)
+    expect bos.is_visible("ann invites you to") and bos.is_visible("The crew so far: ann.")
+    bos.click("Take a seat")
+    expect bos.address() == "/games/{id}"
+
+    cys = cy.open_tab("/")
+    cys.type("Have a friend's code?", "NOPE")
+    cys.click("Join their game")
+    expect cys.has_text(css("main"), "No game has that code.")
+    cys.type("Have a friend's code?", lobby.texts(css(".code"))[0].lower_ascii())
+    cys.click("Join their game")
+    wait(1s)
+    expect lobby.texts(css("[aria-label=Crew] b")) == ["ann", "bo", "cy"]
+
+    bos.click("Leave game")
+    bos.click("Leave")
+    expect bos.address() == "/" and names_in(ann, id) == ["ann", "cy"]
+  })
+}
+
+test "joining twice takes one seat" with scenarios {
+  play(() => {
+    (ann, bo) = (joined("ann"), joined("bo"))
+    expect names_in(ann, gather("Orion", ann, [copy bo, copy bo, copy ann])) == ["ann", "bo"]
+  })
+}
+
+test "when two people go for the last seat at once, one gets it" with scenarios {
+  play(() => {
+    ann = joined("ann")
+    id = gather("Orion", ann, List.filled_by(4, n => joined("friend{n}")))
+    (code, late) = (code_of(ann, id), [joined("bo"), joined("cy")])
+    replies = tasks.map_index(2, n => late[n].post_call(Server.crew.join(code)))
+    expect replies.count(reply => reply.contains("This game is full.")) == 1
+    expect names_in(ann, id).size == 6
+  })
+}
+
+test "only the host removes a player, who can't come back by the old code" with scenarios {
+  play(() => {
+    (ann, bo, cy) = (joined("ann"), joined("bo"), joined("cy"))
+    id = gather("Orion", ann, [copy bo, copy cy])
+    (old_code, ann_id, bo_id) = (code_of(bo, id), id_in_seat(ann, id, 0), id_in_seat(ann, id, 1))
+    expect cy.send(Server.crew.remove(id, bo_id)) fails e and e.kind is :forbidden
+    expect ann.send(Server.crew.remove(id, ann_id)) fails e and e.message.contains("The host can't")
+    expect ann.send(Server.crew.leave(id)) fails e and e.kind is :forbidden
+
+    ann.send(Server.crew.remove(id, bo_id))
+    expect names_in(ann, id) == ["ann", "cy"]
+    expect bo.send(Server.games.show(id)) fails e and e.kind is :not_found
+    expect bo.send(Server.crew.join(old_code)) fails e and e.kind is :not_found
+    expect ann.send(Server.crew.remove(id, bo_id)) fails e and e.message.contains("already left")
+  })
+}
