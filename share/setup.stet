@@ -9,3 +9,31 @@ pub const max_mirrors_each = 3
 
 pub type MirrorCount = Int
   where 1 <= it <= max_mirrors_each, "Give each player from 1 to 3 mirrors."
+
+// Spots start up to `reach` steps from the center, and one mirror in `backward_one_in` is backward.
+pub table Difficulty | title: Str    | reach: Int | backward_one_in: Int | spare_rounds_each: Int {
+  gentle             | "First light" | 3          | 4                    | 3
+  tricky             | "Deep field"  | 4          | 3                    | 2
+  fiendish           | "Dark matter" | 5          | 2                    | 0
+}
+
+pub fn Difficulty.backward_count(self, mirror_count: Int) -> Int {
+  mirror_count.ceil_div(@backward_one_in)
+}
+
+// The player with the most mirrors sets the pace. This uses nothing secret, so that the number of
+// rounds says nothing about the deal.
+pub fn Difficulty.round_limit(self, mirror_counts: [MirrorCount]) -> Int {
+  // There's time for every player to bring all of their spots in from as far out as they can start.
+  claim every count in mirror_counts { result >= count * @reach }
+
+  most = mirror_counts.max() else 1
+  most * (@reach + @spare_rounds_each) + 2
+}
+
+expect Difficulty.gentle.round_limit([1, 3, 2]) == 20
+expect Difficulty.fiendish.round_limit([2, 2]) == 12
+expect Difficulty.gentle.backward_count(1) == 1 and Difficulty.tricky.backward_count(7) == 3
+
+// Mirrors are numbered from 0, and shown as letters.
+pub fn mirror_name(mirror: Int) -> Str { "ABCDEFGHIJKLMNOPQR"[mirror..mirror + 1] }

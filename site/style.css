@@ -3,6 +3,16 @@
 /* The gold of a telescope's mirrors. It's always night here, so index.html asks for the dark look. */
 @palette { color: #f2b93b; gray: cool }
 
+:root { --night: #070b1a; --starlight: #fff3d1 }
+
+/* Each seat's mirrors have a color. Spots of light never do, until the game is over. */
+.seat-0 { --seat: #f5c451 }
+.seat-1 { --seat: #6fd3f2 }
+.seat-2 { --seat: #f590b8 }
+.seat-3 { --seat: #8fe3a0 }
+.seat-4 { --seat: #b9a4ff }
+.seat-5 { --seat: #ff9d6b }
+
 .account { display: flex; gap: 0.5rem; align-items: center; color: inherit; text-decoration: none }
 
 .sign-in { width: 100%; max-width: 24rem; margin-inline: auto }

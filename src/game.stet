@@ -1,10 +1,16 @@
 // The part of a game that its whole crew may see.
-import ../share/setup { GameName, MirrorCount, max_players }
+import ../share/setup { Difficulty, GameName, MirrorCount, max_players }
 
 pub data Seat { player_id: Text?, mirror_count: MirrorCount = 2 }
 
-pub data Game { name: GameName, code: Text, host_id: Text, created: Moment, seats: List<Seat> }
-  where 1 <= seats.size <= max_players
+pub data Game {
+  name: GameName,
+  code: Text,
+  host_id: Text,
+  created: Moment,
+  seats: List<Seat>,
+  difficulty: Difficulty = :gentle,
+} where 1 <= seats.size <= max_players
 
 pub fn Game.seat_of(self, user_id: Str) -> Int? {
   @seats.find_where(seat => seat.player_id == user_id)
@@ -13,6 +19,14 @@ pub fn Game.seat_of(self, user_id: Str) -> Int? {
 pub fn Game.player_ids(self) -> List<Text> { @seats.filter_map(seat => seat.player_id) }
 
 pub fn Game.has_player(self, user_id: Str) -> Bool { @seat_of(user_id) is not none }
+
+pub fn Game.mirror_counts(self) -> List<MirrorCount> { @seats.map(seat => seat.mirror_count) }
+
+// The mirrors are numbered from 0, starting with the first seat's.
+pub fn Game.mirrors_of(self, seat: Int) -> List<Int> {
+  first = @seats[..seat].sum(earlier => Int(earlier.mirror_count))
+  List.filled_by(@seats[seat].mirror_count, offset => first + offset)
+}
 
 // Returns why this person can't have a seat, or none if they can or already do.
 pub fn Game.refusal_to_seat(self, user_id: Str) -> Text? {
@@ -30,7 +44,7 @@ pub fn Game.remove_player(edit self, user_id: Str) {
 
 // Whether nothing differs but this person's coming or going.
 pub fn Game.is_same_but_for(self, earlier: Game, user_id: Str) -> Bool {
-  (@name, @code, @host_id) == (earlier.name, earlier.code, earlier.host_id)
+  self == Game { ..earlier, seats: @seats }
     and @seats_of_others(user_id) == earlier.seats_of_others(user_id)
 }
 

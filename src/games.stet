@@ -1,6 +1,6 @@
 // Hosting a game, and what a player is shown of their games.
 import server/backend { After, Tx, User }
-import ../share/setup { GameName }
+import ../share/setup { Difficulty, GameName }
 import ./access { Player }
 import ./account
 import ./codes
@@ -22,7 +22,7 @@ fn listed(db: State, player: Player) -> ListedGame {
   }
 }
 
-pub data Crewmate { key seat: Int, id: Text?, name: Text, is_host: Bool }
+pub data Crewmate { key seat: Int, id: Text?, name: Text, is_host: Bool, mirrors: List<Int> }
 
 pub data ShownGame {
   id: Text,
@@ -31,17 +31,27 @@ pub data ShownGame {
   crew: List<Crewmate>,
   my_seat: Int,
   is_host: Bool,
+  difficulty: Difficulty,
+  mirror_count: Int,
+  backward_count: Int,
+  round_limit: Int,
 }
 
 export query show(user: User, db: State, id: Text) -> ShownGame {
   player = access.player(db, user, id)
+  game = player.game
+  mirror_count = game.mirror_counts().sum(count => Int(count))
   ShownGame {
     id,
-    name: player.game.name,
-    code: player.game.code,
-    crew: crew_of(db, player.game),
+    name: game.name,
+    code: game.code,
+    crew: crew_of(db, game),
     my_seat: player.seat,
     is_host: player.is_host(),
+    difficulty: game.difficulty,
+    mirror_count,
+    backward_count: game.difficulty.backward_count(mirror_count),
+    round_limit: game.difficulty.round_limit(game.mirror_counts()),
   }
 }
 
@@ -49,7 +59,7 @@ fn crew_of(db: State, game: Game) -> List<Crewmate> {
   List.filled_by(game.seats.size, seat => {
     id = game.seats[seat].player_id
     name = if id is some(player_id) { account.name_of(db, player_id) } else { "Open seat" }
-    Crewmate { seat, id, name, is_host: id == game.host_id }
+    Crewmate { seat, id, name, is_host: id == game.host_id, mirrors: game.mirrors_of(seat) }
   })
 }
 

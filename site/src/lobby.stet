@@ -1,22 +1,43 @@
-// A game that hasn't started. Friends gather here.
+// A game that hasn't started. Friends gather here, and the host divides the mirrors.
+import router
+import widgets/dialog
+import ../../share/setup { Difficulty, MirrorCount, max_mirrors_each, max_players }
 import ../../src/games { Crewmate, ShownGame }
+import ../../src/lobby
 import ./crew_controls { Invite, LeaveButton, RemoveButton }
+import ./telescope { MirrorChips, Telescope }
 
 pub view Lobby(game: ShownGame) {
   <title>{game.name}</title>
   <main class="flow">
     <header>
-      <h1>{game.name}</h1>
-      if not game.is_host { <LeaveButton game={game}/> }
+      <hgroup>
+        <h1>{game.name}</h1>
+        <p>
+          if game.is_host {
+            "Invite your friends, divide the mirrors, and start when everyone is here."
+          } else {
+            "You're in. Waiting for {game.crew[0].name} to start the game."
+          }
+        </p>
+      </hgroup>
+      if game.is_host { <CancelButton game={game}/> } else { <LeaveButton game={game}/> }
     </header>
-    <div class="card stack">
-      <h2>"Invite your crew"</h2>
-      <Invite code={game.code}/>
-      <ul class="list" aria-label="Crew" tabindex="-1">
-        for mate in game.crew key mate.id else "" { <CrewRow game={game} mate={mate}/> }
-      </ul>
+    <div class="lobby">
+      <div class="stack"><CrewCard game={game}/></div>
+      <TelescopeCard game={game}/>
     </div>
   </main>
+}
+
+view CrewCard(game: ShownGame) {
+  <div class="card stack">
+    <h2>"Crew " <small class="muted">"{game.crew.size} of {max_players}"</small></h2>
+    <ul class="list" aria-label="Crew" tabindex="-1">
+      for mate in game.crew key mate.id else "" { <CrewRow game={game} mate={mate}/> }
+    </ul>
+    <Invite code={game.code}/>
+  </div>
 }
 
 view CrewRow(game: ShownGame, mate: Crewmate) {
@@ -25,6 +46,68 @@ view CrewRow(game: ShownGame, mate: Crewmate) {
       <b>{mate.name}</b>
       if mate.is_host { <small>"Host"</small> }
     </div>
-    if game.is_host and not mate.is_host { <RemoveButton game={game} mate={mate}/> }
+    <MirrorChips mate={mate}/>
+    if game.is_host and mate.id is some(player_id) {
+      <div class="segmented" role="group" aria-label="Mirrors for {mate.name}">
+        for count in 1..=max_mirrors_each {
+          <button
+            class="small"
+            aria-label="Give {mate.name} {count.with_noun("mirror", "mirrors")}"
+            aria-pressed={mate.mirrors.size == count}
+            on.click={await Server.lobby.give_mirrors(game.id, player_id, count)}
+          >
+            "{count}"
+          </button>
+        }
+      </div>
+      <span class="remove">
+        if not mate.is_host { <RemoveButton game={game} mate={mate}/> }
+      </span>
+    }
   </li>
+}
+
+view TelescopeCard(game: ShownGame) {
+  <div class="card stack">
+    <Telescope crew={game.crew}/>
+    if game.is_host { <DifficultyPicker game={game}/> } else { <h2>{game.difficulty.title}</h2> }
+    <dl class="terms">
+      <div><dt>"Mirrors"</dt><dd>"{game.mirror_count}"</dd></div>
+      <div><dt>"Backward"</dt><dd>"{game.backward_count}"</dd></div>
+      <div><dt>"Most steps out"</dt><dd>"{game.difficulty.reach}"</dd></div>
+      <div><dt>"Rounds"</dt><dd>"{game.round_limit}"</dd></div>
+    </dl>
+  </div>
+}
+
+view DifficultyPicker(game: ShownGame) {
+  <div class="segmented difficulty" role="group" aria-label="Difficulty">
+    for difficulty in Difficulty.all {
+      <button
+        aria-label={difficulty.title}
+        aria-pressed={game.difficulty == difficulty}
+        on.click={await Server.lobby.set_difficulty(game.id, difficulty)}
+      >
+        {difficulty.title}
+        <small>{difficulty.name}</small>
+      </button>
+    }
+  </div>
+}
+
+view CancelButton(game: ShownGame) {
+  action cancel(id: Text) {
+    skip if running
+
+    if await dialog.confirm(
+      "Delete this game for everyone?",
+      accept: "Delete",
+      is_destructive: true,
+    ) {
+      await Server.lobby.cancel(id)
+      router.replace("/")
+    }
+  }
+
+  <button class="ghost" on.click={cancel(game.id)}>"Delete game"</button>
 }
