@@ -1,0 +1,182 @@
+// The game itself. A Puzzle's fields are private, so the rest of the server can learn only what
+// `progress` tells a player, and can change it only by the methods here.
+import ../share/sky { Cell, Nudge, Picture, center, picture_of }
+
+pub data Mirror { seat: Int, start: Cell, is_backward: Bool }
+
+// Everyone's nudges in one round, by seat.
+pub data Round { nudges: List<Nudge> }
+
+pub type Outcome = under_way | aligned | out_of_rounds
+
+pub type Refusal = game_over | wrong_round | not_your_mirror
+
+// No spot's position is saved. Each follows from where it started and the rounds that were played.
+pub type Puzzle {
+  mirrors: List<Mirror>,
+  round_limit: Size,
+  rounds: List<Round> = [],
+  choices: List<Nudge?>,  // for the round that's being played, by seat
+}
+  claim @rounds.size <= @round_limit
+  claim every mirror in @mirrors { 0 <= mirror.seat < @choices.size }
+  // Every nudge that's chosen or played is of that player's own mirror, and each round has one from
+  // everyone.
+  claim every seat, choice in @choices {
+    if choice is some(nudge) { holds(@mirrors, seat, nudge) }
+  }
+  claim every round in @rounds {
+    round.nudges.size == @choices.size
+      and every seat, nudge in round.nudges { holds(@mirrors, seat, nudge) }
+  }
+
+fn holds(mirrors: [Mirror], seat: Int, nudge: Nudge) -> Bool {
+  claim result == (0 <= nudge.mirror < mirrors.size and mirrors[nudge.mirror].seat == seat)
+
+  mirrors.get(nudge.mirror)?.seat == seat
+}
+
+pub fn Puzzle.new(take mirrors: List<Mirror>, seat_count: Size, round_limit: Size) -> Puzzle {
+  require mirrors.all(mirror => 0 <= mirror.seat < seat_count)
+
+  Puzzle { mirrors, round_limit, choices: List.filled_by(seat_count, _ => none) }
+}
+
+// ## Where the spots are
+
+// Where a mirror's spot was at the start, and after each round.
+fn Puzzle.path(self, index: Int) -> List<Cell> {
+  require 0 <= index < @mirrors.size
+  spec mounted = @mirrors[index]
+  claim result.size == @rounds.size + 1 and result[0] == mounted.start
+  claim every n, round in @rounds { result[n + 1] == after(round, index, mounted, result[n]) }
+
+  mirror = @mirrors[index]
+  var cell = mirror.start, path: List<Cell> = [mirror.start]
+  for done, round in @rounds {
+    invariant path.size == done + 1 and path[0] == mirror.start and path[done] == cell
+    invariant every n in 0..done { path[n + 1] == after(@rounds[n], index, mirror, path[n]) }
+
+    nudge = round.nudges[mirror.seat]
+    if nudge.mirror == index { cell = cell.nudged(nudge.direction, mirror.is_backward) }
+    path.push(cell)
+  }
+
+  path
+}
+
+// A spot moves only if its holder nudged its mirror, and always as that mirror is mounted.
+spec fn after(round: Round, index: Int, mirror: Mirror, cell: Cell) -> Cell {
+  if round.nudges.get(mirror.seat) is some(nudge) and nudge.mirror == index {
+    cell.nudged(nudge.direction, mirror.is_backward)
+  } else {
+    cell
+  }
+}
+
+fn Puzzle.cells_after(self, round_count: Int) -> List<Cell> {
+  require 0 <= round_count <= @rounds.size
+  claim result.size == @mirrors.size
+  claim every index, cell in result { cell == @path(index)[round_count] }
+
+  List.filled_by(@mirrors.size, index => @path(index)[round_count])
+}
+
+// The first picture, and the one after each round.
+fn Puzzle.pictures(self) -> List<Picture> {
+  claim result.size == @rounds.size + 1
+  claim every n, picture in result { picture == picture_of(@cells_after(n)) }
+
+  List.filled_by(@rounds.size + 1, round_count => picture_of(@cells_after(round_count)))
+}
+
+pub fn Puzzle.outcome(self) -> Outcome {
+  spec is_gathered = every index in 0..@mirrors.size {
+    @path(index)[@rounds.size] == Cell { x: 0, y: 0 }
+  }
+
+  claim (result is :aligned) == is_gathered
+  claim (result is :out_of_rounds) == (not is_gathered and @rounds.size == @round_limit)
+
+  if @cells_after(@rounds.size).all(cell => cell == center) { return :aligned }
+  if @rounds.size >= @round_limit { :out_of_rounds } else { :under_way }
+}
+
+// ## Playing
+
+// Rounds are numbered from 1. A player names the one that they're looking at, so that a choice from
+// an out-of-date screen isn't played in a later round.
+fn Puzzle.check_open(self, round: Int) {
+  if @outcome() is not :under_way { fail Refusal.game_over }
+  if round != @rounds.size + 1 { fail Refusal.wrong_round }
+}
+
+// Makes or changes a player's choice. The last one to come in plays the round.
+pub fn Puzzle.choose(edit self, seat: Int, round: Int, nudge: Nudge) {
+  spec was = old self
+  spec is_last = every other, choice in was.choices { other == seat or choice is not none }
+  claim succeeds
+    == (was.outcome() is :under_way
+      and round == was.rounds.size + 1
+      and holds(was.mirrors, seat, nudge))
+  claim if fails { identical(self, was) }
+  claim @mirrors == was.mirrors and @round_limit == was.round_limit
+  claim if succeeds and not is_last {
+    @rounds == was.rounds
+      and every other, choice in @choices { choice == with_choice(was, seat, nudge, other) }
+  }
+
+  claim if succeeds and is_last {
+    @rounds.size == round
+      and @rounds[..round - 1] == was.rounds
+      and (every other, played in @rounds[round - 1].nudges {
+        with_choice(was, seat, nudge, other) == played
+      })
+      and every choice in @choices { choice is none }
+  }
+
+  @check_open(round)
+  if not holds(@mirrors, seat, nudge) { fail Refusal.not_your_mirror }
+  @choices[seat] = nudge
+  if @choices.any(choice => choice is none) { return }
+
+  @rounds.push(Round { nudges: @choices.map(choice => choice else panic("everyone has chosen")) })
+  @choices.fill(none)
+}
+
+spec fn with_choice(puzzle: Puzzle, seat: Int, nudge: Nudge, asked: Int) -> Nudge? {
+  if asked == seat { nudge } else { puzzle.choices[asked] }
+}
+
+pub fn Puzzle.take_back(edit self, seat: Int, round: Int) {
+  require 0 <= seat < @choices.size
+  claim identical(self, Puzzle { ..old self, choices: @choices })
+  claim every other, choice in old @choices {
+    @choices.get(other) == some(if other == seat and succeeds { none } else { choice })
+  }
+
+  @check_open(round)
+  @choices[seat] = none
+}
+
+// ## What a player is told
+
+pub data Progress {
+  outcome: Outcome,
+  round_limit: Int,
+  pictures: List<Picture>,
+  has_chosen: List<Bool>,  // by seat
+  my_nudges: List<Nudge>,  // by round
+  my_choice: Nudge?,
+}
+
+pub fn Puzzle.progress(self, seat: Int) -> Progress {
+  Progress {
+    outcome: @outcome(),
+    round_limit: @round_limit,
+    pictures: @pictures(),
+    has_chosen: @choices.map(choice => choice is not none),
+    my_nudges: @rounds.map(round => round.nudges[seat]),
+    my_choice: @choices[seat],
+  }
+}
