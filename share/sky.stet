@@ -1,6 +1,8 @@
 // The grid that the spots fall on. Its center is (0, 0), x grows to the right and y grows upward.
+import json { Json }
 
 pub data Cell { x: Int, y: Int }
+pub Cell is Json
 
 pub const center = Cell { x: 0, y: 0 }
 
@@ -12,6 +14,7 @@ pub table Direction | dx: Int | dy: Int {
 }
 
 pub data Nudge { mirror: Int, direction: Direction }
+pub Nudge is Json
 
 // Where a spot goes when its mirror is nudged.
 pub fn Cell.nudged(self, direction: Direction, is_backward: Bool) -> Cell {

@@ -2,8 +2,10 @@
 // test the user themselves.
 import calls
 import server/backend { User }
+import server/private_rows
 import ./codes
 import ./game { Game }
+import ./puzzle { Puzzle }
 import ./state { State }
 
 // Someone who has a seat in a game. Only this module can make one.
@@ -33,6 +35,13 @@ pub fn host(db: State, user: User, game_id: Str) -> Player {
   found
 }
 
+// The host of a game that can still be set up.
+pub fn lobby_host(db: State, user: User, game_id: Str) -> Player {
+  found = host(db, user, game_id)
+  if found.game.has_started { fail calls.invalid("This game has already started.") }
+  found
+}
+
 // A player other than the host.
 pub fn guest(db: State, user: User, game_id: Str) -> Player {
   found = player(db, user, game_id)
@@ -53,4 +62,14 @@ pub fn game_with_code(db: State, typed: Str) -> (Text, Game) {
 pub fn seats_of(db: State, user: User) -> List<Player> {
   game_ids = db.games.all_with_key(it => it.player, user.id).reversed().keys()
   game_ids.filter_map(game_id => find_player(db, user.id, game_id))
+}
+
+// The puzzle of the player's own game, or none if it hasn't started.
+pub fn puzzle_of(db: State, seated: Player) -> Puzzle? {
+  stored = try db.puzzles.get(seated.game_id)
+  stored.read(private_rows.read_as(seated.game_id))
+}
+
+pub fn started_puzzle(db: State, seated: Player) -> Puzzle {
+  puzzle_of(db, seated) else fail calls.invalid("This game hasn't started yet.")
 }

@@ -3,8 +3,10 @@ import server/scenarios { anonymous }
 import server/two_worlds
 import ./account { joined, signed_in }
 import ./crew { gather }
+import ./lobby { begin }
 import ./main { play }
 import ./people { invited }
+import ./nudges
 
 // This fails if a user can see or change what's another's, or use what's only for staff. It finds
 // each export by itself.
@@ -49,6 +51,9 @@ fn set_up_users(name: Str) -> Customer {
     (invited("clerk-{name}", :staff), invited("left-{name}", :staff))
   friend = joined("friend-{name}")
   _ = gather("{name}'s game", user, [copy friend, copy leaver])
+  started = gather("{name}'s other game", user, [copy friend])
+  begin(user, started)
+  user.send(Server.nudges.choose(started, 1, 0, :up))
   Customer {
     people: [user, friend],
     staff: [copy admin, copy clerk],  // They may see every user's data.

@@ -40,6 +40,7 @@ export mutation join(user: User, edit db: State, code: Text) -> Text {
 
 export mutation leave(user: User, edit db: State, id: Text) {
   var game = copy access.guest(db, user, id).game
+  if game.has_started { fail calls.invalid("This game has already started.") }
   game.remove_player(user.id)
   db.games.put(id, game)
 }
@@ -53,7 +54,7 @@ data Removal { id: Text, player_id: Text, new_code: Text }
 
 Removal is backend.Change {
   fn save(self, user: User, edit db: State, edit _tx: Tx) {
-    var game = copy access.host(db, user, @id).game
+    var game = copy access.lobby_host(db, user, @id).game
     if @player_id == game.host_id { fail calls.invalid("The host can't be removed.") }
     if not game.has_player(@player_id) { fail calls.invalid("That player has already left.") }
     game.remove_player(@player_id)

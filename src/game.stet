@@ -10,6 +10,7 @@ pub data Game {
   created: Moment,
   seats: List<Seat>,
   difficulty: Difficulty = :gentle,
+  has_started: Bool = false,
 } where 1 <= seats.size <= max_players
 
 pub fn Game.seat_of(self, user_id: Str) -> Int? {
@@ -30,7 +31,9 @@ pub fn Game.mirrors_of(self, seat: Int) -> List<Int> {
 
 // Returns why this person can't have a seat, or none if they can or already do.
 pub fn Game.refusal_to_seat(self, user_id: Str) -> Text? {
-  if @has_player(user_id) or @seats.size < max_players { return none }
+  if @has_player(user_id) { return none }
+  if @has_started { return "This game has already started." }
+  if @seats.size < max_players { return none }
   "This game is full. It has room for {max_players} players."
 }
 

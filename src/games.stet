@@ -1,10 +1,11 @@
 // Hosting a game, and what a player is shown of their games.
 import server/backend { After, Tx, User }
-import ../share/setup { Difficulty, GameName }
+import ../share/setup { Difficulty, GameName, MirrorCount }
 import ./access { Player }
 import ./account
 import ./codes
 import ./game { Game, Seat }
+import ./puzzle { Progress }
 import ./state { State }
 
 pub data ListedGame { key id: Text, name: Text, created: Moment, crew: List<Text> }
@@ -24,6 +25,23 @@ fn listed(db: State, player: Player) -> ListedGame {
 
 pub data Crewmate { key seat: Int, id: Text?, name: Text, is_host: Bool, mirrors: List<Int> }
 
+// What the host agrees to by starting a game.
+pub data Lineup {
+  key id: Text,
+  player_ids: List<Text>,
+  mirror_counts: List<MirrorCount>,
+  difficulty: Difficulty,
+}
+
+pub fn lineup_of(id: Str, game: Game) -> Lineup {
+  Lineup {
+    id,
+    player_ids: game.player_ids(),
+    mirror_counts: game.mirror_counts(),
+    difficulty: game.difficulty,
+  }
+}
+
 pub data ShownGame {
   id: Text,
   name: Text,
@@ -35,6 +53,8 @@ pub data ShownGame {
   mirror_count: Int,
   backward_count: Int,
   round_limit: Int,
+  lineup: Lineup,
+  progress: Progress?,  // none until the game starts
 }
 
 export query show(user: User, db: State, id: Text) -> ShownGame {
@@ -52,6 +72,8 @@ export query show(user: User, db: State, id: Text) -> ShownGame {
     mirror_count,
     backward_count: game.difficulty.backward_count(mirror_count),
     round_limit: game.difficulty.round_limit(game.mirror_counts()),
+    lineup: lineup_of(id, game),
+    progress: access.puzzle_of(db, player)?.progress(player.seat),
   }
 }
 

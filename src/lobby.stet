@@ -1,8 +1,11 @@
 // What the host does before a game starts.
-import calls
-import server/backend { User }
+import calls { Seen }
+import server/backend { After, Tx, User }
+import server/private_rows { Private }
 import ../share/setup { Difficulty, MirrorCount }
 import ./access
+import ./deal { Roll }
+import ./games { Lineup }
 import ./state { State }
 
 // This names the player and not the seat, since seats move up when someone leaves.
@@ -13,18 +16,39 @@ export mutation give_mirrors(
   player_id: Text,
   count: MirrorCount,
 ) {
-  var game = copy access.host(db, user, id).game
+  var game = copy access.lobby_host(db, user, id).game
   seat = game.seat_of(player_id) else fail calls.invalid("That player has left the game.")
   game.seats[seat].mirror_count = count
   db.games.put(id, game)
 }
 
 export mutation set_difficulty(user: User, edit db: State, id: Text, difficulty: Difficulty) {
-  var game = copy access.host(db, user, id).game
+  var game = copy access.lobby_host(db, user, id).game
   game.difficulty = difficulty
   db.games.put(id, game)
 }
 
 export mutation cancel(user: User, edit db: State, id: Text) {
-  db.games.remove(access.host(db, user, id).game_id)
+  db.games.remove(access.lobby_host(db, user, id).game_id)
+}
+
+// This is refused if someone has come or gone since the host last saw the lobby.
+export mutation start(_user: User, seen: Seen<Lineup>) -> After<Start, ()> {
+  After(Start { seen, rolls: deal.draw_rolls() })
+}
+
+data Start { seen: Seen<Lineup>, rolls: List<Roll> }
+
+Start is backend.Change {
+  fn save(self, user: User, edit db: State, edit _tx: Tx) {
+    id = @seen.value.id
+    var game = copy access.lobby_host(db, user, id).game
+    @seen.check_unchanged(games.lineup_of(id, game))
+    db.puzzles.insert(
+      id,
+      Private(id, deal.new_puzzle(game.mirror_counts(), game.difficulty, @rolls)),
+    )
+    game.has_started = true
+    db.games.put(id, game)
+  }
 }

@@ -1,8 +1,12 @@
 import test_tabs { css, wait }
-import server/scenarios
+import server/scenarios { TestClient }
 import ./account { joined }
 import ./crew { gather, id_in_seat }
 import ./main { play }
+
+pub fn begin(host: TestClient, id: Str) {
+  host.send(Server.lobby.start(Seen.of(host.send(Server.games.show(id)).lineup)))
+}
 
 test "the host divides the mirrors and sets the difficulty, and the crew sees it"
     with scenarios, test_tabs {
@@ -37,9 +41,21 @@ test "nobody but the host can set a game up" with scenarios {
     bo_id = id_in_seat(ann, id, 1)
     expect bo.send(Server.lobby.give_mirrors(id, bo_id, 3)) fails e and e.kind is :forbidden
     expect bo.send(Server.lobby.set_difficulty(id, :tricky)) fails e and e.kind is :forbidden
+    expect begin(bo, id) fails e and e.kind is :forbidden
     expect bo.send(Server.lobby.cancel(id)) fails e and e.kind is :forbidden
 
     bo.send(Server.crew.leave(id))
     expect ann.send(Server.lobby.give_mirrors(id, bo_id, 3)) fails e and e.message.contains("left")
+  })
+}
+
+test "a game doesn't start with a player whom the host hasn't seen" with scenarios {
+  play(() => {
+    ann = joined("ann")
+    id = gather("Orion", ann, [])
+    seen = ann.send(Server.games.show(id))
+    _ = joined("bo").send(Server.crew.join(seen.code))
+    expect ann.send(Server.lobby.start(Seen.of(seen.lineup))) fails e
+      and e.message.contains("changed since you saw it")
   })
 }

@@ -1,5 +1,8 @@
 // The game itself. A Puzzle's fields are private, so the rest of the server can learn only what
 // `progress` tells a player, and can change it only by the methods here.
+part puzzle_changes
+
+import server/store
 import ../share/sky { Cell, Nudge, Picture, center, picture_of }
 
 pub data Mirror { seat: Int, start: Cell, is_backward: Bool }
@@ -29,6 +32,8 @@ pub type Puzzle {
     round.nudges.size == @choices.size
       and every seat, nudge in round.nudges { holds(@mirrors, seat, nudge) }
   }
+
+pub Puzzle is store.Row
 
 fn holds(mirrors: [Mirror], seat: Int, nudge: Nudge) -> Bool {
   claim result == (0 <= nudge.mirror < mirrors.size and mirrors[nudge.mirror].seat == seat)

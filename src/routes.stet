@@ -7,6 +7,7 @@ import ./crew
 import ./games
 import ./lobby
 import ./people
+import ./nudges
 import ./reset
 import ./state { database }
 
@@ -24,6 +25,7 @@ pub fn add(edit router: backend.Router) {
   games.add_routes(edit router)
   lobby.add_routes(edit router)
   people.add_routes(edit router)
+  nudges.add_routes(edit router)
   reset.add_routes(edit router)
   backend.add_sign_out(edit router, database)
   router.background(() => account_mail.send_codes(database))

@@ -1,9 +1,13 @@
 // What the server saves, and the rules that it follows. Rows are held in memory, and each change is
 // synced to a log on disk before the reply is sent.
+part rules
+
 import server/members
+import server/private_rows { Private }
 import server/saved_state
 import server/store
 import ./game { Game }
+import ./puzzle { Puzzle }
 import ./roles { Role }
 
 // A form shows the message that follows each `where`.
@@ -23,6 +27,9 @@ pub type State {
   // By user id. Show these to others, and not email addresses.
   pub names: store.Table<Text, UserName> = store.Table(),
   pub games: store.Table<Text, Game, store.InMemory, GameIndexes> = store.Table(),  // by id
+
+  // By game id, which is also the row's owner.
+  pub puzzles: store.Table<Text, Private<Puzzle>> = store.Table(),
 }
 
 pub State is store.Tables
@@ -48,7 +55,7 @@ pub State is saved_state.Stored {
   // This runs after every change, whichever mutation, job or sign-up made it. If a rule is broken,
   // nothing is saved. state.tests breaks each one on purpose.
   fn rules(before: State, after: State, edit tx: saved_state.Tx) {
-    State { names, games } = after
+    State { names, games: _, puzzles: _ } = after
 
     only_own_name = names.all_changes(before.names, (member_id, _, _) => member_id == tx.user_id)
     tx.guard_rule(
@@ -56,21 +63,27 @@ pub State is saved_state.Stored {
       only_own_name or tx.role >= Role.staff.rank(),
     )
 
-    is_host = games.all_new_values(before.games, saved => saved.host_id, id => id == tx.user_id)
-    tx.guard_rule("nobody hosts a game in someone else's name", is_host)
+    user_id = copy tx.user_id
+    tx.guard_rule(
+      "nobody hosts a game in someone else's name",
+      hosts_only_as_self(before, after, user_id),
+    )
+    tx.guard_rule(
+      "nobody is put in a game by someone else",
+      seats_only_self(before, after, user_id),
+    )
+    tx.guard_rule(
+      "only the host can change a game, apart from one's own seat",
+      leaves_game_to_host(before, after, user_id),
+    )
 
-    only_own_seat = games.all_changes(before.games, (_, old_game, new_game) => {
-      seated = old_game?.player_ids() else []
-      (new_game?.player_ids() else []).all(id => id == tx.user_id or seated.has(id))
-    })
-
-    tx.guard_rule("nobody is put in a game by someone else", only_own_seat)
-
-    only_host = games.all_changes(before.games, (_, old_game, new_game) => {
-      was = old_game else return true
-      was.host_id == tx.user_id or (new_game is some(now) and now.is_same_but_for(was, tx.user_id))
-    })
-
-    tx.guard_rule("only the host can change a game, apart from one's own seat", only_host)
+    tx.guard_rule("a game starts with nothing played or chosen", starts_fresh(before, after))
+    tx.guard_rule("the mirrors stay as they were dealt", keeps_deals(before, after))
+    tx.guard_rule("past rounds and finished games never change", keeps_history(before, after))
+    tx.guard_rule(
+      "a round is played from everyone's own choice",
+      chooses_only_for_self(before, after, user_id),
+    )
+    tx.guard_rule("a game's seats match its puzzle", games_fit_puzzles(before, after))
   }
 }

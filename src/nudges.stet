@@ -1,0 +1,39 @@
+// Choosing a nudge.
+import calls
+import server/backend { User }
+import server/private_rows { Private }
+import ../share/sky { Direction, Nudge }
+import ./access
+import ./puzzle { Refusal }
+import ./state { State }
+
+// Makes or changes the player's choice for `round`, which is the one on their screen.
+export mutation choose(
+  user: User,
+  edit db: State,
+  id: Text,
+  round: Int,
+  mirror: Int,
+  direction: Direction,
+) {
+  player = access.player(db, user, id)
+  var played = access.started_puzzle(db, player)
+  played.choose(player.seat, round, Nudge { mirror, direction }) catch refusal {
+    fail calls.invalid(explain(refusal))
+  }
+
+  db.puzzles.put(id, Private(id, played))
+}
+
+export mutation take_back(user: User, edit db: State, id: Text, round: Int) {
+  player = access.player(db, user, id)
+  var played = access.started_puzzle(db, player)
+  played.take_back(player.seat, round) catch refusal { fail calls.invalid(explain(refusal)) }
+  db.puzzles.put(id, Private(id, played))
+}
+
+table explain(refusal: Refusal) -> Str {
+  :game_over       => "This game is over."
+  :wrong_round     => "The crew is on another round now. Look at the new picture, and choose again."
+  :not_your_mirror => "You can nudge only your own mirrors."
+}

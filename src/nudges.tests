@@ -1,0 +1,120 @@
+import tasks
+import server/scenarios { TestClient, kill, start }
+import ./account { joined }
+import ./crew { code_of, gather, id_in_seat }
+import ./games
+import ./lobby { begin }
+import ./main { play }
+import ./puzzle { Progress, nudge }
+
+pub fn progress_of(player: TestClient, id: Str) -> Progress {
+  player.send(Server.games.show(id)).progress else panic("the game hasn't started")
+}
+
+// Ann, the host, holds mirrors 0 and 1, and Bo holds 2 and 3.
+pub fn game_for_two() -> (TestClient, TestClient, Text) {
+  (ann, bo) = (joined("ann"), joined("bo"))
+  id = gather("Orion", ann, [copy bo])
+  begin(ann, id)
+  (ann, bo, id)
+}
+
+test "the picture changes only after everyone has chosen, even across a restart" with scenarios {
+  play(() => {
+    (ann, bo, id) = game_for_two()
+    first = progress_of(ann, id).pictures
+    expect first.size == 1 and first[0].spots.sum(spot => spot.count) == 4
+
+    ann.send(Server.nudges.choose(id, 1, 1, :up))
+    kill()
+    start([])
+    waiting = progress_of(bo, id)
+    expect waiting.pictures == first and waiting.has_chosen == [true, false]
+
+    bo.send(Server.nudges.choose(id, 1, 2, :left))
+    after = progress_of(ann, id)
+    expect after.pictures.size == 2 and after.pictures[0] == first[0]
+    expect after.my_nudges == [nudge(1, :up)] and after.my_choice is none
+    expect progress_of(bo, id).pictures == after.pictures
+  })
+}
+
+test "nobody nudges another's mirror, and a stranger nudges nothing" with scenarios {
+  play(() => {
+    (ann, _, id) = game_for_two()
+    for mirror in [2, 3, 4, -1] {
+      expect ann.send(Server.nudges.choose(id, 1, mirror, :up)) fails e
+        and e.message == "You can nudge only your own mirrors."
+    }
+
+    expect joined("cy").send(Server.nudges.choose(id, 1, 0, :up)) fails e and e.kind is :not_found
+    expect progress_of(ann, id).has_chosen == [false, false]
+  })
+}
+
+test "a choice from an out-of-date screen isn't played in the next round" with scenarios {
+  play(() => {
+    (ann, bo, id) = game_for_two()
+    ann.send(Server.nudges.choose(id, 1, 0, :up))
+    bo.send(Server.nudges.choose(id, 1, 2, :up))
+    expect ann.send(Server.nudges.choose(id, 1, 0, :down)) fails e
+      and e.message.contains("another round")
+    expect ann.send(Server.nudges.take_back(id, 1)) fails e and e.message.contains("another round")
+    expect progress_of(ann, id).has_chosen == [false, false]
+  })
+}
+
+test "when everyone chooses at once, exactly one round is played" with scenarios {
+  play(() => {
+    crew = [joined("ann"), joined("bo"), joined("cy")]
+    id = gather("Orion", crew[0], crew[1..])
+    begin(crew[0], id)
+    simulate(only: [], () => {
+      replies = tasks.map_index(3, seat => {
+        crew[seat].post_call(Server.nudges.choose(id, 1, seat * 2, :up))
+      })
+
+      expect replies.all(reply => reply.status() == 200)
+      for seat, player in crew {
+        expect progress_of(player, id).my_nudges == [nudge(seat * 2, :up)]
+      }
+    })
+  })
+}
+
+test "taking back a choice as the last one comes in either stops the round or is refused"
+    with scenarios {
+  play(() => {
+    (ann, bo, id) = game_for_two()
+    ann.send(Server.nudges.choose(id, 1, 0, :up))
+    simulate(only: [], () => {
+      (taken_back, _) = tasks.all(
+        () => ann.post_call(Server.nudges.take_back(id, 1)),
+        () => bo.post_call(Server.nudges.choose(id, 1, 2, :up)),
+      )
+      now = progress_of(ann, id)
+      was_in_time = taken_back.status() == 200
+      expect now.pictures.size == if was_in_time { 1 } else { 2 }
+      expect now.has_chosen == [false, was_in_time]
+    })
+  })
+}
+
+test "nothing is played before the start, and nothing is set up after it" with scenarios {
+  play(() => {
+    (ann, bo) = (joined("ann"), joined("bo"))
+    id = gather("Orion", ann, [copy bo])
+    expect ann.send(Server.nudges.choose(id, 1, 0, :up)) fails e
+      and e.message == "This game hasn't started yet."
+
+    begin(ann, id)
+    too_late = "This game has already started."
+    expect begin(ann, id) fails e and e.message == too_late
+    expect ann.send(Server.lobby.set_difficulty(id, :tricky)) fails e and e.message == too_late
+    expect ann.send(Server.lobby.give_mirrors(id, id_in_seat(ann, id, 1), 3)) fails e
+      and e.message == too_late
+    expect ann.send(Server.lobby.cancel(id)) fails e and e.message == too_late
+    expect joined("cy").send(Server.crew.join(code_of(ann, id))) fails e
+      and e.message.starts_with("This game has already started")
+  })
+}

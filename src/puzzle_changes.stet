@@ -1,0 +1,35 @@
+// How a saved puzzle may change. `State.rules` asks these about every change. They don't share any
+// code with the methods that make the changes, so that one slip can't be in both.
+part of puzzle
+
+pub fn Puzzle.has_same_deal(self, earlier: Puzzle) -> Bool {
+  @mirrors == earlier.mirrors and @round_limit == earlier.round_limit
+}
+
+pub fn Puzzle.keeps_rounds_of(self, earlier: Puzzle) -> Bool {
+  @rounds.size >= earlier.rounds.size and @rounds[..earlier.rounds.size] == earlier.rounds
+}
+
+// Whether every other player's choice is just as they left it. If a round has been played, each of
+// them had chosen, and that's the nudge that it used.
+pub fn Puzzle.respects_others(self, earlier: Puzzle, seat: Int) -> Bool {
+  if @choices.size != earlier.choices.size { return false }
+  if @rounds.size == earlier.rounds.size {
+    return every other, choice in @choices { other == seat or choice == earlier.choices[other] }
+  }
+
+  @rounds.size == earlier.rounds.size + 1
+    and @choices.all(choice => choice is none)
+    and every other, played in @rounds[earlier.rounds.size].nudges {
+      other == seat or earlier.choices[other] == played
+    }
+}
+
+pub fn Puzzle.is_unplayed(self) -> Bool {
+  @rounds.is_empty() and @choices.all(choice => choice is none)
+}
+
+// How many mirrors each seat holds.
+pub fn Puzzle.mirror_counts(self) -> List<Int> {
+  List.filled_by(@choices.size, seat => @mirrors.count(mirror => mirror.seat == seat))
+}

@@ -1,0 +1,73 @@
+// The rules that every change to the store has to follow, whichever mutation made it. Each of these
+// says whether a change from `before` to `after`, made for `user_id`, follows one of them.
+part of state
+
+// ## Games
+
+fn hosts_only_as_self(before: State, after: State, user_id: Str) -> Bool {
+  after.games.all_new_values(before.games, saved => saved.host_id, id => id == user_id)
+}
+
+fn seats_only_self(before: State, after: State, user_id: Str) -> Bool {
+  after.games.all_changes(before.games, (_, old_game, new_game) => {
+    seated = old_game?.player_ids() else []
+    (new_game?.player_ids() else []).all(id => id == user_id or seated.has(id))
+  })
+}
+
+fn leaves_game_to_host(before: State, after: State, user_id: Str) -> Bool {
+  after.games.all_changes(before.games, (_, old_game, new_game) => {
+    was = old_game else return true
+    was.host_id == user_id or (new_game is some(now) and now.is_same_but_for(was, user_id))
+  })
+}
+
+// ## Puzzles
+
+fn opened(stored: Private<Puzzle>) -> Puzzle {
+  copy stored.read(private_rows.read_as(stored.owner)) else panic("that's its owner")
+}
+
+// Whether `rule` holds for each puzzle that was there before and has changed. None may be removed.
+fn all_moves(before: State, after: State, rule: fn(Text, Puzzle, Puzzle) -> Bool) -> Bool {
+  after.puzzles.all_changes(before.puzzles, (id, old_row, new_row) => {
+    was = old_row else return true
+    new_row is some(now) and rule(id, opened(was), opened(now))
+  })
+}
+
+fn keeps_deals(before: State, after: State) -> Bool {
+  all_moves(before, after, (_, was, now) => now.has_same_deal(was))
+}
+
+fn keeps_history(before: State, after: State) -> Bool {
+  all_moves(before, after, (_, was, now) => {
+    was.outcome() is :under_way and now.keeps_rounds_of(was)
+  })
+}
+
+fn chooses_only_for_self(before: State, after: State, user_id: Str) -> Bool {
+  all_moves(before, after, (id, was, now) => {
+    before.games.get(id)?.seat_of(user_id) is some(seat) and now.respects_others(was, seat)
+  })
+}
+
+fn starts_fresh(before: State, after: State) -> Bool {
+  after.puzzles.all_changes(before.puzzles, (_, old_row, new_row) => {
+    old_row is not none or (new_row is some(dealt) and opened(dealt).is_unplayed())
+  })
+}
+
+// A game has a puzzle once it has started, and the two agree on who holds how many mirrors.
+fn fits_puzzle(db: State, id: Str) -> Bool {
+  stored = db.puzzles.get(id) else return db.games.get(id)?.has_started != true
+  db.games.get(id) is some(saved)
+    and saved.has_started
+    and stored.owner == id
+    and opened(stored).mirror_counts() == saved.mirror_counts().map(count => Int(count))
+}
+
+fn games_fit_puzzles(before: State, after: State) -> Bool {
+  after.games.all_changes(before.games, (id, _, _) => fits_puzzle(after, id))
+    and after.puzzles.all_changes(before.puzzles, (id, _, _) => fits_puzzle(after, id))
+}
