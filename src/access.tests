@@ -36,6 +36,21 @@ test "only staff can tell what a member's email address is" with scenarios {
   })
 }
 
+test "nobody can tell what another player has chosen, not even the host" with scenarios {
+  set_time_limit(5m)
+  two_worlds.run(play, worlds => {
+    (ann, bo, cy) = (joined("ann"), joined("bo"), joined("cy"))
+    id = gather("Orion", ann, [copy bo, copy cy])
+    begin(ann, id)
+    _ = worlds.secretly_either(
+      owner: bo,
+      outsiders: [ann, signed_in("admin")],
+      () => bo.post_call(Server.nudges.choose(id, 1, 2, :up)),
+      () => bo.post_call(Server.nudges.choose(id, 1, 3, :left)),
+    )
+  })
+}
+
 // List what a lower role may use after `except`, so that a route that's added later is refused too.
 const only_for_admins = """
   /_calls/people/* except /_calls/people/list /_calls/people/invite /_calls/people/withdraw

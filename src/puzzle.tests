@@ -90,3 +90,14 @@ test "every picture matches a plain model" (moves: List<(Bool, Direction, Direct
     }
   }
 }
+
+test "a player's view is the same whichever spot is whose, and whichever mirrors are backward" {
+  shuffled: List<Mirror> = [
+    Mirror { seat: 0, start: at(1, 1), is_backward: true },
+    Mirror { seat: 0, start: at(1, 0), is_backward: false },
+    Mirror { seat: 1, start: at(0, 1), is_backward: false },
+  ]
+  var one = small_puzzle(), other = Puzzle(shuffled, 2, 10)
+  seat = each(0, 1)
+  expect one.progress(seat) == other.progress(seat)
+}

@@ -1,7 +1,10 @@
 // These tests break each rule in `State.rules` on purpose. The mutations never do, so nothing else
 // would notice if a rule were weakened or removed.
 
+import ../share/sky { Nudge }
+import ./deal
 import ./game { Seat }
+import ./puzzle { nudge, small_puzzle }
 
 fn anns_game() -> Game {
   Game {
@@ -50,4 +53,73 @@ test "only the host can change a game, apart from one's own seat" {
   expect not is_allowed("cy", current => current.games.put("1", without_bo))
   expect not is_allowed("bo", current => current.games.put("1", Game { ..anns_game(), code: "X" }))
   expect not is_allowed("bo", current => current.games.remove("1"))
+}
+
+// ## Puzzles
+
+// Returns the rule that's broken if `user_id` turns the puzzle `was` into `now`, or "" if none is.
+fn broken_by(user_id: Str, was: Puzzle?, now: Puzzle?) -> Text {
+  var tx = saved_state.fake_tx(user_id, Moment.epoch(), 0)
+  saved_state.run_rules(state_with(was), state_with(now), edit tx)
+  tx.broken_rule?.text() else ""
+}
+
+fn state_with(dealt: Puzzle?) -> State {
+  var db = State {}, saved = anns_game()
+  saved.seats[1].mirror_count = 1
+  saved.has_started = dealt is not none
+  db.games.insert("1", saved)
+  if dealt is some(row) { db.puzzles.insert("1", Private("1", row)) }
+  db
+}
+
+// The small puzzle, after these seats have chosen these nudges in its first round.
+fn chosen(choices: [(Int, Nudge)], round_limit: Size = 10) -> Puzzle {
+  var dealt = small_puzzle(round_limit: round_limit)
+  for (seat, choice) in choices {
+    dealt.choose(seat, 1, choice) catch _ { panic("refused") }
+  }
+
+  dealt
+}
+
+test "a game starts with nothing played or chosen" {
+  expect broken_by("ann", none, small_puzzle()) == ""
+  expect broken_by("ann", none, chosen([(1, nudge(2, :up))])).contains("starts with nothing")
+}
+
+test "the mirrors stay as they were dealt" {
+  expect broken_by("ann", small_puzzle(), small_puzzle(round_limit: 11)).contains("were dealt")
+  expect broken_by("ann", small_puzzle(), deal.new_puzzle([2, 1], :gentle, deal.draw_rolls()))
+    .contains("were dealt")
+  expect broken_by("ann", small_puzzle(), none).contains("were dealt")
+}
+
+test "past rounds never change" {
+  played = chosen([(0, nudge(0, :up)), (1, nudge(2, :up))])
+  rewritten = chosen([(0, nudge(0, :down)), (1, nudge(2, :up))])
+  expect broken_by("ann", played, each(small_puzzle(), rewritten)).contains("past rounds")
+}
+
+test "a round is played from everyone's own choice" {
+  anns = (0, nudge(0, :up))
+  bos = (1, nudge(2, :up))
+  not_bos = (1, nudge(2, :down))
+  expect broken_by("bo", chosen([]), chosen([bos])) == ""
+  expect broken_by("ann", chosen([bos]), chosen([bos, anns])) == ""
+
+  rule = "everyone's own choice"
+  expect broken_by(each("ann", "cy"), chosen([]), chosen([bos])).contains(rule)
+  expect broken_by("ann", chosen([bos]), chosen([])).contains(rule)
+  expect broken_by("ann", chosen([]), chosen([bos, anns])).contains(rule)
+  expect broken_by("ann", chosen([bos]), chosen([not_bos, anns])).contains(rule)
+}
+
+test "a game's seats match its puzzle" {
+  expect broken_by("ann", none, deal.new_puzzle([1, 2], :gentle, deal.draw_rolls()))
+    .contains("seats match")
+  expect not is_allowed("ann", current => current.games.put("1", Game {
+    ..anns_game(),
+    has_started: true,
+  }))
 }
