@@ -3,7 +3,19 @@
 /* The gold of a telescope's mirrors. It's always night here, so index.html asks for the dark look. */
 @palette { color: #f2b93b; gray: cool }
 
-:root { --night: #070b1a; --starlight: #fff3d1 }
+:root {
+  --background: #0b1023;
+  --card: #121933;
+  --popover: #161e3c;
+  --muted: #1c2547;
+  --secondary: #222c53;
+  --accent: #28335f;
+  --border: #273158;
+  --night: #060917;
+  --starlight: #fff3d1;
+  --dimmer: #9aa7d6;
+  --brighter: #5eead4;
+}
 
 /* Each seat's mirrors have a color. Spots of light never do, until the game is over. */
 .seat-0 { --seat: #f5c451 }

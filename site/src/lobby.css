@@ -3,6 +3,10 @@
 
 h1, b { overflow-wrap: anywhere }
 h2 small { font-weight: 400 }
+.list > li { align-items: center }
+.list .segmented { flex: none }
+.list .segmented button { min-width: 2rem }
+.primary { width: 100% }
 .remove { width: 2rem }
 
 .difficulty { display: grid; grid-template-columns: repeat(3, 1fr); width: 100% }

@@ -1,4 +1,5 @@
 // A game that hasn't started. Friends gather here, and the host divides the mirrors.
+import calls { Seen }
 import router
 import widgets/dialog
 import ../../share/setup { Difficulty, MirrorCount, max_mirrors_each, max_players }
@@ -77,6 +78,11 @@ view TelescopeCard(game: ShownGame) {
       <div><dt>"Most steps out"</dt><dd>"{game.difficulty.reach}"</dd></div>
       <div><dt>"Rounds"</dt><dd>"{game.round_limit}"</dd></div>
     </dl>
+    if game.is_host {
+      <button class="primary" on.click={await Server.lobby.start(Seen.of(game.lineup))}>
+        if game.crew.size == 1 { "Practice alone" } else { "Start the game" }
+      </button>
+    }
   </div>
 }
 

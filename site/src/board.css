@@ -1,0 +1,33 @@
+.board {
+  display: grid;
+  gap: 1rem;
+  align-content: start;
+  justify-content: center;
+  grid-template-columns: minmax(0, 36rem);
+  padding: 1rem;
+}
+
+.board > header { grid-column: 1 / -1; display: flex; flex-wrap: wrap; gap: 0.5rem 1.5rem; align-items: center }
+h1 { flex: 1 1 10rem; margin: 0; font-size: 1.4rem; overflow-wrap: anywhere }
+.board :global(h2) { margin: 0; font-size: 1rem }
+.board :global(.card) { padding: 0.9rem 1rem }
+
+.score { display: flex; gap: 1.5rem; margin: 0 }
+.score dt { color: var(--muted-foreground); font-size: 0.75rem }
+.score dd { margin: 0; font-size: 1.1rem; font-weight: 600; font-variant-numeric: tabular-nums }
+
+.eyepiece { position: relative; display: grid; gap: 0.4rem; align-content: start }
+.looking-back :global(.sky) { outline: 2px dashed var(--muted-foreground); outline-offset: -2px }
+.to-latest { position: absolute; top: -0.9rem; left: 50%; translate: -50% }
+
+.controls { display: grid; gap: 1rem; align-content: start }
+
+.crew { display: grid; gap: 0.5rem; margin: 0.6rem 0 0; padding: 0; list-style: none }
+.crew li { display: flex; gap: 0.5rem; align-items: center }
+.crew b { flex: 1; min-width: 0; overflow: hidden; font-weight: 500; text-overflow: ellipsis; white-space: nowrap }
+.crew .status { width: 4.6rem; font-size: 0.8rem }
+
+/* The picture is as large as it can be while it and its timeline fit in the window. */
+@media (min-width: 48rem) {
+  .board { grid-template-columns: minmax(0, max(24rem, 100dvh - 15rem)) 20rem }
+}

@@ -1,0 +1,94 @@
+// A game that has started.
+import ../../share/sky { Direction, center }
+import ../../src/games { ShownGame }
+import ../../src/puzzle { Progress }
+import ./nudge_card { NudgeCard }
+import ./pictures { grid_radius }
+import ./sky_chart { SkyChart }
+import ./telescope { MirrorChips }
+import ./timeline { Timeline }
+
+pub view Board(game: ShownGame, progress: Progress) {
+  var mirror = progress.my_choice?.mirror else game.crew[game.my_seat].mirrors[0]
+  var direction: Direction? = none
+  var looking_back_at: Int? = none
+  live latest = progress.pictures.size - 1
+  live shown = @looking_back_at else @latest
+  live is_my_move = progress.outcome is :under_way and progress.my_choice is none
+
+  task begin_round {
+    restart on @latest
+
+    @looking_back_at = none
+    @direction = none
+  }
+
+  <title>
+    if @is_my_move { "Your move · {game.name}" } else { {game.name} }
+  </title>
+  <main class="board">
+    <header>
+      <h1>{game.name}</h1>
+      <Score game={game} progress={progress}/>
+    </header>
+    <div class="eyepiece" class.looking-back={@shown < @latest}>
+      <SkyChart
+        picture={progress.pictures[@shown]}
+        previous={progress.pictures[max(@shown - 1, 0)]}
+        radius={grid_radius(progress.pictures, game.difficulty.reach)}
+      ></SkyChart>
+      if @shown < @latest {
+        <button class="small to-latest" on.click={@looking_back_at = none}>
+          "Back to the latest picture"
+        </button>
+      }
+      <Timeline progress={progress} shown={@shown} on.show={@looking_back_at = value}/>
+    </div>
+    <div class="controls">
+      if progress.outcome is :under_way {
+        <NudgeCard
+          game={game}
+          progress={progress}
+          mirror={edit @mirror}
+          direction={edit @direction}
+        />
+      }
+      <CrewCard game={game} progress={progress}/>
+    </div>
+  </main>
+}
+
+view Score(game: ShownGame, progress: Progress) {
+  live played = progress.pictures.size - 1
+  live round = if progress.outcome is :under_way { @played + 1 } else { @played }
+  live centered = progress.pictures[@played].count_at(center)
+
+  <dl class="score">
+    <div class.warning={progress.outcome is :under_way and progress.round_limit - @played <= 3}>
+      <dt>"Round"</dt><dd>"{@round} of {progress.round_limit}"</dd>
+    </div>
+    <div><dt>"Centered"</dt><dd>"{@centered} of {game.mirror_count}"</dd></div>
+    <div><dt>"Backward"</dt><dd>"{game.backward_count} of {game.mirror_count}"</dd></div>
+  </dl>
+}
+
+view CrewCard(game: ShownGame, progress: Progress) {
+  <div class="card">
+    <h2>"Crew"</h2>
+    <ul class="crew" aria-label="Crew" tabindex="-1">
+      for mate in game.crew {
+        <li>
+          <b>{mate.name}</b>
+          <MirrorChips mate={mate}/>
+          if progress.outcome is :under_way {
+            if progress.has_chosen[mate.seat] {
+              <span class="status success">"Ready"</span>
+            } else {
+              <span class="status">"Thinking"</span>
+            }
+          }
+        </li>
+      }
+    </ul>
+  </div>
+}

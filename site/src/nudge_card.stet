@@ -1,0 +1,79 @@
+// Where a player chooses their nudge, and then waits for the others.
+import icons { Icon }
+import locale
+import ../../share/setup { mirror_name }
+import ../../share/sky { Direction, Nudge }
+import ../../src/games { ShownGame }
+import ../../src/nudges
+import ../../src/puzzle { Progress }
+import ./pictures { nudge_name }
+import ./telescope { MirrorChip }
+
+pub view NudgeCard(
+  game: ShownGame,
+  progress: Progress,
+  edit mirror: Int,
+  edit direction: Direction?,
+) {
+  live round = progress.pictures.size
+  live is_locked = progress.my_choice is not none
+  live pressed = progress.my_choice?.direction else @direction
+
+  <div class="card nudge-card" tabindex="-1">
+    <h2>"Your nudge"</h2>
+    <div class="pickers">
+      <div class="own-mirrors" role="group" aria-label="Mirror">
+        for own in game.crew[game.my_seat].mirrors {
+          <button
+            class="plain"
+            aria-label="Mirror {mirror_name(own)}"
+            aria-pressed={own == @mirror}
+            on.click={@mirror = own}
+          >
+            <MirrorChip mirror={own} seat={game.my_seat}/>
+          </button>
+        }
+      </div>
+      <div class="pad" role="group" aria-label="Direction">
+        for way in Direction.all {
+          <button
+            class="icon way-{way.name}"
+            aria-label="Nudge {way.name}"
+            aria-pressed={@pressed == way}
+            disabled={@is_locked}
+            on.click={@direction = way}
+          >
+            <Icon name={arrow(way)}/>
+          </button>
+        }
+      </div>
+    </div>
+    if progress.my_choice is some(choice) {
+      <p role="status">
+        "You chose " <b>{nudge_name(choice)}</b> ". Waiting for {awaited(game, progress)}."
+      </p>
+      <button on.click={await Server.nudges.take_back(game.id, @round)}>"Change my nudge"</button>
+    } else if @direction is some(way) {
+      <button
+        id="lock-in"
+        class="primary"
+        on.click={await Server.nudges.choose(game.id, @round, @mirror, way)}
+      >
+        "Lock in {nudge_name(Nudge { mirror: @mirror, direction: way })}"
+      </button>
+    } else {
+      <button disabled>"Pick a direction"</button>
+    }
+  </div>
+}
+
+fn awaited(game: ShownGame, progress: Progress) -> Text {
+  locale.list(game.crew.filter(mate => not progress.has_chosen[mate.seat]).map(mate => mate.name))
+}
+
+table arrow(direction: Direction) -> icons.Drawing {
+  :up    => icons.arrow_up
+  :down  => icons.arrow_down
+  :left  => icons.arrow_left
+  :right => icons.arrow_right
+}

@@ -1,0 +1,67 @@
+import test_tabs { BrowserTab, css, wait }
+import server/scenarios
+import ../../share/sky { Picture }
+import ../account { joined }
+import ../crew { gather }
+import ../main { play }
+import ../nudges { game_for_two, progress_of }
+
+// Checks that the drawing has just these spots, each in its place and with its count.
+fn expect_drawn(tab: BrowserTab, picture: Picture) {
+  expect tab.count(css(".light")) == picture.spots.size
+  for spot in picture.spots {
+    light = css(".light[transform='translate({spot.cell.x * 40} {spot.cell.y * -40})']")
+    expect tab.texts(light) == [if spot.count == 1 { "" } else { "{spot.count}" }]
+  }
+}
+
+test "two friends start a game and play a round" with scenarios, test_tabs {
+  play(() => {
+    (ann, bo) = (joined("ann"), joined("bo"))
+    id = gather("Orion", ann, [copy bo])
+    (anns, bos) = (ann.open_tab("/games/{id}"), bo.open_tab("/games/{id}"))
+    anns.click("Start the game")
+    wait(1s)
+    expect bos.texts(css(".score dd")) == ["1 of 14", "0 of 4", "1 of 4"]
+    expect bos.texts(css(".own-mirrors button")) == ["C", "D"]
+      and bos.title() == "Your move · Orion"
+
+    anns.click("Mirror B")
+    anns.click("Nudge left")
+    anns.click("Lock in B left")
+    wait(1s)
+    expect anns.is_visible("You chose B left. Waiting for bo.")
+    expect bos.texts(css(".crew .status")) == ["Ready", "Thinking"]
+
+    anns.click("Change my nudge")
+    anns.click("Nudge up")
+    anns.click("Lock in B up")
+    bos.click("Nudge down")
+    bos.click("Lock in C down")
+    wait(1s)
+    expect anns.texts(css(".score dd"))[0] == "2 of 14" and anns.is_disabled("Pick a direction")
+    expect anns.is_visible("You nudged B up") and bos.is_visible("You nudged C down")
+
+    pictures = progress_of(ann, id).pictures
+    expect_drawn(anns, pictures[1])
+    anns.click("Earlier picture")
+    expect anns.is_visible("First picture")
+    expect_drawn(anns, pictures[0])
+  })
+}
+
+test "a nudge whose reply is lost is played once, and not again in the next round"
+    with scenarios, test_tabs {
+  play(() => {
+    (ann, bo, id) = game_for_two()
+    bo.send(Server.nudges.choose(id, 1, 2, :up))
+    tab = ann.open_tab("/games/{id}")
+    tab.click("Nudge up")
+    tab.set_network(:lost_reply(1))
+    tab.click("Lock in A up")
+    wait(1m)
+    expect tab.texts(css(".score dd"))[0] == "2 of 14"
+      and not tab.has_text(css("body"), "another round")
+    expect progress_of(ann, id).has_chosen == [false, false]
+  })
+}
