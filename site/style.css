@@ -25,6 +25,11 @@
 .seat-4 { --seat: #b9a4ff }
 .seat-5 { --seat: #ff9d6b }
 
+/* A form that's one field and its button. */
+.one-line { display: flex; flex-flow: row wrap; gap: 0.4rem; align-items: start }
+.one-line > div:first-child { flex: 1 1 0; min-width: 0 }
+.one-line input { width: 100% }
+
 .account { display: flex; gap: 0.5rem; align-items: center; color: inherit; text-decoration: none }
 
 .sign-in { width: 100%; max-width: 24rem; margin-inline: auto }

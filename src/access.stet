@@ -4,9 +4,9 @@ import calls
 import server/backend { User }
 import server/private_rows
 import ./codes
-import ./game { Game }
+import ./game { Game, Stage }
 import ./puzzle { Puzzle }
-import ./state { State }
+import ./state { Message, State }
 
 // Someone who has a seat in a game. Only this module can make one.
 pub check Player {
@@ -72,4 +72,17 @@ pub fn puzzle_of(db: State, seated: Player) -> Puzzle? {
 
 pub fn started_puzzle(db: State, seated: Player) -> Puzzle {
   puzzle_of(db, seated) else fail calls.invalid("This game hasn't started yet.")
+}
+
+pub fn stage_of(db: State, seated: Player) -> Stage {
+  dealt = puzzle_of(db, seated) else return :before
+  if dealt.outcome() is :under_way { :round(dealt.next_round()) } else { :after }
+}
+
+// The last `count` messages in the player's own game, with the oldest first, and their numbers.
+pub fn messages(db: State, seated: Player, count: Size) -> List<(Int, Message)> {
+  reader = private_rows.read_as(seated.game_id)
+  newest_first = db.messages.all().under(seated.game_id).reversed().limit(count).to_list()
+  newest_first.reversed()
+    .filter_map((((_, number), stored)) => (number, copy try stored.read(reader)))
 }

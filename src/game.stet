@@ -54,3 +54,14 @@ pub fn Game.is_same_but_for(self, earlier: Game, user_id: Str) -> Bool {
 fn Game.seats_of_others(self, user_id: Str) -> List<Seat> {
   @seats.filter(seat => seat.player_id is some(id) and id != user_id)
 }
+
+// How far a game had got when something was written.
+pub type Stage = before | round(Int) | after
+
+pub fn Stage.title(self) -> Text {
+  match self {
+    :before => "Before the game"
+    :round(number) => "Round {number}"
+    :after => "After the game"
+  }
+}

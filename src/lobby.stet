@@ -29,7 +29,9 @@ export mutation set_difficulty(user: User, edit db: State, id: Text, difficulty:
 }
 
 export mutation cancel(user: User, edit db: State, id: Text) {
-  db.games.remove(access.lobby_host(db, user, id).game_id)
+  _ = access.lobby_host(db, user, id)
+  db.games.remove(id)
+  for key in db.messages.all().under(id).keys() { db.messages.remove(key) }
 }
 
 // This is refused if someone has come or gone since the host last saw the lobby.

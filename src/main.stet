@@ -17,8 +17,8 @@ import ./people
 import ./routes
 import ./state { database }
 
-// Only a game's players, and the store's rules, can look inside its puzzle.
-claim never uses private_rows.read_as except [access.puzzle_of, state.State.rules]
+// Only a game's players, and the store's rules, can look inside its puzzle and its talk.
+claim never uses private_rows.read_as except [access.puzzle_of, access.messages, state.State.rules]
 
 fn main() {
   system.private_file_modes()  // so that this machine's other users can't read what it saves

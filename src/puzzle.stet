@@ -109,11 +109,14 @@ pub fn Puzzle.outcome(self) -> Outcome {
 
 // ## Playing
 
-// Rounds are numbered from 1. A player names the one that they're looking at, so that a choice from
+// The round that's being chosen for. They're numbered from 1.
+pub fn Puzzle.next_round(self) -> Int { @rounds.size + 1 }
+
+// A player names the round that they're looking at, so that a choice from
 // an out-of-date screen isn't played in a later round.
 fn Puzzle.check_open(self, round: Int) {
   if @outcome() is not :under_way { fail Refusal.game_over }
-  if round != @rounds.size + 1 { fail Refusal.wrong_round }
+  if round != @next_round() { fail Refusal.wrong_round }
 }
 
 // Makes or changes a player's choice. The last one to come in plays the round.

@@ -2,6 +2,10 @@
 // says whether a change from `before` to `after`, made for `user_id`, follows one of them.
 part of state
 
+fn opened<T: Copy + Owned>(stored: Private<T>) -> T {
+  copy stored.read(private_rows.read_as(stored.owner)) else panic("that's its owner")
+}
+
 // ## Games
 
 fn hosts_only_as_self(before: State, after: State, user_id: Str) -> Bool {
@@ -23,10 +27,6 @@ fn leaves_game_to_host(before: State, after: State, user_id: Str) -> Bool {
 }
 
 // ## Puzzles
-
-fn opened(stored: Private<Puzzle>) -> Puzzle {
-  copy stored.read(private_rows.read_as(stored.owner)) else panic("that's its owner")
-}
 
 // Whether `rule` holds for each puzzle that was there before and has changed. None may be removed.
 fn all_moves(before: State, after: State, rule: fn(Text, Puzzle, Puzzle) -> Bool) -> Bool {
@@ -70,4 +70,17 @@ fn fits_puzzle(db: State, id: Str) -> Bool {
 fn games_fit_puzzles(before: State, after: State) -> Bool {
   after.games.all_changes(before.games, (id, _, _) => fits_puzzle(after, id))
     and after.puzzles.all_changes(before.puzzles, (id, _, _) => fits_puzzle(after, id))
+}
+
+// ## What players write
+
+// A message is never edited, and goes only when its game does.
+fn talks_only_as_self(before: State, after: State, user_id: Str) -> Bool {
+  after.messages.all_changes(before.messages, ((game_id, _), old_row, new_row) => {
+    sent = new_row else return not after.games.has(game_id)
+    old_row is none
+      and sent.owner == game_id
+      and opened(sent).author_id == user_id
+      and before.games.get(game_id)?.has_player(user_id) == true
+  })
 }

@@ -6,13 +6,16 @@ import server/members
 import server/private_rows { Private }
 import server/saved_state
 import server/store
-import ./game { Game }
+import ../share/writing { Remark }
+import ./game { Game, Stage }
 import ./puzzle { Puzzle }
 import ./roles { Role }
 
 // A form shows the message that follows each `where`.
 pub type UserName = Text
   where not it.is_blank() and it.char_count() <= 100, "Enter a name of up to 100 characters."
+
+pub data Message { author_id: Text, stage: Stage, text: Remark }
 
 pub data GameIndexes { player: store.Index<Text>, code: store.Index<Text> }
 
@@ -30,6 +33,9 @@ pub type State {
 
   // By game id, which is also the row's owner.
   pub puzzles: store.Table<Text, Private<Puzzle>> = store.Table(),
+
+  // By game id, which is the owner, and then in the order that they were sent, from 0.
+  pub messages: store.Table<(Text, Int), Private<Message>> = store.Table(),
 }
 
 pub State is store.Tables
@@ -55,7 +61,7 @@ pub State is saved_state.Stored {
   // This runs after every change, whichever mutation, job or sign-up made it. If a rule is broken,
   // nothing is saved. state.tests breaks each one on purpose.
   fn rules(before: State, after: State, edit tx: saved_state.Tx) {
-    State { names, games: _, puzzles: _ } = after
+    State { names, games: _, puzzles: _, messages: _ } = after
 
     only_own_name = names.all_changes(before.names, (member_id, _, _) => member_id == tx.user_id)
     tx.guard_rule(
@@ -85,5 +91,10 @@ pub State is saved_state.Stored {
       chooses_only_for_self(before, after, user_id),
     )
     tx.guard_rule("a game's seats match its puzzle", games_fit_puzzles(before, after))
+
+    tx.guard_rule(
+      "only the crew talks, each in their own name",
+      talks_only_as_self(before, after, user_id),
+    )
   }
 }

@@ -21,6 +21,12 @@ fn anns_game() -> Game {
 fn is_allowed(user_id: Str, role: Int = 0, make_edit: fn(edit State)) -> Bool {
   var before = State {}
   before.games.insert("1", anns_game())
+  before.messages.insert(("1", 0), Private("1", Message {
+    author_id: "ann",
+    stage: :before,
+    text: "Hi",
+  }))
+
   var after = copy before, tx = saved_state.fake_tx(user_id, Moment.epoch(), role)
   make_edit(edit after)
   saved_state.run_rules(before, after, edit tx)
@@ -53,6 +59,16 @@ test "only the host can change a game, apart from one's own seat" {
   expect not is_allowed("cy", current => current.games.put("1", without_bo))
   expect not is_allowed("bo", current => current.games.put("1", Game { ..anns_game(), code: "X" }))
   expect not is_allowed("bo", current => current.games.remove("1"))
+}
+
+test "only the crew talks, each in their own name" {
+  from_bo = Private("1", Message { author_id: "bo", stage: :before, text: "Hello" })
+  from_cy = Private("1", Message { author_id: "cy", stage: :before, text: "Hello" })
+  expect is_allowed("bo", current => current.messages.put(("1", 1), from_bo))
+  expect not is_allowed("ann", current => current.messages.put(("1", 1), from_bo))
+  expect not is_allowed("cy", current => current.messages.put(("1", 1), from_cy))
+  expect not is_allowed("bo", current => current.messages.put(("1", 0), from_bo))
+  expect not is_allowed("ann", current => current.messages.remove(("1", 0)))
 }
 
 // ## Puzzles

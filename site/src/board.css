@@ -20,7 +20,8 @@ h1 { flex: 1 1 10rem; margin: 0; font-size: 1.4rem; overflow-wrap: anywhere }
 .looking-back :global(.sky) { outline: 2px dashed var(--muted-foreground); outline-offset: -2px }
 .to-latest { position: absolute; top: -0.9rem; left: 50%; translate: -50% }
 
-.controls { display: grid; gap: 1rem; align-content: start }
+.controls, .company { display: flex; flex-direction: column; gap: 1rem; min-width: 0 }
+.controls > :global(:last-child), .company > :global(:last-child) { flex: 1 }
 
 .crew { display: grid; gap: 0.5rem; margin: 0.6rem 0 0; padding: 0; list-style: none }
 .crew li { display: flex; gap: 0.5rem; align-items: center }
@@ -29,5 +30,11 @@ h1 { flex: 1 1 10rem; margin: 0; font-size: 1.4rem; overflow-wrap: anywhere }
 
 /* The picture is as large as it can be while it and its timeline fit in the window. */
 @media (min-width: 48rem) {
-  .board { grid-template-columns: minmax(0, max(24rem, 100dvh - 15rem)) 20rem }
+  .board { grid-template-columns: minmax(0, max(24rem, 100dvh - 15rem)) 19rem }
+  .company { grid-column: 1 / -1 }
+}
+
+@media (min-width: 68rem) {
+  .board { grid-template-columns: minmax(0, max(24rem, 100dvh - 15rem)) 19rem minmax(18rem, 20rem) }
+  .company { grid-column: auto }
 }

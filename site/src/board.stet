@@ -5,6 +5,7 @@ import ../../src/puzzle { Progress }
 import ./nudge_card { NudgeCard }
 import ./pictures { grid_radius }
 import ./sky_chart { SkyChart }
+import ./talk_card { TalkCard }
 import ./telescope { MirrorChips }
 import ./timeline { Timeline }
 
@@ -53,7 +54,10 @@ pub view Board(game: ShownGame, progress: Progress) {
           direction={edit @direction}
         />
       }
+    </div>
+    <div class="company">
       <CrewCard game={game} progress={progress}/>
+      <TalkCard game_id={game.id}/>
     </div>
   </main>
 }

@@ -1,4 +1,5 @@
-.lobby { display: grid; gap: 1rem; align-items: start }
+.lobby { display: grid; gap: 1rem; }
+.gathering { display: grid; gap: 1rem; grid-template-rows: auto 1fr }
 @media (min-width: 56rem) { .lobby { grid-template-columns: minmax(0, 3fr) minmax(0, 2.3fr) } }
 
 h1, b { overflow-wrap: anywhere }

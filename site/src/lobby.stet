@@ -6,6 +6,7 @@ import ../../share/setup { Difficulty, MirrorCount, max_mirrors_each, max_player
 import ../../src/games { Crewmate, ShownGame }
 import ../../src/lobby
 import ./crew_controls { Invite, LeaveButton, RemoveButton }
+import ./talk_card { TalkCard }
 import ./telescope { MirrorChips, Telescope }
 
 pub view Lobby(game: ShownGame) {
@@ -25,7 +26,7 @@ pub view Lobby(game: ShownGame) {
       if game.is_host { <CancelButton game={game}/> } else { <LeaveButton game={game}/> }
     </header>
     <div class="lobby">
-      <div class="stack"><CrewCard game={game}/></div>
+      <div class="gathering"><CrewCard game={game}/><TalkCard game_id={game.id}/></div>
       <TelescopeCard game={game}/>
     </div>
   </main>

@@ -1,0 +1,33 @@
+// What a crew says to each other.
+import server/backend { User }
+import server/private_rows { Private }
+import ../share/writing { Remark }
+import ./access
+import ./account
+import ./state { Message, State }
+
+pub data ShownMessage {
+  key number: Int,
+  author: Text,
+  seat: Int?,  // none if the author has left
+  stage: Text,
+  text: Text,
+}
+
+// The last `count` messages, with the oldest first.
+export query latest(user: User, db: State, id: Text, count: Size) -> List<ShownMessage> {
+  player = access.player(db, user, id)
+  access.messages(db, player, count).map(((number, message)) => ShownMessage {
+    number,
+    author: account.name_of(db, message.author_id),
+    seat: player.game.seat_of(message.author_id),
+    stage: message.stage.title(),
+    text: message.text,
+  })
+}
+
+export mutation say(user: User, edit db: State, id: Text, text: Remark) {
+  player = access.player(db, user, id)
+  message = Message { author_id: user.id, stage: access.stage_of(db, player), text }
+  db.messages.insert((id, db.messages.count_under(id)), Private(id, message))
+}
