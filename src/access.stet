@@ -6,7 +6,7 @@ import server/private_rows
 import ./codes
 import ./game { Game, Stage }
 import ./puzzle { Puzzle }
-import ./state { Message, State }
+import ./state { Message, Notebook, State }
 
 // Someone who has a seat in a game. Only this module can make one.
 pub check Player {
@@ -85,4 +85,11 @@ pub fn messages(db: State, seated: Player, count: Size) -> List<(Int, Message)> 
   newest_first = db.messages.all().under(seated.game_id).reversed().limit(count).to_list()
   newest_first.reversed()
     .filter_map((((_, number), stored)) => (number, copy try stored.read(reader)))
+}
+
+// The player's own notebook for their game.
+pub fn notebook(db: State, seated: Player) -> Notebook {
+  stored = db.notebooks.get((seated.game_id, seated.user_id)) else return Notebook {}
+  copy stored.read(private_rows.read_as(seated.user_id))
+    else panic("a notebook's key names its owner")
 }

@@ -6,7 +6,9 @@ import ./crew { gather }
 import ./lobby { begin }
 import ./main { play }
 import ./people { invited }
-import ./nudges
+import ./talk
+import ./notes
+import ./nudges { game_for_two }
 
 // This fails if a user can see or change what's another's, or use what's only for staff. It finds
 // each export by itself.
@@ -51,6 +53,18 @@ test "nobody can tell what another player has chosen, not even the host" with sc
   })
 }
 
+test "nobody can tell that another player has written a note" with scenarios {
+  set_time_limit(5m)
+  two_worlds.run(play, worlds => {
+    (ann, bo, id) = game_for_two()
+    _ = worlds.secretly(
+      owner: bo,
+      outsiders: [ann, signed_in("admin")],
+      () => bo.post_call(Server.notes.add(id, "C is backward")),
+    )
+  })
+}
+
 // List what a lower role may use after `except`, so that a route that's added later is refused too.
 const only_for_admins = """
   /_calls/people/* except /_calls/people/list /_calls/people/invite /_calls/people/withdraw
@@ -69,6 +83,8 @@ fn set_up_users(name: Str) -> Customer {
   started = gather("{name}'s other game", user, [copy friend])
   begin(user, started)
   user.send(Server.nudges.choose(started, 1, 0, :up))
+  user.send(Server.notes.add(started, "{name}'s note"))
+  user.send(Server.talk.say(started, "{name}'s message"))
   Customer {
     people: [user, friend],
     staff: [copy admin, copy clerk],  // They may see every user's data.

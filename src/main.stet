@@ -17,8 +17,14 @@ import ./people
 import ./routes
 import ./state { database }
 
-// Only a game's players, and the store's rules, can look inside its puzzle and its talk.
-claim never uses private_rows.read_as except [access.puzzle_of, access.messages, state.State.rules]
+// Apart from the store's rules, only a game's players can look inside its puzzle and its talk, and
+// only a notebook's owner can look inside that.
+claim never uses private_rows.read_as except [
+  access.puzzle_of,
+  access.messages,
+  access.notebook,
+  state.State.rules,
+]
 
 fn main() {
   system.private_file_modes()  // so that this machine's other users can't read what it saves

@@ -7,6 +7,7 @@ import ./crew
 import ./games
 import ./lobby
 import ./people
+import ./notes
 import ./nudges
 import ./reset
 import ./state { database }
@@ -26,6 +27,7 @@ pub fn add(edit router: backend.Router) {
   games.add_routes(edit router)
   lobby.add_routes(edit router)
   people.add_routes(edit router)
+  notes.add_routes(edit router)
   nudges.add_routes(edit router)
   reset.add_routes(edit router)
   talk.add_routes(edit router)

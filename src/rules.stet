@@ -84,3 +84,9 @@ fn talks_only_as_self(before: State, after: State, user_id: Str) -> Bool {
       and before.games.get(game_id)?.has_player(user_id) == true
   })
 }
+
+fn writes_only_own_notebook(before: State, after: State, user_id: Str) -> Bool {
+  after.notebooks.all_changes(before.notebooks, ((_, player_id), _, new_row) => {
+    player_id == user_id and new_row?.owner == user_id
+  })
+}

@@ -17,6 +17,9 @@ pub type UserName = Text
 
 pub data Message { author_id: Text, stage: Stage, text: Remark }
 
+pub data Note { number: Int, stage: Stage, text: Remark }
+pub data Notebook { notes: List<Note> = [], notes_written: Int = 0 }
+
 pub data GameIndexes { player: store.Index<Text>, code: store.Index<Text> }
 
 pub GameIndexes is store.Indexes<Text, Game> {
@@ -36,6 +39,9 @@ pub type State {
 
   // By game id, which is the owner, and then in the order that they were sent, from 0.
   pub messages: store.Table<(Text, Int), Private<Message>> = store.Table(),
+
+  // By game id and then user id, which is the owner.
+  pub notebooks: store.Table<(Text, Text), Private<Notebook>> = store.Table(),
 }
 
 pub State is store.Tables
@@ -61,7 +67,7 @@ pub State is saved_state.Stored {
   // This runs after every change, whichever mutation, job or sign-up made it. If a rule is broken,
   // nothing is saved. state.tests breaks each one on purpose.
   fn rules(before: State, after: State, edit tx: saved_state.Tx) {
-    State { names, games: _, puzzles: _, messages: _ } = after
+    State { names, games: _, puzzles: _, messages: _, notebooks: _ } = after
 
     only_own_name = names.all_changes(before.names, (member_id, _, _) => member_id == tx.user_id)
     tx.guard_rule(
@@ -95,6 +101,10 @@ pub State is saved_state.Stored {
     tx.guard_rule(
       "only the crew talks, each in their own name",
       talks_only_as_self(before, after, user_id),
+    )
+    tx.guard_rule(
+      "only its owner writes in a notebook",
+      writes_only_own_notebook(before, after, user_id),
     )
   }
 }

@@ -71,6 +71,16 @@ test "only the crew talks, each in their own name" {
   expect not is_allowed("ann", current => current.messages.remove(("1", 0)))
 }
 
+test "only its owner writes in a notebook" {
+  (bos, anns) = (Private("bo", Notebook {}), Private("ann", Notebook {}))
+  expect is_allowed("bo", current => current.notebooks.put(("1", "bo"), bos))
+  expect not is_allowed(
+    "ann",
+    current => current.notebooks.put(("1", "bo"), each(copy bos, copy anns)),
+  )
+  expect not is_allowed("bo", current => current.notebooks.put(("1", "bo"), anns))
+}
+
 // ## Puzzles
 
 // Returns the rule that's broken if `user_id` turns the puzzle `was` into `now`, or "" if none is.

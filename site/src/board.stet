@@ -1,7 +1,9 @@
 // A game that has started.
 import ../../share/sky { Direction, center }
 import ../../src/games { ShownGame }
+import ../../src/notes { ShownNotebook }
 import ../../src/puzzle { Progress }
+import ./notes_card { NotesCard }
 import ./nudge_card { NudgeCard }
 import ./pictures { grid_radius }
 import ./sky_chart { SkyChart }
@@ -9,7 +11,7 @@ import ./talk_card { TalkCard }
 import ./telescope { MirrorChips }
 import ./timeline { Timeline }
 
-pub view Board(game: ShownGame, progress: Progress) {
+pub view Board(game: ShownGame, progress: Progress, notebook: ShownNotebook) {
   var mirror = progress.my_choice?.mirror else game.crew[game.my_seat].mirrors[0]
   var direction: Direction? = none
   var looking_back_at: Int? = none
@@ -54,6 +56,7 @@ pub view Board(game: ShownGame, progress: Progress) {
           direction={edit @direction}
         />
       }
+      <NotesCard game_id={game.id} notes={notebook.notes}/>
     </div>
     <div class="company">
       <CrewCard game={game} progress={progress}/>
