@@ -3,6 +3,7 @@ import server/scenarios { anonymous }
 import server/two_worlds
 import ./account { joined, signed_in }
 import ./crew { gather }
+import ./guesses { tag_a_spot }
 import ./lobby { begin }
 import ./main { play }
 import ./people { invited }
@@ -79,12 +80,13 @@ fn set_up_users(name: Str) -> Customer {
   ((clerk, _), (leaver, leaver_id)) =
     (invited("clerk-{name}", :staff), invited("left-{name}", :staff))
   friend = joined("friend-{name}")
-  _ = gather("{name}'s game", user, [copy friend, copy leaver])
-  started = gather("{name}'s other game", user, [copy friend])
+  started = gather("{name}'s game", user, [copy friend, copy leaver])
   begin(user, started)
   user.send(Server.nudges.choose(started, 1, 0, :up))
+  tag_a_spot(user, started)
   user.send(Server.notes.add(started, "{name}'s note"))
   user.send(Server.talk.say(started, "{name}'s message"))
+  _ = gather("{name}'s next game", user, [copy friend, copy leaver])
   Customer {
     people: [user, friend],
     staff: [copy admin, copy clerk],  // They may see every user's data.

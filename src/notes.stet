@@ -2,6 +2,7 @@
 import calls
 import server/backend { User }
 import server/private_rows { Private }
+import ../share/guess { Guess }
 import ../share/writing { Remark }
 import ./access { Player }
 import ./state { Note, Notebook, State }
@@ -10,15 +11,17 @@ const max_notes = 200
 
 pub data ShownNote { key number: Int, stage: Text, text: Text }
 
-// The notes are given with the newest first.
-pub data ShownNotebook { notes: List<ShownNote> }
+// The newest note is first. There's a guess for each of the player's mirrors.
+pub data ShownNotebook { notes: List<ShownNote>, guesses: List<Guess> }
 
 export query mine(user: User, db: State, id: Text) -> ShownNotebook {
-  notebook = access.notebook(db, access.player(db, user, id))
+  player = access.player(db, user, id)
+  notebook = access.notebook(db, player)
   ShownNotebook {
     notes: notebook.notes.reversed().map(note => {
       ShownNote { number: note.number, stage: note.stage.title(), text: note.text }
     }),
+    guesses: player.game.mirrors_of(player.seat).map(mirror => notebook.guess_about(mirror)),
   }
 }
 
@@ -48,6 +51,6 @@ export mutation delete(user: User, edit db: State, id: Text, number: Int) {
   save(edit db, player, notebook)
 }
 
-fn save(edit db: State, player: Player, take notebook: Notebook) {
+pub fn save(edit db: State, player: Player, take notebook: Notebook) {
   db.notebooks.put((player.game_id, player.user_id), Private(player.user_id, notebook))
 }

@@ -5,6 +5,7 @@ import ./account
 import ./account_mail
 import ./crew
 import ./games
+import ./guesses
 import ./lobby
 import ./people
 import ./notes
@@ -25,6 +26,7 @@ pub fn add(edit router: backend.Router) {
   account.add_routes(edit router)
   crew.add_routes(edit router)
   games.add_routes(edit router)
+  guesses.add_routes(edit router)
   lobby.add_routes(edit router)
   people.add_routes(edit router)
   notes.add_routes(edit router)

@@ -6,6 +6,7 @@ import server/members
 import server/private_rows { Private }
 import server/saved_state
 import server/store
+import ../share/guess { Guess }
 import ../share/writing { Remark }
 import ./game { Game, Stage }
 import ./puzzle { Puzzle }
@@ -18,7 +19,11 @@ pub type UserName = Text
 pub data Message { author_id: Text, stage: Stage, text: Remark }
 
 pub data Note { number: Int, stage: Stage, text: Remark }
-pub data Notebook { notes: List<Note> = [], notes_written: Int = 0 }
+pub data Notebook { notes: List<Note> = [], notes_written: Int = 0, guesses: List<Guess> = [] }
+
+pub fn Notebook.guess_about(self, mirror: Int) -> Guess {
+  @guesses.first_where(guessed => guessed.mirror == mirror) else Guess { mirror }
+}
 
 pub data GameIndexes { player: store.Index<Text>, code: store.Index<Text> }
 

@@ -1,8 +1,10 @@
 // A game that has started.
-import ../../share/sky { Direction, center }
+import ../../share/sky { Cell, Direction, Nudge, center }
 import ../../src/games { ShownGame }
+import ../../src/guesses
 import ../../src/notes { ShownNotebook }
 import ../../src/puzzle { Progress }
+import ./guess_card { GuessCard, Tags }
 import ./notes_card { NotesCard }
 import ./nudge_card { NudgeCard }
 import ./pictures { grid_radius }
@@ -17,13 +19,26 @@ pub view Board(game: ShownGame, progress: Progress, notebook: ShownNotebook) {
   var looking_back_at: Int? = none
   live latest = progress.pictures.size - 1
   live shown = @looking_back_at else @latest
-  live is_my_move = progress.outcome is :under_way and progress.my_choice is none
+  live planned = if @direction is some(way) and progress.my_choice is none {
+    Nudge { mirror: @mirror, direction: way }
+  } else {
+    progress.my_choice
+  }
+
+  live is_under_way = progress.outcome is :under_way
+  live is_my_move = @is_under_way and progress.my_choice is none
 
   task begin_round {
     restart on @latest
 
     @looking_back_at = none
     @direction = none
+  }
+
+  fn tag(cell: Cell) {
+    if @is_under_way {
+      await Server.guesses.tag(game.id, @mirror, @shown, cell.x, cell.y)
+    }
   }
 
   <title>
@@ -39,7 +54,18 @@ pub view Board(game: ShownGame, progress: Progress, notebook: ShownNotebook) {
         picture={progress.pictures[@shown]}
         previous={progress.pictures[max(@shown - 1, 0)]}
         radius={grid_radius(progress.pictures, game.difficulty.reach)}
-      ></SkyChart>
+        on.pick={await tag(value)}
+      >
+        if @is_under_way {
+          <Tags
+            my_guesses={notebook.guesses}
+            progress={progress}
+            round={@shown}
+            seat={game.my_seat}
+            planned={if @shown == @latest { @planned } else { none }}
+          />
+        }
+      </SkyChart>
       if @shown < @latest {
         <button class="small to-latest" on.click={@looking_back_at = none}>
           "Back to the latest picture"
@@ -48,12 +74,18 @@ pub view Board(game: ShownGame, progress: Progress, notebook: ShownNotebook) {
       <Timeline progress={progress} shown={@shown} on.show={@looking_back_at = value}/>
     </div>
     <div class="controls">
-      if progress.outcome is :under_way {
+      if @is_under_way {
         <NudgeCard
           game={game}
           progress={progress}
           mirror={edit @mirror}
           direction={edit @direction}
+        />
+        <GuessCard
+          game={game}
+          progress={progress}
+          my_guesses={notebook.guesses}
+          selected={@mirror}
         />
       }
       <NotesCard game_id={game.id} notes={notebook.notes}/>

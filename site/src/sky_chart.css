@@ -13,7 +13,9 @@ text { text-anchor: middle; dominant-baseline: central }
 .grid text { fill: #93a0c8; font-size: 11px }
 .target { fill: #f2b93b14; stroke: #f2b93b; stroke-width: 1.2 }
 
-.light { animation: appear 0.7s ease-out }
+.light { outline: none; cursor: pointer; animation: appear 0.7s ease-out }
+.light .reach { fill: transparent }
+.light:hover .reach, .light:focus-visible .reach { stroke: var(--foreground) }
 .light .glow { fill: url(#glow); pointer-events: none }
 .light path { stroke: var(--starlight); stroke-width: 0.7; opacity: 0.55 }
 .light .core { fill: var(--starlight) }

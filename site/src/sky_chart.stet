@@ -9,7 +9,13 @@ pub fn x_of(cell: Cell) -> Int { cell.x * cell_size }
 pub fn y_of(cell: Cell) -> Int { -cell.y * cell_size }
 
 // Cells that differ from `previous` are ringed. The children are drawn over the spots.
-pub view SkyChart(picture: Picture, previous: Picture, radius: Int, children: view()) {
+pub view SkyChart(
+  picture: Picture,
+  previous: Picture,
+  radius: Int,
+  on.pick: Cell,
+  children: view(),
+) {
   live edge = radius * cell_size + cell_size / 2
 
   <svg
@@ -30,7 +36,7 @@ pub view SkyChart(picture: Picture, previous: Picture, radius: Int, children: vi
     for spot in brighter(picture, previous) key spot.cell {
       <circle class="brighter" cx={x_of(spot.cell)} cy={y_of(spot.cell)} r="14"/>
     }
-    for spot in picture.spots key spot.cell { <Light spot={spot}/> }
+    for spot in picture.spots key spot.cell { <Light spot={spot} on.pick={on.pick(spot.cell)}/> }
     children()
   </svg>
 }
@@ -53,14 +59,19 @@ view Grid(radius: Int, edge: Int) {
   </g>
 }
 
-view Light(spot: Spot) {
+view Light(spot: Spot, on.pick) {
   <g
     class="light"
     transform="translate({x_of(spot.cell)} {y_of(spot.cell)})"
-    role="img"
+    role="button"
+    tabindex="0"
+    on.click={on.pick()}
+    on.keydown.enter={on.pick()}
+    on.keydown.space.prevent={on.pick()}
     aria-label="{spot.count.with_noun("spot", "spots")} at {cell_name(spot.cell)}"
   >
     <circle class="glow" r={min(18 + 4 * spot.count, 46)}/>
+    <circle class="reach" r="18"/>
     <path d="M0 -17 V17 M-15 -8.5 L15 8.5 M-15 8.5 L15 -8.5"/>
     <circle class="core" r={if spot.count == 1 { 6 } else { 11 }}/>
     if spot.count > 1 { <text>"{spot.count}"</text> }

@@ -1,0 +1,12 @@
+.guesses { display: grid; gap: 0.25rem; margin: 0.5rem 0 0; padding: 0; list-style: none }
+li { display: flex; gap: 0.3rem; align-items: center; min-height: 2.2rem }
+p { flex: 1; margin: 0 0 0 0.2rem; font-size: 0.85rem; line-height: 1.25 }
+p small { display: block }
+
+.mounting { padding-inline: 0.45rem; color: var(--muted-foreground) }
+.mounting[aria-pressed=true] { color: var(--primary-text) }
+
+.tag { pointer-events: none }
+.tag polygon { fill: var(--seat); stroke: var(--night) }
+.tag text { fill: var(--night); font-size: 10px; font-weight: 700; text-anchor: middle; dominant-baseline: central }
+.plan { fill: none; stroke: var(--seat); stroke-width: 2.5; stroke-linecap: round; stroke-linejoin: round }

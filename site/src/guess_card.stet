@@ -1,0 +1,103 @@
+// A player's guesses about their own mirrors, as a list and as tags on the picture.
+import icons { Icon }
+import ../../share/guess { Guess }
+import ../../share/setup { mirror_name }
+import ../../share/sky { Cell, Direction, Nudge }
+import ../../src/games { ShownGame }
+import ../../src/guesses
+import ../../src/puzzle { Progress }
+import ./notes_card { OnlyYou }
+import ./pictures { cell_name }
+import ./sky_chart { x_of, y_of }
+import ./telescope { MirrorChip }
+
+pub view GuessCard(game: ShownGame, progress: Progress, my_guesses: List<Guess>, selected: Int) {
+  <div class="card">
+    <h2>"Your guesses" <OnlyYou/></h2>
+    <ul class="guesses" tabindex="-1">
+      for guessed in my_guesses {
+        name = mirror_name(guessed.mirror)
+        <li>
+          <MirrorChip mirror={guessed.mirror} seat={game.my_seat}/>
+          <Whereabouts
+            guessed={guessed}
+            progress={progress}
+            is_selected={guessed.mirror == selected}
+          />
+          if guessed.tag is not none {
+            <button
+              class="ghost icon small"
+              aria-label="Untag {name}"
+              on.click={await Server.guesses.untag(game.id, guessed.mirror)}
+            >
+              <Icon name={icons.x}/>
+            </button>
+          }
+          <button
+            class="small mounting"
+            aria-label="{name} is backward"
+            aria-pressed={guessed.is_backward}
+            on.click={
+              await Server.guesses.set_backward(game.id, guessed.mirror, not guessed.is_backward)
+            }
+          >
+            <Icon name={if guessed.is_backward { icons.square_check } else { icons.square }}/>
+            "Backward"
+          </button>
+        </li>
+      }
+    </ul>
+  </div>
+}
+
+view Whereabouts(guessed: Guess, progress: Progress, is_selected: Bool) {
+  live latest = progress.pictures.size - 1
+
+  <p>
+    if guessed.cell_after(@latest, progress.my_nudges) is some(cell) {
+      "At {cell_name(cell)}"
+      if first_miss(guessed, progress) is some(round) {
+        <small class="danger">
+          if round == 0 { "Doesn't fit at first" } else { "Doesn't fit round {round}" }
+        </small>
+      }
+    } else {
+      <span class="muted">
+        if is_selected { "Tap a spot to tag it" } else { "Not tagged" }
+      </span>
+    }
+  </p>
+}
+
+// The first picture in which the guess puts the spot where there's no light.
+fn first_miss(guessed: Guess, progress: Progress) -> Int? {
+  for round, picture in progress.pictures {
+    if picture.count_at(try guessed.cell_after(round, progress.my_nudges)) == 0 { return round }
+  }
+
+  none
+}
+
+// Each of a player's mirrors has its own corner of a cell, so that tags never cover each other.
+const corners: List<(Int, Int)> = [(15, -15), (-15, -15), (15, 15)]
+
+// `planned` is the nudge that the player has in mind, which is drawn as an arrow from its tag.
+pub view Tags(my_guesses: List<Guess>, progress: Progress, round: Int, seat: Int, planned: Nudge?) {
+  for i, guessed in my_guesses {
+    cell = guessed.cell_after(round, progress.my_nudges) else continue
+    <g class="tag seat-{seat}" transform="translate({x_of(cell)} {y_of(cell)})">
+      if planned is some(nudge) and nudge.mirror == guessed.mirror {
+        step = sky.center.nudged(nudge.direction, guessed.is_backward)
+        <path
+          class="plan"
+          d="M14 0 H34 M28 -5 L34 0 L28 5"
+          transform="matrix({step.x} {-step.y} {step.y} {step.x} 0 0)"
+        />
+      }
+      <g transform="translate({corners[i].0} {corners[i].1})">
+        <polygon points="9,0 4.5,7.8 -4.5,7.8 -9,0 -4.5,-7.8 4.5,-7.8"/>
+        <text>{mirror_name(guessed.mirror)}</text>
+      </g>
+    </g>
+  }
+}
