@@ -1,4 +1,4 @@
-// Choosing a nudge.
+// Playing a game that has started.
 import calls
 import server/backend { User }
 import server/private_rows { Private }
@@ -29,6 +29,13 @@ export mutation take_back(user: User, edit db: State, id: Text, round: Int) {
   player = access.player(db, user, id)
   var played = access.started_puzzle(db, player)
   played.take_back(player.seat, round) catch refusal { fail calls.invalid(explain(refusal)) }
+  db.puzzles.put(id, Private(id, played))
+}
+
+// Ends the game early, which shows everyone the answer.
+export mutation call_off(user: User, edit db: State, id: Text) {
+  var played = access.started_puzzle(db, access.host(db, user, id))
+  played.call_off() catch refusal { fail calls.invalid(explain(refusal)) }
   db.puzzles.put(id, Private(id, played))
 }
 

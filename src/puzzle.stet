@@ -1,6 +1,7 @@
 // The game itself. A Puzzle's fields are private, so the rest of the server can learn only what
 // `progress` tells a player, and can change it only by the methods here.
 part puzzle_changes
+part puzzle_reveal
 
 import server/store
 import ../share/sky { Cell, Nudge, Picture, center, picture_of }
@@ -10,7 +11,7 @@ pub data Mirror { seat: Int, start: Cell, is_backward: Bool }
 // Everyone's nudges in one round, by seat.
 pub data Round { nudges: List<Nudge> }
 
-pub type Outcome = under_way | aligned | out_of_rounds
+pub type Outcome = under_way | aligned | out_of_rounds | called_off
 
 pub type Refusal = game_over | wrong_round | not_your_mirror
 
@@ -20,6 +21,7 @@ pub type Puzzle {
   round_limit: Size,
   rounds: List<Round> = [],
   choices: List<Nudge?>,  // for the round that's being played, by seat
+  is_called_off: Bool = false,
 }
   claim @rounds.size <= @round_limit
   claim every mirror in @mirrors { 0 <= mirror.seat < @choices.size }
@@ -104,7 +106,8 @@ pub fn Puzzle.outcome(self) -> Outcome {
   claim (result is :out_of_rounds) == (not is_gathered and @rounds.size == @round_limit)
 
   if @cells_after(@rounds.size).all(cell => cell == center) { return :aligned }
-  if @rounds.size >= @round_limit { :out_of_rounds } else { :under_way }
+  if @rounds.size >= @round_limit { return :out_of_rounds }
+  if @is_called_off { :called_off } else { :under_way }
 }
 
 // ## Playing
@@ -128,7 +131,9 @@ pub fn Puzzle.choose(edit self, seat: Int, round: Int, nudge: Nudge) {
       and round == was.rounds.size + 1
       and holds(was.mirrors, seat, nudge))
   claim if fails { identical(self, was) }
-  claim @mirrors == was.mirrors and @round_limit == was.round_limit
+  claim @mirrors == was.mirrors
+    and @round_limit == was.round_limit
+    and @is_called_off == was.is_called_off
   claim if succeeds and not is_last {
     @rounds == was.rounds
       and every other, choice in @choices { choice == with_choice(was, seat, nudge, other) }
@@ -167,6 +172,11 @@ pub fn Puzzle.take_back(edit self, seat: Int, round: Int) {
   @choices[seat] = none
 }
 
+pub fn Puzzle.call_off(edit self) {
+  @check_open(@next_round())
+  @is_called_off = true
+}
+
 // ## What a player is told
 
 pub data Progress {
@@ -176,15 +186,21 @@ pub data Progress {
   has_chosen: List<Bool>,  // by seat
   my_nudges: List<Nudge>,  // by round
   my_choice: Nudge?,
+  answer: Reveal?,
 }
 
 pub fn Puzzle.progress(self, seat: Int) -> Progress {
+  claim (result.answer is none) == (@outcome() is :under_way)
+  claim result.pictures == @pictures() and result.outcome == @outcome()
+
+  outcome = @outcome()
   Progress {
-    outcome: @outcome(),
+    outcome,
     round_limit: @round_limit,
     pictures: @pictures(),
     has_chosen: @choices.map(choice => choice is not none),
     my_nudges: @rounds.map(round => round.nudges[seat]),
     my_choice: @choices[seat],
+    answer: if outcome is :under_way { none } else { @answer() },
   }
 }

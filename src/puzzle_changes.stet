@@ -33,3 +33,7 @@ pub fn Puzzle.is_unplayed(self) -> Bool {
 pub fn Puzzle.mirror_counts(self) -> List<Int> {
   List.filled_by(@choices.size, seat => @mirrors.count(mirror => mirror.seat == seat))
 }
+
+pub fn Puzzle.was_called_off_since(self, earlier: Puzzle) -> Bool {
+  @is_called_off and not earlier.is_called_off
+}

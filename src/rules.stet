@@ -52,6 +52,12 @@ fn chooses_only_for_self(before: State, after: State, user_id: Str) -> Bool {
   })
 }
 
+fn leaves_ending_to_host(before: State, after: State, user_id: Str) -> Bool {
+  all_moves(before, after, (id, was, now) => {
+    not now.was_called_off_since(was) or before.games.get(id)?.host_id == user_id
+  })
+}
+
 fn starts_fresh(before: State, after: State) -> Bool {
   after.puzzles.all_changes(before.puzzles, (_, old_row, new_row) => {
     old_row is not none or (new_row is some(dealt) and opened(dealt).is_unplayed())

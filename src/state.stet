@@ -101,6 +101,7 @@ pub State is saved_state.Stored {
       "a round is played from everyone's own choice",
       chooses_only_for_self(before, after, user_id),
     )
+    tx.guard_rule("only the host ends a game early", leaves_ending_to_host(before, after, user_id))
     tx.guard_rule("a game's seats match its puzzle", games_fit_puzzles(before, after))
 
     tx.guard_rule(

@@ -141,6 +141,14 @@ test "a round is played from everyone's own choice" {
   expect broken_by("ann", chosen([bos]), chosen([not_bos, anns])).contains(rule)
 }
 
+test "only the host ends a game early, and then it stays ended" {
+  var ended = small_puzzle()
+  ended.call_off()
+  expect broken_by("ann", small_puzzle(), ended) == ""
+  expect broken_by("bo", small_puzzle(), ended).contains("only the host ends")
+  expect broken_by("ann", ended, small_puzzle()).contains("finished games")
+}
+
 test "a game's seats match its puzzle" {
   expect broken_by("ann", none, deal.new_puzzle([1, 2], :gentle, deal.draw_rolls()))
     .contains("seats match")

@@ -23,6 +23,9 @@ h1 { flex: 1 1 10rem; margin: 0; font-size: 1.4rem; overflow-wrap: anywhere }
 .controls, .company { display: flex; flex-direction: column; gap: 1rem; min-width: 0 }
 .controls > :global(:last-child), .company > :global(:last-child) { flex: 1 }
 
+.answer { grid-column: 1 / -1; display: grid; gap: 0.6rem }
+
+.heading { display: flex; justify-content: space-between; align-items: center }
 .crew { display: grid; gap: 0.5rem; margin: 0.6rem 0 0; padding: 0; list-style: none }
 .crew li { display: flex; gap: 0.5rem; align-items: center }
 .crew b { flex: 1; min-width: 0; overflow: hidden; font-weight: 500; text-overflow: ellipsis; white-space: nowrap }

@@ -4,6 +4,8 @@ import ../../src/games { ShownGame }
 import ../../src/guesses
 import ../../src/notes { ShownNotebook }
 import ../../src/puzzle { Progress }
+import ./crew_controls { EndButton }
+import ./ending { AnswerTable, EndingCard, Trails }
 import ./guess_card { GuessCard, Tags }
 import ./notes_card { NotesCard }
 import ./nudge_card { NudgeCard }
@@ -56,7 +58,9 @@ pub view Board(game: ShownGame, progress: Progress, notebook: ShownNotebook) {
         radius={grid_radius(progress.pictures, game.difficulty.reach)}
         on.pick={await tag(value)}
       >
-        if @is_under_way {
+        if progress.answer is some(answer) {
+          <Trails answer={answer} round={@shown}/>
+        } else {
           <Tags
             my_guesses={notebook.guesses}
             progress={progress}
@@ -74,7 +78,9 @@ pub view Board(game: ShownGame, progress: Progress, notebook: ShownNotebook) {
       <Timeline progress={progress} shown={@shown} on.show={@looking_back_at = value}/>
     </div>
     <div class="controls">
-      if @is_under_way {
+      if progress.answer is some(answer) {
+        <EndingCard game={game} progress={progress} answer={answer}/>
+      } else {
         <NudgeCard
           game={game}
           progress={progress}
@@ -94,6 +100,9 @@ pub view Board(game: ShownGame, progress: Progress, notebook: ShownNotebook) {
       <CrewCard game={game} progress={progress}/>
       <TalkCard game_id={game.id}/>
     </div>
+    if progress.answer is some(answer) {
+      <div class="answer"><AnswerTable game={game} answer={answer}/></div>
+    }
   </main>
 }
 
@@ -113,7 +122,10 @@ view Score(game: ShownGame, progress: Progress) {
 
 view CrewCard(game: ShownGame, progress: Progress) {
   <div class="card">
-    <h2>"Crew"</h2>
+    <div class="heading">
+      <h2>"Crew"</h2>
+      if progress.outcome is :under_way and game.is_host { <EndButton game={game}/> }
+    </div>
     <ul class="crew" aria-label="Crew" tabindex="-1">
       for mate in game.crew {
         <li>

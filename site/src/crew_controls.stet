@@ -6,6 +6,7 @@ import widgets/dialog
 import widgets/toasts
 import ../../src/crew
 import ../../src/games { Crewmate, ShownGame }
+import ../../src/nudges
 
 pub view Invite(code: Str) {
   fn copy_link() {
@@ -52,4 +53,20 @@ pub view LeaveButton(game: ShownGame) {
   }
 
   <button class="ghost" on.click={leave(game.id)}>"Leave game"</button>
+}
+
+pub view EndButton(game: ShownGame) {
+  fn end_game() {
+    detail = "Everyone will be shown the answer, and the game can't be picked up again."
+    if await dialog.confirm(
+      "End this game now?",
+      detail: detail,
+      accept: "End it",
+      is_destructive: true,
+    ) {
+      await Server.nudges.call_off(game.id)
+    }
+  }
+
+  <button class="ghost small" on.click={await end_game()}>"End game"</button>
 }

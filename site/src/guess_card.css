@@ -7,6 +7,4 @@ p small { display: block }
 .mounting[aria-pressed=true] { color: var(--primary-text) }
 
 .tag { pointer-events: none }
-.tag polygon { fill: var(--seat); stroke: var(--night) }
-.tag text { fill: var(--night); font-size: 10px; font-weight: 700; text-anchor: middle; dominant-baseline: central }
 .plan { fill: none; stroke: var(--seat); stroke-width: 2.5; stroke-linecap: round; stroke-linejoin: round }

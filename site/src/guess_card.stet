@@ -9,7 +9,7 @@ import ../../src/puzzle { Progress }
 import ./notes_card { OnlyYou }
 import ./pictures { cell_name }
 import ./sky_chart { x_of, y_of }
-import ./telescope { MirrorChip }
+import ./telescope { MirrorChip, MirrorTag }
 
 pub view GuessCard(game: ShownGame, progress: Progress, my_guesses: List<Guess>, selected: Int) {
   <div class="card">
@@ -78,9 +78,6 @@ fn first_miss(guessed: Guess, progress: Progress) -> Int? {
   none
 }
 
-// Each of a player's mirrors has its own corner of a cell, so that tags never cover each other.
-const corners: List<(Int, Int)> = [(15, -15), (-15, -15), (15, 15)]
-
 // `planned` is the nudge that the player has in mind, which is drawn as an arrow from its tag.
 pub view Tags(my_guesses: List<Guess>, progress: Progress, round: Int, seat: Int, planned: Nudge?) {
   for i, guessed in my_guesses {
@@ -94,10 +91,7 @@ pub view Tags(my_guesses: List<Guess>, progress: Progress, round: Int, seat: Int
           transform="matrix({step.x} {-step.y} {step.y} {step.x} 0 0)"
         />
       }
-      <g transform="translate({corners[i].0} {corners[i].1})">
-        <polygon points="9,0 4.5,7.8 -4.5,7.8 -9,0 -4.5,-7.8 4.5,-7.8"/>
-        <text>{mirror_name(guessed.mirror)}</text>
-      </g>
+      <MirrorTag mirror={guessed.mirror} seat={seat} place={i}/>
     </g>
   }
 }

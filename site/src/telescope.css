@@ -19,3 +19,5 @@ circle { fill: var(--starlight); filter: drop-shadow(0 0 8px var(--starlight)) }
   font-weight: 700;
   line-height: 1;
 }
+
+.mirror-tag text { font-size: 10px }

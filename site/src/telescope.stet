@@ -40,3 +40,16 @@ pub view MirrorChips(mate: Crewmate) {
     for mirror in mate.mirrors { <MirrorChip mirror={mirror} seat={mate.seat}/> }
   </span>
 }
+
+// Up to four tags fit around a cell without covering each other.
+const corners: List<(Int, Int)> = [(15, -15), (-15, -15), (15, 15), (-15, 15)]
+
+// A mirror's letter on the picture, at one of its cell's corners.
+pub view MirrorTag(mirror: Int, seat: Int, place: Int) {
+  live corner = corners[place % corners.size]
+
+  <g class="mirror-tag seat-{seat}" transform="translate({@corner.0} {@corner.1})">
+    <polygon class="held" points="9,0 4.5,7.8 -4.5,7.8 -9,0 -4.5,-7.8 4.5,-7.8"/>
+    <text>{mirror_name(mirror)}</text>
+  </g>
+}

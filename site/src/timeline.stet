@@ -50,7 +50,11 @@ view Changes(progress: Progress, round: Int) {
   live dimmer = brighter(progress.pictures[round - 1], progress.pictures[round])
   live gained = brighter(progress.pictures[round], progress.pictures[round - 1])
 
-  <p>"You nudged " <b>{nudge_name(progress.my_nudges[round - 1])}</b></p>
+  if progress.answer is some(answer) {
+    <p>"The crew nudged " <b>{answer.nudges[round - 1].map(nudge_name).join(", ")}</b></p>
+  } else {
+    <p>"You nudged " <b>{nudge_name(progress.my_nudges[round - 1])}</b></p>
+  }
   if @dimmer.is_empty() {
     <p>"The picture looks the same, so spots traded places."</p>
   } else {

@@ -1,0 +1,7 @@
+.ending { display: grid; gap: 0.6rem }
+.ending p { margin: 0 }
+.verdict { font-size: 1.6rem; font-weight: 700; letter-spacing: -0.02em }
+.won { border-color: var(--primary); background: radial-gradient(circle at 100% 0, #f2b93b40, var(--card) 70%) }
+.won .verdict { color: var(--primary-text) }
+
+.trail polyline { fill: none; stroke: var(--seat); stroke-width: 2; stroke-linecap: round; stroke-linejoin: round; opacity: 0.85 }

@@ -1,0 +1,89 @@
+// How a game ended, and the answer to its puzzle.
+import fields
+import extra/data_table
+import ../../share/setup { mirror_name }
+import ../../share/sky { Cell }
+import ../../src/games { ShownGame }
+import ../../src/puzzle { Outcome, Progress, Reveal, RevealedMirror }
+import ./pictures { cell_name }
+import ./sky_chart { x_of, y_of }
+import ./telescope { MirrorChip, MirrorTag }
+
+pub table outcome_title(outcome: Outcome) -> Str {
+  :under_way     => "Under way"
+  :aligned       => "In focus"
+  :out_of_rounds => "Out of rounds"
+  :called_off    => "Ended early"
+}
+
+pub view EndingCard(game: ShownGame, progress: Progress, answer: Reveal) {
+  live played = answer.nudges.size.with_noun("round", "rounds")
+  live centered = progress.pictures[answer.nudges.size].count_at(sky.center)
+
+  <div class="card ending" class.won={progress.outcome is :aligned}>
+    <p class="verdict" role="status">{outcome_title(progress.outcome)}</p>
+    <p>
+      if progress.outcome is :aligned {
+        "You gathered every spot into one star in {@played}."
+      } else {
+        "After {@played}, you had {@centered} of {game.mirror_count} at the center."
+      }
+      " A crew that knew the answer would have needed {answer.fewest_rounds}."
+    </p>
+  </div>
+}
+
+data AnswerRow { mirror: Int, player: Text, mounting: Text, start: Text, finish: Text }
+AnswerRow is fields.Fields
+
+pub view AnswerTable(game: ShownGame, answer: Reveal) {
+  live columns = [
+    data_table.column("mirror", "Mirror"),
+    data_table.column("player", "Player"),
+    data_table.column("mounting", "Mounted"),
+    data_table.column("start", "Started at", sortable: false),
+    data_table.column("finish", "Ended at", sortable: false),
+  ]
+  live rows = answer.mirrors.map(shown => AnswerRow {
+    mirror: shown.mirror,
+    player: game.crew[shown.seat].name,
+    mounting: if shown.is_backward { "Backward" } else { "Normally" },
+    start: cell_name(shown.path[0]),
+    finish: cell_name(shown.path[answer.nudges.size]),
+  })
+
+  live answers = data_table.table(@rows, row => mirror_name(row.mirror), @columns)
+
+  <h2>"Whose spot was whose"</h2>
+  <data_table.Table table={@answers} label="Whose spot was whose" cards={false}>
+    view cell(row, field) {
+      if field == "mirror" {
+        <MirrorChip mirror={row.mirror} seat={answer.mirrors[row.mirror].seat}/>
+      } else {
+        "{@answers.cell_text(row, field)}"
+      }
+    }
+  </data_table.Table>
+}
+
+// Draws the way that each spot had come by the end of `round`, and marks where it started.
+pub view Trails(answer: Reveal, round: Int) {
+  <g>
+    for shown in answer.mirrors {
+      // Each trail is moved a little off the grid's line, so that those which share one all show.
+      shift = shown.mirror % 5 * 2 - 4
+      <g class="trail seat-{shown.seat}" transform="translate({shift} {shift})">
+        <polyline points={points(shown.path[..round + 1])}/>
+      </g>
+    }
+  </g>
+  for shown in answer.mirrors {
+    start = shown.path[0]
+    place = answer.mirrors[..shown.mirror].count(other => other.path[0] == start)
+    <g class="origin" transform="translate({x_of(start)} {y_of(start)})">
+      <MirrorTag mirror={shown.mirror} seat={shown.seat} place={place}/>
+    </g>
+  }
+}
+
+fn points(path: [Cell]) -> Text { path.map(cell => "{x_of(cell)},{y_of(cell)}").join(" ") }
