@@ -74,6 +74,12 @@ pub fn started_puzzle(db: State, seated: Player) -> Puzzle {
   puzzle_of(db, seated) else fail calls.invalid("This game hasn't started yet.")
 }
 
+// This is the one fact about a puzzle that someone with only the game's code may learn.
+pub fn is_over(db: State, game_id: Str) -> Bool {
+  stored = db.puzzles.get(game_id) else return false
+  stored.read(private_rows.read_as(game_id)) is some(dealt) and dealt.outcome() is not :under_way
+}
+
 pub fn stage_of(db: State, seated: Player) -> Stage {
   dealt = puzzle_of(db, seated) else return :before
   if dealt.outcome() is :under_way { :round(dealt.next_round()) } else { :after }

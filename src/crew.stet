@@ -4,6 +4,7 @@ import server/backend { After, Tx, User }
 import ./access
 import ./account
 import ./codes
+import ./game { Game }
 import ./state { State }
 
 // All that a code shows to someone who hasn't joined.
@@ -23,24 +24,38 @@ export query invitation(user: User, db: State, code: Text) -> Invitation {
     name: game.name,
     host: account.name_of(db, game.host_id),
     crew: game.player_ids().map(player_id => account.name_of(db, player_id)),
-    refusal: game.refusal_to_seat(user.id),
+    refusal: refusal_to_seat(db, user, id, game),
     joined_id: if game.has_player(user.id) { id } else { none },
   }
 }
 
+const game_over = "This game is over."
+
+fn refusal_to_seat(db: State, user: User, id: Str, game: Game) -> Text? {
+  if access.is_over(db, id) and not game.has_player(user.id) { return game_over }
+  game.refusal_to_seat(user.id)
+}
+
+fn check_unfinished(db: State, id: Str) {
+  if access.is_over(db, id) { fail calls.invalid(game_over) }
+}
+
 // Returns the game's id. Joining twice does no harm.
 export mutation join(user: User, edit db: State, code: Text) -> Text {
-  (id, found) = access.game_with_code(db, code)
-  if found.refusal_to_seat(user.id) is some(reason) { fail calls.invalid(reason) }
-  var game = copy found
+  (id, game) = access.game_with_code(db, code)
+  take_seat(edit db, user, id, game)
+  id
+}
+
+pub fn take_seat(edit db: State, user: User, id: Str, take game: Game) {
+  if refusal_to_seat(db, user, id, game) is some(reason) { fail calls.invalid(reason) }
   game.add_player(user.id)
   db.games.put(id, game)
-  id
 }
 
 export mutation leave(user: User, edit db: State, id: Text) {
   var game = copy access.guest(db, user, id).game
-  if game.has_started { fail calls.invalid("This game has already started.") }
+  check_unfinished(db, id)
   game.remove_player(user.id)
   db.games.put(id, game)
 }
@@ -54,7 +69,8 @@ data Removal { id: Text, player_id: Text, new_code: Text }
 
 Removal is backend.Change {
   fn save(self, user: User, edit db: State, edit _tx: Tx) {
-    var game = copy access.lobby_host(db, user, @id).game
+    var game = copy access.host(db, user, @id).game
+    check_unfinished(db, @id)
     if @player_id == game.host_id { fail calls.invalid("The host can't be removed.") }
     if not game.has_player(@player_id) { fail calls.invalid("That player has already left.") }
     game.remove_player(@player_id)

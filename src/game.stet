@@ -1,7 +1,8 @@
 // The part of a game that its whole crew may see.
 import ../share/setup { Difficulty, GameName, MirrorCount, max_players }
 
-pub data Seat { player_id: Text?, mirror_count: MirrorCount = 2 }
+// Once a game has started its seats stay, and one that's left is open for a substitute.
+pub data Seat { player_id: Text?, mirror_count: MirrorCount = 2, former_ids: List<Text> = [] }
 
 pub data Game {
   name: GameName,
@@ -31,18 +32,45 @@ pub fn Game.mirrors_of(self, seat: Int) -> List<Int> {
 
 // Returns why this person can't have a seat, or none if they can or already do.
 pub fn Game.refusal_to_seat(self, user_id: Str) -> Text? {
-  if @has_player(user_id) { return none }
-  if @has_started { return "This game has already started." }
+  if @has_player(user_id) or @open_seat_for(user_id) is not none { return none }
+  if @former_seat_of(user_id) is not none { return "Someone else has your seat now." }
+  if @has_started {
+    return "This game has already started, and every seat is taken."
+  }
+
   if @seats.size < max_players { return none }
   "This game is full. It has room for {max_players} players."
 }
 
+// Someone who has had a seat can't take another, where they'd learn a second player's nudges.
+fn Game.open_seat_for(self, user_id: Str) -> Int? {
+  own = @former_seat_of(user_id) else return @seats.find_where(seat => seat.player_id is none)
+  if @seats[own].player_id is none { own } else { none }
+}
+
+fn Game.former_seat_of(self, user_id: Str) -> Int? {
+  @seats.find_where(seat => seat.former_ids.has(user_id))
+}
+
 pub fn Game.add_player(edit self, user_id: Str) {
-  if not @has_player(user_id) { @seats.push(Seat { player_id: user_id }) }
+  if @has_player(user_id) { return }
+  if @open_seat_for(user_id) is some(seat) {
+    @seats[seat].player_id = user_id
+  } else {
+    @seats.push(Seat { player_id: user_id })
+  }
 }
 
 pub fn Game.remove_player(edit self, user_id: Str) {
-  @seats.retain(seat => seat.player_id != user_id)
+  index = @seat_of(user_id) else return
+  if not @has_started {
+    _ = @seats.remove(index)
+    return
+  }
+
+  edit seat = @seats[index]
+  seat.player_id = none
+  if not seat.former_ids.has(user_id) { seat.former_ids.push(user_id) }
 }
 
 // Whether nothing differs but this person's coming or going.

@@ -21,6 +21,7 @@ import ./state { database }
 // only a notebook's owner can look inside that.
 claim never uses private_rows.read_as except [
   access.puzzle_of,
+  access.is_over,
   access.messages,
   access.notebook,
   state.State.rules,

@@ -25,12 +25,6 @@ h1 { flex: 1 1 10rem; margin: 0; font-size: 1.4rem; overflow-wrap: anywhere }
 
 .answer { grid-column: 1 / -1; display: grid; gap: 0.6rem }
 
-.heading { display: flex; justify-content: space-between; align-items: center }
-.crew { display: grid; gap: 0.5rem; margin: 0.6rem 0 0; padding: 0; list-style: none }
-.crew li { display: flex; gap: 0.5rem; align-items: center }
-.crew b { flex: 1; min-width: 0; overflow: hidden; font-weight: 500; text-overflow: ellipsis; white-space: nowrap }
-.crew .status { width: 4.6rem; font-size: 0.8rem }
-
 /* The picture is as large as it can be while it and its timeline fit in the window. */
 @media (min-width: 48rem) {
   .board { grid-template-columns: minmax(0, max(24rem, 100dvh - 15rem)) 19rem }

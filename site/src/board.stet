@@ -4,7 +4,7 @@ import ../../src/games { ShownGame }
 import ../../src/guesses
 import ../../src/notes { ShownNotebook }
 import ../../src/puzzle { Progress }
-import ./crew_controls { EndButton }
+import ./crew_card { CrewCard }
 import ./ending { AnswerTable, EndingCard, Trails }
 import ./guess_card { GuessCard, Tags }
 import ./notes_card { NotesCard }
@@ -12,7 +12,6 @@ import ./nudge_card { NudgeCard }
 import ./pictures { grid_radius }
 import ./sky_chart { SkyChart }
 import ./talk_card { TalkCard }
-import ./telescope { MirrorChips }
 import ./timeline { Timeline }
 
 pub view Board(game: ShownGame, progress: Progress, notebook: ShownNotebook) {
@@ -118,28 +117,4 @@ view Score(game: ShownGame, progress: Progress) {
     <div><dt>"Centered"</dt><dd>"{@centered} of {game.mirror_count}"</dd></div>
     <div><dt>"Backward"</dt><dd>"{game.backward_count} of {game.mirror_count}"</dd></div>
   </dl>
-}
-
-view CrewCard(game: ShownGame, progress: Progress) {
-  <div class="card">
-    <div class="heading">
-      <h2>"Crew"</h2>
-      if progress.outcome is :under_way and game.is_host { <EndButton game={game}/> }
-    </div>
-    <ul class="crew" aria-label="Crew" tabindex="-1">
-      for mate in game.crew {
-        <li>
-          <b>{mate.name}</b>
-          <MirrorChips mate={mate}/>
-          if progress.outcome is :under_way {
-            if progress.has_chosen[mate.seat] {
-              <span class="status success">"Ready"</span>
-            } else {
-              <span class="status">"Thinking"</span>
-            }
-          }
-        </li>
-      }
-    </ul>
-  </div>
 }

@@ -46,13 +46,24 @@ pub view LeaveButton(game: ShownGame) {
   action leave(id: Text) {
     skip if running
 
-    if await dialog.confirm("Leave this game?", accept: "Leave", is_destructive: true) {
+    detail = if game.progress is none {
+      ""
+    } else {
+      "The crew will have to wait until someone takes your seat."
+    }
+
+    if await dialog.confirm(
+      "Leave this game?",
+      detail: detail,
+      accept: "Leave",
+      is_destructive: true,
+    ) {
       await Server.crew.leave(id)
       router.replace("/")
     }
   }
 
-  <button class="ghost" on.click={leave(game.id)}>"Leave game"</button>
+  <button class="ghost small" on.click={leave(game.id)}>"Leave game"</button>
 }
 
 pub view EndButton(game: ShownGame) {

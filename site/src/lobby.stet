@@ -116,5 +116,5 @@ view CancelButton(game: ShownGame) {
     }
   }
 
-  <button class="ghost" on.click={cancel(game.id)}>"Delete game"</button>
+  <button class="ghost small" on.click={cancel(game.id)}>"Delete game"</button>
 }

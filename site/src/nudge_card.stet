@@ -68,7 +68,8 @@ pub view NudgeCard(
 }
 
 fn awaited(game: ShownGame, progress: Progress) -> Text {
-  locale.list(game.crew.filter(mate => not progress.has_chosen[mate.seat]).map(mate => mate.name))
+  undecided = game.crew.filter(mate => not progress.has_chosen[mate.seat])
+  locale.list(undecided.map(mate => if mate.id is none { "a substitute" } else { mate.name }))
 }
 
 table arrow(direction: Direction) -> icons.Drawing {

@@ -1,0 +1,9 @@
+.crew-card { display: grid; gap: 0.5rem }
+.heading { display: flex; justify-content: space-between; align-items: center }
+p { margin: 0 }
+
+.crew { display: grid; grid-template-columns: minmax(0, 1fr); margin: 0; padding: 0; list-style: none }
+.crew li { display: flex; gap: 0.4rem; align-items: center; min-height: 1.9rem }
+.crew b { flex: 1; min-width: 0; overflow: hidden; font-weight: 500; text-overflow: ellipsis; white-space: nowrap }
+.status { flex: none; width: 4.2rem; font-size: 0.8rem }
+.remove { flex: none; width: 1.5rem }

@@ -1,0 +1,44 @@
+// Who holds which mirrors in a game that has started, and who has chosen.
+import ../../src/games { Crewmate, ShownGame }
+import ../../src/puzzle { Progress }
+import ./crew_controls { EndButton, Invite, LeaveButton, RemoveButton }
+import ./telescope { MirrorChips }
+
+pub view CrewCard(game: ShownGame, progress: Progress) {
+  live is_under_way = progress.outcome is :under_way
+
+  <div class="card crew-card">
+    <div class="heading">
+      <h2>"Crew"</h2>
+      if @is_under_way {
+        if game.is_host { <EndButton game={game}/> } else { <LeaveButton game={game}/> }
+      }
+    </div>
+    <ul class="crew" aria-label="Crew" tabindex="-1">
+      for mate in game.crew {
+        <li>
+          <b class.muted={mate.id is none}>{mate.name}</b>
+          <MirrorChips mate={mate}/>
+          if @is_under_way {
+            <Readiness game={game} mate={mate} has_chosen={progress.has_chosen[mate.seat]}/>
+          }
+        </li>
+      }
+    </ul>
+    if @is_under_way and game.crew.any(mate => mate.id is none) {
+      <p class="muted">"Invite someone to take the open seat, and its mirrors."</p>
+      <Invite code={game.code}/>
+    }
+  </div>
+}
+
+view Readiness(game: ShownGame, mate: Crewmate, has_chosen: Bool) {
+  <span class="status" class.success={has_chosen}>
+    if has_chosen { "Ready" } else if mate.id is none { "Empty" } else { "Thinking" }
+  </span>
+  if game.is_host {
+    <span class="remove">
+      if mate.id is not none and not mate.is_host { <RemoveButton game={game} mate={mate}/> }
+    </span>
+  }
+}
