@@ -5,10 +5,17 @@ import ./access { Player }
 import ./account
 import ./codes
 import ./game { Game, Seat }
-import ./puzzle { Progress }
+import ./puzzle { Progress, Standing }
 import ./state { State }
 
-pub data ListedGame { key id: Text, name: Text, created: Moment, crew: List<Text> }
+pub data ListedGame {
+  key id: Text,
+  name: Text,
+  created: Moment,
+  difficulty: Difficulty,
+  crew: List<Text>,
+  standing: Standing?,  // none until the game starts
+}
 
 export query mine(user: User, db: State) -> List<ListedGame> {
   access.seats_of(db, user).map(player => listed(db, player))
@@ -19,7 +26,9 @@ fn listed(db: State, player: Player) -> ListedGame {
     id: player.game_id,
     name: player.game.name,
     created: player.game.created,
+    difficulty: player.game.difficulty,
     crew: player.game.player_ids().map(id => account.name_of(db, id)),
+    standing: access.puzzle_of(db, player)?.standing(player.seat),
   }
 }
 

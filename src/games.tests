@@ -1,7 +1,10 @@
 import test_tabs { css }
 import server/scenarios { anonymous, kill, start }
 import ./account { joined }
+import ./crew { gather }
+import ./lobby { begin }
 import ./main { play }
+import ./nudges { game_for_two }
 
 test "a game is made once, even if it's sent again after the server is killed" with scenarios {
   play(() => {
@@ -28,5 +31,31 @@ test "the first screen lists only my games, with the newest first" with scenario
     }
 
     expect tab.texts(css(".game-card h3")) == ["Lyra", "Orion"]
+  })
+}
+
+test "the first screen says where each game stands, and logs the finished ones"
+    with scenarios, test_tabs {
+  play(() => {
+    (ann, bo, orion) = game_for_two()
+    (lyra, draco) = (gather("Lyra", ann, [copy bo]), gather("Draco", ann, [copy bo]))
+    _ = gather("Vela", bo, [copy ann])
+    for id in [copy lyra, copy draco] {
+      begin(ann, id)
+      ann.send(Server.nudges.choose(id, 1, 0, :up))
+      bo.send(Server.nudges.choose(id, 1, 2, :up))
+    }
+
+    ann.send(Server.nudges.choose(orion, 1, 0, :up))
+    bo.send(Server.nudges.choose(lyra, 2, 2, :up))
+    ann.send(Server.nudges.call_off(draco))
+
+    tab = ann.open_tab("/")
+    expect tab.texts(css(".game-card h3")) == ["Vela", "Lyra", "Orion"]
+    expect tab.texts(css(".game-card .badge"))
+      == ["Gathering the crew", "Your move", "Waiting for the crew"]
+    expect tab.texts(css(".game-card small"))[1..] == ["Round 2 of 14", "Round 1 of 14"]
+    expect tab.texts(css("tbody tr")) == ["Draco Ended early 1 First light ann, bo Mar 1, 2027"]
+    expect tab.is_visible("0 won of 1")
   })
 }

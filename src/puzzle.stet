@@ -204,3 +204,15 @@ pub fn Puzzle.progress(self, seat: Int) -> Progress {
     answer: if outcome is :under_way { none } else { @answer() },
   }
 }
+
+// Enough for a list of games.
+pub data Standing { outcome: Outcome, rounds_played: Int, round_limit: Int, has_chosen: Bool }
+
+pub fn Puzzle.standing(self, seat: Int) -> Standing {
+  Standing {
+    outcome: @outcome(),
+    rounds_played: @rounds.size,
+    round_limit: @round_limit,
+    has_chosen: @choices[seat] is not none,
+  }
+}

@@ -58,6 +58,9 @@ test "a crew that gathers every spot wins, and is shown the answer" with scenari
         and points.ends_with(" 0,0")
     }
 
+    tab.visit("/")
+    expect tab.is_visible("1 won of 1")
+
     expect ann.send(Server.nudges.choose(id, rounds + 1, 0, :up)) fails e
       and e.message == "This game is over."
     expect ann.send(Server.nudges.call_off(id)) fails e and e.message == "This game is over."
