@@ -58,6 +58,11 @@ pub fn game_with_code(db: State, typed: Str) -> (Text, Game) {
     else fail calls.not_found("No game has that code. Check it, or ask the host for a new one.")
 }
 
+// The game that follows the player's own, if someone has asked to play again.
+pub fn rematch(db: State, seated: Player) -> (Text, Game)? {
+  db.games.find(it => it.rematch_of, seated.game_id)
+}
+
 // The user's seats in all of their games, with the newest first.
 pub fn seats_of(db: State, user: User) -> List<Player> {
   game_ids = db.games.all_with_key(it => it.player, user.id).reversed().keys()

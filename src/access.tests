@@ -7,6 +7,7 @@ import ./guesses { tag_a_spot }
 import ./lobby { begin }
 import ./main { play }
 import ./people { invited }
+import ./rematch
 import ./talk
 import ./notes
 import ./nudges { game_for_two }
@@ -86,7 +87,11 @@ fn set_up_users(name: Str) -> Customer {
   tag_a_spot(user, started)
   user.send(Server.notes.add(started, "{name}'s note"))
   user.send(Server.talk.say(started, "{name}'s message"))
-  _ = gather("{name}'s next game", user, [copy friend, copy leaver])
+  finished = gather("{name}'s other game", user, [copy friend, copy leaver])
+  begin(user, finished)
+  user.send(Server.nudges.call_off(finished))
+  for player in [copy user, copy friend] { _ = player.send(Server.rematch.play_again(finished)) }
+  _ = user.send(Server.notes.mine(started))
   Customer {
     people: [user, friend],
     staff: [copy admin, copy clerk],  // They may see every user's data.

@@ -60,7 +60,6 @@ export mutation leave(user: User, edit db: State, id: Text) {
   db.games.put(id, game)
 }
 
-// The game gets a new code, so that whoever is removed can't walk back in.
 export mutation remove(_user: User, id: Text, player_id: Text) -> After<Removal, ()> {
   After(Removal { id, player_id, new_code: codes.draw() })
 }
@@ -73,8 +72,7 @@ Removal is backend.Change {
     check_unfinished(db, @id)
     if @player_id == game.host_id { fail calls.invalid("The host can't be removed.") }
     if not game.has_player(@player_id) { fail calls.invalid("That player has already left.") }
-    game.remove_player(@player_id)
-    game.code = @new_code
+    game.turn_out(@player_id, @new_code)
     db.games.put(@id, game)
   }
 }

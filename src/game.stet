@@ -4,6 +4,9 @@ import ../share/setup { Difficulty, GameName, MirrorCount, max_players }
 // Once a game has started its seats stay, and one that's left is open for a substitute.
 pub data Seat { player_id: Text?, mirror_count: MirrorCount = 2, former_ids: List<Text> = [] }
 
+// The crew of the earlier game may join a rematch without its code.
+pub data Rematch { earlier_id: Text, invited_ids: List<Text> }
+
 pub data Game {
   name: GameName,
   code: Text,
@@ -12,6 +15,7 @@ pub data Game {
   seats: List<Seat>,
   difficulty: Difficulty = :gentle,
   has_started: Bool = false,
+  rematch: Rematch? = none,
 } where 1 <= seats.size <= max_players
 
 pub fn Game.seat_of(self, user_id: Str) -> Int? {
@@ -71,6 +75,17 @@ pub fn Game.remove_player(edit self, user_id: Str) {
   edit seat = @seats[index]
   seat.player_id = none
   if not seat.former_ids.has(user_id) { seat.former_ids.push(user_id) }
+}
+
+pub fn Game.invites(self, user_id: Str) -> Bool {
+  @has_player(user_id) or @rematch?.invited_ids.has(user_id) == true
+}
+
+// Removes a player, and closes the ways by which they could walk back in.
+pub fn Game.turn_out(edit self, user_id: Str, new_code: Str) {
+  @remove_player(user_id)
+  @code = new_code
+  if edit @rematch is some(rematch) { rematch.invited_ids.retain(id => id != user_id) }
 }
 
 // Whether nothing differs but this person's coming or going.

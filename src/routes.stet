@@ -10,6 +10,7 @@ import ./lobby
 import ./people
 import ./notes
 import ./nudges
+import ./rematch
 import ./reset
 import ./state { database }
 import ./talk
@@ -31,6 +32,7 @@ pub fn add(edit router: backend.Router) {
   people.add_routes(edit router)
   notes.add_routes(edit router)
   nudges.add_routes(edit router)
+  rematch.add_routes(edit router)
   reset.add_routes(edit router)
   talk.add_routes(edit router)
   backend.add_sign_out(edit router, database)

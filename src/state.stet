@@ -25,11 +25,16 @@ pub fn Notebook.guess_about(self, mirror: Int) -> Guess {
   @guesses.first_where(guessed => guessed.mirror == mirror) else Guess { mirror }
 }
 
-pub data GameIndexes { player: store.Index<Text>, code: store.Index<Text> }
+pub data GameIndexes {
+  player: store.Index<Text>,
+  code: store.Index<Text>,
+  rematch_of: store.Index<Text>,
+}
 
 pub GameIndexes is store.Indexes<Text, Game> {
   fn add_keys(edit self, _id: Text, saved: Game) {
     @code.add_unique(saved.code)
+    if saved.rematch is some(rematch) { @rematch_of.add_unique(rematch.earlier_id) }
     for player_id in saved.player_ids() { @player.add(player_id) }
   }
 }

@@ -1,10 +1,12 @@
 // How a game ended, and the answer to its puzzle.
 import fields
+import router
 import extra/data_table
 import ../../share/setup { mirror_name }
 import ../../share/sky { Cell }
 import ../../src/games { ShownGame }
 import ../../src/puzzle { Outcome, Progress, Reveal, RevealedMirror }
+import ../../src/rematch
 import ./pictures { cell_name }
 import ./sky_chart { x_of, y_of }
 import ./telescope { MirrorChip, MirrorTag }
@@ -30,6 +32,15 @@ pub view EndingCard(game: ShownGame, progress: Progress, answer: Reveal) {
       }
       " A crew that knew the answer would have needed {answer.fewest_rounds}."
     </p>
+    <button
+      class="primary"
+      on.click={
+        id = await Server.rematch.play_again(game.id)
+        router.push("/games/{id}")
+      }
+    >
+      if game.rematch_host is some(name) { "Join {name}'s rematch" } else { "Play again" }
+    </button>
   </div>
 }
 

@@ -1,0 +1,48 @@
+import tasks
+import test_tabs { wait }
+import server/scenarios
+import ./crew { id_in_seat, names_in }
+import ./main { play }
+import ./nudges { game_for_two }
+
+test "one player starts a rematch, and another joins it from the old game"
+    with scenarios, test_tabs {
+  play(() => {
+    (ann, bo, id) = game_for_two()
+    expect bo.send(Server.rematch.play_again(id)) fails e
+      and e.message == "This game isn't over yet."
+    ann.send(Server.nudges.call_off(id))
+
+    (anns, bos) = (ann.open_tab("/games/{id}"), bo.open_tab("/games/{id}"))
+    bos.click("Play again")
+    wait(1s)
+    anns.click("Join bo's rematch")
+    expect anns.address() == bos.address() and anns.address() != "/games/{id}"
+    expect anns.is_visible("You're in. Waiting for bo to start the game.")
+  })
+}
+
+test "two players who ask for a rematch at once end up in the same game" with scenarios {
+  play(() => {
+    (ann, bo, id) = game_for_two()
+    ann.send(Server.nudges.call_off(id))
+    simulate(only: [], () => {
+      (anns, bos) = tasks.all(
+        () => ann.send(Server.rematch.play_again(id)),
+        () => bo.send(Server.rematch.play_again(id)),
+      )
+      expect anns == bos and names_in(ann, anns).sorted() == ["ann", "bo"]
+    })
+  })
+}
+
+test "someone who is removed from a rematch can't come back through the old game" with scenarios {
+  play(() => {
+    (ann, bo, id) = game_for_two()
+    ann.send(Server.nudges.call_off(id))
+    next = ann.send(Server.rematch.play_again(id))
+    _ = bo.send(Server.rematch.play_again(id))
+    ann.send(Server.crew.remove(next, id_in_seat(ann, next, 1)))
+    expect bo.send(Server.rematch.play_again(id)) fails e and e.kind is :forbidden
+  })
+}
