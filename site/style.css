@@ -15,6 +15,7 @@
   --starlight: #fff3d1;
   --dimmer: #9aa7d6;
   --brighter: #5eead4;
+  --hexagon: polygon(25% 0, 75% 0, 100% 50%, 75% 100%, 25% 100%, 0 50%);
 }
 
 /* Each seat's mirrors have a color. Spots of light never do, until the game is over. */

@@ -4,6 +4,7 @@ import router
 import widgets/relative_time { RelativeTime }
 import ../../src/crew
 import ../../src/games { ListedGame }
+import ./how_to_play { Basics }
 import ./layout { Field, Shell }
 import ./past_games { PastGames }
 
@@ -15,6 +16,7 @@ view HomeScreen() at "/" in Shell {
   <title>"Which Spot Is Mine"</title>
   <main class="flow">
     <h1>"Your observatory"</h1>
+    if @my_games.is_empty() { <Basics/> }
     <div class="columns"><HostForm/><JoinForm/></div>
     <h2>"Under way"</h2>
     if @current.is_empty() { <p class="empty">"You have no games under way."</p> }

@@ -12,7 +12,7 @@ circle { fill: var(--starlight); filter: drop-shadow(0 0 8px var(--starlight)) }
   flex: none;
   width: 1.85em;
   height: 1.6em;
-  clip-path: polygon(25% 0, 75% 0, 100% 50%, 75% 100%, 25% 100%, 0 50%);
+  clip-path: var(--hexagon);
   background: var(--seat);
   color: var(--night);
   font-size: 0.9em;

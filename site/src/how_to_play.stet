@@ -1,0 +1,60 @@
+// The rules, for someone who has never played.
+import icons { Icon }
+import widgets/dialog
+
+pub view Basics() {
+  <ol class="basics">
+    <li>
+      <h3>"Every mirror throws one spot"</h3>
+      <p>
+        "You hold some of the mirrors, but the spots all look alike. Spots that overlap show only how many there are."
+      </p>
+    </li>
+    <li>
+      <h3>"Everyone nudges at once"</h3>
+      <p>
+        "Each round, secretly move one of your mirrors by a step. A backward mirror sends its spot the opposite way, all game long."
+      </p>
+    </li>
+    <li>
+      <h3>"Gather them at the center"</h3>
+      <p>
+        "When everyone has chosen, there's a new picture. Talk it over, and bring every spot home before the rounds run out."
+      </p>
+    </li>
+  </ol>
+}
+
+pub view HelpButton() {
+  var is_open = false
+
+  <button class="ghost small" aria-label="How to play" on.click={@is_open = true}>
+    <Icon name={icons.circle_question_mark}/>
+    <span class="wide-only">"How to play"</span>
+  </button>
+  if @is_open {
+    <dialog.Dialog aria-label="How to play" on.close={@is_open = false}>
+      <div class="stack">
+        <h2>"How to play"</h2>
+        <Basics/>
+        <Tips/>
+        <button class="primary" on.click={@is_open = false}>"Got it"</button>
+      </div>
+    </dialog.Dialog>
+  }
+}
+
+view Tips() {
+  <h3>"Tips"</h3>
+  <ul class="tips">
+    <li>
+      "Two people who nudge along the same line are hard to tell apart. Agree on who tries what."
+    </li>
+    <li>
+      "Pick a mirror and tap a spot to tag it. The tag follows your nudges, and tells you if a picture doesn't fit your guess."
+    </li>
+    <li>
+      "Nobody may skip a round. If your spots are home early, nudge one out and back. You can always land on the same round as the others."
+    </li>
+  </ul>
+}
