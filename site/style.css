@@ -26,6 +26,9 @@
 .seat-4 { --seat: #b9a4ff }
 .seat-5 { --seat: #ff9d6b }
 
+/* A card's title, with a button at its end. */
+.heading { display: flex; justify-content: space-between; align-items: center }
+
 /* A form that's one field and its button. */
 .one-line { display: flex; flex-flow: row wrap; gap: 0.4rem; align-items: start }
 .one-line > div:first-child { flex: 1 1 0; min-width: 0 }

@@ -1,4 +1,5 @@
 // A game that has started.
+import widgets/shortcuts
 import ../../share/sky { Cell, Direction, Nudge, center }
 import ../../src/games { ShownGame }
 import ../../src/guesses
@@ -7,6 +8,7 @@ import ../../src/puzzle { Progress }
 import ./crew_card { CrewCard }
 import ./ending { AnswerTable, EndingCard, Trails }
 import ./guess_card { GuessCard, Tags }
+import ./keys { Shortcut }
 import ./notes_card { NotesCard }
 import ./nudge_card { NudgeCard }
 import ./pictures { grid_radius }
@@ -18,6 +20,8 @@ pub view Board(game: ShownGame, progress: Progress, notebook: ShownNotebook) {
   var mirror = progress.my_choice?.mirror else game.crew[game.my_seat].mirrors[0]
   var direction: Direction? = none
   var looking_back_at: Int? = none
+  var listener = shortcuts.Listener()
+  live commands = keys.commands(game.crew[game.my_seat].mirrors)
   live latest = progress.pictures.size - 1
   live shown = @looking_back_at else @latest
   live planned = if @direction is some(way) and progress.my_choice is none {
@@ -42,10 +46,24 @@ pub view Board(game: ShownGame, progress: Progress, notebook: ShownNotebook) {
     }
   }
 
+  fn run(shortcut: Shortcut) {
+    match shortcut {
+      :pick(own) => @mirror = own
+      :look(rounds) => @looking_back_at = (@shown + rounds).clamp(0, @latest)
+      :point(way) => if @is_my_move {
+        @direction = way
+        Window.focus("lock-in")
+      }
+    }
+  }
+
   <title>
     if @is_my_move { "Your move · {game.name}" } else { {game.name} }
   </title>
-  <main class="board">
+  <main
+    class="board"
+    on.keydown={if @listener.press(event, @commands) is some(shortcut) { run(shortcut) }}
+  >
     <header>
       <h1>{game.name}</h1>
       <Score game={game} progress={progress}/>

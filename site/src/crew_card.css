@@ -1,5 +1,4 @@
 .crew-card { display: grid; gap: 0.5rem }
-.heading { display: flex; justify-content: space-between; align-items: center }
 p { margin: 0 }
 
 .crew { display: grid; grid-template-columns: minmax(0, 1fr); margin: 0; padding: 0; list-style: none }

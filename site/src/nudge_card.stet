@@ -6,6 +6,7 @@ import ../../share/sky { Direction, Nudge }
 import ../../src/games { ShownGame }
 import ../../src/nudges
 import ../../src/puzzle { Progress }
+import ./keys { KeysButton }
 import ./pictures { nudge_name }
 import ./telescope { MirrorChip }
 
@@ -20,7 +21,9 @@ pub view NudgeCard(
   live pressed = progress.my_choice?.direction else @direction
 
   <div class="card nudge-card" tabindex="-1">
-    <h2>"Your nudge"</h2>
+    <div class="heading">
+      <h2>"Your nudge"</h2><KeysButton mirrors={game.crew[game.my_seat].mirrors}/>
+    </div>
     <div class="pickers">
       <div class="own-mirrors" role="group" aria-label="Mirror">
         for own in game.crew[game.my_seat].mirrors {

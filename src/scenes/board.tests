@@ -65,3 +65,18 @@ test "a nudge whose reply is lost is played once, and not again in the next roun
     expect progress_of(ann, id).has_chosen == [false, false]
   })
 }
+
+test "a round can be played by the keyboard, but not by typing a message"
+    with scenarios, test_tabs {
+  play(() => {
+    (ann, bo, id) = game_for_two()
+    ann.send(Server.nudges.choose(id, 1, 0, :up))
+    tab = bo.open_tab("/games/{id}")
+    for key in ["2", "a", "enter"] { tab.press(key) }
+    expect tab.is_visible("You nudged D left")
+    tab.press("q")
+    expect tab.is_visible("First picture")
+    tab.press_in("Message", "w")
+    expect tab.is_visible("Pick a direction")
+  })
+}

@@ -1,0 +1,38 @@
+// The keyboard's shortcuts for playing.
+import icons { Icon }
+import widgets/menus
+import widgets/shortcuts { Command }
+import ../../share/setup { mirror_name }
+import ../../share/sky { Direction }
+
+pub type Shortcut = pick(mirror: Int) | point(Direction) | look(rounds: Int)
+
+// `mirrors` are the player's own. The arrow keys are left to scroll the page and move the slider.
+pub fn commands(mirrors: [Int]) -> List<Command<Shortcut>> {
+  var all = List<Command<Shortcut>>()
+  for i, mirror in mirrors {
+    all.push(Command { id: :pick(mirror), label: "Mirror {mirror_name(mirror)}", keys: "{i + 1}" })
+  }
+
+  all.extend([
+    Command { id: :point(:up), label: "Up", keys: "w" },
+    Command { id: :point(:left), label: "Left", keys: "a" },
+    Command { id: :point(:down), label: "Down", keys: "s" },
+    Command { id: :point(:right), label: "Right", keys: "d" },
+    Command { id: :look(-1), label: "Earlier picture", keys: "q" },
+    Command { id: :look(1), label: "Later picture", keys: "e" },
+  ])
+  all
+}
+
+pub view KeysButton(mirrors: List<Int>) {
+  <menus.Popover
+    class="ghost icon small wide-only"
+    aria-label="Keyboard shortcuts"
+    popup_label="Keyboard shortcuts"
+  >
+    view label() { <Icon name={icons.keyboard}/> }
+    <shortcuts.Sheet commands={commands(mirrors)}/>
+    <p class="muted">"After a direction, press Enter to lock it in."</p>
+  </menus.Popover>
+}
