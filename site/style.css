@@ -28,6 +28,7 @@
 
 /* A card's title, with a button at its end. */
 .heading { display: flex; justify-content: space-between; align-items: center }
+.heading .ghost { flex: none; color: var(--muted-foreground) }
 
 /* A form that's one field and its button. */
 .one-line { display: flex; flex-flow: row wrap; gap: 0.4rem; align-items: start }

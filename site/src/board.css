@@ -25,6 +25,12 @@ h1 { flex: 1 1 10rem; margin: 0; font-size: 1.4rem; overflow-wrap: anywhere }
 
 .answer { grid-column: 1 / -1; display: grid; gap: 0.6rem }
 
+/* On a phone, the crew and their talk come before one's own notes. */
+@media (max-width: 47.99rem) {
+  .controls, .company { display: contents }
+  .controls > :global(:last-child) { order: 1 }
+}
+
 /* The picture is as large as it can be while it and its timeline fit in the window. */
 @media (min-width: 48rem) {
   .board { grid-template-columns: minmax(0, max(24rem, 100dvh - 15rem)) 19rem }

@@ -6,7 +6,7 @@ import ../../src/guesses
 import ../../src/notes { ShownNotebook }
 import ../../src/puzzle { Progress }
 import ./crew_card { CrewCard }
-import ./ending { AnswerTable, EndingCard, Trails }
+import ./ending { AnswerTable, EndingCard, Starburst, Trails }
 import ./guess_card { GuessCard, Tags }
 import ./keys { Shortcut }
 import ./notes_card { NotesCard }
@@ -77,6 +77,7 @@ pub view Board(game: ShownGame, progress: Progress, notebook: ShownNotebook) {
       >
         if progress.answer is some(answer) {
           <Trails answer={answer} round={@shown}/>
+          if progress.outcome is :aligned and @shown == @latest { <Starburst/> }
         } else {
           <Tags
             my_guesses={notebook.guesses}

@@ -5,3 +5,9 @@
 .won .verdict { color: var(--primary-text) }
 
 .trail polyline { fill: none; stroke: var(--seat); stroke-width: 2; stroke-linecap: round; stroke-linejoin: round; opacity: 0.85 }
+.trail circle { fill: var(--seat) }
+
+.starburst { animation: burst 1.4s ease-out }
+.starburst path { fill: var(--starlight); opacity: 0.75 }
+@keyframes burst { from { scale: 0 } }
+@media (prefers-reduced-motion: reduce) { .starburst { animation: none } }

@@ -13,7 +13,7 @@ import ./telescope { MirrorChip, MirrorTag }
 
 pub table outcome_title(outcome: Outcome) -> Str {
   :under_way     => "Under way"
-  :aligned       => "In focus"
+  :aligned       => "You won"
   :out_of_rounds => "Out of rounds"
   :called_off    => "Ended early"
 }
@@ -44,7 +44,15 @@ pub view EndingCard(game: ShownGame, progress: Progress, answer: Reveal) {
   </div>
 }
 
-data AnswerRow { mirror: Int, player: Text, mounting: Text, start: Text, finish: Text }
+data AnswerRow {
+  mirror: Text,
+  number: Int,
+  player: Text,
+  mounting: Text,
+  start: Text,
+  finish: Text,
+}
+
 AnswerRow is fields.Fields
 
 pub view AnswerTable(game: ShownGame, answer: Reveal) {
@@ -56,20 +64,21 @@ pub view AnswerTable(game: ShownGame, answer: Reveal) {
     data_table.column("finish", "Ended at", sortable: false),
   ]
   live rows = answer.mirrors.map(shown => AnswerRow {
-    mirror: shown.mirror,
+    mirror: mirror_name(shown.mirror),
+    number: shown.mirror,
     player: game.crew[shown.seat].name,
     mounting: if shown.is_backward { "Backward" } else { "Normally" },
     start: cell_name(shown.path[0]),
     finish: cell_name(shown.path[answer.nudges.size]),
   })
 
-  live answers = data_table.table(@rows, row => mirror_name(row.mirror), @columns)
+  live answers = data_table.table(@rows, row => row.mirror, @columns)
 
   <h2>"Whose spot was whose"</h2>
   <data_table.Table table={@answers} label="Whose spot was whose" cards={false}>
     view cell(row, field) {
       if field == "mirror" {
-        <MirrorChip mirror={row.mirror} seat={answer.mirrors[row.mirror].seat}/>
+        <MirrorChip mirror={row.number} seat={answer.mirrors[row.number].seat}/>
       } else {
         "{@answers.cell_text(row, field)}"
       }
@@ -85,6 +94,7 @@ pub view Trails(answer: Reveal, round: Int) {
       shift = shown.mirror % 5 * 2 - 4
       <g class="trail seat-{shown.seat}" transform="translate({shift} {shift})">
         <polyline points={points(shown.path[..round + 1])}/>
+        <circle cx={x_of(shown.path[0])} cy={y_of(shown.path[0])} r="3.5"/>
       </g>
     }
   </g>
@@ -95,6 +105,16 @@ pub view Trails(answer: Reveal, round: Int) {
       <MirrorTag mirror={shown.mirror} seat={shown.seat} place={place}/>
     </g>
   }
+}
+
+// The one bright star that a telescope sees once it's in focus.
+pub view Starburst() {
+  <g class="starburst">
+    <circle r="90" fill="url(#glow)"/>
+    for turn in [0, 60, 120] {
+      <path d="M0 -150 L4 0 L0 150 L-4 0 Z" transform="rotate({turn})"/>
+    }
+  </g>
 }
 
 fn points(path: [Cell]) -> Text { path.map(cell => "{x_of(cell)},{y_of(cell)}").join(" ") }

@@ -6,7 +6,7 @@
   list-style: none;
 }
 
-.game-card { position: relative; display: grid; gap: 0.4rem; align-content: start; margin: 0 }
+.game-card { position: relative; display: grid; grid-template-rows: auto 1fr auto; gap: 0.5rem; margin: 0 }
 .game-card h3, .game-card p { margin: 0; overflow-wrap: anywhere }
 .game-card:hover { border-color: var(--primary) }
 

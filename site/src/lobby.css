@@ -1,6 +1,9 @@
-.lobby { display: grid; gap: 1rem; }
-.gathering { display: grid; gap: 1rem; grid-template-rows: auto 1fr }
-@media (min-width: 56rem) { .lobby { grid-template-columns: minmax(0, 3fr) minmax(0, 2.3fr) } }
+.lobby { display: grid; gap: 1rem; grid-template-columns: minmax(0, 1fr) }
+
+@media (min-width: 56rem) {
+  .lobby { grid-template: auto 1fr / minmax(0, 3fr) minmax(0, 2.3fr) }
+  .instrument { grid-row: span 2; align-self: start }
+}
 
 h1, b { overflow-wrap: anywhere }
 h2 small { font-weight: 400 }

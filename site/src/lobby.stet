@@ -23,18 +23,23 @@ pub view Lobby(game: ShownGame) {
           }
         </p>
       </hgroup>
-      if game.is_host { <CancelButton game={game}/> } else { <LeaveButton game={game}/> }
     </header>
     <div class="lobby">
-      <div class="gathering"><CrewCard game={game}/><TalkCard game_id={game.id}/></div>
+      <CrewCard game={game}/>
       <TelescopeCard game={game}/>
+      <TalkCard game_id={game.id}/>
     </div>
   </main>
 }
 
 view CrewCard(game: ShownGame) {
   <div class="card stack">
-    <h2>"Crew " <small class="muted">"{game.crew.size} of {max_players}"</small></h2>
+    <div class="heading">
+      <h2>
+        "Crew and mirrors " <small class="muted">"{game.crew.size} of {max_players} seats"</small>
+      </h2>
+      if game.is_host { <CancelButton game={game}/> } else { <LeaveButton game={game}/> }
+    </div>
     <ul class="list" aria-label="Crew" tabindex="-1">
       for mate in game.crew key mate.id else "" { <CrewRow game={game} mate={mate}/> }
     </ul>
@@ -70,7 +75,7 @@ view CrewRow(game: ShownGame, mate: Crewmate) {
 }
 
 view TelescopeCard(game: ShownGame) {
-  <div class="card stack">
+  <div class="card stack instrument">
     <Telescope crew={game.crew}/>
     if game.is_host { <DifficultyPicker game={game}/> } else { <h2>{game.difficulty.title}</h2> }
     <dl class="terms">

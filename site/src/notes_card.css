@@ -1,5 +1,6 @@
 .notes { display: flex; flex-direction: column; gap: 0.5rem }
-ul { max-height: 11rem; margin: 0; padding: 0; overflow-y: auto; list-style: none }
+/* Like the talk, the list scrolls in whatever room the picture leaves it. */
+ul { flex: 1; min-height: 7rem; contain: size; margin: 0; padding: 0; overflow-y: auto; list-style: none }
 ul:empty { display: none }
 li { display: flex; gap: 0.25rem; align-items: start }
 p { flex: 1; min-width: 0; margin: 0.2rem 0; overflow-wrap: anywhere }

@@ -18,7 +18,10 @@ pub view NudgeCard(
 ) {
   live round = progress.pictures.size
   live is_locked = progress.my_choice is not none
-  live pressed = progress.my_choice?.direction else @direction
+  live pressed = match progress.my_choice {
+    some(choice) => if choice.mirror == @mirror { some(choice.direction) } else { none }
+    none => @direction
+  }
 
   <div class="card nudge-card" tabindex="-1">
     <div class="heading">

@@ -8,7 +8,7 @@ const cell_size = 40
 pub fn x_of(cell: Cell) -> Int { cell.x * cell_size }
 pub fn y_of(cell: Cell) -> Int { -cell.y * cell_size }
 
-// Cells that differ from `previous` are ringed. The children are drawn over the spots.
+// Cells that differ from `previous` are ringed. The children are drawn under the spots.
 pub view SkyChart(
   picture: Picture,
   previous: Picture,
@@ -36,8 +36,8 @@ pub view SkyChart(
     for spot in brighter(picture, previous) key spot.cell {
       <circle class="brighter" cx={x_of(spot.cell)} cy={y_of(spot.cell)} r="14"/>
     }
-    for spot in picture.spots key spot.cell { <Light spot={spot} on.pick={on.pick(spot.cell)}/> }
     children()
+    for spot in picture.spots key spot.cell { <Light spot={spot} on.pick={on.pick(spot.cell)}/> }
   </svg>
 }
 

@@ -42,7 +42,7 @@ test "a crew that gathers every spot wins, and is shown the answer" with scenari
     wait(1s)
     expect tab.received_text().contains(`"path":`)
     expect tab.texts(css(".ending p")) == [
-      "In focus",
+      "You won",
       "You gathered every spot into one star in {rounds} rounds. A crew that knew the answer would have needed {rounds}.",
     ]
     expect tab.texts(css(".score dd")) == ["{rounds} of 14", "4 of 4", "1 of 4"]
