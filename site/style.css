@@ -3,14 +3,15 @@
 /* The gold of a telescope's mirrors. It's always night here, so index.html asks for the dark look. */
 @palette { color: #f2b93b; gray: cool }
 
+/* The light colors are for paper. */
 :root {
-  --background: #0b1023;
-  --card: #121933;
-  --popover: #161e3c;
-  --muted: #1c2547;
-  --secondary: #222c53;
-  --accent: #28335f;
-  --border: #273158;
+  --background: light-dark(#fff, #0b1023);
+  --card: light-dark(#fff, #121933);
+  --popover: light-dark(#fff, #161e3c);
+  --muted: light-dark(#f3f4f8, #1c2547);
+  --secondary: light-dark(#eef0f6, #222c53);
+  --accent: light-dark(#eef0f6, #28335f);
+  --border: light-dark(#dfe2ec, #273158);
   --night: #060917;
   --starlight: #fff3d1;
   --dimmer: #9aa7d6;

@@ -34,10 +34,10 @@ h1 { flex: 1 1 10rem; margin: 0; font-size: 1.4rem; overflow-wrap: anywhere }
 /* The picture is as large as it can be while it and its timeline fit in the window. */
 @media (min-width: 48rem) {
   .board { grid-template-columns: minmax(0, max(24rem, 100dvh - 15rem)) 19rem }
-  .company { grid-column: 1 / -1 }
+  .company { grid-column: 1 / -1; display: grid; grid-template-columns: 19rem minmax(0, 1fr) }
 }
 
 @media (min-width: 68rem) {
   .board { grid-template-columns: minmax(0, max(24rem, 100dvh - 15rem)) 19rem minmax(18rem, 20rem) }
-  .company { grid-column: auto }
+  .company { grid-column: auto; display: flex }
 }

@@ -76,8 +76,8 @@ pub view Board(game: ShownGame, progress: Progress, notebook: ShownNotebook) {
         on.pick={await tag(value)}
       >
         if progress.answer is some(answer) {
-          <Trails answer={answer} round={@shown}/>
           if progress.outcome is :aligned and @shown == @latest { <Starburst/> }
+          <Trails answer={answer} round={@shown}/>
         } else {
           <Tags
             my_guesses={notebook.guesses}

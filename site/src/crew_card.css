@@ -1,4 +1,4 @@
-.crew-card { display: grid; gap: 0.5rem }
+.crew-card { display: grid; gap: 0.5rem; align-content: start }
 p { margin: 0 }
 
 .crew { display: grid; grid-template-columns: minmax(0, 1fr); margin: 0; padding: 0; list-style: none }

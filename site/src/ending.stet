@@ -75,7 +75,7 @@ pub view AnswerTable(game: ShownGame, answer: Reveal) {
   live answers = data_table.table(@rows, row => row.mirror, @columns)
 
   <h2>"Whose spot was whose"</h2>
-  <data_table.Table table={@answers} label="Whose spot was whose" cards={false}>
+  <data_table.Table table={@answers} label="Whose spot was whose">
     view cell(row, field) {
       if field == "mirror" {
         <MirrorChip mirror={row.number} seat={answer.mirrors[row.number].seat}/>

@@ -16,7 +16,7 @@ view HomeScreen() at "/" in Shell {
   <title>"Which Spot Is Mine"</title>
   <main class="flow">
     <h1>"Your observatory"</h1>
-    if @my_games.is_empty() { <Basics/> }
+    if @my_games.is_empty() { <div><Basics/></div> }
     <div class="columns"><HostForm/><JoinForm/></div>
     <h2>"Under way"</h2>
     if @current.is_empty() { <p class="empty">"You have no games under way."</p> }

@@ -17,4 +17,5 @@
 
 h3 { margin: 0; font-size: 1rem }
 p, .tips { margin: 0.2rem 0 0; color: var(--muted-foreground) }
-.tips { margin: -0.5rem 0 0; padding-inline-start: 1.2rem }
+.tips { margin: -0.5rem 0 0; padding-inline-start: 1.2rem; white-space: normal }
+.tips li + li { margin-top: 0.4rem }

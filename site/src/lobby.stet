@@ -85,6 +85,7 @@ view TelescopeCard(game: ShownGame) {
       <div><dt>"Rounds"</dt><dd>"{game.round_limit}"</dd></div>
     </dl>
     if game.is_host {
+      // allow(unchecked-edit): the host watches friends arrive, and starts with whoever is shown.
       <button class="primary" on.click={await Server.lobby.start(Seen.of(game.lineup))}>
         if game.crew.size == 1 { "Practice alone" } else { "Start the game" }
       </button>

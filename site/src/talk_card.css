@@ -1,4 +1,4 @@
-.talk { display: flex; flex-direction: column; gap: 0.6rem; min-height: 18rem }
+.talk { display: flex; flex-direction: column; gap: 0.6rem; min-height: 15rem }
 
 /* The log takes the room that's left, and never makes its card taller. */
 .log { flex: 1 1 0; min-height: 0; overflow-y: auto; contain: size }

@@ -17,9 +17,8 @@ pub view Telescope(crew: List<Crewmate>) {
     aria-label="The telescope's mirrors"
   >
     for mirror, place in places key mirror {
-      holder = crew.first_where(mate => mate.mirrors.has(mirror))
       <g transform="translate({place.0 * 62} {place.1 * 36})">
-        if holder is some(mate) {
+        if crew.first_where(it => it.mirrors.has(mirror)) is some(mate) {
           <polygon class="held seat-{mate.seat}" points="38,0 19,33 -19,33 -38,0 -19,-33 19,-33"/>
           <text>{mirror_name(mirror)}</text>
         } else {
