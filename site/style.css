@@ -9,8 +9,8 @@
   --card: light-dark(#fff, #121933);
   --popover: light-dark(#fff, #161e3c);
   --muted: light-dark(#f3f4f8, #1c2547);
-  --secondary: light-dark(#eef0f6, #222c53);
-  --accent: light-dark(#eef0f6, #28335f);
+  --secondary: light-dark(#eef0f6, #1f284d);
+  --accent: light-dark(#eef0f6, #222c53);
   --border: light-dark(#dfe2ec, #273158);
   --night: #060917;
   --starlight: #fff3d1;

@@ -23,6 +23,14 @@ fn find_player(db: State, user_id: Str, game_id: Str) -> Player? {
 
 // A stranger is told the same whether or not the game exists.
 pub fn player(db: State, user: User, game_id: Str) -> Player {
+  claim succeeds == (db.games.row(game_id) is some(saved) and saved.has_player(user.id))
+  claim if succeeds {
+    result.user_id == user.id
+      and result.game_id == game_id
+      and db.games.row(game_id) is some(saved)
+      and saved.seats[result.seat].player_id == user.id
+  }
+
   find_player(db, user.id, game_id)
     else fail calls.not_found("You aren't in this game, or it has been canceled.")
 }
@@ -100,6 +108,10 @@ pub fn messages(db: State, seated: Player, count: Size) -> List<(Int, Message)> 
 
 // The player's own notebook for their game.
 pub fn notebook(db: State, seated: Player) -> Notebook {
+  claim if db.notebooks.row((seated.game_id, seated.user_id)) is some(row) {
+    row.owner == seated.user_id
+  }
+
   stored = db.notebooks.get((seated.game_id, seated.user_id)) else return Notebook {}
   copy stored.read(private_rows.read_as(seated.user_id))
     else panic("a notebook's key names its owner")

@@ -19,6 +19,12 @@ pub data Game {
 } where 1 <= seats.size <= max_players
 
 pub fn Game.seat_of(self, user_id: Str) -> Int? {
+  // The store's rules and the code that they judge both call this, so it has a claim of its own.
+  claim match result {
+    some(index) => 0 <= index < @seats.size and @seats[index].player_id == user_id
+    none => every seat in @seats { seat.player_id != user_id }
+  }
+
   @seats.find_where(seat => seat.player_id == user_id)
 }
 

@@ -31,7 +31,7 @@ export mutation set_difficulty(user: User, edit db: State, id: Text, difficulty:
 export mutation cancel(user: User, edit db: State, id: Text) {
   _ = access.lobby_host(db, user, id)
   db.games.remove(id)
-  for key in db.messages.all().under(id).keys() { db.messages.remove(key) }
+  _ = db.messages.remove_range(:under(id))
 }
 
 // This is refused if someone has come or gone since the host last saw the lobby.

@@ -205,6 +205,22 @@ pub fn Puzzle.progress(self, seat: Int) -> Progress {
   }
 }
 
+// Two games look the same to a player if they have the same pictures, the same people have chosen,
+// and that player's own nudges are the same. So nothing else about a deal or a choice is given
+// away.
+pub proof fn keeps_secrets(one: Puzzle, other: Puzzle, seat: Int) {
+  require one.outcome() is :under_way and other.outcome() is :under_way
+  require one.pictures() == other.pictures() and one.round_limit == other.round_limit
+  require 0 <= seat < one.choices.size and one.choices.size == other.choices.size
+  require every i, choice in one.choices { (choice is none) == (other.choices[i] is none) }
+  require one.choices[seat] == other.choices[seat]
+  require one.rounds.size == other.rounds.size
+  require every n, round in one.rounds { round.nudges[seat] == other.rounds[n].nudges[seat] }
+  claim if one.progress(seat) returns first and other.progress(seat) returns second {
+    first == second
+  }
+}
+
 // Enough for a list of games.
 pub data Standing { outcome: Outcome, rounds_played: Int, round_limit: Int, has_chosen: Bool }
 

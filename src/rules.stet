@@ -14,8 +14,11 @@ fn hosts_only_as_self(before: State, after: State, user_id: Str) -> Bool {
 
 fn seats_only_self(before: State, after: State, user_id: Str) -> Bool {
   after.games.all_changes(before.games, (_, old_game, new_game) => {
-    seated = old_game?.player_ids() else []
-    (new_game?.player_ids() else []).all(id => id == user_id or seated.has(id))
+    now = new_game else return true
+    now.seats.all(seat => {
+      id = seat.player_id else return true
+      id == user_id or (old_game is some(was) and was.seats.any(earlier => earlier.player_id == id))
+    })
   })
 }
 

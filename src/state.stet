@@ -86,36 +86,58 @@ pub State is saved_state.Stored {
     )
 
     user_id = copy tx.user_id
-    tx.guard_rule(
+    tx.guard_rule("a game's seats match its puzzle", games_fit_puzzles(before, after))
+    kept_host = tx.keeps_rule(
       "nobody hosts a game in someone else's name",
       hosts_only_as_self(before, after, user_id),
     )
-    tx.guard_rule(
+    proved require kept_host
+
+    kept_seats = tx.keeps_rule(
       "nobody is put in a game by someone else",
       seats_only_self(before, after, user_id),
     )
-    tx.guard_rule(
+    proved require kept_seats
+
+    kept_game = tx.keeps_rule(
       "only the host can change a game, apart from one's own seat",
       leaves_game_to_host(before, after, user_id),
     )
+    proved require kept_game
 
-    tx.guard_rule("a game starts with nothing played or chosen", starts_fresh(before, after))
-    tx.guard_rule("the mirrors stay as they were dealt", keeps_deals(before, after))
-    tx.guard_rule("past rounds and finished games never change", keeps_history(before, after))
-    tx.guard_rule(
+    kept_start =
+      tx.keeps_rule("a game starts with nothing played or chosen", starts_fresh(before, after))
+    proved require kept_start
+
+    kept_deal = tx.keeps_rule("the mirrors stay as they were dealt", keeps_deals(before, after))
+    proved require kept_deal
+
+    kept_history =
+      tx.keeps_rule("past rounds and finished games never change", keeps_history(before, after))
+    proved require kept_history
+
+    kept_choices = tx.keeps_rule(
       "a round is played from everyone's own choice",
       chooses_only_for_self(before, after, user_id),
     )
-    tx.guard_rule("only the host ends a game early", leaves_ending_to_host(before, after, user_id))
-    tx.guard_rule("a game's seats match its puzzle", games_fit_puzzles(before, after))
+    proved require kept_choices
 
-    tx.guard_rule(
+    kept_ending = tx.keeps_rule(
+      "only the host ends a game early",
+      leaves_ending_to_host(before, after, user_id),
+    )
+    proved require kept_ending
+
+    kept_talk = tx.keeps_rule(
       "only the crew talks, each in their own name",
       talks_only_as_self(before, after, user_id),
     )
-    tx.guard_rule(
+    proved require kept_talk
+
+    kept_notebooks = tx.keeps_rule(
       "only its owner writes in a notebook",
       writes_only_own_notebook(before, after, user_id),
     )
+    proved require kept_notebooks
   }
 }

@@ -29,6 +29,7 @@ h1 { flex: 1 1 10rem; margin: 0; font-size: 1.4rem; overflow-wrap: anywhere }
 @media (max-width: 47.99rem) {
   .controls, .company { display: contents }
   .controls > :global(:last-child) { order: 1 }
+  .answer { order: 2 }
 }
 
 /* The picture is as large as it can be while it and its timeline fit in the window. */

@@ -1,4 +1,5 @@
 .talk { display: flex; flex-direction: column; gap: 0.6rem; min-height: 15rem }
+@media (max-width: 47.99rem) { .talk { min-height: 22rem } }
 
 /* The log takes the room that's left, and never makes its card taller. */
 .log { flex: 1 1 0; min-height: 0; overflow-y: auto; contain: size }
