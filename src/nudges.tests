@@ -1,5 +1,5 @@
 import tasks
-import server/scenarios { TestClient, kill, start }
+import server/scenarios { Reply, TestClient, kill, power_loss, start }
 import ./account { joined }
 import ./crew { code_of, gather, id_in_seat }
 import ./games
@@ -17,6 +17,14 @@ pub fn game_for_two() -> (TestClient, TestClient, Text) {
   id = gather("Orion", ann, [copy bo])
   begin(ann, id)
   (ann, bo, id)
+}
+
+// Everyone nudges their first mirror up in the first round, at the same time.
+fn choose_together(crew: [TestClient], id: Str) -> List<Reply> {
+  tasks.map_index(
+    crew.size,
+    seat => crew[seat].post_call(Server.nudges.choose(id, 1, seat * 2, :up)),
+  )
 }
 
 test "the picture changes only after everyone has chosen, even across a restart" with scenarios {
@@ -70,11 +78,7 @@ test "when everyone chooses at once, exactly one round is played" with scenarios
     id = gather("Orion", crew[0], crew[1..])
     begin(crew[0], id)
     simulate(only: [], () => {
-      replies = tasks.map_index(3, seat => {
-        crew[seat].post_call(Server.nudges.choose(id, 1, seat * 2, :up))
-      })
-
-      expect replies.all(reply => reply.status() == 200)
+      expect choose_together(crew, id).all(reply => reply.status() == 200)
       for seat, player in crew {
         expect progress_of(player, id).my_nudges == [nudge(seat * 2, :up)]
       }
@@ -116,5 +120,22 @@ test "nothing is played before the start, and nothing is set up after it" with s
     expect ann.send(Server.lobby.cancel(id)) fails e and e.message == too_late
     expect joined("cy").send(Server.crew.join(code_of(ann, id))) fails e
       and e.message.starts_with("This game has already started")
+  })
+}
+
+test "whatever fails, a round is played once, from the choices that were made" with scenarios {
+  set_time_limit(5m)
+  play(() => {
+    (ann, bo, id) = game_for_two()
+    crew = [ann.with_header("idempotency-key", "a"), bo.with_header("idempotency-key", "b")]
+    simulate(() => { _ = choose_together(crew, id) })
+
+    // The calls may have been cut off, so the pages send them again with the same keys.
+    expect choose_together(crew, id).all(reply => reply.status() == 200)
+    power_loss()
+    start([])
+    expect progress_of(ann, id).my_nudges == [nudge(0, :up)]
+    expect progress_of(bo, id).my_nudges == [nudge(2, :up)]
+    expect progress_of(bo, id).has_chosen == [false, false]
   })
 }

@@ -2,7 +2,8 @@ import test_tabs { BrowserTab, css, wait }
 import server/scenarios
 import ../../share/sky { Picture }
 import ../account { joined }
-import ../crew { gather }
+import ../crew { gather, id_in_seat }
+import ../lobby
 import ../main { play }
 import ../nudges { game_for_two, progress_of }
 
@@ -47,6 +48,12 @@ test "two friends start a game and play a round" with scenarios, test_tabs {
     anns.click("Earlier picture")
     expect anns.is_visible("First picture")
     expect_drawn(anns, pictures[0])
+
+    // A new picture brings back someone who was looking at an old one.
+    ann.send(Server.nudges.choose(id, 2, 0, :up))
+    bo.send(Server.nudges.choose(id, 2, 2, :up))
+    wait(1s)
+    expect anns.is_visible("After round 2")
   })
 }
 
@@ -78,5 +85,26 @@ test "a round can be played by the keyboard, but not by typing a message"
     expect tab.is_visible("First picture")
     tab.press_in("Message", "w")
     expect tab.is_visible("Pick a direction")
+  })
+}
+
+test "a full crew's game with every mirror fits a phone" with scenarios, test_tabs {
+  play(() => {
+    crew = List.filled_by(6, n => joined("someone-with-a-long-name-{n}"))
+    id = gather("Orion", crew[0], crew[1..])
+    for seat in 0..6 {
+      crew[0].send(Server.lobby.give_mirrors(id, id_in_seat(crew[0], id, seat), 3))
+    }
+
+    crew[0].send(Server.lobby.set_difficulty(id, :fiendish))
+    tab = crew[0].open_tab("/games/{id}")
+    tab.resize(360, 740)
+    expect tab.count(css(".telescope .held")) == 18 and not tab.overflows_horizontally(css("html"))
+
+    tab.click("Start the game")
+    expect tab.texts(css(".score dd")) == ["1 of 17", "0 of 18", "9 of 18"]
+    expect tab.texts(css(".crew .mirrors"))[5] == "P Q R"
+      and not tab.overflows_horizontally(css("html"))
+    expect_drawn(tab, progress_of(crew[0], id).pictures[0])
   })
 }

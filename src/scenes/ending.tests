@@ -1,5 +1,5 @@
 import json { Json }
-import test_tabs { css, wait }
+import test_tabs { BrowserTab, css, wait }
 import server/scenarios { TestClient, stored_rows }
 import ../../share/sky { Cell, Direction, center }
 import ../main { play }
@@ -15,8 +15,21 @@ fn peek() -> List<Secret> {
   copy json.decode<SecretRow>(stored_rows("puzzles")[0].value).row.mirrors
 }
 
-// Plays the game for two as well as it can be played, and returns how many rounds that took.
-fn play_perfectly(crew: [TestClient], id: Str) -> Int {
+// Checks the drawing and the score against where the test knows each spot to be.
+fn expect_shown(tab: BrowserTab, cells: [Cell]) {
+  wait(1s)
+  expect tab.texts(css(".score dd"))[1] == "{cells.count(cell => cell == center)} of 4"
+  expect tab.count(css(".light")) == Set.of(cells).size
+  for cell in cells {
+    count = cells.count(other => other == cell)
+    light = css(".light[transform='translate({cell.x * 40} {cell.y * -40})']")
+    expect tab.texts(light) == [if count == 1 { "" } else { "{count}" }]
+  }
+}
+
+// Plays the game for two as well as it can be played, while watching `tab`, and returns how many
+// rounds that took.
+fn play_perfectly(crew: [TestClient], id: Str, tab: BrowserTab) -> Int {
   var spots = peek(), round = 0
   while spots.any(spot => spot.start != center) {
     round += 1
@@ -27,6 +40,8 @@ fn play_perfectly(crew: [TestClient], id: Str) -> Int {
       player.send(Server.nudges.choose(id, round, mirror, way))
       spot.start = spot.start.nudged(way, spot.is_backward)
     }
+
+    expect_shown(tab, spots.map(spot => spot.start))
   }
 
   round
@@ -38,8 +53,7 @@ test "a crew that gathers every spot wins, and is shown the answer" with scenari
     (tab, dealt) = (bo.open_tab("/games/{id}"), peek())
     expect not tab.received_text().contains(`"path":`)
 
-    rounds = play_perfectly([copy ann, bo], id)
-    wait(1s)
+    rounds = play_perfectly([copy ann, bo], id, tab)
     expect tab.received_text().contains(`"path":`)
     expect tab.texts(css(".ending p")) == [
       "You won",
@@ -82,6 +96,7 @@ test "a crew that runs out of rounds loses, and then sees everyone's nudges"
       and tab.has_text(css(".ending"), "After 14 rounds, you had 0 of 4")
     expect tab.is_visible("The crew nudged B up, C left")
     tab.type("Picture", "3")
+    expect tab.attribute(css(".trail:first-child polyline"), "points")?.split(' ').list().size == 4
     expect tab.is_visible("After round 3") and tab.is_visible("The crew nudged B up, C right")
   })
 }
