@@ -39,6 +39,8 @@ test "a tag follows its player's nudges, and says when the pictures disagree"
     tab.click("A is backward")
     expect tab.texts(css(".guesses p")) == ["At ({x}, {y - 1})"]
       and tab.texts(tag_at(x, y - 1)) == ["A"]
+    tab.click("Nudge right")
+    expect tab.attribute(css(".plan"), "transform") == "matrix(-1 0 0 -1 0 0)"
     tab.click("Earlier picture")
     expect tab.texts(tag_at(x, y)) == ["A"]
     tab.click("Untag A")

@@ -53,7 +53,9 @@ test "two friends start a game and play a round" with scenarios, test_tabs {
     ann.send(Server.nudges.choose(id, 2, 0, :up))
     bo.send(Server.nudges.choose(id, 2, 2, :up))
     wait(1s)
-    expect anns.is_visible("After round 2")
+    expect anns.is_visible("After round 2") and anns.is_visible("You nudged A up")
+    expect anns.texts(css(".grid text[y='-80']")) == ["2"]
+    expect anns.texts(css(".grid text[x='-80']")) == ["-2"]
   })
 }
 

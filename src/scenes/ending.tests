@@ -94,6 +94,8 @@ test "a crew that runs out of rounds loses, and then sees everyone's nudges"
     tab = ann.open_tab("/games/{id}")
     expect tab.is_visible("Out of rounds")
       and tab.has_text(css(".ending"), "After 14 rounds, you had 0 of 4")
+    steps = peek().map(secret => secret.start.x.abs() + secret.start.y.abs())
+    expect tab.has_text(css(".ending"), "needed {max(steps[0] + steps[1], steps[2] + steps[3])}.")
     expect tab.is_visible("The crew nudged B up, C left")
     tab.type("Picture", "3")
     expect tab.attribute(css(".trail:first-child polyline"), "points")?.split(' ').list().size == 4
