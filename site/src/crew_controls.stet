@@ -37,7 +37,12 @@ pub view RemoveButton(game: ShownGame, mate: Crewmate) {
     }
   }
 
-  <button class="ghost icon small" aria-label="Remove {mate.name}" on.click={await remove()}>
+  <button
+    class="ghost icon small"
+    aria-label="Remove {mate.name}"
+    data-tip="Remove from the game"
+    on.click={await remove()}
+  >
     <Icon name={icons.x}/>
   </button>
 }

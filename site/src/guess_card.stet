@@ -28,6 +28,7 @@ pub view GuessCard(game: ShownGame, progress: Progress, my_guesses: List<Guess>,
             <button
               class="ghost icon small"
               aria-label="Untag {name}"
+              data-tip="Remove the tag"
               on.click={await Server.guesses.untag(game.id, guessed.mirror)}
             >
               <Icon name={icons.x}/>

@@ -14,6 +14,7 @@ pub view Timeline(progress: Progress, shown: Int, on.show: Int) {
     <button
       class="ghost icon small"
       aria-label="Earlier picture"
+      data-tip="Earlier picture"
       disabled={shown == 0}
       on.click={on.show(shown - 1)}
     >
@@ -31,6 +32,7 @@ pub view Timeline(progress: Progress, shown: Int, on.show: Int) {
     <button
       class="ghost icon small"
       aria-label="Later picture"
+      data-tip="Later picture"
       disabled={shown == @latest}
       on.click={on.show(shown + 1)}
     >
