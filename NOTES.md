@@ -9,7 +9,7 @@
 ## Rules that must always hold
 Playing
 - I can nudge only my own mirrors, and only one of them in a round, by one step.
-- Nobody can make, change or take back my choice.
+- While I have my seat, nobody else can make, change or take back my choice.
 - The picture changes only after everyone has chosen, and then every nudge counts exactly once.
 - A nudge that I chose for one round is never played in another.
 - A mirror moves its spot the way that it's nudged, or the opposite way if it's backward, and that never changes during a game.
@@ -19,12 +19,31 @@ Playing
 
 Secrets
 - A picture shows exactly how many spots are in each cell, and nothing about whose they are.
-- Until the game is over, nobody is told which spot is whose, which mirrors are backward, or what anyone else nudged. That includes the host.
+- Until the game is over, nobody is told which spot is whose, which mirrors are backward, or what another seat nudged. That includes the host.
 - Only I can read or change my notes and guesses, even after the game.
 
 Who may do what
 - **A visitor** can read how to play, create an account and sign in.
 - **Anyone who is signed in** can host a game. With a game's code they can see its name and who is in it, and take a free seat. They see nothing else of a game that they aren't in.
-- **A player** sees the pictures, who holds which mirrors, who has chosen, their own nudges and the crew's talk. They can talk, only in their own name, and can leave.
+- **A player** sees the pictures, who holds which mirrors, who has chosen, their own nudges and the crew's talk. They can talk, only in their own name, and can leave a game that isn't over.
 - **The host** is a player, and the only one who can divide the mirrors, set the difficulty, start the game, remove a player or end the game early.
 - **Staff and admins** look after accounts. They have no more rights in a game than anyone else.
+
+## Other rules that a player would notice
+- A game has 1 to 6 players, and the host gives each of them 1 to 3 mirrors. Who holds which mirror, and how many are backward, is public.
+- Spots start at least 2 steps from the center, and may overlap. The difficulty sets the rest, and the number of rounds goes by the player with the most mirrors:
+
+  | Difficulty | Most steps out | Backward, rounded up | Rounds |
+  |-|-|-|-|
+  | First light | 3 | 1 in 4 | 6 for each mirror, and 2 more |
+  | Deep field | 4 | 1 in 3 | 6 for each mirror, and 2 more |
+  | Dark matter | 5 | 1 in 2 | 5 for each mirror, and 2 more |
+
+- Each player's spots are, in total, an even number of steps from the center, or else each player's are an odd number. That's what lets everyone arrive together.
+- A choice can be changed or taken back until the last player has chosen.
+- Removing a player gives the game a new code. The host can't leave, but can delete a game that hasn't started.
+- When a player leaves or is removed mid-game, their seat stays open for anyone with the code. A choice that was locked in stays too. The substitute gets that seat's mirrors, its nudges and the crew's talk, but not the notes.
+- Someone who has left a game in play can come back only to their own seat. A finished game's crew doesn't change.
+- Whoever first presses Play again hosts the rematch, at the same difficulty. The rest of that crew can join it without its code.
+- Messages and notes have up to 300 characters, and can't be edited. A notebook opens when the game starts and holds 200 notes, which can be deleted.
+- A tag is only a guess. It follows that player's own nudges, and is checked only against the pictures.
