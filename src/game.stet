@@ -98,6 +98,14 @@ pub fn Game.turn_out(edit self, user_id: Str, new_code: Str) {
 pub fn Game.is_same_but_for(self, earlier: Game, user_id: Str) -> Bool {
   self == Game { ..earlier, seats: @seats }
     and @seats_of_others(user_id) == earlier.seats_of_others(user_id)
+    and (not @has_started or @keeps_places_of(earlier, user_id))
+}
+
+// A seat's place in the list says which mirrors it holds.
+fn Game.keeps_places_of(self, earlier: Game, user_id: Str) -> Bool {
+  every index, seat in earlier.seats {
+    seat.player_id is none or seat.player_id == user_id or @seats.get(index) == seat
+  }
 }
 
 fn Game.seats_of_others(self, user_id: Str) -> List<Seat> {

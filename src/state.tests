@@ -61,6 +61,12 @@ test "only the host can change a game, apart from one's own seat" {
   expect not is_allowed("bo", current => current.games.remove("1"))
 }
 
+test "a player can't trade places with another once the game has started" {
+  started = Game { ..anns_game(), has_started: true }
+  traded = Game { ..started, seats: started.seats.reversed() }
+  expect not traded.is_same_but_for(started, "bo")
+}
+
 test "only the crew talks, each in their own name" {
   from_bo = Private("1", Message { author_id: "bo", stage: :before, text: "Hello" })
   from_cy = Private("1", Message { author_id: "cy", stage: :before, text: "Hello" })
