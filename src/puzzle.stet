@@ -104,6 +104,8 @@ pub fn Puzzle.outcome(self) -> Outcome {
 
   claim (result is :aligned) == is_gathered
   claim (result is :out_of_rounds) == (not is_gathered and @rounds.size == @round_limit)
+  claim (result is :called_off)
+    == (not is_gathered and @rounds.size < @round_limit and @is_called_off)
 
   if @cells_after(@rounds.size).all(cell => cell == center) { return :aligned }
   if @rounds.size >= @round_limit { return :out_of_rounds }
@@ -163,6 +165,9 @@ spec fn with_choice(puzzle: Puzzle, seat: Int, nudge: Nudge, asked: Int) -> Nudg
 
 pub fn Puzzle.take_back(edit self, seat: Int, round: Int) {
   require 0 <= seat < @choices.size
+  spec was = old self
+  claim succeeds == (was.outcome() is :under_way and round == was.rounds.size + 1)
+  claim if fails { identical(self, was) }
   claim identical(self, Puzzle { ..old self, choices: @choices })
   claim every other, choice in old @choices {
     @choices.get(other) == some(if other == seat and succeeds { none } else { choice })
@@ -173,6 +178,12 @@ pub fn Puzzle.take_back(edit self, seat: Int, round: Int) {
 }
 
 pub fn Puzzle.call_off(edit self) {
+  spec was = old self
+  claim succeeds == (was.outcome() is :under_way)
+  claim if fails { identical(self, was) }
+  claim if succeeds and @outcome() returns outcome { outcome is :called_off }
+  claim identical(self, Puzzle { ..was, is_called_off: @is_called_off })
+
   @check_open(@next_round())
   @is_called_off = true
 }
@@ -190,8 +201,15 @@ pub data Progress {
 }
 
 pub fn Puzzle.progress(self, seat: Int) -> Progress {
+  require 0 <= seat < @choices.size
   claim (result.answer is none) == (@outcome() is :under_way)
+  claim if result.answer is some(shown) { shown == @answer() }
   claim result.pictures == @pictures() and result.outcome == @outcome()
+  claim result.round_limit == @round_limit and result.my_choice == @choices[seat]
+  claim result.has_chosen.size == @choices.size
+    and every other, choice in @choices { result.has_chosen[other] == (choice is not none) }
+  claim result.my_nudges.size == @rounds.size
+    and every n, round in @rounds { result.my_nudges[n] == round.nudges[seat] }
 
   outcome = @outcome()
   Progress {
@@ -219,12 +237,20 @@ pub proof fn keeps_secrets(one: Puzzle, other: Puzzle, seat: Int) {
   claim if one.progress(seat) returns first and other.progress(seat) returns second {
     first == second
   }
+
+  claim if one.standing(seat) returns first and other.standing(seat) returns second {
+    first == second
+  }
 }
 
 // Enough for a list of games.
 pub data Standing { outcome: Outcome, rounds_played: Int, round_limit: Int, has_chosen: Bool }
 
 pub fn Puzzle.standing(self, seat: Int) -> Standing {
+  require 0 <= seat < @choices.size
+  claim result.outcome == @outcome() and result.rounds_played == @rounds.size
+  claim result.round_limit == @round_limit and result.has_chosen == (@choices[seat] is not none)
+
   Standing {
     outcome: @outcome(),
     rounds_played: @rounds.size,

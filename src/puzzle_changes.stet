@@ -37,3 +37,34 @@ pub fn Puzzle.mirror_counts(self) -> List<Int> {
 pub fn Puzzle.was_called_off_since(self, earlier: Puzzle) -> Bool {
   @is_called_off and not earlier.is_called_off
 }
+
+// So a change that keeps the deal and the past rounds can't alter a picture that was taken earlier.
+pub proof fn earlier_pictures_stay(earlier: Puzzle, later: Puzzle, n: Int) {
+  require later.has_same_deal(earlier) and later.keeps_rounds_of(earlier)
+  require 0 <= n <= earlier.rounds.size
+  claim if earlier.pictures() returns first and later.pictures() returns second {
+    second[n] == first[n]
+  }
+
+  prove every index in 0..earlier.mirrors.size {
+    if earlier.path(index) returns first and later.path(index) returns second {
+      second[n] == first[n]
+    }
+  } by {
+    earlier_cell_stays(earlier, later, index, n)
+  }
+
+  prove if earlier.cells_after(n) returns first and later.cells_after(n) returns second {
+    first == second
+  }
+}
+
+proof fn earlier_cell_stays(earlier: Puzzle, later: Puzzle, index: Int, n: Int) {
+  require later.has_same_deal(earlier) and later.keeps_rounds_of(earlier)
+  require 0 <= index < earlier.mirrors.size and 0 <= n <= earlier.rounds.size
+  claim if earlier.path(index) returns first and later.path(index) returns second {
+    second[n] == first[n]
+  }
+
+  if n > 0 { earlier_cell_stays(earlier, later, index, n - 1) }
+}

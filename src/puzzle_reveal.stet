@@ -10,6 +10,18 @@ pub data Reveal {
 }
 
 fn Puzzle.answer(self) -> Reveal {
+  // Each mirror is shown as it was dealt, with the path that its spot took.
+  claim result.mirrors.size == @mirrors.size
+  claim every index, shown in result.mirrors {
+    shown.mirror == index
+      and shown.seat == @mirrors[index].seat
+      and shown.is_backward == @mirrors[index].is_backward
+      and shown.path == @path(index)
+  }
+
+  claim result.nudges.size == @rounds.size
+    and every n, round in @rounds { result.nudges[n] == round.nudges }
+
   mirrors = List.filled_by(@mirrors.size, index => RevealedMirror {
     mirror: index,
     seat: @mirrors[index].seat,
@@ -25,5 +37,16 @@ fn Puzzle.answer(self) -> Reveal {
     mirrors,
     nudges: @rounds.map(round => round.nudges),
     fewest_rounds: steps_by_seat.max() else 0,
+  }
+}
+
+// The answer never contradicts what the crew saw. Its paths pass through just the spots that were
+// in each picture.
+pub proof fn answer_explains_pictures(played: Puzzle, seat: Int) {
+  require 0 <= seat < played.choices.size
+  claim if played.progress(seat) returns told and told.answer is some(answer) {
+    every n, picture in told.pictures {
+      picture == picture_of(answer.mirrors.map(shown => shown.path[n]))
+    }
   }
 }
