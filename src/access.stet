@@ -90,7 +90,8 @@ pub fn started_puzzle(db: State, seated: Player) -> Puzzle {
 // This is the one fact about a puzzle that someone with only the game's code may learn.
 pub fn is_over(db: State, game_id: Str) -> Bool {
   stored = db.puzzles.get(game_id) else return false
-  stored.read(private_rows.read_as(game_id)) is some(dealt) and dealt.outcome() is not :under_way
+  dealt = stored.read(private_rows.read_as(game_id)) else panic("a puzzle's key names its owner")
+  dealt.outcome() is not :under_way
 }
 
 pub fn stage_of(db: State, seated: Player) -> Stage {

@@ -1,4 +1,6 @@
 // The part of a game that its whole crew may see.
+part game_changes
+
 import ../share/setup { Difficulty, GameName, MirrorCount, max_players }
 
 // Once a game has started its seats stay, and one that's left is open for a substitute.
@@ -63,6 +65,10 @@ fn Game.former_seat_of(self, user_id: Str) -> Int? {
 }
 
 pub fn Game.add_player(edit self, user_id: Str) {
+  require @refusal_to_seat(user_id) is none
+  claim @has_player(user_id)
+  claim if (old self).has_one_seat_each() { @has_one_seat_each() }
+
   if @has_player(user_id) { return }
   if @open_seat_for(user_id) is some(seat) {
     @seats[seat].player_id = user_id
@@ -72,6 +78,8 @@ pub fn Game.add_player(edit self, user_id: Str) {
 }
 
 pub fn Game.remove_player(edit self, user_id: Str) {
+  claim if (old self).has_one_seat_each() { @has_one_seat_each() and not @has_player(user_id) }
+
   index = @seat_of(user_id) else return
   if not @has_started {
     _ = @seats.remove(index)
@@ -92,24 +100,6 @@ pub fn Game.turn_out(edit self, user_id: Str, new_code: Str) {
   @remove_player(user_id)
   @code = new_code
   if edit @rematch is some(rematch) { rematch.invited_ids.retain(id => id != user_id) }
-}
-
-// Whether nothing differs but this person's coming or going.
-pub fn Game.is_same_but_for(self, earlier: Game, user_id: Str) -> Bool {
-  self == Game { ..earlier, seats: @seats }
-    and @seats_of_others(user_id) == earlier.seats_of_others(user_id)
-    and (not @has_started or @keeps_places_of(earlier, user_id))
-}
-
-// A seat's place in the list says which mirrors it holds.
-fn Game.keeps_places_of(self, earlier: Game, user_id: Str) -> Bool {
-  every index, seat in earlier.seats {
-    seat.player_id is none or seat.player_id == user_id or @seats.get(index) == seat
-  }
-}
-
-fn Game.seats_of_others(self, user_id: Str) -> List<Seat> {
-  @seats.filter(seat => seat.player_id is some(id) and id != user_id)
 }
 
 // How far a game had got when something was written.

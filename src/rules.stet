@@ -29,6 +29,46 @@ fn leaves_game_to_host(before: State, after: State, user_id: Str) -> Bool {
   })
 }
 
+// Whether `rule` holds for each game that had started and has changed. None may be removed.
+fn all_started(before: State, after: State, rule: fn(Text, Game, Game) -> Bool) -> Bool {
+  after.games.all_changes(before.games, (id, old_game, new_game) => {
+    was = old_game else return true
+    not was.has_started or (new_game is some(now) and rule(id, was, now))
+  })
+}
+
+fn keeps_settings(before: State, after: State) -> Bool {
+  all_started(before, after, (_, was, now) => now.has_same_settings(was))
+}
+
+fn remembers_players(before: State, after: State) -> Bool {
+  all_started(before, after, (_, was, now) => now.remembers_players_of(was))
+}
+
+fn keeps_finished_games(before: State, after: State) -> Bool {
+  all_started(before, after, (id, was, now) => {
+    stored = before.puzzles.get(id) else return true
+    opened(stored).outcome() is :under_way or now == was
+  })
+}
+
+// Whether no change makes `rule` false of a game. A proof starts from any rows at all, so a game
+// that already broke the rule is let off. There's none, since the server tests them as it starts.
+fn all_stay(before: State, after: State, rule: fn(Game) -> Bool) -> Bool {
+  after.games.all_changes(before.games, (_, old_game, new_game) => {
+    now = new_game else return true
+    rule(now) or (old_game is some(was) and not rule(was))
+  })
+}
+
+fn gives_one_seat_each(before: State, after: State) -> Bool {
+  all_stay(before, after, saved => saved.has_one_seat_each())
+}
+
+fn keeps_hosts_seated(before: State, after: State) -> Bool {
+  all_stay(before, after, saved => saved.seats.any(seat => seat.player_id == saved.host_id))
+}
+
 // ## Puzzles
 
 // Whether `rule` holds for each puzzle that was there before and has changed. None may be removed.

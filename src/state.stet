@@ -128,6 +128,18 @@ pub State is saved_state.Stored {
     )
     proved require kept_ending
 
+    kept_settings =
+      tx.keeps_rule("a game's settings are fixed once it starts", keeps_settings(before, after))
+    proved require kept_settings
+
+    kept_players =
+      tx.keeps_rule("a seat remembers everyone who has had it", remembers_players(before, after))
+    proved require kept_players
+
+    kept_crew =
+      tx.keeps_rule("a finished game's crew stays as it is", keeps_finished_games(before, after))
+    proved require kept_crew
+
     kept_talk = tx.keeps_rule(
       "only the crew talks, each in their own name",
       talks_only_as_self(before, after, user_id),
@@ -139,5 +151,15 @@ pub State is saved_state.Stored {
       writes_only_own_notebook(before, after, user_id),
     )
     proved require kept_notebooks
+  }
+
+  // These run after every change too, and on all the rows when another build may have saved them.
+  fn invariants(before: State, after: State, edit checks: saved_state.Checks) {
+    kept_one_seat =
+      checks.keeps_rule("nobody has had two seats in a game", gives_one_seat_each(before, after))
+    proved require kept_one_seat
+
+    kept_host = checks.keeps_rule("the host has a seat", keeps_hosts_seated(before, after))
+    proved require kept_host
   }
 }

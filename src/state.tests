@@ -163,3 +163,87 @@ test "a game's seats match its puzzle" {
     has_started: true,
   }))
 }
+
+// ## Games that have started
+
+// Returns the rule that's broken if `user_id` edits a game of Ann's that has started with these
+// seats, or "" if none is.
+fn broken_in_play(
+  user_id: Str,
+  seats: [Seat],
+  is_over: Bool = false,
+  make_edit: fn(edit Game),
+) -> Text {
+  var saved = Game { ..anns_game(), seats, has_started: true }
+  var dealt = deal.new_puzzle(saved.mirror_counts(), saved.difficulty, deal.draw_rolls())
+  if is_over {
+    dealt.call_off() catch _ { panic("refused") }
+  }
+
+  var before = State {}
+  before.games.insert("1", saved)
+  before.puzzles.insert("1", Private("1", dealt))
+
+  var after = copy before, tx = saved_state.fake_tx(user_id, Moment.epoch(), 0)
+  make_edit(edit saved)
+  after.games.put("1", saved)
+  saved_state.run_rules(before, after, edit tx)
+  tx.broken_rule?.text() else ""
+}
+
+fn held_by(user_id: Str) -> Seat { Seat { player_id: user_id } }
+fn left_by(user_id: Str) -> Seat { Seat { player_id: none, former_ids: [user_id] } }
+
+test "not even the host can change a game's settings once it has started" {
+  seats = [held_by("ann"), held_by("bo")]
+  expect broken_in_play("ann", seats, saved => saved.turn_out("bo", "LYRA")) == ""
+
+  rule = "settings are fixed"
+  expect broken_in_play("ann", seats, saved => saved.difficulty = :fiendish).contains(rule)
+  expect broken_in_play("ann", seats, saved => saved.name = "Lyra").contains(rule)
+}
+
+test "not even the host can trade places once the game has started" {
+  seats = [held_by("ann"), held_by("bo")]
+  expect broken_in_play("ann", seats, saved => saved.seats.reverse()).contains("a seat remembers")
+  expect broken_in_play("ann", seats, saved => {
+    saved.seats = [
+      Seat { ..left_by("ann"), player_id: "bo" },
+      Seat { ..left_by("bo"), player_id: "ann" },
+    ]
+  }).contains("two seats")
+}
+
+test "someone who has left can come back only to their own seat" {
+  seats = [held_by("ann"), left_by("bo"), left_by("cy")]
+  expect broken_in_play("bo", seats, saved => saved.seats[1].player_id = "bo") == ""
+  expect broken_in_play("di", seats, saved => saved.seats[2].player_id = "di") == ""
+  expect broken_in_play(each("ann", "bo"), seats, saved => saved.seats[1].former_ids = [])
+    .contains("a seat remembers")
+  expect broken_in_play("bo", seats, saved => saved.seats[2].player_id = "bo").contains("two seats")
+}
+
+test "nobody leaves a seat without its remembering them, or holds two" {
+  seats = [held_by("ann"), held_by("bo"), left_by("cy")]
+  expect broken_in_play("bo", seats, saved => saved.seats[1] = left_by("bo")) == ""
+  expect broken_in_play("bo", seats, saved => saved.seats[1].player_id = none)
+    .contains("a seat remembers")
+  user_id = each("ann", "bo")
+  expect broken_in_play(user_id, seats, saved => saved.seats[2].player_id = user_id)
+    .contains("two seats")
+}
+
+test "the host can't leave" {
+  expect broken_in_play("ann", [held_by("ann"), held_by("bo")], saved => saved.remove_player("ann"))
+    .contains("the host has a seat")
+}
+
+test "a finished game's crew stays as it is" {
+  seats = [held_by("ann"), held_by("bo"), left_by("cy")]
+  (user_id, is_over) = (each("ann", "bo", "cy", "di"), each(false, true))
+  broken = broken_in_play(user_id, seats, is_over: is_over, saved => {
+    if user_id is "ann" | "bo" { saved.remove_player("bo") } else { saved.add_player(user_id) }
+  })
+
+  expect broken == if is_over { "a finished game's crew stays as it is" } else { "" }
+}

@@ -1,0 +1,59 @@
+// How a saved game may change. `State.rules` asks these about every change. They don't share any
+// code with the methods that make the changes, so that one slip can't be in both.
+part of game
+
+// Whether nothing differs but this person's coming or going.
+pub fn Game.is_same_but_for(self, earlier: Game, user_id: Str) -> Bool {
+  self == Game { ..earlier, seats: @seats }
+    and @seats_of_others(user_id) == earlier.seats_of_others(user_id)
+    and (not @has_started or @keeps_places_of(earlier, user_id))
+}
+
+// A seat's place in the list says which mirrors it holds.
+fn Game.keeps_places_of(self, earlier: Game, user_id: Str) -> Bool {
+  every index, seat in earlier.seats {
+    seat.player_id is none or seat.player_id == user_id or @seats.get(index) == seat
+  }
+}
+
+fn Game.seats_of_others(self, user_id: Str) -> List<Seat> {
+  @seats.filter(seat => seat.player_id is some(id) and id != user_id)
+}
+
+// Players come and go, and removing one changes the code and a rematch's invitations.
+pub fn Game.has_same_settings(self, earlier: Game) -> Bool {
+  self == Game { ..earlier, seats: @seats, code: @code, rematch: @rematch }
+    and @seats.size == earlier.seats.size
+    and every index, seat in earlier.seats { @seats[index].mirror_count == seat.mirror_count }
+}
+
+// Whether this person has the seat now, or has left it.
+fn Seat.has_had(self, user_id: Str) -> Bool { @player_id == user_id or @former_ids.has(user_id) }
+
+pub fn Game.remembers_players_of(self, earlier: Game) -> Bool {
+  every index, was in earlier.seats {
+    @seats.get(index) is some(seat)
+      and (was.player_id is not some(id) or seat.has_had(id))
+      and was.former_ids.all(former_id => seat.has_had(former_id))
+  }
+}
+
+pub fn Game.has_one_seat_each(self) -> Bool {
+  every index, seat in @seats {
+    every other_index, other in @seats { index == other_index or seat.shares_nobody_with(other) }
+  }
+}
+
+fn Seat.shares_nobody_with(self, other: Seat) -> Bool {
+  (@player_id is not some(id) or not other.has_had(id))
+    and @former_ids.all(former_id => not other.has_had(former_id))
+}
+
+// Those two rules together stop anyone, even the host, from trading places in a game that has
+// started, or from leaving one seat and coming back to another.
+pub proof fn nobody_changes_seats(earlier: Game, later: Game, user_id: Text, from: Int, to: Int) {
+  require later.remembers_players_of(earlier) and later.has_one_seat_each()
+  require 0 <= from < earlier.seats.size and earlier.seats[from].has_had(user_id)
+  require 0 <= to < later.seats.size and later.seats[to].player_id == user_id
+  claim to == from
+}
