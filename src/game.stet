@@ -66,7 +66,7 @@ fn Game.former_seat_of(self, user_id: Str) -> Int? {
 
 pub fn Game.add_player(edit self, user_id: Str) {
   require @refusal_to_seat(user_id) is none
-  claim @has_player(user_id)
+  claim @has_player(user_id) and @is_same_but_for(old self, user_id)
   claim if (old self).has_one_seat_each() { @has_one_seat_each() }
 
   if @has_player(user_id) { return }
@@ -78,6 +78,7 @@ pub fn Game.add_player(edit self, user_id: Str) {
 }
 
 pub fn Game.remove_player(edit self, user_id: Str) {
+  claim @is_same_but_for(old self, user_id)
   claim if (old self).has_one_seat_each() { @has_one_seat_each() and not @has_player(user_id) }
 
   index = @seat_of(user_id) else return

@@ -6,14 +6,35 @@ part of game
 pub fn Game.is_same_but_for(self, earlier: Game, user_id: Str) -> Bool {
   self == Game { ..earlier, seats: @seats }
     and @seats_of_others(user_id) == earlier.seats_of_others(user_id)
-    and (not @has_started or @keeps_places_of(earlier, user_id))
+    and if @has_started {
+      @keeps_places_of(earlier, user_id)
+    } else {
+      @keeps_shares_of(earlier, user_id)
+    }
 }
 
-// A seat's place in the list says which mirrors it holds.
+// A seat's place in the list says which mirrors it holds, and who has had it says who may take it.
 fn Game.keeps_places_of(self, earlier: Game, user_id: Str) -> Bool {
-  every index, seat in earlier.seats {
-    seat.player_id is none or seat.player_id == user_id or @seats.get(index) == seat
+  every index, was in earlier.seats {
+    @seats.get(index) is some(seat) and (seat == was or seat.is_taken_or_left(was, user_id))
   }
+}
+
+fn Seat.is_taken_or_left(self, earlier: Seat, user_id: Str) -> Bool {
+  (earlier.player_id is none or earlier.player_id == user_id)
+    and @has_had(user_id)
+    and @former_ids.all(id => id == user_id or earlier.former_ids.has(id))
+}
+
+// Only the host divides the mirrors, so a newcomer gets the usual number, or else an open seat's.
+fn Game.keeps_shares_of(self, earlier: Game, user_id: Str) -> Bool {
+  @seats.all(seat => {
+    earlier.seats.has(seat)
+      or (seat.player_id == user_id
+        and not earlier.has_player(user_id)
+        and (seat == Seat { player_id: user_id }
+          or earlier.seats.has(Seat { ..seat, player_id: none })))
+  })
 }
 
 fn Game.seats_of_others(self, user_id: Str) -> List<Seat> {

@@ -61,6 +61,15 @@ test "only the host can change a game, apart from one's own seat" {
   expect not is_allowed("bo", current => current.games.remove("1"))
 }
 
+test "a player can't choose how many mirrors they hold, or add a seat that's open" {
+  (user_id, seats) = each<(Text, List<Seat>)>(
+    ("bo", [held_by("ann"), Seat { player_id: "bo", mirror_count: 3 }]),
+    ("cy", [held_by("ann"), held_by("bo"), Seat { player_id: "cy", mirror_count: 3 }]),
+    ("bo", [held_by("ann"), held_by("bo"), Seat { player_id: none }]),
+  )
+  expect not is_allowed(user_id, current => current.games.put("1", Game { ..anns_game(), seats }))
+}
+
 test "a player can't trade places with another once the game has started" {
   started = Game { ..anns_game(), has_started: true }
   traded = Game { ..started, seats: started.seats.reversed() }
@@ -218,19 +227,29 @@ test "someone who has left can come back only to their own seat" {
   seats = [held_by("ann"), left_by("bo"), left_by("cy")]
   expect broken_in_play("bo", seats, saved => saved.seats[1].player_id = "bo") == ""
   expect broken_in_play("di", seats, saved => saved.seats[2].player_id = "di") == ""
-  expect broken_in_play(each("ann", "bo"), seats, saved => saved.seats[1].former_ids = [])
+  expect broken_in_play("ann", seats, saved => saved.seats[1].former_ids = [])
     .contains("a seat remembers")
+  expect broken_in_play("bo", seats, saved => saved.seats[1].former_ids = [])
+    .contains("only the host")
   expect broken_in_play("bo", seats, saved => saved.seats[2].player_id = "bo").contains("two seats")
 }
 
 test "nobody leaves a seat without its remembering them, or holds two" {
   seats = [held_by("ann"), held_by("bo"), left_by("cy")]
   expect broken_in_play("bo", seats, saved => saved.seats[1] = left_by("bo")) == ""
-  expect broken_in_play("bo", seats, saved => saved.seats[1].player_id = none)
+  expect broken_in_play("ann", seats, saved => saved.seats[1].player_id = none)
     .contains("a seat remembers")
+  expect broken_in_play("bo", seats, saved => saved.seats[1].player_id = none)
+    .contains("only the host")
   user_id = each("ann", "bo")
   expect broken_in_play(user_id, seats, saved => saved.seats[2].player_id = user_id)
     .contains("two seats")
+}
+
+test "a player can't tie someone else to a seat, which would bar them from the others" {
+  seats = [held_by("ann"), held_by("bo"), left_by("cy")]
+  expect broken_in_play("bo", seats, saved => saved.seats[each(1, 2)].former_ids.push("di"))
+    .contains("only the host")
 }
 
 test "the host can't leave" {
