@@ -35,5 +35,14 @@ expect Difficulty.gentle.round_limit([1, 3, 2]) == 20
 expect Difficulty.fiendish.round_limit([2, 2]) == 12
 expect Difficulty.gentle.backward_count(1) == 1 and Difficulty.tricky.backward_count(7) == 3
 
+// The mirrors are numbered from 0, starting with the first seat's.
+pub fn first_mirror(mirror_counts: [MirrorCount], seat: Int) -> Int {
+  require 0 <= seat <= mirror_counts.size
+
+  mirror_counts[..seat].sum(count => Int(count))
+}
+
+expect first_mirror([2, 1, 3], 0) == 0 and first_mirror([2, 1, 3], 2) == 3
+
 // Mirrors are numbered from 0, and shown as letters.
 pub fn mirror_name(mirror: Int) -> Str { "ABCDEFGHIJKLMNOPQR"[mirror..mirror + 1] }

@@ -1,7 +1,8 @@
 // The part of a game that its whole crew may see.
 part game_changes
 
-import ../share/setup { Difficulty, GameName, MirrorCount, max_players }
+import ../share/setup { Difficulty, GameName, MirrorCount, first_mirror, max_players }
+import ./puzzle { is_held_as_shown }
 
 // Once a game has started its seats stay, and one that's left is open for a substitute.
 pub data Seat { player_id: Text?, mirror_count: MirrorCount = 2, former_ids: List<Text> = [] }
@@ -36,9 +37,13 @@ pub fn Game.has_player(self, user_id: Str) -> Bool { @seat_of(user_id) is not no
 
 pub fn Game.mirror_counts(self) -> List<MirrorCount> { @seats.map(seat => seat.mirror_count) }
 
-// The mirrors are numbered from 0, starting with the first seat's.
 pub fn Game.mirrors_of(self, seat: Int) -> List<Int> {
-  first = @seats[..seat].sum(earlier => Int(earlier.mirror_count))
+  require 0 <= seat < @seats.size
+  claim every mirror: Int {
+    result.has(mirror) == is_held_as_shown(@mirror_counts(), mirror, seat)
+  }
+
+  first = first_mirror(@mirror_counts(), seat)
   List.filled_by(@seats[seat].mirror_count, offset => first + offset)
 }
 

@@ -17,14 +17,15 @@ import ./people
 import ./routes
 import ./state { database }
 
-// Apart from the store's rules, only a game's players can look inside its puzzle and its talk, and
-// only a notebook's owner can look inside that.
+// Apart from the store's rules and invariants, only a game's players can look inside its puzzle and
+// its talk, and only a notebook's owner can look inside that.
 claim never uses private_rows.read_as except [
   access.puzzle_of,
   access.is_over,
   access.messages,
   access.notebook,
   state.State.rules,
+  state.State.invariants,
 ]
 
 fn main() {

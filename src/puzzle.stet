@@ -4,6 +4,7 @@ part puzzle_changes
 part puzzle_reveal
 
 import server/store
+import ../share/setup { Difficulty, MirrorCount, first_mirror }
 import ../share/sky { Cell, Nudge, Picture, center, picture_of }
 
 pub data Mirror { seat: Int, start: Cell, is_backward: Bool }

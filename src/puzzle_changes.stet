@@ -29,9 +29,26 @@ pub fn Puzzle.is_unplayed(self) -> Bool {
   @rounds.is_empty() and @choices.all(choice => choice is none)
 }
 
-// How many mirrors each seat holds.
-pub fn Puzzle.mirror_counts(self) -> List<Int> {
-  List.filled_by(@choices.size, seat => @mirrors.count(mirror => mirror.seat == seat))
+// Whether each seat holds this many mirrors, and they're the ones that the crew is shown.
+pub fn Puzzle.has_seats_for(self, mirror_counts: [MirrorCount]) -> Bool {
+  @choices.size == mirror_counts.size
+    and (every seat, count in mirror_counts {
+      @mirrors.count(mirror => mirror.seat == seat) == count
+    })
+    and every index, mirror in @mirrors { is_held_as_shown(mirror_counts, index, mirror.seat) }
+}
+
+pub fn is_held_as_shown(mirror_counts: [MirrorCount], mirror: Int, seat: Int) -> Bool {
+  count = mirror_counts.get(seat) else return false
+  first = first_mirror(mirror_counts, seat)
+  first <= mirror < first + count
+}
+
+// The crew is told these numbers from the game's settings, and not from the deal.
+pub fn Puzzle.is_as_promised(self, mirror_counts: [MirrorCount], difficulty: Difficulty) -> Bool {
+  @round_limit == difficulty.round_limit(mirror_counts)
+    and @mirrors.count(mirror => mirror.is_backward) == difficulty.backward_count(@mirrors.size)
+    and @mirrors.all(mirror => 2 <= mirror.start.steps_out() <= difficulty.reach)
 }
 
 pub fn Puzzle.was_called_off_since(self, earlier: Puzzle) -> Bool {

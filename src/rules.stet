@@ -101,24 +101,41 @@ fn leaves_ending_to_host(before: State, after: State, user_id: Str) -> Bool {
   })
 }
 
-fn starts_fresh(before: State, after: State) -> Bool {
-  after.puzzles.all_changes(before.puzzles, (_, old_row, new_row) => {
-    old_row is not none or (new_row is some(dealt) and opened(dealt).is_unplayed())
+// Whether `rule` holds for each puzzle that has just been dealt.
+fn all_deals(before: State, after: State, rule: fn(Text, Puzzle) -> Bool) -> Bool {
+  after.puzzles.all_changes(before.puzzles, (id, old_row, new_row) => {
+    old_row is not none or (new_row is some(dealt) and rule(id, opened(dealt)))
   })
 }
 
-// A game has a puzzle once it has started, and the two agree on who holds how many mirrors.
+fn starts_fresh(before: State, after: State) -> Bool {
+  all_deals(before, after, (_, dealt) => dealt.is_unplayed())
+}
+
+fn deals_as_promised(before: State, after: State) -> Bool {
+  all_deals(before, after, (id, dealt) => {
+    after.games.get(id) is some(saved)
+      and dealt.is_as_promised(saved.mirror_counts(), saved.difficulty)
+  })
+}
+
+// A game has a puzzle once it has started, and the two agree on who holds which mirrors.
 fn fits_puzzle(db: State, id: Str) -> Bool {
   stored = db.puzzles.get(id) else return db.games.get(id)?.has_started != true
   db.games.get(id) is some(saved)
     and saved.has_started
     and stored.owner == id
-    and opened(stored).mirror_counts() == saved.mirror_counts().map(count => Int(count))
+    and opened(stored).has_seats_for(saved.mirror_counts())
+}
+
+// As in `all_stay`, a game that already didn't fit is let off.
+fn still_fits(before: State, after: State, id: Str) -> Bool {
+  fits_puzzle(after, id) or not fits_puzzle(before, id)
 }
 
 fn games_fit_puzzles(before: State, after: State) -> Bool {
-  after.games.all_changes(before.games, (id, _, _) => fits_puzzle(after, id))
-    and after.puzzles.all_changes(before.puzzles, (id, _, _) => fits_puzzle(after, id))
+  after.games.all_changes(before.games, (id, _, _) => still_fits(before, after, id))
+    and after.puzzles.all_changes(before.puzzles, (id, _, _) => still_fits(before, after, id))
 }
 
 // ## What players write

@@ -86,7 +86,6 @@ pub State is saved_state.Stored {
     )
 
     user_id = copy tx.user_id
-    tx.guard_rule("a game's seats match its puzzle", games_fit_puzzles(before, after))
     kept_host = tx.keeps_rule(
       "nobody hosts a game in someone else's name",
       hosts_only_as_self(before, after, user_id),
@@ -108,6 +107,10 @@ pub State is saved_state.Stored {
     kept_start =
       tx.keeps_rule("a game starts with nothing played or chosen", starts_fresh(before, after))
     proved require kept_start
+
+    kept_promise =
+      tx.keeps_rule("a deal is what the lobby promised", deals_as_promised(before, after))
+    proved require kept_promise
 
     kept_deal = tx.keeps_rule("the mirrors stay as they were dealt", keeps_deals(before, after))
     proved require kept_deal
@@ -155,6 +158,10 @@ pub State is saved_state.Stored {
 
   // These run after every change too, and on all the rows when another build may have saved them.
   fn invariants(before: State, after: State, edit checks: saved_state.Checks) {
+    kept_fit =
+      checks.keeps_rule("a game's seats match its puzzle", games_fit_puzzles(before, after))
+    proved require kept_fit
+
     kept_one_seat =
       checks.keeps_rule("nobody has had two seats in a game", gives_one_seat_each(before, after))
     proved require kept_one_seat

@@ -4,7 +4,7 @@
 import ../share/sky { Nudge }
 import ./deal
 import ./game { Seat }
-import ./puzzle { nudge, small_puzzle }
+import ./puzzle { Mirror, at, nudge, small_puzzle }
 
 fn anns_game() -> Game {
   Game {
@@ -124,9 +124,33 @@ fn chosen(choices: [(Int, Nudge)], round_limit: Size = 10) -> Puzzle {
   dealt
 }
 
+// A deal that suits `state_with`, after this edit to its mirrors.
+fn dealt_with(round_limit: Size = 14, make_edit: fn(edit List<Mirror>)) -> Puzzle {
+  var mirrors: List<Mirror> = [
+    Mirror { seat: 0, start: at(2, 0), is_backward: false },
+    Mirror { seat: 0, start: at(0, -2), is_backward: true },
+    Mirror { seat: 1, start: at(-1, 1), is_backward: false },
+  ]
+  make_edit(edit mirrors)
+  Puzzle(mirrors, 2, round_limit)
+}
+
 test "a game starts with nothing played or chosen" {
-  expect broken_by("ann", none, small_puzzle()) == ""
-  expect broken_by("ann", none, chosen([(1, nudge(2, :up))])).contains("starts with nothing")
+  var dealt = dealt_with(_ => {})
+  expect broken_by("ann", none, dealt) == ""
+  dealt.choose(1, 1, nudge(2, :up))
+  expect broken_by("ann", none, dealt).contains("starts with nothing")
+}
+
+test "a deal is what the lobby promised" {
+  dealt = each(
+    dealt_with(round_limit: 13, _ => {}),
+    dealt_with(mirrors => mirrors[0].is_backward = true),
+    dealt_with(mirrors => mirrors[1].is_backward = false),
+    dealt_with(mirrors => mirrors[2].start = at(0, 0)),
+    dealt_with(mirrors => mirrors[2].start = at(2, 2)),
+  )
+  expect broken_by("ann", none, dealt).contains("the lobby promised")
 }
 
 test "the mirrors stay as they were dealt" {
@@ -167,6 +191,7 @@ test "only the host ends a game early, and then it stays ended" {
 test "a game's seats match its puzzle" {
   expect broken_by("ann", none, deal.new_puzzle([1, 2], :gentle, deal.draw_rolls()))
     .contains("seats match")
+  expect broken_by("ann", none, dealt_with(mirrors => mirrors.reverse())).contains("seats match")
   expect not is_allowed("ann", current => current.games.put("1", Game {
     ..anns_game(),
     has_started: true,
