@@ -1,7 +1,7 @@
 // Decides where each spot starts and which mirrors are backward.
 import ../share/setup { Difficulty, MirrorCount, first_mirror, max_mirrors_each, max_players }
 import ../share/sky { Cell }
-import ./puzzle { Mirror, Puzzle, is_held_as_shown }
+import ./puzzle { Mirror, Puzzle, is_fair_to, is_held_as_shown, steps_at_start }
 
 // The random numbers for one mirror. They're drawn first, since a change to the store can't draw.
 pub data Roll { steps: u16, bearing: u16, mounting: u16 }
@@ -19,9 +19,13 @@ const least_steps = 2
 pub fn new_puzzle(mirror_counts: [MirrorCount], difficulty: Difficulty, rolls: [Roll]) -> Puzzle {
   claim result.has_seats_for(mirror_counts) and result.is_unplayed()
   claim result.is_as_promised(mirror_counts, difficulty)
+  claim if result.is_fair() returns is_fair { is_fair }
 
   round_limit = difficulty.round_limit(mirror_counts)
-  Puzzle(mirrors_for(mirror_counts, difficulty, rolls), mirror_counts.size, round_limit)
+  mirrors = mirrors_for(mirror_counts, difficulty, rolls)
+  prove every seat in 0..mirror_counts.size { mirrors.any(mirror => mirror.seat == seat) }
+  prove every seat in 0..mirror_counts.size { is_fair_to(mirrors, round_limit, seat) }
+  Puzzle(mirrors, mirror_counts.size, round_limit)
 }
 
 fn mirrors_for(
@@ -34,6 +38,10 @@ fn mirrors_for(
   claim every seat, count in mirror_counts { result.count(mirror => mirror.seat == seat) == count }
   claim every mirror in result { 2 <= mirror.start.steps_out() <= difficulty.reach }
   claim result.count(mirror => mirror.is_backward) == difficulty.backward_count(result.size)
+  claim every seat, count in mirror_counts {
+    steps_at_start(result, seat) <= count * difficulty.reach
+      and steps_at_start(result, seat) % 2 == steps_at_start(result, 0) % 2
+  }
 
   total = mirror_counts.sum(count => Int(count))
   is_backward = lowest_rollers(rolls[..total], difficulty.backward_count(total))
@@ -49,6 +57,12 @@ fn mirrors_for(
 
     invariant every done in 0..seat {
       mirrors.count(mirror => mirror.seat == done) == mirror_counts[done]
+    }
+
+    invariant (parity is none) == (seat == 0)
+    invariant every done in 0..seat {
+      0 <= steps_at_start(mirrors, done) <= mirror_counts[done] * difficulty.reach
+        and parity == steps_at_start(mirrors, done) % 2
     }
 
     first = mirrors.size
@@ -88,6 +102,7 @@ fn lowest_rollers(rolls: [Roll], count: Int) -> List<Bool> {
 fn distances_for(rolls: [Roll], reach: Int, parity: Int?) -> List<Int> {
   require not rolls.is_empty() and reach > least_steps
   claim result.size == rolls.size and every steps in result { least_steps <= steps <= reach }
+  claim if parity is some(wanted) and 0 <= wanted <= 1 { result.sum() % 2 == wanted }
 
   var distances = rolls.map(roll => least_steps + Int(roll.steps) % (reach - least_steps + 1))
   if parity is some(wanted) and distances.sum() % 2 != wanted {

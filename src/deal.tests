@@ -32,6 +32,15 @@ test "a crew that knew the deal would always win" (
   expect dealt.outcome() is :aligned
 }
 
+// The proofs are about calls that return, so this shows that they do.
+test "any lineup can be dealt, and played perfectly" (
+  counts: Lineup,
+  difficulty: Difficulty,
+  rolls: [Roll; 18],
+) {
+  expect puzzle.perfect_play_wins(new_puzzle(counts, difficulty, rolls))
+}
+
 test "a deal is what the lobby promised" (
   counts: Lineup,
   difficulty: Difficulty,

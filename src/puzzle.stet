@@ -2,10 +2,11 @@
 // `progress` tells a player, and can change it only by the methods here.
 part puzzle_changes
 part puzzle_reveal
+part puzzle_winning
 
 import server/store
 import ../share/setup { Difficulty, MirrorCount, first_mirror }
-import ../share/sky { Cell, Nudge, Picture, center, picture_of }
+import ../share/sky { Cell, Direction, Nudge, Picture, center, picture_of }
 
 pub data Mirror { seat: Int, start: Cell, is_backward: Bool }
 
@@ -58,12 +59,16 @@ fn Puzzle.path(self, index: Int) -> List<Cell> {
   spec mounted = @mirrors[index]
   claim result.size == @rounds.size + 1 and result[0] == mounted.start
   claim every n, round in @rounds { result[n + 1] == after(round, index, mounted, result[n]) }
+  claim result[@rounds.size].x == x_after(@rounds, index, mounted)
+    and result[@rounds.size].y == y_after(@rounds, index, mounted)
 
   mirror = @mirrors[index]
   var cell = mirror.start, path: List<Cell> = [mirror.start]
   for done, round in @rounds {
     invariant path.size == done + 1 and path[0] == mirror.start and path[done] == cell
     invariant every n in 0..done { path[n + 1] == after(@rounds[n], index, mirror, path[n]) }
+    invariant cell.x == x_after(@rounds[..done], index, mirror)
+      and cell.y == y_after(@rounds[..done], index, mirror)
 
     nudge = round.nudges[mirror.seat]
     if nudge.mirror == index { cell = cell.nudged(nudge.direction, mirror.is_backward) }
@@ -104,6 +109,8 @@ pub fn Puzzle.outcome(self) -> Outcome {
   }
 
   claim (result is :aligned) == is_gathered
+  claim (result is :aligned)
+    == every index in 0..@mirrors.size { spot_steps(@mirrors, @rounds, index) == 0 }
   claim (result is :out_of_rounds) == (not is_gathered and @rounds.size == @round_limit)
   claim (result is :called_off)
     == (not is_gathered and @rounds.size < @round_limit and @is_called_off)

@@ -101,3 +101,12 @@ test "a player's view is the same whichever spot is whose, and whichever mirrors
   seat = each(0, 1)
   expect one.progress(seat) == other.progress(seat)
 }
+
+test "a deal isn't fair if a player is short of time, or can't arrive with the others" {
+  expect small_puzzle(round_limit: 2).is_fair() and small_puzzle().fewest_rounds() == 2
+  expect not small_puzzle(round_limit: 1).is_fair()
+
+  var uneven = small_puzzle()
+  uneven.mirrors[2].start = at(0, 1)
+  expect not uneven.is_fair()
+}

@@ -26,7 +26,7 @@ pub fn Puzzle.respects_others(self, earlier: Puzzle, seat: Int) -> Bool {
 }
 
 pub fn Puzzle.is_unplayed(self) -> Bool {
-  @rounds.is_empty() and @choices.all(choice => choice is none)
+  @rounds.is_empty() and @choices.all(choice => choice is none) and not @is_called_off
 }
 
 // Whether each seat holds this many mirrors, and they're the ones that the crew is shown.

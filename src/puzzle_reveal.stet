@@ -21,6 +21,7 @@ fn Puzzle.answer(self) -> Reveal {
 
   claim result.nudges.size == @rounds.size
     and every n, round in @rounds { result.nudges[n] == round.nudges }
+  claim result.fewest_rounds == @fewest_rounds()
 
   mirrors = List.filled_by(@mirrors.size, index => RevealedMirror {
     mirror: index,
@@ -29,15 +30,7 @@ fn Puzzle.answer(self) -> Reveal {
     path: @path(index),
   })
 
-  steps_by_seat = List.filled_by(@choices.size, seat => {
-    @mirrors.filter(mirror => mirror.seat == seat).sum(mirror => mirror.start.steps_out())
-  })
-
-  Reveal {
-    mirrors,
-    nudges: @rounds.map(round => round.nudges),
-    fewest_rounds: steps_by_seat.max() else 0,
-  }
+  Reveal { mirrors, nudges: @rounds.map(round => round.nudges), fewest_rounds: @fewest_rounds() }
 }
 
 // The answer never contradicts what the crew saw. Its paths pass through just the spots that were

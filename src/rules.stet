@@ -119,6 +119,11 @@ fn deals_as_promised(before: State, after: State) -> Bool {
   })
 }
 
+// puzzle_winning.stet proves that any fair deal can be won.
+fn deals_fairly(before: State, after: State) -> Bool {
+  all_deals(before, after, (_, dealt) => dealt.is_fair())
+}
+
 // A game has a puzzle once it has started, and the two agree on who holds which mirrors.
 fn fits_puzzle(db: State, id: Str) -> Bool {
   stored = db.puzzles.get(id) else return db.games.get(id)?.has_started != true

@@ -112,6 +112,10 @@ pub State is saved_state.Stored {
       tx.keeps_rule("a deal is what the lobby promised", deals_as_promised(before, after))
     proved require kept_promise
 
+    kept_fairness =
+      tx.keeps_rule("a deal can be won within its rounds", deals_fairly(before, after))
+    proved require kept_fairness
+
     kept_deal = tx.keeps_rule("the mirrors stay as they were dealt", keeps_deals(before, after))
     proved require kept_deal
 

@@ -138,6 +138,10 @@ fn dealt_with(round_limit: Size = 14, make_edit: fn(edit List<Mirror>)) -> Puzzl
 test "a game starts with nothing played or chosen" {
   var dealt = dealt_with(_ => {})
   expect broken_by("ann", none, dealt) == ""
+  var ended = copy dealt
+  ended.call_off()
+  expect broken_by("ann", none, ended).contains("starts with nothing")
+
   dealt.choose(1, 1, nudge(2, :up))
   expect broken_by("ann", none, dealt).contains("starts with nothing")
 }
@@ -151,6 +155,11 @@ test "a deal is what the lobby promised" {
     dealt_with(mirrors => mirrors[2].start = at(2, 2)),
   )
   expect broken_by("ann", none, dealt).contains("the lobby promised")
+}
+
+test "a deal can be won within its rounds" {
+  expect broken_by("ann", none, dealt_with(mirrors => mirrors[2].start = at(2, 1)))
+    .contains("can be won")
 }
 
 test "the mirrors stay as they were dealt" {
