@@ -73,6 +73,10 @@ pub fn rematch(db: State, seated: Player) -> (Text, Game)? {
 
 // The user's seats in all of their games, with the newest first.
 pub fn seats_of(db: State, user: User) -> List<Player> {
+  claim every seated in result {
+    seated.user_id == user.id and db.games.row(seated.game_id)?.seat_of(user.id) == seated.seat
+  }
+
   game_ids = db.games.all_with_key(it => it.player, user.id).reversed().keys()
   game_ids.filter_map(game_id => find_player(db, user.id, game_id))
 }

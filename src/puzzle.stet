@@ -231,17 +231,29 @@ pub fn Puzzle.progress(self, seat: Int) -> Progress {
   }
 }
 
-// Two games look the same to a player if they have the same pictures, the same people have chosen,
-// and that player's own nudges are the same. So nothing else about a deal or a choice is given
-// away.
+// Two games in play look the same to a player if they have the same pictures, the same people have
+// chosen, and that player's own nudges are the same. They may differ in which spot is whose, which
+// mirrors are backward, and everything that another seat has nudged or chosen.
+pub spec fn look_alike(one: Puzzle, other: Puzzle, seat: Int) -> Bool {
+  opaque
+  one.outcome() is :under_way
+    and other.outcome() is :under_way
+    and one.pictures() == other.pictures()
+    and one.round_limit == other.round_limit
+    and 0 <= seat < one.choices.size
+    and one.choices.size == other.choices.size
+    and (every i, choice in one.choices { (choice is none) == (other.choices[i] is none) })
+    and one.choices[seat] == other.choices[seat]
+    and one.rounds.size == other.rounds.size
+    and every n, round in one.rounds { round.nudges[seat] == other.rounds[n].nudges[seat] }
+}
+
+// So nothing else about a deal or a choice is given away. privacy.stet carries this to the replies.
 pub proof fn keeps_secrets(one: Puzzle, other: Puzzle, seat: Int) {
-  require one.outcome() is :under_way and other.outcome() is :under_way
-  require one.pictures() == other.pictures() and one.round_limit == other.round_limit
-  require 0 <= seat < one.choices.size and one.choices.size == other.choices.size
-  require every i, choice in one.choices { (choice is none) == (other.choices[i] is none) }
-  require one.choices[seat] == other.choices[seat]
-  require one.rounds.size == other.rounds.size
-  require every n, round in one.rounds { round.nudges[seat] == other.rounds[n].nudges[seat] }
+  about look_alike(one, other, seat)
+
+  require look_alike(one, other, seat)
+
   claim if one.progress(seat) returns first and other.progress(seat) returns second {
     first == second
   }
