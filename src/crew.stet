@@ -64,9 +64,9 @@ export mutation remove(_user: User, id: Text, player_id: Text) -> After<Removal,
   After(Removal { id, player_id, new_code: codes.draw() })
 }
 
-data Removal { id: Text, player_id: Text, new_code: Text }
+pub data Removal { id: Text, player_id: Text, new_code: Text }
 
-Removal is backend.Change {
+pub Removal is backend.Change {
   fn save(self, user: User, edit db: State, edit _tx: Tx) {
     var game = copy access.host(db, user, @id).game
     check_unfinished(db, @id)

@@ -101,9 +101,9 @@ export mutation host(_user: User, name: GameName) -> After<NewGame, Text> {
   After(NewGame { name, code: codes.draw() })
 }
 
-data NewGame { name: GameName, code: Text }
+pub data NewGame { name: GameName, code: Text }
 
-NewGame is backend.Change {
+pub NewGame is backend.Change {
   fn save(self, user: User, edit db: State, edit tx: Tx) -> Text {
     id = tx.new_id()
     seats: List<Seat> = [Seat { player_id: user.id }]

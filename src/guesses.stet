@@ -17,6 +17,9 @@ export mutation tag(
   x: Int,
   y: Int,
 ) {
+  // A guess is saved nowhere but in a notebook.
+  claim identical(db, State { ..old db, notebooks: db.notebooks })
+
   player = access.player(db, user, id)
   cell = Cell { x, y }
   pictures = access.started_puzzle(db, player).progress(player.seat).pictures
@@ -28,10 +31,14 @@ export mutation tag(
 }
 
 export mutation untag(user: User, edit db: State, id: Text, mirror: Int) {
+  claim identical(db, State { ..old db, notebooks: db.notebooks })
+
   revise(edit db, access.player(db, user, id), mirror, guessed => guessed.tag = none)
 }
 
 export mutation set_backward(user: User, edit db: State, id: Text, mirror: Int, is_backward: Bool) {
+  claim identical(db, State { ..old db, notebooks: db.notebooks })
+
   revise(edit db, access.player(db, user, id), mirror, guessed => guessed.is_backward = is_backward)
 }
 

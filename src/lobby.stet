@@ -5,6 +5,7 @@ import server/private_rows { Private }
 import ../share/setup { Difficulty, MirrorCount }
 import ./access
 import ./deal { Roll }
+import ./game { Game }
 import ./games { Lineup }
 import ./state { State }
 
@@ -39,10 +40,18 @@ export mutation start(_user: User, seen: Seen<Lineup>) -> After<Start, ()> {
   After(Start { seen, rolls: deal.draw_rolls() })
 }
 
-data Start { seen: Seen<Lineup>, rolls: List<Roll> }
+pub data Start { seen: Seen<Lineup>, rolls: List<Roll> }
 
-Start is backend.Change {
+pub Start is backend.Change {
   fn save(self, user: User, edit db: State, edit _tx: Tx) {
+    // The deal is saved nowhere but in the puzzle. The game only says that it has started.
+    claim identical(db, State { ..old db, games: db.games, puzzles: db.puzzles })
+    claim every game_id: Text {
+      db.games.row(game_id) == (old db).games.row(game_id)
+        or ((old db).games.row(game_id) is some(was)
+          and db.games.row(game_id) == Game { ..was, has_started: true })
+    }
+
     id = @seen.value.id
     var game = copy access.lobby_host(db, user, id).game
     @seen.check_unchanged(games.lineup_of(id, game))

@@ -13,10 +13,15 @@ import server/http
 import server/private_rows
 import server/saved_state
 import ./access
+import ./games
+import ./guesses
+import ./notes
+import ./nudges
 import ./people
 import ./privacy
 import ./routes
 import ./state { database }
+import ./talk
 
 // Apart from the store's rules and invariants, only a game's players can look inside its puzzle and
 // its talk, and only a notebook's owner can look inside that.
@@ -27,6 +32,28 @@ claim never uses private_rows.read_as except [
   access.notebook,
   state.State.rules,
   state.State.invariants,
+]
+
+// Only the exports that have a proof in privacy.stet can reach a puzzle or a notebook. Before you
+// add one to these lists, give it a proof too.
+claim never uses access.puzzle_of except [
+  games.show,
+  games.mine,
+  nudges.choose,
+  nudges.take_back,
+  nudges.call_off,
+  guesses.tag,
+  notes.add,
+  talk.say,
+]
+
+claim never uses access.notebook except [
+  notes.mine,
+  notes.add,
+  notes.delete,
+  guesses.tag,
+  guesses.untag,
+  guesses.set_backward,
 ]
 
 fn main() {

@@ -26,6 +26,9 @@ export query mine(user: User, db: State, id: Text) -> ShownNotebook {
 }
 
 export mutation add(user: User, edit db: State, id: Text, text: Remark) {
+  // A note is saved nowhere but in a notebook.
+  claim identical(db, State { ..old db, notebooks: db.notebooks })
+
   player = access.player(db, user, id)
   stage = access.stage_of(db, player)
   if stage is :before {
@@ -44,6 +47,8 @@ export mutation add(user: User, edit db: State, id: Text, text: Remark) {
 
 // A note is never edited and its number is never reused, so the number says what the player saw.
 export mutation delete(user: User, edit db: State, id: Text, number: Int) {
+  claim identical(db, State { ..old db, notebooks: db.notebooks })
+
   player = access.player(db, user, id)
   var notebook = access.notebook(db, player)
   if not notebook.notes.any(note => note.number == number) { return }

@@ -16,6 +16,9 @@ export mutation choose(
   mirror: Int,
   direction: Direction,
 ) {
+  // A choice is saved nowhere but in the puzzle, which hides it.
+  claim identical(db, State { ..old db, puzzles: db.puzzles })
+
   player = access.player(db, user, id)
   var played = access.started_puzzle(db, player)
   played.choose(player.seat, round, Nudge { mirror, direction }) catch refusal {
@@ -26,6 +29,8 @@ export mutation choose(
 }
 
 export mutation take_back(user: User, edit db: State, id: Text, round: Int) {
+  claim identical(db, State { ..old db, puzzles: db.puzzles })
+
   player = access.player(db, user, id)
   var played = access.started_puzzle(db, player)
   played.take_back(player.seat, round) catch refusal { fail calls.invalid(explain(refusal)) }

@@ -1,12 +1,20 @@
 // Proves that no reply gives a secret away. Each proof calls a real export on two states that
 // differ only in what's hidden from the user, and the two replies or refusals have to be identical.
-// Nothing calls this code. A new export that reads a puzzle or a notebook needs a line here.
-import server/backend { User }
+// Nothing calls this code.
+import server/backend { Tx, User }
 import server/private_rows
+import ../share/setup { Difficulty, MirrorCount }
+import ../share/sky { Direction }
+import ../share/writing { Remark }
+import ./access
 import ./crew
 import ./games
+import ./guesses
+import ./lobby
 import ./notes
+import ./nudges
 import ./puzzle { Puzzle }
+import ./rematch
 import ./state { State }
 import ./talk
 
@@ -32,7 +40,7 @@ spec fn hides_puzzle(one: State, other: State, user_id: Str, id: Str) -> Bool {
   first = puzzle_in(one, id) else return false
   second = puzzle_in(other, id) else return false
   match one.games.row(id)?.seat_of(user_id) {
-    some(seat) => puzzle.look_alike(first, second, seat)
+    some(seat) => puzzle.look_alike(first, second, seat) and puzzle.have_same_holders(first, second)
     none => (first.outcome() is :under_way) == (second.outcome() is :under_way)
   }
 }
@@ -83,4 +91,159 @@ pub fn Worlds.invitation(self, code: Text) -> ProofOnly<Bool> {
   claim result
 
   @replies_agree(db => crew.invitation(@user, db, code))
+}
+
+// ## Mutations
+
+// A mutation also mustn't copy a secret into a row that the user could then read.
+fn Worlds.saves_agree<T, E>(self, change: fn(edit State) -> T fails E) -> ProofOnly<Bool>
+    fails nothing {
+  ((first, one), (second, other)) = (dry_run(copy @one, change), dry_run(copy @other, change))
+  proof_only(identical(first, second) and have_same_open_rows(one, other, @user.id))
+}
+
+fn dry_run<T, E>(take db: State, change: fn(edit State) -> T fails E) -> (Outcome<T, E>, State) {
+  reply = outcome(() => change(edit db))
+  (reply, db)
+}
+
+pub fn Worlds.choose(
+  self,
+  id: Text,
+  round: Int,
+  mirror: Int,
+  direction: Direction,
+) -> ProofOnly<Bool> {
+  claim result
+
+  @saves_agree((edit db) => nudges.choose(@user, edit db, id, round, mirror, direction))
+}
+
+pub fn Worlds.take_back(self, id: Text, round: Int) -> ProofOnly<Bool> {
+  claim result
+
+  @saves_agree((edit db) => nudges.take_back(@user, edit db, id, round))
+}
+
+pub fn Worlds.call_off(self, id: Text) -> ProofOnly<Bool> {
+  claim result
+
+  @saves_agree((edit db) => nudges.call_off(@user, edit db, id))
+}
+
+pub fn Worlds.tag(
+  self,
+  id: Text,
+  mirror: Int,
+  after_round: Int,
+  x: Int,
+  y: Int,
+) -> ProofOnly<Bool> {
+  claim result
+
+  @saves_agree((edit db) => guesses.tag(@user, edit db, id, mirror, after_round, x, y))
+}
+
+pub fn Worlds.untag(self, id: Text, mirror: Int) -> ProofOnly<Bool> {
+  claim result
+
+  @saves_agree((edit db) => guesses.untag(@user, edit db, id, mirror))
+}
+
+pub fn Worlds.set_backward(self, id: Text, mirror: Int, is_backward: Bool) -> ProofOnly<Bool> {
+  claim result
+
+  @saves_agree((edit db) => guesses.set_backward(@user, edit db, id, mirror, is_backward))
+}
+
+pub fn Worlds.add_note(self, id: Text, text: Remark) -> ProofOnly<Bool> {
+  claim result
+
+  @saves_agree((edit db) => notes.add(@user, edit db, id, text))
+}
+
+pub fn Worlds.delete_note(self, id: Text, number: Int) -> ProofOnly<Bool> {
+  claim result
+
+  @saves_agree((edit db) => notes.delete(@user, edit db, id, number))
+}
+
+pub fn Worlds.say(self, id: Text, text: Remark) -> ProofOnly<Bool> {
+  claim result
+
+  @saves_agree((edit db) => talk.say(@user, edit db, id, text))
+}
+
+pub fn Worlds.join(self, code: Text) -> ProofOnly<Bool> {
+  claim result
+
+  @saves_agree((edit db) => crew.join(@user, edit db, code))
+}
+
+pub fn Worlds.leave(self, id: Text) -> ProofOnly<Bool> {
+  claim result
+
+  @saves_agree((edit db) => crew.leave(@user, edit db, id))
+}
+
+pub fn Worlds.give_mirrors(self, id: Text, player_id: Text, count: MirrorCount) -> ProofOnly<Bool> {
+  claim result
+
+  @saves_agree((edit db) => lobby.give_mirrors(@user, edit db, id, player_id, count))
+}
+
+pub fn Worlds.set_difficulty(self, id: Text, difficulty: Difficulty) -> ProofOnly<Bool> {
+  claim result
+
+  @saves_agree((edit db) => lobby.set_difficulty(@user, edit db, id, difficulty))
+}
+
+pub fn Worlds.cancel(self, id: Text) -> ProofOnly<Bool> {
+  claim result
+
+  @saves_agree((edit db) => lobby.cancel(@user, edit db, id))
+}
+
+// These four draw random numbers first, and then make a change. Both worlds get the same new ids.
+fn Worlds.changes_agree<T, E>(
+  self,
+  tx: Tx,
+  save: fn(edit State, edit Tx) -> T fails E,
+) -> ProofOnly<Bool> {
+  @saves_agree((edit db) => {
+    var own = copy tx
+
+    // allow(lost-edit): nothing here is saved.
+    save(edit db, edit own)
+  })
+}
+
+pub fn Worlds.host(self, change: games.NewGame, tx: Tx) -> ProofOnly<Bool> {
+  claim result
+
+  @changes_agree(tx, (edit db, edit own) => change.save(@user, edit db, edit own))
+}
+
+pub fn Worlds.remove(self, change: crew.Removal, tx: Tx) -> ProofOnly<Bool> {
+  claim result
+
+  @changes_agree(tx, (edit db, edit own) => change.save(@user, edit db, edit own))
+}
+
+pub fn Worlds.play_again(self, change: rematch.Request, tx: Tx) -> ProofOnly<Bool> {
+  claim result
+
+  prove every id: Text {
+    if access.is_over(@one, id) returns first and access.is_over(@other, id) returns second {
+      first == second
+    }
+  }
+
+  @changes_agree(tx, (edit db, edit own) => change.save(@user, edit db, edit own))
+}
+
+pub fn Worlds.start(self, change: lobby.Start, tx: Tx) -> ProofOnly<Bool> {
+  claim result
+
+  @changes_agree(tx, (edit db, edit own) => change.save(@user, edit db, edit own))
 }

@@ -248,6 +248,12 @@ pub spec fn look_alike(one: Puzzle, other: Puzzle, seat: Int) -> Bool {
     and every n, round in one.rounds { round.nudges[seat] == other.rounds[n].nudges[seat] }
 }
 
+// Who holds which mirror is public, and a refused nudge shows it.
+pub spec fn have_same_holders(one: Puzzle, other: Puzzle) -> Bool {
+  one.mirrors.size == other.mirrors.size
+    and every index, mirror in one.mirrors { mirror.seat == other.mirrors[index].seat }
+}
+
 // So nothing else about a deal or a choice is given away. privacy.stet carries this to the replies.
 pub proof fn keeps_secrets(one: Puzzle, other: Puzzle, seat: Int) {
   about look_alike(one, other, seat)

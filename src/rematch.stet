@@ -13,9 +13,9 @@ export mutation play_again(_user: User, id: Text) -> After<Request, Text> {
 }
 
 // `code` is for the new game, if there isn't one yet.
-data Request { id: Text, code: Text }
+pub data Request { id: Text, code: Text }
 
-Request is backend.Change {
+pub Request is backend.Change {
   fn save(self, user: User, edit db: State, edit tx: Tx) -> Text {
     player = access.player(db, user, @id)
     if not access.is_over(db, @id) { fail calls.invalid("This game isn't over yet.") }
