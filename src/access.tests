@@ -8,6 +8,7 @@ import ./guesses { tag_a_spot }
 import ./lobby { begin }
 import ./main { play }
 import ./people { invited }
+import ./privacy { pry }
 import ./rematch
 import ./talk
 import ./notes
@@ -40,37 +41,14 @@ test "only staff can tell what a member's email address is" with scenarios {
     (admin, (bo, _)) = (signed_in("admin"), invited("bo"))
     _ = worlds.secretly_either(
       owner: admin,
-      outsiders: [bo, anonymous()],
+      outsiders: [copy bo, anonymous()],
       () => admin.post_call(Server.people.invite("Ann", "ann@example.com", :member)),
       () => admin.post_call(Server.people.invite("Ann", "amy@example.com", :member)),
     )
-  })
-}
 
-test "nobody can tell what another player has chosen, not even the host" with scenarios {
-  set_time_limit(5m)
-  two_worlds.run(play, worlds => {
-    (ann, bo, cy) = (joined("ann"), joined("bo"), joined("cy"))
-    id = gather("Orion", ann, [copy bo, copy cy])
-    begin(ann, id)
-    _ = worlds.secretly_either(
-      owner: bo,
-      outsiders: [ann, signed_in("admin")],
-      () => bo.post_call(Server.nudges.choose(id, 1, 2, :up)),
-      () => bo.post_call(Server.nudges.choose(id, 1, 3, :left)),
-    )
-  })
-}
-
-test "nobody can tell that another player has written a note" with scenarios {
-  set_time_limit(5m)
-  two_worlds.run(play, worlds => {
-    (ann, bo, id) = game_for_two()
-    _ = worlds.secretly(
-      owner: bo,
-      outsiders: [ann, signed_in("admin")],
-      () => bo.post_call(Server.notes.add(id, "C is backward")),
-    )
+    id = gather("Orion", bo, [copy admin])
+    begin(bo, id)
+    pry([copy bo, anonymous()], bo, id)
   })
 }
 

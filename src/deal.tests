@@ -65,3 +65,38 @@ test "any mirror may be the backward one, and its spot may start anywhere within
   // There are 8 cells that are two steps out, and 12 that are three.
   expect backward.size == 4 and starts.size == 20
 }
+
+// Lets a scene choose the next deal.
+pub port Dice {
+  // Each mirror's spot will start two steps out, on its bearing.
+  load(bearings: [Int], backward: [Int])
+  next_roll() -> u16?
+}
+
+pub locked type LoadedDice { rolls: Deque<u16> = Deque() }
+
+pub fn LoadedDice.new() -> LoadedDice { LoadedDice {} }
+
+pub LoadedDice is Dice {
+  fn load(edit self, bearings: [Int], backward: [Int]) {
+    for mirror, bearing in bearings {
+      @rolls.push_back(0)
+      @rolls.push_back(u16(bearing))
+      @rolls.push_back(if backward.has(mirror) { 0 } else { 1 })
+    }
+  }
+
+  fn next_roll(edit self) -> u16? { @rolls.pop_front() }
+}
+
+// Gives `draw` the rolls that were loaded. Any other number is drawn as usual.
+pub data DiceFirst {}
+
+pub DiceFirst is Random {
+  forward bytes
+
+  fn below(self, n: Int) -> Int {
+    if n == 1 << 16 and Dice.next_roll() is some(roll) { return roll }
+    Random.below(n)
+  }
+}

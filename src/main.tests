@@ -1,9 +1,19 @@
 // Scenes run the real main on a simulated network, disk and clock.
 import server/scenarios
 import ./account { joined }  // so that stet eval has it
+import ./deal { DiceFirst }
 
 // Starts the server and runs a scene. Put any settings that the server needs here, as in "LIMIT=5".
-pub fn play(scene: fn()) {
+pub fn play(scene: fn()) { play_on(main, scene) }
+
+// Like `play`, on a server that deals by the test's `Dice`.
+pub fn play_with_dice(scene: fn()) {
+  play_on(() => {
+    with Random = DiceFirst {} { main() }
+  }, scene)
+}
+
+fn play_on(server: concurrent fn() -> u8, scene: fn()) {
   settings: [Str] = [
     "ADMIN_EMAIL=admin@example.com",
     "ADMIN_PASSWORD=a-password",
@@ -12,5 +22,5 @@ pub fn play(scene: fn()) {
     "SITE_URL=https://app.example",
   ]
 
-  scenarios.run(main, settings: settings, scene)
+  scenarios.run(server, settings: settings, scene)
 }

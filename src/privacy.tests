@@ -1,0 +1,170 @@
+// Each of these plays a scene twice on the real server, changing only a secret, and fails if any
+// route then sends an outsider something different. They cover what privacy.stet's proofs don't:
+// the accounts' routes, and all that the server does around an export.
+import server/scenarios { Reply, TestClient, anonymous, stored_rows }
+import server/two_worlds
+import ./account { joined, signed_in }
+import ./crew { code_of, gather, id_in_seat }
+import ./deal { Dice, LoadedDice }
+import ./lobby { begin }
+import ./main { play, play_with_dice }
+import ./nudges { game_for_two, progress_of }
+import ./people { invited }
+import ./rematch
+
+// `two_worlds` needs to see these mutations work before it can aim them at the secret. So the host
+// sends each in some other games, and every outsider then sends it to the secret's game.
+pub fn pry(outsiders: [TestClient], host: TestClient, id: Str) {
+  play_other_games(host)
+  (player_id, picture) = (id_in_seat(host, id, 1), copy progress_of(host, id).pictures[0])
+  for outsider in outsiders {
+    for mirror in 0..6 {
+      for spot in picture.spots {
+        _ = outsider.post_call(Server.guesses.tag(id, mirror, 0, spot.cell.x, spot.cell.y))
+      }
+    }
+
+    _ = outsider.post_call(Server.lobby.give_mirrors(id, player_id, 1))
+    _ = outsider.post_call(Server.rematch.play_again(id))
+  }
+}
+
+fn play_other_games(host: TestClient) {
+  (friend, friend_id) = invited("di")
+  played = gather("Lyra", host, [copy friend])
+  host.send(Server.lobby.give_mirrors(played, friend_id, 1))
+  host.send(Server.lobby.set_difficulty(played, :tricky))
+  begin(host, played)
+  host.send(Server.nudges.choose(played, 1, 0, :up))
+  host.send(Server.nudges.take_back(played, 1))
+  host.send(Server.crew.remove(played, friend_id))
+  host.send(Server.nudges.call_off(played))
+  host.send(Server.lobby.cancel(host.send(Server.rematch.play_again(played))))
+}
+
+test "nobody can tell which spot is whose, or which mirrors are backward"
+    with scenarios, Dice = LoadedDice() {
+  set_time_limit(5m)
+  two_worlds.run(play_with_dice, worlds => {
+    (ann, bo, cy) = (joined("ann"), joined("bo"), joined("cy"))
+    id = gather("Orion", ann, [copy bo, copy cy])
+    outsiders = [copy ann, copy bo, signed_in("admin")]
+
+    // These have the same picture, but no spot has the same owner in both, and other mirrors are
+    // backward.
+    _ = worlds.secretly_either(
+      owner: cy,
+      outsiders: outsiders,
+      () => {
+        Dice.load([0, 1, 2, 2, 3, 4], backward: [1, 3])
+        begin_and_peek(ann, cy, id)
+      },
+      () => {
+        Dice.load([4, 3, 0, 1, 2, 2], backward: [0, 4])
+        begin_and_peek(ann, cy, id)
+      },
+    )
+
+    pry(outsiders, ann, id)
+  })
+}
+
+// Someone has to be in on a secret, which shows that the worlds do differ. So this player reads the
+// start of the deal from the server's disk, and makes a note of it.
+fn begin_and_peek(host: TestClient, cheat: TestClient, id: Str) -> Reply {
+  begin(host, id)
+  cheat.post_call(Server.notes.add(id, stored_rows("puzzles")[0].value.first_bytes(300)))
+}
+
+test "nobody can tell what another player has chosen, not even the host" with scenarios {
+  set_time_limit(5m)
+  two_worlds.run(play, worlds => {
+    (ann, bo, cy) = (joined("ann"), joined("bo"), joined("cy"))
+    id = gather("Orion", ann, [copy bo, copy cy])
+    begin(ann, id)
+    outsiders = [copy ann, signed_in("admin")]
+    _ = worlds.secretly_either(
+      owner: bo,
+      outsiders: outsiders,
+      () => bo.post_call(Server.nudges.choose(id, 1, 2, :up)),
+      () => bo.post_call(Server.nudges.choose(id, 1, 3, :left)),
+    )
+
+    pry(outsiders, ann, id)
+  })
+}
+
+test "nobody can tell what another player nudged in a round that has been played"
+    with scenarios, Dice = LoadedDice() {
+  set_time_limit(5m)
+  two_worlds.run(play_with_dice, worlds => {
+    (ann, bo, cy) = (joined("ann"), joined("bo"), joined("cy"))
+    id = gather("Orion", ann, [copy bo, copy cy])
+    Dice.load([0, 1, 2, 2, 3, 4], backward: [1, 3])
+    begin(ann, id)
+    outsiders = [copy ann, copy cy, signed_in("admin")]
+
+    // C and D share a cell and D is backward, so either of these moves a spot up from there.
+    _ = worlds.secretly_either(
+      owner: bo,
+      outsiders: outsiders,
+      () => bo.post_call(Server.nudges.choose(id, 1, 2, :up)),
+      () => bo.post_call(Server.nudges.choose(id, 1, 3, :down)),
+    )
+
+    ann.send(Server.nudges.choose(id, 1, 0, :left))
+    cy.send(Server.nudges.choose(id, 1, 4, :right))
+    expect progress_of(ann, id).pictures.size == 2
+    pry(outsiders, ann, id)
+  })
+}
+
+test "nobody can tell that another player has written a note" with scenarios {
+  set_time_limit(5m)
+  two_worlds.run(play, worlds => {
+    (ann, bo, id) = game_for_two()
+    outsiders = [copy ann, signed_in("admin")]
+    _ = worlds.secretly(
+      owner: bo,
+      outsiders: outsiders,
+      () => bo.post_call(Server.notes.add(id, "C is backward")),
+    )
+
+    pry(outsiders, ann, id)
+  })
+}
+
+// Bo writes a note, tags a spot and guesses that a mirror is backward.
+fn fill_notebook(bo: TestClient, id: Str) -> Reply {
+  lit = progress_of(bo, id).pictures[0].spots[0].cell
+  bo.send(Server.guesses.tag(id, 2, 0, lit.x, lit.y))
+  bo.send(Server.guesses.set_backward(id, 3, true))
+  bo.post_call(Server.notes.add(id, "D is backward"))
+}
+
+type Sequel = play_on | game_over | substitute
+
+test "nobody can tell what's in another's notebook, even after the game or from the same seat"
+    with scenarios {
+  set_time_limit(15m)
+  sequel = each(Sequel.play_on, :game_over, :substitute)
+  two_worlds.run(play, worlds => {
+    (ann, bo, id) = game_for_two()
+    (cy, code) = (joined("cy"), code_of(ann, id))
+    outsiders = [copy ann, copy cy, signed_in("admin")]
+    _ = worlds.secretly(owner: bo, outsiders: outsiders, () => fill_notebook(bo, id))
+    match sequel {
+      :play_on => {}
+      :game_over => ann.send(Server.nudges.call_off(id))
+      :substitute => {
+        bo.send(Server.crew.leave(id))
+        _ = cy.send(Server.crew.join(code))
+        _ = cy.send(Server.notes.mine(id))
+        cy.send(Server.crew.leave(id))
+        _ = bo.send(Server.crew.join(code))
+      }
+    }
+
+    pry(outsiders, ann, id)
+  })
+}
