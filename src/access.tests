@@ -1,9 +1,9 @@
 import server/access_test { Customer }
 import server/request_search
-import server/scenarios { anonymous }
+import server/scenarios { TestClient, anonymous }
 import server/two_worlds
 import ./account { joined, signed_in }
-import ./crew { gather }
+import ./crew { code_of, gather, id_in_seat }
 import ./guesses { tag_a_spot }
 import ./lobby { begin }
 import ./main { play }
@@ -77,6 +77,7 @@ fn set_up_users(name: Str) -> Customer {
   user.send(Server.nudges.call_off(finished))
   for player in [copy user, copy friend] { _ = player.send(Server.rematch.play_again(finished)) }
   _ = user.send(Server.notes.mine(started))
+  play_other_games(name, user, friend)
   Customer {
     people: [user, friend],
     staff: [copy admin, copy clerk],  // They may see every user's data.
@@ -84,4 +85,22 @@ fn set_up_users(name: Str) -> Customer {
     refused: [(signed_out, "/_calls/account/my_name"), (clerk, only_for_admins)],
     leavers: [(leaver, admin.new_call(Server.people.set_disabled(leaver_id, true)))],
   }
+}
+
+// The search doesn't manage to replay the start of a game with friends, so one game is solo. The
+// other gets as far as a second round, and a player who has left and come back.
+fn play_other_games(name: Str, user: TestClient, friend: TestClient) {
+  solo = gather("{name}'s solo game", user, [])
+  user.send(Server.lobby.give_mirrors(solo, id_in_seat(user, solo, 0), 1))
+  begin(user, solo)
+  user.send(Server.notes.add(solo, "{name}'s mistake"))
+  user.send(Server.notes.delete(solo, 0))
+  user.send(Server.nudges.call_off(solo))
+
+  pair = gather("{name}'s game for two", user, [copy friend])
+  begin(user, pair)
+  user.send(Server.nudges.choose(pair, 1, 0, :up))
+  friend.send(Server.nudges.choose(pair, 1, 2, :up))
+  friend.send(Server.crew.leave(pair))
+  _ = friend.send(Server.crew.join(code_of(user, pair)))
 }

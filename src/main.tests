@@ -6,10 +6,10 @@ import ./deal { DiceFirst }
 // Starts the server and runs a scene. Put any settings that the server needs here, as in "LIMIT=5".
 pub fn play(scene: fn()) { play_on(main, scene) }
 
-// Like `play`, on a server that deals by the test's `Dice`.
-pub fn play_with_dice(scene: fn()) {
+// Like `play`, on a server that draws its random numbers from `dice`.
+pub fn play_with(dice: DiceFirst, scene: fn()) {
   play_on(() => {
-    with Random = DiceFirst {} { main() }
+    with Random = dice { main() }
   }, scene)
 }
 

@@ -5,9 +5,9 @@ import server/scenarios { Reply, TestClient, anonymous, stored_rows }
 import server/two_worlds
 import ./account { joined, signed_in }
 import ./crew { code_of, gather, id_in_seat }
-import ./deal { Dice, LoadedDice }
+import ./deal { Dice, DiceFirst, LoadedDice }
 import ./lobby { begin }
-import ./main { play, play_with_dice }
+import ./main { play, play_with }
 import ./nudges { game_for_two, progress_of }
 import ./people { invited }
 import ./rematch
@@ -45,28 +45,31 @@ fn play_other_games(host: TestClient) {
 test "nobody can tell which spot is whose, or which mirrors are backward"
     with scenarios, Dice = LoadedDice() {
   set_time_limit(5m)
-  two_worlds.run(play_with_dice, worlds => {
-    (ann, bo, cy) = (joined("ann"), joined("bo"), joined("cy"))
-    id = gather("Orion", ann, [copy bo, copy cy])
-    outsiders = [copy ann, copy bo, signed_in("admin")]
+  two_worlds.run(
+    scene => play_with(DiceFirst {}, scene),
+    worlds => {
+      (ann, bo, cy) = (joined("ann"), joined("bo"), joined("cy"))
+      id = gather("Orion", ann, [copy bo, copy cy])
+      outsiders = [copy ann, copy bo, signed_in("admin")]
 
-    // These have the same picture, but no spot has the same owner in both, and other mirrors are
-    // backward.
-    _ = worlds.secretly_either(
-      owner: cy,
-      outsiders: outsiders,
-      () => {
-        Dice.load([0, 1, 2, 2, 3, 4], backward: [1, 3])
-        begin_and_peek(ann, cy, id)
-      },
-      () => {
-        Dice.load([4, 3, 0, 1, 2, 2], backward: [0, 4])
-        begin_and_peek(ann, cy, id)
-      },
-    )
+      // These have the same picture, but no spot has the same owner in both, and other mirrors are
+      // backward.
+      _ = worlds.secretly_either(
+        owner: cy,
+        outsiders: outsiders,
+        () => {
+          Dice.load([0, 1, 2, 2, 3, 4], backward: [1, 3])
+          begin_and_peek(ann, cy, id)
+        },
+        () => {
+          Dice.load([4, 3, 0, 1, 2, 2], backward: [0, 4])
+          begin_and_peek(ann, cy, id)
+        },
+      )
 
-    pry(outsiders, ann, id)
-  })
+      pry(outsiders, ann, id)
+    },
+  )
 }
 
 // Someone has to be in on a secret, which shows that the worlds do differ. So this player reads the
@@ -97,26 +100,29 @@ test "nobody can tell what another player has chosen, not even the host" with sc
 test "nobody can tell what another player nudged in a round that has been played"
     with scenarios, Dice = LoadedDice() {
   set_time_limit(5m)
-  two_worlds.run(play_with_dice, worlds => {
-    (ann, bo, cy) = (joined("ann"), joined("bo"), joined("cy"))
-    id = gather("Orion", ann, [copy bo, copy cy])
-    Dice.load([0, 1, 2, 2, 3, 4], backward: [1, 3])
-    begin(ann, id)
-    outsiders = [copy ann, copy cy, signed_in("admin")]
+  two_worlds.run(
+    scene => play_with(DiceFirst {}, scene),
+    worlds => {
+      (ann, bo, cy) = (joined("ann"), joined("bo"), joined("cy"))
+      id = gather("Orion", ann, [copy bo, copy cy])
+      Dice.load([0, 1, 2, 2, 3, 4], backward: [1, 3])
+      begin(ann, id)
+      outsiders = [copy ann, copy cy, signed_in("admin")]
 
-    // C and D share a cell and D is backward, so either of these moves a spot up from there.
-    _ = worlds.secretly_either(
-      owner: bo,
-      outsiders: outsiders,
-      () => bo.post_call(Server.nudges.choose(id, 1, 2, :up)),
-      () => bo.post_call(Server.nudges.choose(id, 1, 3, :down)),
-    )
+      // C and D share a cell and D is backward, so either of these moves a spot up from there.
+      _ = worlds.secretly_either(
+        owner: bo,
+        outsiders: outsiders,
+        () => bo.post_call(Server.nudges.choose(id, 1, 2, :up)),
+        () => bo.post_call(Server.nudges.choose(id, 1, 3, :down)),
+      )
 
-    ann.send(Server.nudges.choose(id, 1, 0, :left))
-    cy.send(Server.nudges.choose(id, 1, 4, :right))
-    expect progress_of(ann, id).pictures.size == 2
-    pry(outsiders, ann, id)
-  })
+      ann.send(Server.nudges.choose(id, 1, 0, :left))
+      cy.send(Server.nudges.choose(id, 1, 4, :right))
+      expect progress_of(ann, id).pictures.size == 2
+      pry(outsiders, ann, id)
+    },
+  )
 }
 
 test "nobody can tell that another player has written a note" with scenarios {
