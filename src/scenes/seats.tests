@@ -1,0 +1,135 @@
+// The store's rules would also be kept by a server that refused everything. So this compares what
+// the server accepts with a plain model of NOTES.md, as people come, go and play in any order.
+import calls
+import server/scenarios { Reply, TestClient }
+import ../account { joined }
+import ../crew { code_of, gather, id_in_seat, names_in }
+import ../games
+import ../lobby
+import ../main { play }
+import ../nudges { progress_of }
+
+type Person = ann | bo | cy | di  // Ann is the host.
+
+type Step =
+  | join(Person)
+  | leave(Person)
+  | remove(Person)
+  | choose(Person)
+  | take_back(Person)
+  | start
+  | call_off(Person)
+
+type Steps = List<Step> where it.size <= 40
+
+data ModelSeat { holder: Person?, has_chosen: Bool = false }
+
+data Model {
+  seats: List<ModelSeat>,
+  left_seats: Map<Person, Int> = Map(),
+  has_started: Bool = false,
+  is_over: Bool = false,
+  round: Int = 1,
+}
+
+fn Model.seat_of(self, person: Person) -> Int? { @seats.find_where(seat => seat.holder == person) }
+
+// Returns whether the step is accepted.
+fn Model.take_step(edit self, step: Step) -> Bool {
+  if @is_over {
+    return step is :join(person) and @seat_of(person) is not none
+  }
+
+  match step {
+    :join(person) => {
+      if @seat_of(person) is not none { return true }
+      if not @has_started {
+        @seats.push(ModelSeat { holder: person })
+        return true
+      }
+
+      first_open = @seats.find_where(seat => seat.holder is none)
+      seat = @left_seats.get(person) else first_open else return false
+      if @seats[seat].holder is not none { return false }
+      @seats[seat].holder = person
+    }
+    :leave(person) | :remove(person) => {
+      seat = @seat_of(person) else return false
+      if person is :ann { return false }
+      if not @has_started {
+        _ = @seats.remove(seat)
+        return true
+      }
+
+      @seats[seat].holder = none
+      @left_seats[person] = seat
+    }
+    :choose(person) | :take_back(person) => {
+      seat = @seat_of(person) else return false
+      if not @has_started { return false }
+      @seats[seat].has_chosen = step is :choose(_)
+      if @seats.all(it => it.has_chosen) {
+        for edit it in @seats { it.has_chosen = false }
+        @round += 1
+        @is_over = @round > 14
+      }
+    }
+    :start => {
+      if @has_started { return false }
+      @has_started = true
+    }
+    :call_off(person) => {
+      if not @has_started or person is not :ann { return false }
+      @is_over = true
+    }
+  }
+
+  true
+}
+
+// Everyone nudges only their first mirror, so the game is never won.
+fn send_step(people: [TestClient], ids: [Text], id: Str, model: Model, step: Step) -> Reply {
+  ann = people[0]
+  match step {
+    :join(person) => people[Int(person)].post_call(Server.crew.join(code_of(ann, id)))
+    :leave(person) => people[Int(person)].post_call(Server.crew.leave(id))
+    :remove(person) => ann.post_call(Server.crew.remove(id, ids[Int(person)]))
+    :choose(person) => {
+      mirror = (model.seat_of(person) else 0) * 2
+      people[Int(person)].post_call(Server.nudges.choose(id, model.round, mirror, :up))
+    }
+    :take_back(person) => people[Int(person)].post_call(Server.nudges.take_back(id, model.round))
+    :start =>
+      ann.post_call(Server.lobby.start(calls.Seen.of(ann.send(Server.games.show(id)).lineup)))
+    :call_off(person) => people[Int(person)].post_call(Server.nudges.call_off(id))
+  }
+}
+
+test "seats and rounds follow a plain model" (steps: Steps, starts_at_once: Bool) with scenarios {
+  set_time_limit(5m)
+  play(() => {
+    people = Person.all.map(person => joined(person.name))
+    id = gather("Orion", people[0], people[1..])
+    ids = List.filled_by(4, seat => id_in_seat(people[0], id, seat))
+    var model = Model { seats: Person.all.map(holder => ModelSeat { holder }) }
+
+    // Di leaves, so that there's someone to be a substitute.
+    opening: List<Step> = if starts_at_once { [:leave(:di), :start] } else { [:leave(:di)] }
+    for step in opening + steps {
+      status = send_step(people, ids, id, model, step).status()
+      expect if model.take_step(step) { status == 200 } else { status is 400 | 403 | 404 }
+      expect names_in(people[0], id)
+        == model.seats.map(seat => Text(seat.holder?.name else "Open seat"))
+      for person in Person.all {
+        is_shown = people[Int(person)].post_call(Server.games.show(id)).status() == 200
+        expect is_shown == (model.seat_of(person) is not none)
+      }
+
+      if model.has_started {
+        now = progress_of(people[0], id)
+        expect now.has_chosen == model.seats.map(seat => seat.has_chosen)
+        expect now.pictures.size == model.round and (now.answer is not none) == model.is_over
+      }
+    }
+  })
+}
