@@ -35,6 +35,13 @@ expect Difficulty.gentle.round_limit([1, 3, 2]) == 20
 expect Difficulty.fiendish.round_limit([2, 2]) == 12
 expect Difficulty.gentle.backward_count(1) == 1 and Difficulty.tricky.backward_count(7) == 3
 
+// The deal and the store's rules both use these numbers, so no proof would notice a slip in them.
+test "each difficulty is as NOTES.md says" {
+  expect Difficulty.all.map(difficulty => difficulty.reach) == [3, 4, 5]
+  expect Difficulty.all.map(difficulty => difficulty.backward_count(13)) == [4, 5, 7]
+  expect Difficulty.all.map(difficulty => difficulty.round_limit([1, 3])) == [20, 20, 17]
+}
+
 // The mirrors are numbered from 0, starting with the first seat's.
 pub fn first_mirror(mirror_counts: [MirrorCount], seat: Int) -> Int {
   require 0 <= seat <= mirror_counts.size
