@@ -5,6 +5,7 @@
 - **What happens at the grid's edge?** The brief doesn't say. A wall would swallow nudges, so there's none, and the grid grows when a spot strays.
 - **Do nudges stay secret after their round?** They do here, until the game is over. Players may tell each other what they did.
 - **What if someone stops playing?** Nobody moves for them, and there's no timer. Their seat can be opened for a substitute, or the host can end the game.
+- **What about one person with two accounts?** The rules go by account. A host could remove a player and take that seat with a second account, and so see its nudges, though not its notes.
 
 ## Rules that must always hold
 Playing
@@ -14,8 +15,10 @@ Playing
 - A nudge that I chose for one round is never played in another.
 - A mirror moves its spot the way that it's nudged, or the opposite way if it's backward, and that never changes during a game.
 - Earlier pictures never change.
+- Once a game has started, its settings stay as they are and nobody changes seats, not even the host. Someone who has left can come back only to their own seat, and a finished game's crew doesn't change.
 - We win as soon as every spot is at the center, even in the last round. Otherwise the game ends when its rounds run out. A finished game stays finished.
 - Every game that's dealt could be won within its rounds.
+- The answer that we're shown at the end is the true one.
 
 Secrets
 - A picture shows exactly how many spots are in each cell, and nothing about whose they are.
@@ -43,7 +46,6 @@ Who may do what
 - A choice can be changed or taken back until the last player has chosen.
 - Removing a player gives the game a new code. The host can't leave, but can delete a game that hasn't started.
 - When a player leaves or is removed mid-game, their seat stays open for anyone with the code. A choice that was locked in stays too. The substitute gets that seat's mirrors, its nudges and the crew's talk, but not the notes.
-- Someone who has left a game in play can come back only to their own seat. A finished game's crew doesn't change.
 - Whoever first presses Play again hosts the rematch, at the same difficulty. The rest of that crew can join it without its code.
 - Messages and notes have up to 300 characters, and can't be edited. A notebook opens when the game starts and holds 200 notes, which can be deleted.
 - A tag is only a guess. It follows that player's own nudges, and is checked only against the pictures.

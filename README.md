@@ -12,33 +12,52 @@ It needs no settings. Create an account with the code that the server prints in 
 
 ## Finding your way
 - NOTES.md has the rules, and the choices that were made where the brief is silent.
-- src/puzzle.stet is the game itself, and src/deal.stet deals it.
-- src/state.stet has the saved data, src/rules.stet how it may change, and src/access.stet who may see it.
+- src/puzzle.stet is the game itself, src/deal.stet deals it, and src/puzzle_winning.stet proves that it can be won.
+- src/state.stet has the saved data, src/rules.stet how it may change, and src/access.stet who may see it. src/privacy.stet proves that the replies keep its secrets.
 - site/src/ is the page, and share/ is what both sides use. src/scenes/ has the longer tests through the page.
 - Accounts are the starter's. Admins give roles, and can demote or disable each other. Staff can invite members and disable them.
 
 ## What's proved
+The proofs are about calls that return, so they don't rule out a panic. They take Stet's store on trust.
+
 About the puzzle:
-- A choice is accepted exactly when the game is on, it's for the current round, and the mirror is held by that seat.
+- A choice is accepted exactly when the game is on, it's for the current round, and the mirror is held by that seat. Taking one back is accepted exactly when the game is on and it's for the current round, and clears only that seat's choice.
 - A round is played exactly when the last choice comes in, from the choices that were made.
 - A spot moves only when its holder nudges its mirror, by one step, and always as that mirror is mounted.
-- A picture's counts are exact, and its order comes from the grid alone.
-- The game is won exactly when every spot is at the center, and otherwise lost when the last round has been played.
-- While a game is on, the puzzle tells a player nothing but the pictures, the number of rounds, who has chosen, and their own seat's nudges. That the server's replies add nothing secret to this is only tested.
+- A picture's counts are exact, its order comes from the grid alone, and later rounds don't change it.
+- The game is won exactly when every spot is at the center, and otherwise lost when the last round has been played. Ending it early is accepted exactly when it's on, and does end it.
+- The answer is given exactly when the game is over. It has each mirror's true holder, mounting and path, and every nudge that was played.
+- A crew that knew the deal could always win within the rounds. They would need exactly as many as the answer says, and no crew can win in fewer.
+
+These stop at the puzzle. That an export hands it the round and the nudge that were sent, saves the result, and shows what it says, is only tested.
 
 About every mutation, and also checked on every save:
-- The deal, past rounds and a finished game's result never change.
+- A game starts with nothing played, and with a deal that can be won. That deal has the rounds, the distances and the number of backward mirrors that its difficulty sets.
+- After that its difficulty, its shares of mirrors, its deal and its past rounds never change, even for the host. Nor do a finished game's result and crew.
+- Nobody trades places in a game that has started, and someone who has left can come back only to their own seat.
 - Nobody makes, changes or takes back the choice of a seat that isn't theirs, and no round is played without everyone's.
-- Nobody is put in a game by someone else. Only the host changes a game's settings or other players' seats, or ends it early.
+- Nobody is put in a game by someone else. Only the host divides the mirrors, changes a game's settings or other players' seats, or ends it early.
 - Only the crew talks, each in their own name, and only its owner writes in a notebook.
+- Nobody has two seats, the host has one, and each seat holds the mirrors that the crew is shown. A new build also checks these three on all the saved games as it starts.
 
-The compiler checks that only four functions in src/access.stet, and the store's rules, can open a saved puzzle, message or notebook.
+About secrets, for every query and mutation about games, notes and talk:
+- While a game is on, no reply or refusal to a player depends on which spot is whose, which mirrors are backward, or what another seat nudged or chose, beyond what the pictures show. Someone who isn't in a game learns nothing of its puzzle but whether it's over.
+- No reply or refusal depends on another person's notes, tags or guesses, even after the game.
+- No mutation copies the deal, a nudge, a note or a guess into a game's settings, its talk, a name or someone else's notebook.
+
+These stop at what an export returns. They say nothing about how long a reply takes, or about what a player can deduce from the pictures and the way that games are dealt.
+
+The compiler checks that only four functions in src/access.stet, and the store's rules, can open a saved puzzle, message or notebook. It also checks that only the exports listed in src/main.stet, which all have a proof, can get hold of a puzzle or a notebook.
+
+## What's only checked on every save
+- That only staff can set someone else's name.
 
 ## What's only tested
-- That every deal can be won, and is what the lobby promised.
-- That a stranger learns nothing of a game, and that no query tells one player of another's choice or notes. The test of those secrets doesn't reach every mutation's reply, and `stet test` lists the ones that it misses.
-- That a game's seats match its puzzle, which is also checked on every save.
-- Joining, substitutes, rematches, crashes, lost replies and players who act at once.
+- That the server accepts what it should. Joining, leaving, substitutes and rounds are compared with a plain model.
+- That joining takes a game's code or a rematch's invitation, and that a stranger learns nothing of a game's name, crew or talk.
+- That the whole running server keeps the secrets above, on the accounts' routes too, and that only staff see email addresses.
+- Each difficulty's numbers, and that deals vary.
+- Accounts, rematches, crashes, lost replies and players who act at once. The search for a request that breaks a rule doesn't get staff's `withdraw` to save.
 - Everything on the page, including how a tag follows its spot.
 
 Whoever runs the server can read its files, which hold the answers and the notes. Nothing limits how many games or messages one account saves.

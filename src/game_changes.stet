@@ -1,5 +1,6 @@
-// How a saved game may change. `State.rules` asks these about every change. They don't share any
-// code with the methods that make the changes, so that one slip can't be in both.
+// How a saved game may change. `State.rules` asks these about every change. Apart from
+// `has_player`, they share no code with the methods that make the changes, so that one slip can't
+// be in both.
 part of game
 
 // Whether nothing differs but this person's coming or going.
