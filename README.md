@@ -38,12 +38,12 @@ About every mutation, and also checked on every save:
 - Nobody makes, changes or takes back the choice of a seat that isn't theirs, and no round is played without everyone's.
 - Nobody is put in a game by someone else. Only the host divides the mirrors, changes a game's settings or other players' seats, or ends it early.
 - Only the crew talks, each in their own name, and only its owner writes in a notebook.
-- Nobody has two seats, the host has one, and each seat holds the mirrors that the crew is shown. A new build also checks these three on all the saved games as it starts.
+- Nobody has two seats, the host has one, and each seat holds the mirrors that the crew is shown. A server also checks these three as it starts, on games that were saved without them.
 
 About secrets, for every query and mutation about games, notes and talk:
 - While a game is on, no reply or refusal to a player depends on which spot is whose, which mirrors are backward, or what another seat nudged or chose, beyond what the pictures show. Someone who isn't in a game learns nothing of its puzzle but whether it's over.
 - No reply or refusal depends on another person's notes, tags or guesses, even after the game.
-- No mutation copies the deal, a nudge, a note or a guess into a game's settings, its talk, a name or someone else's notebook.
+- No mutation copies what's hidden from its caller into a game's settings, its talk, a name or their own notebook. Choosing saves nothing but the puzzle, and a note or a guess nothing but its owner's notebook.
 
 These stop at what an export returns. They say nothing about how long a reply takes, or about what a player can deduce from the pictures and the way that games are dealt.
 
