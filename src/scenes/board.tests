@@ -3,7 +3,7 @@ import server/scenarios
 import ../../share/sky { Picture }
 import ../account { joined }
 import ../crew { gather, id_in_seat }
-import ../lobby
+import ../lobby { begin }
 import ../main { play }
 import ../nudges { game_for_two, progress_of }
 
@@ -87,6 +87,22 @@ test "a round can be played by the keyboard, but not by typing a message"
     expect tab.is_visible("First picture")
     tab.press_in("Message", "w")
     expect tab.is_visible("Pick a direction")
+  })
+}
+
+// The game's start takes away the box that Bo was chatting in.
+test "chatting on as the game starts doesn't play a nudge" with scenarios, test_tabs {
+  play(() => {
+    (ann, bo) = (joined("ann"), joined("bo"))
+    id = gather("Orion", ann, [copy bo])
+    tab = bo.open_tab("/games/{id}")
+    tab.type("Message", "ready")
+    tab.press("enter")
+    begin(ann, id)
+    ann.send(Server.nudges.choose(id, 1, 0, :up))
+    wait(3s)
+    for key in "g o o d space l u c k enter".split(' ') { tab.press(key) }
+    expect progress_of(bo, id).my_nudges == []
   })
 }
 
