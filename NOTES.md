@@ -44,6 +44,7 @@ Who may do what
 
 - Each player's spots are, in total, an even number of steps from the center, or else each player's are an odd number. That's what lets everyone arrive together.
 - A choice can be changed or taken back until the last player has chosen.
+- Letter keys can pick a nudge, but it takes Shift+Enter or the button to lock it in. So a message that's typed outside its box never plays one.
 - Removing a player gives the game a new code. The host can't leave, but can delete a game that hasn't started.
 - When a player leaves or is removed mid-game, their seat stays open for anyone with the code. A choice that was locked in stays too. The substitute gets that seat's mirrors, its nudges and the crew's talk, but not the notes.
 - Whoever first presses Play again hosts the rematch, at the same difficulty. The rest of that crew can join it without its code.

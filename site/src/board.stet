@@ -4,6 +4,7 @@ import ../../share/sky { Cell, Direction, Nudge, center }
 import ../../src/games { ShownGame }
 import ../../src/guesses
 import ../../src/notes { ShownNotebook }
+import ../../src/nudges
 import ../../src/puzzle { Progress }
 import ./crew_card { CrewCard }
 import ./ending { AnswerTable, EndingCard, Starburst, Trails }
@@ -46,14 +47,18 @@ pub view Board(game: ShownGame, progress: Progress, notebook: ShownNotebook) {
     }
   }
 
+  action lock_in(nudge: Nudge) {
+    skip if running
+
+    await Server.nudges.choose(game.id, @latest + 1, nudge.mirror, nudge.direction)
+  }
+
   fn run(shortcut: Shortcut) {
     match shortcut {
       :pick(own) => @mirror = own
       :look(rounds) => @looking_back_at = (@shown + rounds).clamp(0, @latest)
-      :point(way) => if @is_my_move {
-        @direction = way
-        Window.focus("lock-in")
-      }
+      :point(way) => if @is_my_move { @direction = way }
+      :lock_in => if @is_my_move and @planned is some(nudge) { lock_in(nudge) }
     }
   }
 

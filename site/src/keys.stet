@@ -5,9 +5,10 @@ import widgets/shortcuts { Command }
 import ../../share/setup { mirror_name }
 import ../../share/sky { Direction }
 
-pub type Shortcut = pick(mirror: Int) | point(Direction) | look(rounds: Int)
+pub type Shortcut = pick(mirror: Int) | point(Direction) | lock_in | look(rounds: Int)
 
 // `mirrors` are the player's own. The arrow keys are left to scroll the page and move the slider.
+// Locking in can't always be undone, so its keys aren't ones that a stray sentence would have.
 pub fn commands(mirrors: [Int]) -> List<Command<Shortcut>> {
   var all = List<Command<Shortcut>>()
   for i, mirror in mirrors {
@@ -19,6 +20,7 @@ pub fn commands(mirrors: [Int]) -> List<Command<Shortcut>> {
     Command { id: :point(:left), label: "Left", keys: "a" },
     Command { id: :point(:down), label: "Down", keys: "s" },
     Command { id: :point(:right), label: "Right", keys: "d" },
+    Command { id: :lock_in, label: "Lock in", keys: "shift+enter" },
     Command { id: :look(-1), label: "Earlier picture", keys: "q" },
     Command { id: :look(1), label: "Later picture", keys: "e" },
   ])
@@ -33,6 +35,5 @@ pub view KeysButton(mirrors: List<Int>) {
   >
     view label() { <Icon name={icons.keyboard}/> }
     <shortcuts.Sheet commands={commands(mirrors)}/>
-    <p class="muted">"After a direction, press Enter to lock it in."</p>
   </menus.Popover>
 }

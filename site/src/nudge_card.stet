@@ -61,7 +61,6 @@ pub view NudgeCard(
       <button on.click={await Server.nudges.take_back(game.id, @round)}>"Change my nudge"</button>
     } else if @direction is some(way) {
       <button
-        id="lock-in"
         class="primary"
         on.click={await Server.nudges.choose(game.id, @round, @mirror, way)}
       >
