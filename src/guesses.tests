@@ -1,4 +1,4 @@
-import test_tabs { css }
+import test_tabs { css, wait }
 import server/scenarios { TestClient }
 import ../share/sky { center }
 import ./account { joined }
@@ -45,6 +45,24 @@ test "a tag follows its player's nudges, and says when the pictures disagree"
     expect tab.texts(tag_at(x, y)) == ["A"]
     tab.click("Untag A")
     expect tab.count(css(".tag")) == 0
+  })
+}
+
+test "a tag from another device can reach a tab before its picture does" with scenarios, test_tabs {
+  play(() => {
+    (ann, bo, id) = game_for_two()
+    tab = bo.open_tab("/games/{id}")
+    tab.hide()
+    wait(1m)
+    ann.send(Server.nudges.choose(id, 1, 0, :up))
+    bo.send(Server.nudges.choose(id, 1, 2, :up))
+    Cell { x, y } = progress_of(bo, id).pictures[1].spots[0].cell
+    bo.send(Server.guesses.tag(id, 2, 1, x, y))
+
+    tab.set_network(:late_reply(3s), only: "games/show")
+    tab.show()
+    wait(10s)
+    expect tab.texts(tag_at(x, y)) == ["C"]
   })
 }
 
