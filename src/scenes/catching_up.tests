@@ -1,0 +1,46 @@
+// A game's screen is drawn from several queries, whose replies can be from different moments.
+import test_tabs { wait }
+import server/scenarios { TestClient }
+import ../guesses
+import ../main { play }
+import ../notes
+import ../nudges { game_for_two, progress_of }
+import ../talk
+
+type Event = round | tag | backward | note | message | call_off
+
+fn make_happen(event: Event, ann: TestClient, bo: TestClient, id: Str) {
+  pictures = progress_of(bo, id).pictures
+  latest = pictures.size - 1
+  lit = pictures[latest].spots[0].cell
+  match event {
+    :round => {
+      ann.send(Server.nudges.choose(id, latest + 1, 0, :up))
+      bo.send(Server.nudges.choose(id, latest + 1, 2, :left))
+    }
+    :tag => bo.send(Server.guesses.tag(id, 2, latest, lit.x, lit.y))
+    :backward => bo.send(Server.guesses.set_backward(id, 2, true))
+    :note => bo.send(Server.notes.add(id, "Hm"))
+    :message => ann.send(Server.talk.say(id, "Hello"))
+    :call_off => ann.send(Server.nudges.call_off(id))
+  }
+}
+
+test "a tab that has been away catches up, whichever reply comes last" with scenarios, test_tabs {
+  set_time_limit(2m)
+  event = each(Event.all)
+  slow_query = each("games/show", "notes/mine", "talk/latest")
+  play(() => {
+    (ann, bo, id) = game_for_two()
+    tab = bo.open_tab("/games/{id}")
+    tab.hide()
+    wait(1m)
+    make_happen(:round, ann, bo, id)
+    make_happen(event, ann, bo, id)
+
+    tab.set_network(:late_reply(3s), only: slow_query)
+    tab.show()
+    wait(10s)
+    expect tab.screen() == bo.open_tab("/games/{id}").screen()
+  })
+}
