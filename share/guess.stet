@@ -11,9 +11,11 @@ pub data Guess { key mirror: Int, tag: Tag? = none, is_backward: Bool = false }
 pub Guess is Json
 
 // Where the spot would be after `round` if the guess were right, given the player's nudge in each
-// round. That may be before the picture that was tagged.
+// round. That may be before the picture that was tagged. It's none if the nudges don't reach that
+// picture, as when a page hears of a tag before it hears of the round.
 pub fn Guess.cell_after(self, round: Int, nudges: [Nudge]) -> Cell? {
   tag = try @tag
+  if tag.after_round > nudges.size { return none }
   (then, now) = (@travel(nudges[..tag.after_round]), @travel(nudges[..round]))
   Cell { x: tag.cell.x + now.x - then.x, y: tag.cell.y + now.y - then.y }
 }
@@ -40,5 +42,6 @@ test "a tag follows its own mirror's nudges, forward and back in time" {
   expect normal.cell_after(3, nudges) == Cell { x: 3, y: 2 }
   expect backward.cell_after(0, nudges) == Cell { x: 2, y: 3 }
   expect backward.cell_after(3, nudges) == Cell { x: 1, y: 2 }
+  expect normal.cell_after(0, []) is none and normal.cell_after(1, nudges[..1]) is not none
   expect Guess { mirror: 4 }.cell_after(3, nudges) is none
 }
