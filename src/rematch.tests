@@ -1,7 +1,9 @@
 import tasks
-import test_tabs { wait }
+import test_tabs { css, wait }
 import server/scenarios
-import ./crew { id_in_seat, names_in }
+import ./account { joined }
+import ./crew { gather, id_in_seat, names_in }
+import ./lobby { begin }
 import ./main { play }
 import ./nudges { game_for_two }
 
@@ -19,6 +21,17 @@ test "one player starts a rematch, and another joins it from the old game"
     anns.click("Join bo's rematch")
     expect anns.address() == bos.address() and anns.address() != "/games/{id}"
     expect anns.is_visible("You're in. Waiting for bo to start the game.")
+  })
+}
+
+test "a rematch's host with a long name doesn't hide the result" with scenarios, test_tabs {
+  play(() => {
+    (host, bo) = (joined("Maria-del-Carmen-Rodriguez-Fernandez"), joined("bo"))
+    id = gather("Orion", host, [copy bo])
+    begin(host, id)
+    host.send(Server.nudges.call_off(id))
+    _ = host.send(Server.rematch.play_again(id))
+    expect not bo.open_tab("/games/{id}").overflows_horizontally(css(".ending"))
   })
 }
 
