@@ -27,6 +27,9 @@
 .seat-4 { --seat: #b9a4ff }
 .seat-5 { --seat: #ff9d6b }
 
+/* What players write may be long, with nowhere to break a line. */
+.card, dialog, hgroup { overflow-wrap: anywhere }
+
 /* A card's title, with a button at its end. */
 .heading { display: flex; justify-content: space-between; align-items: center }
 .heading .ghost { flex: none; color: var(--muted-foreground) }
@@ -37,6 +40,7 @@
 .one-line input { width: 100% }
 
 .account { display: flex; gap: 0.5rem; align-items: center; color: inherit; text-decoration: none }
+.account .wide-only { max-width: 12rem; overflow: hidden; text-overflow: ellipsis; white-space: nowrap }
 
 .sign-in { width: 100%; max-width: 24rem; margin-inline: auto }
 .signed-out { visibility: hidden }

@@ -1,5 +1,6 @@
 .ending { display: grid; gap: 0.6rem }
 .ending p { margin: 0 }
+.ending button { height: auto; padding-block: 0.4rem; white-space: normal }
 .verdict { font-size: 1.6rem; font-weight: 700; letter-spacing: -0.02em }
 .won { border-color: var(--primary); background: radial-gradient(circle at 100% 0, #f2b93b40, var(--card) 70%) }
 .won .verdict { color: var(--primary-text) }

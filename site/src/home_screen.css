@@ -7,7 +7,7 @@
 }
 
 .game-card { position: relative; display: grid; grid-template-rows: auto 1fr auto; gap: 0.5rem; margin: 0 }
-.game-card h3, .game-card p { margin: 0; overflow-wrap: anywhere }
+.game-card h3, .game-card p { margin: 0 }
 .game-card:hover { border-color: var(--primary) }
 
 /* The title's link covers the whole card. */

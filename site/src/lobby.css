@@ -5,7 +5,6 @@
   .instrument { grid-row: span 2; align-self: start }
 }
 
-h1, b { overflow-wrap: anywhere }
 h2 small { font-weight: 400 }
 .list > li { align-items: center }
 .list .segmented { flex: none }

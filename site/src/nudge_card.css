@@ -1,5 +1,5 @@
 .nudge-card { display: grid; gap: 0.75rem }
-p { margin: 0; overflow-wrap: anywhere }
+p { margin: 0 }
 
 .pickers { display: flex; justify-content: space-evenly; align-items: center }
 .own-mirrors { display: grid; gap: 0.3rem }

@@ -3,7 +3,7 @@
 
 /* The log takes the room that's left, and never makes its card taller. */
 .log { flex: 1 1 0; min-height: 0; overflow-y: auto; contain: size }
-.log p { margin: 0 0 0.35rem; overflow-wrap: anywhere }
+.log p { margin: 0 0 0.35rem }
 .log b { color: var(--seat, var(--muted-foreground)) }
 
 h3 { display: flex; gap: 0.5rem; align-items: center; margin: 0.5rem 0 0.25rem; color: var(--muted-foreground); font-size: 0.75rem; font-weight: 500 }
