@@ -60,10 +60,7 @@ pub view NudgeCard(
       </p>
       <button on.click={await Server.nudges.take_back(game.id, @round)}>"Change my nudge"</button>
     } else if @direction is some(way) {
-      <button
-        class="primary"
-        on.click={await Server.nudges.choose(game.id, @round, @mirror, way)}
-      >
+      <button class="primary" on.click={await Server.nudges.choose(game.id, @round, @mirror, way)}>
         "Lock in {nudge_name(Nudge { mirror: @mirror, direction: way })}"
       </button>
     } else {
