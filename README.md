@@ -43,7 +43,7 @@ About every mutation, and also checked on every save:
 About secrets, for every query and mutation about games, notes and talk:
 - While a game is on, no reply or refusal to a player depends on which spot is whose, which mirrors are backward, or what another seat nudged or chose, beyond what the pictures show. Someone who isn't in a game learns nothing of its puzzle but whether it's over.
 - No reply or refusal depends on another person's notes, tags or guesses, even after the game.
-- No mutation copies what's hidden from its caller into a game's settings, its talk, a name or their own notebook. Choosing saves nothing but the puzzle, and a note or a guess nothing but its owner's notebook.
+- No mutation copies what's hidden from its caller into a game's settings, its talk, a name or their own notebook. Choosing saves nothing but the puzzle, a note or a guess nothing but its owner's notebook, and a message nothing but its author, its words and the stage of the game.
 
 These stop at what an export returns. They say nothing about how long a reply takes, or about what a player can deduce from the pictures and the way that games are dealt.
 

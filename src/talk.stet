@@ -4,6 +4,7 @@ import server/private_rows { Private }
 import ../share/writing { Remark }
 import ./access
 import ./account
+import ./game { Stage }
 import ./state { Message, State }
 
 pub data ShownMessage {
@@ -27,6 +28,15 @@ export query latest(user: User, db: State, id: Text, count: Size) -> List<ShownM
 }
 
 export mutation say(user: User, edit db: State, id: Text, text: Remark) {
+  // This can see the caller's own nudges, and the whole crew reads what it saves. So that's only
+  // what they wrote, under a stage of the game.
+  claim identical(db, State { ..old db, messages: db.messages })
+  claim every key: (Text, Int) {
+    db.messages.row(key) == (old db).messages.row(key) or any stage: Stage {
+      db.messages.row(key) == Private(id, Message { author_id: user.id, stage, text })
+    }
+  }
+
   player = access.player(db, user, id)
   message = Message { author_id: user.id, stage: access.stage_of(db, player), text }
   db.messages.insert((id, db.messages.count_under(id)), Private(id, message))
