@@ -45,7 +45,7 @@ About secrets, for every query and mutation about games, notes and talk:
 - No reply or refusal depends on another person's notes, tags or guesses, even after the game.
 - No mutation copies what's hidden from its caller into a game's settings, its talk, a name or their own notebook. Choosing saves nothing but the puzzle, a note or a guess nothing but its owner's notebook, and a message nothing but its author, its words and the stage of the game.
 
-These stop at what an export returns. They say nothing about how long a reply takes, or about what a player can deduce from the pictures and the way that games are dealt.
+These stop at what an export returns. They say nothing about how long a reply takes, or about what a player can deduce from the pictures and the way that games are dealt, which is sometimes whose a spot is.
 
 The compiler checks that only four functions in src/access.stet, and the store's rules, can open a saved puzzle, message or notebook. It also checks that only the exports listed in src/main.stet, which all have a proof, can get hold of a puzzle or a notebook.
 
@@ -58,9 +58,9 @@ The compiler checks that only four functions in src/access.stet, and the store's
 - That the whole running server keeps the secrets above, on the accounts' routes too, and that only staff see email addresses.
 - Each difficulty's numbers, and that deals vary.
 - Accounts, rematches, crashes, lost replies and players who act at once. The search for a request that breaks a rule doesn't get staff's `withdraw` to save.
-- Everything on the page, including how a tag follows its spot.
+- Everything on the page, including how a tag follows its spot, and that it sends only the nudge that was chosen.
 
-Whoever runs the server can read its files, which hold the answers and the notes. Nothing limits how many games or messages one account saves.
+Whoever runs the server can read its files, which hold the answers and the notes. Nothing limits how many games or messages one account saves, so anyone who can create an account can fill the server's memory. See the first question in NOTES.md before you open it to the public.
 
 ## Stet's parts
 The page uses the starter's look, always dark, with data_table, dialog, toasts, menus, tooltips, shortcuts, avatar and icons. It leaves out zoomable, since the whole grid has to be in view and a tap on it tags a spot. It leaves out tabs and panes, since players read the picture, the talk and their notes side by side, and the columns fit themselves to the window.
