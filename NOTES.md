@@ -1,16 +1,14 @@
 # Notes
 
 ## Open questions
-- **How much may one account save, and for how long?** Nothing limits games or messages, and a game that has started is never deleted. One account filled a server with 512 MB of memory in under three minutes, and other people's saves were then refused. A daily allowance would slow that, but not stop it while anyone can create accounts. The alternatives are to allow only invited people (share/joining.stet), or to add an allowance and delete old games.
-- **May a player sit a round out?** The brief says that all players nudge in every round, so nobody may. A player whose spots are home nudges one out and back. Every deal is made so that the whole crew can still arrive in the same round.
-- **What happens at the grid's edge?** The brief doesn't say. A wall would swallow nudges, so there's none, and the grid grows when a spot strays.
-- **Do nudges stay secret after their round?** They do here, until the game is over. Players may tell each other what they did.
-- **What if someone stops playing?** Nobody moves for them, and there's no timer. Their seat can be opened for a substitute, or the host can end the game. But if it's the host who stops, or whose account is disabled, nobody can do either, and the others can only leave. The host's role could pass to another player.
-- **What about one person with two accounts?** The rules go by account. A host could remove a player and take that seat with a second account, and so see its nudges and any choice that's locked in, though not its notes. A substitute could instead be shown only their own nudges, which would make the seat harder to take over.
-- **May the first picture hint at whose spots are whose?** It sometimes does, to someone who knows the rule about even and odd steps below. If three players hold 1, 1 and 2 mirrors, and the spots are 2, 2, 3 and 3 steps out, the far two are the third player's. Letting a player sit a round out would do away with that rule.
-- **Should the host be able to shut out someone who has left?** Only a seated player can be removed, and only that changes the code. So someone can leave before they're removed, and come back. A button for a new code would stop that.
-- **What does someone who missed the rematch get?** A game has only one. Once it has started without them, their button still offers it and is refused, unless a seat is open. They can host a new game from the first screen, but Play again could do that for them.
-- **Should a hidden tab say "Your move"?** Its title only catches up when it's shown again. It could ask the server twice a minute instead.
+There are none. The owner has decided these:
+- **Nobody sits a round out.** A player whose spots are home nudges one out and back. Every deal is made so that the whole crew can still arrive in the same round.
+- **The grid has no wall.** It grows when a spot strays.
+- **No timer moves for anyone.** If someone stops playing, the host can open their seat for a substitute, or end the game.
+- **The program doesn't reveal a seat's nudges before the end.** Players may tell each other what they did.
+- **The rules go by account, and a substitute gets the seat's nudges.** So a host who removes a player and takes that seat with a second account sees its nudges and any choice that's locked in, though not its notes.
+- **The hint from even and odd steps is fair deduction.** If three players hold 1, 1 and 2 mirrors, and the spots are 2, 2, 3 and 3 steps out, the far two are the third player's.
+- **The game is for friends.** Sign-up stays open, with no allowance, and a game that has started is never deleted. README.md warns about memory, and says how to allow only invited people.
 
 ## Rules that must always hold
 Playing

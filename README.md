@@ -60,7 +60,7 @@ The compiler checks that only four functions in src/access.stet, and the store's
 - Accounts, rematches, crashes, lost replies and players who act at once. The search for a request that breaks a rule doesn't get staff's `withdraw` to save.
 - Everything on the page, including how a tag follows its spot, and that it sends only the nudge that was chosen.
 
-Whoever runs the server can read its files, which hold the answers and the notes. Nothing limits how many games or messages one account saves, so anyone who can create an account can fill the server's memory. See the first question in NOTES.md before you open it to the public.
+Whoever runs the server can read its files, which hold the answers and the notes. Nothing limits how many games or messages one account saves, so anyone who can create an account can fill the server's memory. One account filled 512 MB in under three minutes, and other people's saves were then refused. To allow only invited people, set `anyone_may_join` to false in share/joining.stet and build the server again. Sign in as the admin (see Putting it online), and invite each friend at /people. Accounts that already exist still work, and can be disabled there.
 
 ## Stet's parts
 The page uses the starter's look, always dark, with data_table, dialog, toasts, menus, tooltips, shortcuts, avatar and icons. It leaves out zoomable, since the whole grid has to be in view and a tap on it tags a spot. It leaves out tabs and panes, since players read the picture, the talk and their notes side by side, and the columns fit themselves to the window.
