@@ -23,6 +23,10 @@ Playing
 - Every game that's dealt could be won within its rounds.
 - The answer that we're shown at the end is the true one.
 
+Hosting
+- A game always has exactly one host, who has a seat. The host changes only by the host's own choice.
+- A change of host changes no seat, mirror, setting, choice, picture or note, and tells nobody a secret.
+
 Secrets
 - A picture shows exactly how many spots are in each cell, and nothing about whose they are.
 - Until the game is over, nobody is told which spot is whose, which mirrors are backward, or what another seat nudged. That includes the host.
@@ -32,7 +36,7 @@ Who may do what
 - **A visitor** can read how to play, create an account and sign in.
 - **Anyone who is signed in** can host a game. With a game's code they can see its name and who is in it, and take a free seat. They see nothing else of a game that they aren't in.
 - **A player** sees the pictures, who holds which mirrors, who has chosen, their own nudges and the crew's talk. They can talk, only in their own name, and can leave a game that isn't over.
-- **The host** is a player, and the only one who can divide the mirrors, set the difficulty, start the game, remove a player or end the game early.
+- **The host** is a player, and the only one who can divide the mirrors, set the difficulty, start the game, remove a player, make another player the host or end the game early.
 - **Staff and admins** look after accounts. They have no more rights in a game than anyone else.
 
 ## Other rules that a player would notice
@@ -48,7 +52,8 @@ Who may do what
 - Each player's spots are, in total, an even number of steps from the center, or else each player's are an odd number. That's what lets everyone arrive together.
 - A choice can be changed or taken back until the last player has chosen.
 - Letter keys can pick a nudge, but it takes Shift+Enter or the button to lock it in. So a message that's typed outside its box never plays one.
-- Removing a player gives the game a new code. The host can't leave, but can delete a game that hasn't started.
+- Removing a player gives the game a new code. The host can delete a game that hasn't started.
+- The host can't leave, but can make any other seated player the host in a game that isn't over. The old host is then an ordinary player, who can leave or be removed. The crew list always marks the host.
 - When a player leaves or is removed mid-game, their seat stays open for anyone with the code. A choice that was locked in stays too. The substitute gets that seat's mirrors, its nudges and the crew's talk, but not the notes.
 - Whoever first presses Play again hosts the rematch, at the same difficulty. The rest of that crew can join it without its code.
 - Messages and notes have up to 300 characters, and can't be edited. A notebook opens when the game starts and holds 200 notes, which can be deleted.

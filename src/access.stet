@@ -54,7 +54,7 @@ pub fn lobby_host(db: State, user: User, game_id: Str) -> Player {
 pub fn guest(db: State, user: User, game_id: Str) -> Player {
   found = player(db, user, game_id)
   if found.is_host() {
-    fail calls.forbidden("The host can't leave, but can end the game.")
+    fail calls.forbidden("The host can't leave. Make someone else the host first.")
   }
 
   found

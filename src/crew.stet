@@ -36,7 +36,7 @@ fn refusal_to_seat(db: State, user: User, id: Str, game: Game) -> Text? {
   game.refusal_to_seat(user.id)
 }
 
-fn check_unfinished(db: State, id: Str) {
+pub fn check_unfinished(db: State, id: Str) {
   if access.is_over(db, id) { fail calls.invalid(game_over) }
 }
 

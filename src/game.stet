@@ -19,6 +19,7 @@ pub data Game {
   difficulty: Difficulty = :gentle,
   has_started: Bool = false,
   rematch: Rematch? = none,
+  host_changed: Moment? = none,  // none while it has its first host
 } where 1 <= seats.size <= max_players
 
 pub fn Game.seat_of(self, user_id: Str) -> Int? {
@@ -95,6 +96,11 @@ pub fn Game.remove_player(edit self, user_id: Str) {
   edit seat = @seats[index]
   seat.player_id = none
   if not seat.former_ids.has(user_id) { seat.former_ids.push(user_id) }
+}
+
+pub fn Game.make_host(edit self, user_id: Str, now: Moment) {
+  @host_id = user_id
+  @host_changed = now
 }
 
 pub fn Game.invites(self, user_id: Str) -> Bool {

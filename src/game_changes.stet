@@ -42,9 +42,9 @@ fn Game.seats_of_others(self, user_id: Str) -> List<Seat> {
   @seats.filter(seat => seat.player_id is some(id) and id != user_id)
 }
 
-// Players come and go, and removing one changes the code and a rematch's invitations.
+// Players come and go, and the host, the code and a rematch's invitations may change.
 pub fn Game.has_same_settings(self, earlier: Game) -> Bool {
-  self == Game { ..earlier, seats: @seats, code: @code, rematch: @rematch }
+  self == Game { ..earlier, seats: @seats, code: @code, rematch: @rematch, host_id: @host_id, host_changed: @host_changed }
     and @seats.size == earlier.seats.size
     and every index, seat in earlier.seats { @seats[index].mirror_count == seat.mirror_count }
 }

@@ -19,6 +19,19 @@ pub fn game_for_two() -> (TestClient, TestClient, Text) {
   (ann, bo, id)
 }
 
+// The same, with Cy holding 4 and 5.
+pub fn game_for_three() -> (TestClient, TestClient, TestClient, Text) {
+  (ann, bo, cy) = (joined("ann"), joined("bo"), joined("cy"))
+  id = gather("Orion", ann, [copy bo, copy cy])
+  begin(ann, id)
+  (ann, bo, cy, id)
+}
+
+// Everyone nudges their first mirror up.
+pub fn play_round(crew: [TestClient], id: Str, round: Int) {
+  for seat, player in crew { player.send(Server.nudges.choose(id, round, seat * 2, :up)) }
+}
+
 // Everyone nudges their first mirror up in the first round, at the same time.
 fn choose_together(crew: [TestClient], id: Str) -> List<Reply> {
   tasks.map_index(

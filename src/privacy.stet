@@ -1,7 +1,7 @@
 // Proves that no reply gives a secret away. Each proof calls a real export on two states that
 // differ only in what's hidden from the user, and the two replies or refusals have to be identical.
 // Nothing calls this code.
-import server/backend { Tx, User }
+import server/backend { Now, Tx, User }
 import server/private_rows
 import ../share/setup { Difficulty, MirrorCount }
 import ../share/sky { Direction }
@@ -10,6 +10,7 @@ import ./access
 import ./crew
 import ./games
 import ./guesses
+import ./hosting
 import ./lobby
 import ./notes
 import ./nudges
@@ -184,6 +185,12 @@ pub fn Worlds.leave(self, id: Text) -> ProofOnly<Bool> {
   claim result
 
   @saves_agree((edit db) => crew.leave(@user, edit db, id))
+}
+
+pub fn Worlds.hand_over(self, now: Now, id: Text, player_id: Text) -> ProofOnly<Bool> {
+  claim result
+
+  @saves_agree((edit db) => hosting.hand_over(@user, edit db, now, id, player_id))
 }
 
 pub fn Worlds.give_mirrors(self, id: Text, player_id: Text, count: MirrorCount) -> ProofOnly<Bool> {

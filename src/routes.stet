@@ -6,6 +6,7 @@ import ./account_mail
 import ./crew
 import ./games
 import ./guesses
+import ./hosting
 import ./lobby
 import ./people
 import ./notes
@@ -27,6 +28,7 @@ pub fn add(edit router: backend.Router) {
   crew.add_routes(edit router)
   games.add_routes(edit router)
   guesses.add_routes(edit router)
+  hosting.add_routes(edit router)
   lobby.add_routes(edit router)
   people.add_routes(edit router)
   notes.add_routes(edit router)

@@ -9,7 +9,25 @@ fn opened<T: Copy + Owned>(stored: Private<T>) -> T {
 // ## Games
 
 fn hosts_only_as_self(before: State, after: State, user_id: Str) -> Bool {
-  after.games.all_new_values(before.games, saved => saved.host_id, id => id == user_id)
+  after.games.all_changes(before.games, (_, old_game, new_game) => {
+    old_game is not none or (new_game is some(now) and now.host_id == user_id)
+  })
+}
+
+// Whether `rule` holds for each game whose host, or the time of that change, has been edited.
+fn all_host_changes(before: State, after: State, rule: fn(Text, Game, Game) -> Bool) -> Bool {
+  after.games.all_changes(before.games, (id, old_game, new_game) => {
+    was = old_game else return true
+    now = new_game else return true
+    (now.host_id == was.host_id and now.host_changed == was.host_changed) or rule(id, was, now)
+  })
+}
+
+// The time can't be edited by itself, which would let a host put off being replaced.
+fn changes_host_alone(before: State, after: State, time: Moment) -> Bool {
+  all_host_changes(before, after, (_, was, now) => {
+    now.host_id != was.host_id and now == Game { ..was, host_id: now.host_id, host_changed: time }
+  })
 }
 
 fn seats_only_self(before: State, after: State, user_id: Str) -> Bool {

@@ -85,12 +85,18 @@ pub State is saved_state.Stored {
       only_own_name or tx.role >= Role.staff.rank(),
     )
 
-    user_id = copy tx.user_id
+    (user_id, now) = (copy tx.user_id, tx.now)
     kept_host = tx.keeps_rule(
-      "nobody hosts a game in someone else's name",
+      "nobody makes a game in someone else's name",
       hosts_only_as_self(before, after, user_id),
     )
     proved require kept_host
+
+    kept_rest = tx.keeps_rule(
+      "a change of host is timed, and changes nothing else",
+      changes_host_alone(before, after, now),
+    )
+    proved require kept_rest
 
     kept_seats = tx.keeps_rule(
       "nobody is put in a game by someone else",

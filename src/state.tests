@@ -39,7 +39,7 @@ test "only staff can set someone else's name" {
   expect is_allowed("bo", Role.staff.rank(), current => current.names.put("ann", "Ann"))
 }
 
-test "nobody hosts a game in someone else's name" {
+test "nobody makes a game in someone else's name" {
   another = Game { ..anns_game(), code: "LYRA", seats: [Seat { player_id: "ann" }] }
   expect is_allowed("ann", current => current.games.put("2", another))
   expect not is_allowed("ann", current => current.games.put("2", Game { ..another, host_id: "bo" }))
@@ -289,6 +289,29 @@ test "a player can't tie someone else to a seat, which would bar them from the o
 test "the host can't leave" {
   expect broken_in_play("ann", [held_by("ann"), held_by("bo")], saved => saved.remove_player("ann"))
     .contains("the host has a seat")
+}
+
+test "a change of host is timed, and changes nothing else" {
+  seats = [held_by("ann"), held_by("bo"), left_by("cy")]
+  now = Moment.epoch()
+  expect broken_in_play("ann", seats, saved => saved.make_host("bo", now)) == ""
+
+  rule = "a change of host is timed"
+  expect broken_in_play("ann", seats, saved => saved.host_id = "bo").contains(rule)
+  expect broken_in_play("ann", seats, saved => saved.make_host("bo", now + 1s)).contains(rule)
+  expect broken_in_play("ann", seats, saved => saved.make_host("ann", now)).contains(rule)
+  expect broken_in_play("ann", seats, saved => {
+    saved.make_host("bo", now)
+    saved.remove_player("ann")
+  }).contains(rule)
+}
+
+test "the role goes only to someone with a seat, and only while the game isn't over" {
+  seats = [held_by("ann"), held_by("bo"), left_by("cy")]
+  expect broken_in_play("ann", seats, saved => saved.make_host(each("cy", "di"), Moment.epoch()))
+    .contains("the host has a seat")
+  expect broken_in_play("ann", seats, is_over: true, saved => saved.make_host("bo", Moment.epoch()))
+    .contains("a finished game's crew")
 }
 
 test "a finished game's crew stays as it is" {

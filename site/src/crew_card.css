@@ -3,6 +3,6 @@ p { margin: 0 }
 
 .crew { display: grid; grid-template-columns: minmax(0, 1fr); margin: 0; padding: 0; list-style: none }
 .crew li { display: flex; gap: 0.4rem; align-items: center; min-height: 1.9rem }
-.crew b { flex: 1; min-width: 0; overflow: hidden; font-weight: 500; text-overflow: ellipsis; white-space: nowrap }
+.who { flex: 1; display: grid; min-width: 0; line-height: 1.2 }
+.who b { overflow: hidden; font-weight: 500; text-overflow: ellipsis; white-space: nowrap }
 .status { flex: none; width: 4.2rem; font-size: 0.8rem }
-.remove { flex: none; width: 1.5rem }

@@ -1,7 +1,7 @@
 // Who holds which mirrors in a game that has started, and who has chosen.
 import ../../src/games { Crewmate, ShownGame }
 import ../../src/puzzle { Progress }
-import ./crew_controls { EndButton, Invite, LeaveButton, RemoveButton }
+import ./crew_controls { EndButton, Invite, LeaveButton, MateButtons }
 import ./telescope { MirrorChips }
 
 pub view CrewCard(game: ShownGame, progress: Progress) {
@@ -17,7 +17,10 @@ pub view CrewCard(game: ShownGame, progress: Progress) {
     <ul class="crew" aria-label="Crew" tabindex="-1">
       for mate in game.crew {
         <li>
-          <b class.muted={mate.id is none}>{mate.name}</b>
+          <div class="who">
+            <b class.muted={mate.id is none}>{mate.name}</b>
+            if mate.is_host { <small class="muted">"Host"</small> }
+          </div>
           <MirrorChips mate={mate}/>
           if @is_under_way {
             <Readiness game={game} mate={mate} has_chosen={progress.has_chosen[mate.seat]}/>
@@ -36,9 +39,5 @@ view Readiness(game: ShownGame, mate: Crewmate, has_chosen: Bool) {
   <span class="status" class.success={has_chosen}>
     if has_chosen { "Ready" } else if mate.id is none { "Empty" } else { "Thinking" }
   </span>
-  if game.is_host {
-    <span class="remove">
-      if mate.id is not none and not mate.is_host { <RemoveButton game={game} mate={mate}/> }
-    </span>
-  }
+  if game.is_host { <MateButtons game={game} mate={mate}/> }
 }

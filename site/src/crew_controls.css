@@ -4,3 +4,6 @@
   color: var(--primary-text);
   user-select: all;
 }
+
+.mate-buttons { flex: none; display: grid; grid-template-columns: repeat(2, 1.75rem) }
+.mate-buttons button { width: 100% }

@@ -1,4 +1,4 @@
-// The controls that bring people into a game and take them out.
+// The controls that bring people into a game and take them out, and pass on the host's role.
 import browser
 import icons { Icon }
 import router
@@ -6,6 +6,7 @@ import widgets/dialog
 import widgets/toasts
 import ../../src/crew
 import ../../src/games { Crewmate, ShownGame }
+import ../../src/hosting
 import ../../src/nudges
 
 pub view Invite(code: Str) {
@@ -23,7 +24,36 @@ pub view Invite(code: Str) {
   </div>
 }
 
-pub view RemoveButton(game: ShownGame, mate: Crewmate) {
+// What the host can do about one of the crew. It takes the same room if that's nothing.
+pub view MateButtons(game: ShownGame, mate: Crewmate) {
+  <span class="mate-buttons">
+    if mate.id is not none and not mate.is_host {
+      <HandOverButton game={game} mate={mate}/>
+      <RemoveButton game={game} mate={mate}/>
+    }
+  </span>
+}
+
+view HandOverButton(game: ShownGame, mate: Crewmate) {
+  fn hand_over() {
+    player_id = mate.id else return
+    detail = "You'll keep your seat, as an ordinary player."
+    if await dialog.confirm("Make {mate.name} the host?", detail: detail, accept: "Make host") {
+      await Server.hosting.hand_over(game.id, player_id)
+    }
+  }
+
+  <button
+    class="ghost icon small"
+    aria-label="Make {mate.name} the host"
+    data-tip="Make host"
+    on.click={await hand_over()}
+  >
+    <Icon name={icons.crown}/>
+  </button>
+}
+
+view RemoveButton(game: ShownGame, mate: Crewmate) {
   fn remove() {
     player_id = mate.id else return
     detail = "The game will get a new code, so links that you've sent will stop working."

@@ -10,7 +10,6 @@ h2 small { font-weight: 400 }
 .list .segmented { flex: none }
 .list .segmented button { min-width: 2rem }
 .primary { width: 100% }
-.remove { width: 2rem }
 
 .difficulty { display: grid; grid-template-columns: repeat(3, 1fr); width: 100% }
 .difficulty button { flex-direction: column; gap: 0; height: auto; padding: 0.4rem }

@@ -5,7 +5,7 @@ import widgets/dialog
 import ../../share/setup { Difficulty, MirrorCount, max_mirrors_each, max_players }
 import ../../src/games { Crewmate, ShownGame }
 import ../../src/lobby
-import ./crew_controls { Invite, LeaveButton, RemoveButton }
+import ./crew_controls { Invite, LeaveButton, MateButtons }
 import ./talk_card { TalkCard }
 import ./telescope { MirrorChips, Telescope }
 
@@ -18,8 +18,8 @@ pub view Lobby(game: ShownGame) {
         <p>
           if game.is_host {
             "Invite your friends, divide the mirrors, and start when everyone is here."
-          } else {
-            "You're in. Waiting for {game.crew[0].name} to start the game."
+          } else if game.crew.first_where(mate => mate.is_host) is some(host) {
+            "You're in. Waiting for {host.name} to start the game."
           }
         </p>
       </hgroup>
@@ -67,9 +67,7 @@ view CrewRow(game: ShownGame, mate: Crewmate) {
           </button>
         }
       </div>
-      <span class="remove">
-        if not mate.is_host { <RemoveButton game={game} mate={mate}/> }
-      </span>
+      <MateButtons game={game} mate={mate}/>
     }
   </li>
 }

@@ -1,0 +1,95 @@
+import tasks
+import test_tabs { BrowserTab, css, wait }
+import server/scenarios
+import ./account { joined }
+import ./crew { code_of, gather, id_in_seat, names_in }
+import ./lobby { begin }
+import ./main { play }
+import ./nudges { game_for_three, game_for_two, play_round, progress_of }
+import ./puzzle { nudge }
+import ./games
+
+// The names that the crew list marks as the host.
+fn marked_hosts(tab: BrowserTab) -> List<Text> {
+  tab.texts(css("[aria-label=Crew] b:has(+ small)"))
+}
+
+test "the host hands over mid-game, and is then a player like any other" with scenarios, test_tabs {
+  play(() => {
+    (ann, bo, cy, id) = game_for_three()
+    for round in 1..=2 { play_round([copy ann, copy bo, copy cy], id, round) }
+    ann.send(Server.nudges.choose(id, 3, 1, :left))
+    tabs = [ann.open_tab("/games/{id}"), bo.open_tab("/games/{id}"), cy.open_tab("/games/{id}")]
+    expect marked_hosts(tabs[2]) == ["ann"] and not tabs[2].is_visible("Make bo the host")
+
+    tabs[0].click("Make bo the host")
+    tabs[0].click("Make host")
+    wait(1s)
+    for tab in tabs {
+      expect marked_hosts(tab) == ["bo"] and tab.is_visible("Host")
+    }
+
+    expect tabs[0].is_visible("You chose B left. Waiting for bo and cy.")
+    expect ann.send(Server.nudges.call_off(id)) fails e and e.kind is :forbidden
+    expect ann.send(Server.crew.remove(id, id_in_seat(ann, id, 2))) fails e and e.kind is :forbidden
+
+    tabs[0].click("Leave game")
+    tabs[0].click("Leave")
+    di = joined("di")
+    _ = di.send(Server.crew.join(code_of(bo, id)))
+    bo.send(Server.nudges.choose(id, 3, 2, :up))
+    cy.send(Server.nudges.choose(id, 3, 4, :up))
+    expect progress_of(di, id).my_nudges == [nudge(0, :up), nudge(0, :up), nudge(1, :left)]
+
+    bo.send(Server.nudges.call_off(id))
+    expect bo.send(Server.hosting.hand_over(id, id_in_seat(bo, id, 2))) fails e
+      and e.message == "This game is over."
+    wait(1s)
+    expect tabs[2].is_visible("Ended early") and marked_hosts(tabs[2]) == ["bo"]
+  })
+}
+
+test "a lobby that's handed over waits for its new host" with scenarios, test_tabs {
+  play(() => {
+    (ann, bo) = (joined("ann"), joined("bo"))
+    id = gather("Orion", ann, [copy bo])
+    (anns, bos) = (ann.open_tab("/games/{id}"), bo.open_tab("/games/{id}"))
+    anns.click("Make bo the host")
+    anns.click("Make host")
+    wait(1s)
+    expect anns.is_visible("You're in. Waiting for bo to start the game.")
+    expect marked_hosts(anns) == ["bo"] and marked_hosts(bos) == ["bo"]
+
+    bos.click("Remove ann")
+    bos.click("Remove")
+    expect names_in(bo, id) == ["bo"] and bos.is_visible("Practice alone")
+  })
+}
+
+test "only the host hands over, and only to another player who has a seat" with scenarios {
+  play(() => {
+    (ann, bo, cy, id) = game_for_three()
+    ids = List.filled_by(3, seat => id_in_seat(ann, id, seat))
+    cy.send(Server.crew.leave(id))
+    expect bo.send(Server.hosting.hand_over(id, ids[1])) fails e and e.kind is :forbidden
+    expect cy.send(Server.hosting.hand_over(id, ids[1])) fails e and e.kind is :not_found
+    expect ann.send(Server.hosting.hand_over(id, ids[0])) fails e and e.message.contains("already")
+    expect ann.send(Server.hosting.hand_over(id, ids[2])) fails e and e.message.contains("has left")
+  })
+}
+
+test "a player who leaves as they're made the host either stays or isn't the host" with scenarios {
+  play(() => {
+    (ann, bo, id) = game_for_two()
+    bo_id = id_in_seat(ann, id, 1)
+    simulate(only: [], () => {
+      (handed, left) = tasks.all(
+        () => ann.post_call(Server.hosting.hand_over(id, bo_id)),
+        () => bo.post_call(Server.crew.leave(id)),
+      )
+      expect (handed.status(), left.status()) is (200, 403) | (400, 200)
+      hosts = ann.send(Server.games.show(id)).crew.filter(mate => mate.is_host)
+      expect hosts.map(mate => mate.name) == [if handed.status() == 200 { "bo" } else { "ann" }]
+    })
+  })
+}
