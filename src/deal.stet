@@ -16,8 +16,14 @@ fn draw() -> u16 { u16(Random.below(1 << 16)) }
 
 const least_steps = 2
 
-pub fn new_puzzle(mirror_counts: [MirrorCount], difficulty: Difficulty, rolls: [Roll]) -> Puzzle {
+pub fn new_puzzle(
+  mirror_counts: [MirrorCount],
+  difficulty: Difficulty,
+  rolls: [Roll],
+  now: Moment,
+) -> Puzzle {
   claim result.has_seats_for(mirror_counts) and result.is_unplayed()
+  claim result.latest_picture_time() == now
   claim result.is_as_promised(mirror_counts, difficulty)
   claim if result.is_fair() returns is_fair { is_fair }
 
@@ -25,7 +31,7 @@ pub fn new_puzzle(mirror_counts: [MirrorCount], difficulty: Difficulty, rolls: [
   mirrors = mirrors_for(mirror_counts, difficulty, rolls)
   prove every seat in 0..mirror_counts.size { mirrors.any(mirror => mirror.seat == seat) }
   prove every seat in 0..mirror_counts.size { is_fair_to(mirrors, round_limit, seat) }
-  Puzzle(mirrors, mirror_counts.size, round_limit)
+  Puzzle(mirrors, mirror_counts.size, round_limit, now)
 }
 
 fn mirrors_for(

@@ -16,12 +16,13 @@ test "a crew that knew the deal would always win" (
   difficulty: Difficulty,
   rolls: [Roll; 18],
 ) {
-  var dealt = new_puzzle(counts, difficulty, rolls), known = mirrors_for(counts, difficulty, rolls)
+  var dealt = new_puzzle(counts, difficulty, rolls, Moment.epoch())
+  var known = mirrors_for(counts, difficulty, rolls)
   var round = 1
   while dealt.outcome() is :under_way {
     for seat in 0..counts.size {
       nudge = best_nudge(known, seat)
-      dealt.choose(seat, round, nudge)
+      dealt.choose(seat, round, nudge, Moment.epoch())
       edit moved = known[nudge.mirror]
       moved.start = moved.start.nudged(nudge.direction, moved.is_backward)
     }
@@ -38,7 +39,7 @@ test "any lineup can be dealt, and played perfectly" (
   difficulty: Difficulty,
   rolls: [Roll; 18],
 ) {
-  expect puzzle.perfect_play_wins(new_puzzle(counts, difficulty, rolls))
+  expect puzzle.perfect_play_wins(new_puzzle(counts, difficulty, rolls, Moment.epoch()))
 }
 
 test "a deal is what the lobby promised" (

@@ -43,7 +43,7 @@ export mutation start(_user: User, seen: Seen<Lineup>) -> After<Start, ()> {
 pub data Start { seen: Seen<Lineup>, rolls: List<Roll> }
 
 pub Start is backend.Change {
-  fn save(self, user: User, edit db: State, edit _tx: Tx) {
+  fn save(self, user: User, edit db: State, edit tx: Tx) {
     // The deal is saved nowhere but in the puzzle. The game only says that it has started.
     claim identical(db, State { ..old db, games: db.games, puzzles: db.puzzles })
     claim every game_id: Text {
@@ -57,7 +57,7 @@ pub Start is backend.Change {
     @seen.check_unchanged(games.lineup_of(id, game))
     db.puzzles.insert(
       id,
-      Private(id, deal.new_puzzle(game.mirror_counts(), game.difficulty, @rolls)),
+      Private(id, deal.new_puzzle(game.mirror_counts(), game.difficulty, @rolls, tx.now)),
     )
     game.has_started = true
     db.games.put(id, game)

@@ -1,6 +1,6 @@
 // Playing a game that has started.
 import calls
-import server/backend { User }
+import server/backend { Now, User }
 import server/private_rows { Private }
 import ../share/sky { Direction, Nudge }
 import ./access
@@ -11,6 +11,7 @@ import ./state { State }
 export mutation choose(
   user: User,
   edit db: State,
+  now: Now,
   id: Text,
   round: Int,
   mirror: Int,
@@ -21,7 +22,7 @@ export mutation choose(
 
   player = access.player(db, user, id)
   var played = access.started_puzzle(db, player)
-  played.choose(player.seat, round, Nudge { mirror, direction }) catch refusal {
+  played.choose(player.seat, round, Nudge { mirror, direction }, now) catch refusal {
     fail calls.invalid(explain(refusal))
   }
 

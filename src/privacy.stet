@@ -110,6 +110,7 @@ fn dry_run<T, E>(take db: State, change: fn(edit State) -> T fails E) -> (Outcom
 
 pub fn Worlds.choose(
   self,
+  now: Now,
   id: Text,
   round: Int,
   mirror: Int,
@@ -117,7 +118,7 @@ pub fn Worlds.choose(
 ) -> ProofOnly<Bool> {
   claim result
 
-  @saves_agree((edit db) => nudges.choose(@user, edit db, id, round, mirror, direction))
+  @saves_agree((edit db) => nudges.choose(@user, edit db, now, id, round, mirror, direction))
 }
 
 pub fn Worlds.take_back(self, id: Text, round: Int) -> ProofOnly<Bool> {

@@ -24,6 +24,8 @@ pub type Puzzle {
   rounds: List<Round> = [],
   choices: List<Nudge?>,  // for the round that's being played, by seat
   is_called_off: Bool = false,
+  // when the latest picture appeared, unless that was before times were saved
+  pictured: Moment? = none,
 }
   claim @rounds.size <= @round_limit
   claim every mirror in @mirrors { 0 <= mirror.seat < @choices.size }
@@ -45,10 +47,15 @@ fn holds(mirrors: [Mirror], seat: Int, nudge: Nudge) -> Bool {
   mirrors.get(nudge.mirror)?.seat == seat
 }
 
-pub fn Puzzle.new(take mirrors: List<Mirror>, seat_count: Size, round_limit: Size) -> Puzzle {
+pub fn Puzzle.new(
+  take mirrors: List<Mirror>,
+  seat_count: Size,
+  round_limit: Size,
+  now: Moment,
+) -> Puzzle {
   require mirrors.all(mirror => 0 <= mirror.seat < seat_count)
 
-  Puzzle { mirrors, round_limit, choices: List.filled_by(seat_count, _ => none) }
+  Puzzle { mirrors, round_limit, choices: List.filled_by(seat_count, _ => none), pictured: now }
 }
 
 // ## Where the spots are
@@ -125,6 +132,8 @@ pub fn Puzzle.outcome(self) -> Outcome {
 // The round that's being chosen for. They're numbered from 1.
 pub fn Puzzle.next_round(self) -> Int { @rounds.size + 1 }
 
+pub fn Puzzle.latest_picture_time(self) -> Moment? { @pictured }
+
 // A player names the round that they're looking at, so that a choice from
 // an out-of-date screen isn't played in a later round.
 fn Puzzle.check_open(self, round: Int) {
@@ -133,7 +142,7 @@ fn Puzzle.check_open(self, round: Int) {
 }
 
 // Makes or changes a player's choice. The last one to come in plays the round.
-pub fn Puzzle.choose(edit self, seat: Int, round: Int, nudge: Nudge) {
+pub fn Puzzle.choose(edit self, seat: Int, round: Int, nudge: Nudge, now: Moment) {
   spec was = old self
   spec is_last = every other, choice in was.choices { other == seat or choice is not none }
   claim succeeds
@@ -144,6 +153,7 @@ pub fn Puzzle.choose(edit self, seat: Int, round: Int, nudge: Nudge) {
   claim @mirrors == was.mirrors
     and @round_limit == was.round_limit
     and @is_called_off == was.is_called_off
+  claim @pictured == if succeeds and is_last { some(now) } else { was.pictured }
   claim if succeeds and not is_last {
     @rounds == was.rounds
       and every other, choice in @choices { choice == with_choice(was, seat, nudge, other) }
@@ -165,6 +175,7 @@ pub fn Puzzle.choose(edit self, seat: Int, round: Int, nudge: Nudge) {
 
   @rounds.push(Round { nudges: @choices.map(choice => choice else panic("everyone has chosen")) })
   @choices.fill(none)
+  @pictured = now
 }
 
 spec fn with_choice(puzzle: Puzzle, seat: Int, nudge: Nudge, asked: Int) -> Nudge? {
@@ -231,14 +242,16 @@ pub fn Puzzle.progress(self, seat: Int) -> Progress {
   }
 }
 
-// Two games in play look the same to a player if they have the same pictures, the same people have
-// chosen, and that player's own nudges are the same. They may differ in which spot is whose, which
-// mirrors are backward, and everything that another seat has nudged or chosen.
+// Two games in play look the same to a player if they have the same pictures, the latest appeared
+// at the same time, the same people have chosen, and that player's own nudges are the same. They
+// may differ in which spot is whose, which mirrors are backward, and everything that another seat
+// has nudged or chosen.
 pub spec fn look_alike(one: Puzzle, other: Puzzle, seat: Int) -> Bool {
   opaque
   one.outcome() is :under_way
     and other.outcome() is :under_way
     and one.pictures() == other.pictures()
+    and one.pictured == other.pictured
     and one.round_limit == other.round_limit
     and 0 <= seat < one.choices.size
     and one.choices.size == other.choices.size
@@ -260,6 +273,7 @@ pub proof fn keeps_secrets(one: Puzzle, other: Puzzle, seat: Int) {
 
   require look_alike(one, other, seat)
 
+  claim one.pictured == other.pictured
   claim if one.progress(seat) returns first and other.progress(seat) returns second {
     first == second
   }

@@ -55,6 +55,14 @@ pub fn Puzzle.was_called_off_since(self, earlier: Puzzle) -> Bool {
   @is_called_off and not earlier.is_called_off
 }
 
+// Whether a picture that's new since `earlier` is timed `now`, and an old one keeps its time.
+pub fn Puzzle.is_timed_truly(self, earlier: Puzzle?, now: Moment) -> Bool {
+  if earlier is some(was) and was.rounds.size == @rounds.size { return @pictured == was.pictured }
+  @pictured == now
+}
+
+pub fn Puzzle.has_choice_from(self, seat: Int) -> Bool { @choices.get(seat) is some(some(_)) }
+
 // So a change that keeps the deal and the past rounds can't alter a picture that was taken earlier.
 pub proof fn earlier_pictures_stay(earlier: Puzzle, later: Puzzle, n: Int) {
   require later.has_same_deal(earlier) and later.keeps_rounds_of(earlier)

@@ -199,10 +199,10 @@ fn Puzzle.choose_all(edit self, nudges: [Nudge]) {
       if other < seat { choice == nudges[other] } else { choice is none }
     }
 
-    @choose(seat, round, nudges[seat])
+    @choose(seat, round, nudges[seat], Moment.epoch())
   }
 
-  @choose(last, round, nudges[last])
+  @choose(last, round, nudges[last], Moment.epoch())
 }
 
 // Plays any fair deal by the real `choose`. No nudge is refused, and the crew wins in the number of

@@ -142,6 +142,11 @@ fn deals_fairly(before: State, after: State) -> Bool {
   all_deals(before, after, (_, dealt) => dealt.is_fair())
 }
 
+fn times_pictures(before: State, after: State, time: Moment) -> Bool {
+  all_deals(before, after, (_, dealt) => dealt.is_timed_truly(none, time))
+    and all_moves(before, after, (_, was, now) => now.is_timed_truly(was, time))
+}
+
 // A game has a puzzle once it has started, and the two agree on who holds which mirrors.
 fn fits_puzzle(db: State, id: Str) -> Bool {
   stored = db.puzzles.get(id) else return db.games.get(id)?.has_started != true

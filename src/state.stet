@@ -135,6 +135,10 @@ pub State is saved_state.Stored {
     )
     proved require kept_choices
 
+    kept_times =
+      tx.keeps_rule("a picture's time is when it appeared", times_pictures(before, after, now))
+    proved require kept_times
+
     kept_ending = tx.keeps_rule(
       "only the host ends a game early",
       leaves_ending_to_host(before, after, user_id),

@@ -4,14 +4,14 @@
 import ../share/sky { Nudge }
 import ./deal
 import ./game { Seat }
-import ./puzzle { Mirror, at, nudge, small_puzzle }
+import ./puzzle { Mirror, at, noon, nudge, small_puzzle, timed }
 
 fn anns_game() -> Game {
   Game {
     name: "Orion",
     code: "ORION",
     host_id: "ann",
-    created: Moment.epoch(),
+    created: noon,
     seats: [Seat { player_id: "ann" }, Seat { player_id: "bo" }],
   }
 }
@@ -27,7 +27,7 @@ fn is_allowed(user_id: Str, role: Int = 0, make_edit: fn(edit State)) -> Bool {
     text: "Hi",
   }))
 
-  var after = copy before, tx = saved_state.fake_tx(user_id, Moment.epoch(), role)
+  var after = copy before, tx = saved_state.fake_tx(user_id, noon, role)
   make_edit(edit after)
   saved_state.run_rules(before, after, edit tx)
   tx.broken_rule is none  // It's an Error, whose text() is the rule's message, or else its name.
@@ -100,7 +100,7 @@ test "only its owner writes in a notebook" {
 
 // Returns the rule that's broken if `user_id` turns the puzzle `was` into `now`, or "" if none is.
 fn broken_by(user_id: Str, was: Puzzle?, now: Puzzle?) -> Text {
-  var tx = saved_state.fake_tx(user_id, Moment.epoch(), 0)
+  var tx = saved_state.fake_tx(user_id, noon, 0)
   saved_state.run_rules(state_with(was), state_with(now), edit tx)
   tx.broken_rule?.text() else ""
 }
@@ -118,7 +118,7 @@ fn state_with(dealt: Puzzle?) -> State {
 fn chosen(choices: [(Int, Nudge)], round_limit: Size = 10) -> Puzzle {
   var dealt = small_puzzle(round_limit: round_limit)
   for (seat, choice) in choices {
-    dealt.choose(seat, 1, choice) catch _ { panic("refused") }
+    dealt.choose(seat, 1, choice, noon) catch _ { panic("refused") }
   }
 
   dealt
@@ -132,7 +132,7 @@ fn dealt_with(round_limit: Size = 14, make_edit: fn(edit List<Mirror>)) -> Puzzl
     Mirror { seat: 1, start: at(-1, 1), is_backward: false },
   ]
   make_edit(edit mirrors)
-  Puzzle(mirrors, 2, round_limit)
+  Puzzle(mirrors, 2, round_limit, noon)
 }
 
 test "a game starts with nothing played or chosen" {
@@ -142,7 +142,7 @@ test "a game starts with nothing played or chosen" {
   ended.call_off()
   expect broken_by("ann", none, ended).contains("starts with nothing")
 
-  dealt.choose(1, 1, nudge(2, :up))
+  dealt.choose(1, 1, nudge(2, :up), noon)
   expect broken_by("ann", none, dealt).contains("starts with nothing")
 }
 
@@ -164,7 +164,7 @@ test "a deal can be won within its rounds" {
 
 test "the mirrors stay as they were dealt" {
   expect broken_by("ann", small_puzzle(), small_puzzle(round_limit: 11)).contains("were dealt")
-  expect broken_by("ann", small_puzzle(), deal.new_puzzle([2, 1], :gentle, deal.draw_rolls()))
+  expect broken_by("ann", small_puzzle(), deal.new_puzzle([2, 1], :gentle, deal.draw_rolls(), noon))
     .contains("were dealt")
   expect broken_by("ann", small_puzzle(), none).contains("were dealt")
 }
@@ -189,6 +189,18 @@ test "a round is played from everyone's own choice" {
   expect broken_by("ann", chosen([bos]), chosen([not_bos, anns])).contains(rule)
 }
 
+test "a picture's time is when it appeared" {
+  rule = "when it appeared"
+  expect broken_by("ann", none, timed(dealt_with(_ => {}), each<Moment?>(none, noon - 1s)))
+    .contains(rule)
+
+  (waiting, played) =
+    (chosen([(1, nudge(2, :up))]), chosen([(0, nudge(0, :up)), (1, nudge(2, :up))]))
+  expect broken_by("ann", timed(waiting, noon - 1h), played) == ""
+  expect broken_by("ann", timed(waiting, noon - 1h), timed(played, noon - 1h)).contains(rule)
+  expect broken_by("bo", timed(small_puzzle(), noon - 1h), waiting).contains(rule)
+}
+
 test "only the host ends a game early, and then it stays ended" {
   var ended = small_puzzle()
   ended.call_off()
@@ -198,7 +210,7 @@ test "only the host ends a game early, and then it stays ended" {
 }
 
 test "a game's seats match its puzzle" {
-  expect broken_by("ann", none, deal.new_puzzle([1, 2], :gentle, deal.draw_rolls()))
+  expect broken_by("ann", none, deal.new_puzzle([1, 2], :gentle, deal.draw_rolls(), noon))
     .contains("seats match")
   expect broken_by("ann", none, dealt_with(mirrors => mirrors.reverse())).contains("seats match")
   expect not is_allowed("ann", current => current.games.put("1", Game {
@@ -218,7 +230,7 @@ fn broken_in_play(
   make_edit: fn(edit Game),
 ) -> Text {
   var saved = Game { ..anns_game(), seats, has_started: true }
-  var dealt = deal.new_puzzle(saved.mirror_counts(), saved.difficulty, deal.draw_rolls())
+  var dealt = deal.new_puzzle(saved.mirror_counts(), saved.difficulty, deal.draw_rolls(), noon)
   if is_over {
     dealt.call_off() catch _ { panic("refused") }
   }
@@ -227,7 +239,7 @@ fn broken_in_play(
   before.games.insert("1", saved)
   before.puzzles.insert("1", Private("1", dealt))
 
-  var after = copy before, tx = saved_state.fake_tx(user_id, Moment.epoch(), 0)
+  var after = copy before, tx = saved_state.fake_tx(user_id, noon, 0)
   make_edit(edit saved)
   after.games.put("1", saved)
   saved_state.run_rules(before, after, edit tx)
@@ -293,24 +305,23 @@ test "the host can't leave" {
 
 test "a change of host is timed, and changes nothing else" {
   seats = [held_by("ann"), held_by("bo"), left_by("cy")]
-  now = Moment.epoch()
-  expect broken_in_play("ann", seats, saved => saved.make_host("bo", now)) == ""
+  expect broken_in_play("ann", seats, saved => saved.make_host("bo", noon)) == ""
 
   rule = "a change of host is timed"
   expect broken_in_play("ann", seats, saved => saved.host_id = "bo").contains(rule)
-  expect broken_in_play("ann", seats, saved => saved.make_host("bo", now + 1s)).contains(rule)
-  expect broken_in_play("ann", seats, saved => saved.make_host("ann", now)).contains(rule)
+  expect broken_in_play("ann", seats, saved => saved.make_host("bo", noon + 1s)).contains(rule)
+  expect broken_in_play("ann", seats, saved => saved.make_host("ann", noon)).contains(rule)
   expect broken_in_play("ann", seats, saved => {
-    saved.make_host("bo", now)
+    saved.make_host("bo", noon)
     saved.remove_player("ann")
   }).contains(rule)
 }
 
 test "the role goes only to someone with a seat, and only while the game isn't over" {
   seats = [held_by("ann"), held_by("bo"), left_by("cy")]
-  expect broken_in_play("ann", seats, saved => saved.make_host(each("cy", "di"), Moment.epoch()))
+  expect broken_in_play("ann", seats, saved => saved.make_host(each("cy", "di"), noon))
     .contains("the host has a seat")
-  expect broken_in_play("ann", seats, is_over: true, saved => saved.make_host("bo", Moment.epoch()))
+  expect broken_in_play("ann", seats, is_over: true, saved => saved.make_host("bo", noon))
     .contains("a finished game's crew")
 }
 
