@@ -4,7 +4,7 @@
 There are none. The owner has decided these:
 - **Nobody sits a round out.** A player whose spots are home nudges one out and back. Every deal is made so that the whole crew can still arrive in the same round.
 - **The grid has no wall.** It grows when a spot strays.
-- **No timer moves for anyone.** If someone stops playing, the host can open their seat for a substitute, or end the game.
+- **No timer moves for anyone.** If someone stops playing, the host can open their seat for a substitute, or end the game. If it's the host who stops, another player can take over.
 - **The program doesn't reveal a seat's nudges before the end.** Players may tell each other what they did.
 - **The rules go by account, and a substitute gets the seat's nudges.** So a host who removes a player and takes that seat with a second account sees its nudges and any choice that's locked in, though not its notes.
 - **The hint from even and odd steps is fair deduction.** If three players hold 1, 1 and 2 mirrors, and the spots are 2, 2, 3 and 3 steps out, the far two are the third player's.
@@ -24,7 +24,7 @@ Playing
 - The answer that we're shown at the end is the true one.
 
 Hosting
-- A game always has exactly one host, who has a seat. The host changes only by the host's own choice.
+- A game always has exactly one host, who has a seat. The host changes only by the host's own choice, or by a seated player's taking over after the full wait.
 - A change of host changes no seat, mirror, setting, choice, picture or note, and tells nobody a secret.
 
 Secrets
@@ -54,6 +54,8 @@ Who may do what
 - Letter keys can pick a nudge, but it takes Shift+Enter or the button to lock it in. So a message that's typed outside its box never plays one.
 - Removing a player gives the game a new code. The host can delete a game that hasn't started.
 - The host can't leave, but can make any other seated player the host in a game that isn't over. The old host is then an ordinary player, who can leave or be removed. The crew list always marks the host.
+- In a game under way, any other seated player who has locked in can take over as host after a wait of 10 minutes, even if the host has locked in too. A substitute who inherits a choice has locked in. Their page offers it within a few seconds of the time.
+- That wait runs from the latest picture or the latest change of host, whichever is later, and a restart doesn't reset it. A picture from before its time was saved counts as having waited.
 - When a player leaves or is removed mid-game, their seat stays open for anyone with the code. A choice that was locked in stays too. The substitute gets that seat's mirrors, its nudges and the crew's talk, but not the notes.
 - Whoever first presses Play again hosts the rematch, at the same difficulty. The rest of that crew can join it without its code.
 - Messages and notes have up to 300 characters, and can't be edited. A notebook opens when the game starts and holds 200 notes, which can be deleted.

@@ -4,7 +4,7 @@ import calls
 import server/backend { User }
 import server/private_rows
 import ./codes
-import ./game { Game, Stage }
+import ./game { Game, Stage, takeover_wait }
 import ./puzzle { Puzzle }
 import ./state { Message, Notebook, State }
 
@@ -58,6 +58,17 @@ pub fn guest(db: State, user: User, game_id: Str) -> Player {
   }
 
   found
+}
+
+// Returns why this player can't take over as host, or none if they can.
+pub fn refusal_to_take_over(db: State, seated: Player, now: Moment) -> Text? {
+  if seated.is_host() { return "You're already the host." }
+  dealt = puzzle_of(db, seated) else return "This game hasn't started yet."
+  standing = dealt.standing(seated.seat)
+  if standing.outcome is not :under_way { return "This game is over." }
+  if not standing.has_chosen { return "Lock in your nudge first." }
+  if seated.game.has_waited(dealt.latest_picture_time(), now) { return none }
+  "You can take over once the picture and the host have stayed the same for {takeover_wait / 1m} minutes."
 }
 
 // Whoever has a game's code may see who is in it, and ask for a seat.

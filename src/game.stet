@@ -98,6 +98,13 @@ pub fn Game.remove_player(edit self, user_id: Str) {
   if not seat.former_ids.has(user_id) { seat.former_ids.push(user_id) }
 }
 
+pub const takeover_wait = 10m
+
+// Whether the host can be replaced. A picture with no time was taken before times were saved.
+pub fn Game.has_waited(self, pictured: Moment?, now: Moment) -> Bool {
+  [pictured, @host_changed].all(time => time is not some(began) or now - began >= takeover_wait)
+}
+
 pub fn Game.make_host(edit self, user_id: Str, now: Moment) {
   @host_id = user_id
   @host_changed = now

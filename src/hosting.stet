@@ -19,6 +19,23 @@ export mutation hand_over(user: User, edit db: State, now: Now, id: Text, player
   db.games.put(id, game)
 }
 
+export mutation take_over(user: User, edit db: State, now: Now, id: Text) {
+  claim identical(db, State { ..old db, games: db.games })
+  claim db.games.differs_only_at(old db.games, id)
+  claim if succeeds { is_now_hosted_by(old db, db, id, user.id, now) }
+
+  player = access.player(db, user, id)
+  if access.refusal_to_take_over(db, player, now) is some(reason) { fail calls.invalid(reason) }
+  var game = copy player.game
+  game.make_host(user.id, now)
+  db.games.put(id, game)
+}
+
+// A query that takes `now` is run every 2 seconds, so this is kept out of `games.show`.
+export query can_take_over(user: User, db: State, now: Now, id: Text) -> Bool {
+  access.refusal_to_take_over(db, access.player(db, user, id), now) is none
+}
+
 // Whether the game has this host from `now`, and is otherwise just as it was.
 spec fn is_now_hosted_by(before: State, after: State, id: Str, host_id: Text, now: Moment) -> Bool {
   before.games.row(id) is some(was)

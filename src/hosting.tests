@@ -1,6 +1,6 @@
 import tasks
 import test_tabs { BrowserTab, css, wait }
-import server/scenarios
+import server/scenarios { TestClient, kill, start }
 import ./account { joined }
 import ./crew { code_of, gather, id_in_seat, names_in }
 import ./lobby { begin }
@@ -91,5 +91,88 @@ test "a player who leaves as they're made the host either stays or isn't the hos
       hosts = ann.send(Server.games.show(id)).crew.filter(mate => mate.is_host)
       expect hosts.map(mate => mate.name) == [if handed.status() == 200 { "bo" } else { "ann" }]
     })
+  })
+}
+
+// ## Taking over
+
+// Waits until this long after `began`, which is from `scenarios.now`.
+fn wait_until(began: Int, after: Duration) {
+  wait(after - Duration.from_ms(scenarios.now() - began))
+}
+
+fn is_too_soon(player: TestClient, id: Str) -> Bool {
+  player.post_call(Server.hosting.take_over(id)).contains("stayed the same for 10 minutes")
+}
+
+test "a player who has locked in takes over 10 minutes after the picture, even across a restart"
+    with scenarios, test_tabs {
+  set_time_limit(2m)
+  play(() => {
+    (ann, bo, cy, id) = game_for_three()
+    di = joined("di")
+    wait(7m)
+    play_round([copy ann, copy bo, copy cy], id, 1)
+    pictured = scenarios.now()
+    bo.send(Server.nudges.choose(id, 2, 2, :up))
+    tab = bo.open_tab("/games/{id}")
+    wait_until(pictured, 5m)
+    kill()
+    start([])
+
+    wait_until(pictured, 9m + 59s)
+    expect is_too_soon(bo, id) and not tab.is_visible("Take over as host")
+    wait_until(pictured, 10m)
+    expect bo.send(Server.hosting.can_take_over(id))
+    expect cy.send(Server.hosting.take_over(id)) fails e
+      and e.message == "Lock in your nudge first."
+    expect di.send(Server.hosting.take_over(id)) fails e and e.kind is :not_found
+
+    wait(3s)
+    tab.click("Take over as host")
+    expect marked_hosts(tab) == ["bo"] and not tab.is_visible("Take over as host")
+    tab.click("Remove ann")
+    tab.click("Remove")
+    _ = di.send(Server.crew.join(code_of(bo, id)))
+    di.send(Server.nudges.choose(id, 2, 0, :up))
+    cy.send(Server.nudges.choose(id, 2, 4, :up))
+    wait(1s)
+    expect tab.is_visible("You nudged C up") and tab.is_visible("After round 2")
+  })
+}
+
+test "when two take over at once, one does, and the other waits 10 minutes more" with scenarios {
+  set_time_limit(2m)
+  play(() => {
+    (ann, bo, cy, id) = game_for_three()
+    rivals = [bo, cy]
+    for i, rival in rivals { rival.send(Server.nudges.choose(id, 1, 2 + i * 2, :up)) }
+    scenarios.wait(10m)
+    simulate(only: [], () => {
+      replies = tasks.map_index(2, i => rivals[i].post_call(Server.hosting.take_over(id)))
+      expect replies.map(reply => reply.status()).sorted() == [200, 400]
+      (winner, loser) = if replies[0].status() == 200 { (0, 1) } else { (1, 0) }
+      expect ann.send(Server.games.show(id)).crew.map(mate => mate.is_host)
+        == [false, winner == 0, winner == 1]
+
+      scenarios.wait(9m + 59s)
+      expect is_too_soon(rivals[loser], id)
+      scenarios.wait(1s)
+      rivals[loser].send(Server.hosting.take_over(id))
+      expect rivals[loser].send(Server.games.show(id)).is_host
+    })
+  })
+}
+
+test "nobody takes over a lobby or a finished game, however long they wait" with scenarios {
+  play(() => {
+    (ann, bo, finished) = game_for_two()
+    bo.send(Server.nudges.choose(finished, 1, 2, :up))
+    ann.send(Server.nudges.call_off(finished))
+    lobby = gather("Lyra", ann, [copy bo])
+    scenarios.wait(24h)
+    expect bo.send(Server.hosting.take_over(lobby)) fails e
+      and e.message == "This game hasn't started yet."
+    expect bo.send(Server.hosting.take_over(finished)) fails e and e.message == "This game is over."
   })
 }

@@ -15,6 +15,7 @@ import server/saved_state
 import ./access
 import ./games
 import ./guesses
+import ./hosting
 import ./notes
 import ./nudges
 import ./people
@@ -39,6 +40,8 @@ claim never uses private_rows.read_as except [
 claim never uses access.puzzle_of except [
   games.show,
   games.mine,
+  hosting.take_over,
+  hosting.can_take_over,
   nudges.choose,
   nudges.take_back,
   nudges.call_off,

@@ -94,6 +94,12 @@ pub fn Worlds.invitation(self, code: Text) -> ProofOnly<Bool> {
   @replies_agree(db => crew.invitation(@user, db, code))
 }
 
+pub fn Worlds.can_take_over(self, now: Now, id: Text) -> ProofOnly<Bool> {
+  claim result
+
+  @replies_agree(db => hosting.can_take_over(@user, db, now, id))
+}
+
 // ## Mutations
 
 // A mutation also mustn't copy a secret into a row that the user could then read.
@@ -192,6 +198,12 @@ pub fn Worlds.hand_over(self, now: Now, id: Text, player_id: Text) -> ProofOnly<
   claim result
 
   @saves_agree((edit db) => hosting.hand_over(@user, edit db, now, id, player_id))
+}
+
+pub fn Worlds.take_over(self, now: Now, id: Text) -> ProofOnly<Bool> {
+  claim result
+
+  @saves_agree((edit db) => hosting.take_over(@user, edit db, now, id))
 }
 
 pub fn Worlds.give_mirrors(self, id: Text, player_id: Text, count: MirrorCount) -> ProofOnly<Bool> {

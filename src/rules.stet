@@ -30,6 +30,24 @@ fn changes_host_alone(before: State, after: State, time: Moment) -> Bool {
   })
 }
 
+fn takes_over_only_after_wait(before: State, after: State, user_id: Str, time: Moment) -> Bool {
+  all_host_changes(before, after, (id, was, now) => {
+    if was.host_id == user_id { return true }
+    seat = was.seat_of(user_id) else return false
+    played = opened(before.puzzles.get(id) else return false)
+    now.host_id == user_id
+      and played.outcome() is :under_way
+      and played.has_choice_from(seat)
+      and is_ten_minutes_past(played.latest_picture_time(), time)
+      and is_ten_minutes_past(was.host_changed, time)
+  })
+}
+
+// This doesn't use `Game.has_waited` or its constant, so that one slip can't be in both.
+fn is_ten_minutes_past(event: Moment?, time: Moment) -> Bool {
+  event is not some(then) or then <= time - 10m
+}
+
 fn seats_only_self(before: State, after: State, user_id: Str) -> Bool {
   after.games.all_changes(before.games, (_, old_game, new_game) => {
     now = new_game else return true
@@ -43,7 +61,10 @@ fn seats_only_self(before: State, after: State, user_id: Str) -> Bool {
 fn leaves_game_to_host(before: State, after: State, user_id: Str) -> Bool {
   after.games.all_changes(before.games, (_, old_game, new_game) => {
     was = old_game else return true
-    was.host_id == user_id or (new_game is some(now) and now.is_same_but_for(was, user_id))
+    now = new_game else return was.host_id == user_id
+
+    // The two rules above govern a change of host.
+    was.host_id == user_id or now.host_id != was.host_id or now.is_same_but_for(was, user_id)
   })
 }
 

@@ -98,6 +98,12 @@ pub State is saved_state.Stored {
     )
     proved require kept_rest
 
+    kept_wait = tx.keeps_rule(
+      "the role is handed over, or taken by a player who has locked in and waited",
+      takes_over_only_after_wait(before, after, user_id, now),
+    )
+    proved require kept_wait
+
     kept_seats = tx.keeps_rule(
       "nobody is put in a game by someone else",
       seats_only_self(before, after, user_id),

@@ -325,6 +325,52 @@ test "the role goes only to someone with a seat, and only while the game isn't o
     .contains("a finished game's crew")
 }
 
+// Returns the rule that's broken if `user_id` makes `host_id` the host at noon, or "" if none is.
+fn broken_by_new_host(
+  user_id: Str,
+  host_id: Str,
+  played: Puzzle?,
+  host_changed: Moment? = none,
+) -> Text {
+  var before = state_with(played)
+  _ = before.games.update("1", saved => saved.host_changed = host_changed)
+  var after = copy before, tx = saved_state.fake_tx(user_id, noon, 0)
+  _ = after.games.update("1", saved => saved.make_host(host_id, noon))
+  saved_state.run_rules(before, after, edit tx)
+  tx.broken_rule?.text() else ""
+}
+
+test "the role is handed over, or taken by a player who has locked in and waited" {
+  locked_in = chosen([(1, nudge(2, :up))])
+  (in_time, too_recent) = (noon - 10m, noon - 10m + 1ms)
+  waited = timed(locked_in, each<Moment?>(none, in_time))
+  expect broken_by_new_host("bo", "bo", waited, host_changed: each<Moment?>(none, in_time)) == ""
+  expect broken_by_new_host("ann", "bo", locked_in) == ""
+
+  rule = "locked in and waited"
+  expect broken_by_new_host("bo", "bo", timed(locked_in, too_recent)).contains(rule)
+  expect broken_by_new_host("bo", "bo", waited, host_changed: too_recent).contains(rule)
+  expect broken_by_new_host("bo", "bo", timed(small_puzzle(), in_time)).contains(rule)
+  expect broken_by_new_host("bo", "bo", none).contains(rule)
+  expect broken_by_new_host("bo", "cy", waited).contains(rule)
+  expect broken_by_new_host("cy", "cy", waited).contains(rule)
+
+  var ended = copy waited
+  ended.call_off()
+  expect broken_by_new_host("bo", "bo", ended).contains(rule)
+}
+
+test "the wait runs from the later of the picture and the change of host, if either has a time" {
+  (in_time, too_recent) = (noon - 10m, noon - 10m + 1ms)
+  expect anns_game().has_waited(each<Moment?>(none, in_time), noon)
+  expect not anns_game().has_waited(each(too_recent, noon + 24h), noon)
+  expect Game { ..anns_game(), host_changed: in_time }.has_waited(in_time, noon)
+  expect not Game { ..anns_game(), host_changed: too_recent }.has_waited(
+    each<Moment?>(none, in_time),
+    noon,
+  )
+}
+
 test "a finished game's crew stays as it is" {
   seats = [held_by("ann"), held_by("bo"), left_by("cy")]
   (user_id, is_over) = (each("ann", "bo", "cy", "di"), each(false, true))

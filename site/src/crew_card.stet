@@ -1,7 +1,7 @@
 // Who holds which mirrors in a game that has started, and who has chosen.
 import ../../src/games { Crewmate, ShownGame }
 import ../../src/puzzle { Progress }
-import ./crew_controls { EndButton, Invite, LeaveButton, MateButtons }
+import ./crew_controls { EndButton, Invite, LeaveButton, MateButtons, TakeOverButton }
 import ./telescope { MirrorChips }
 
 pub view CrewCard(game: ShownGame, progress: Progress) {
@@ -28,6 +28,9 @@ pub view CrewCard(game: ShownGame, progress: Progress) {
         </li>
       }
     </ul>
+    if @is_under_way and progress.my_choice is not none and not game.is_host {
+      <TakeOverButton game_id={game.id}/>
+    }
     if @is_under_way and game.crew.any(mate => mate.id is none) {
       <p class="muted">"Invite someone to take the open seat, and its mirrors."</p>
       <Invite code={game.code}/>

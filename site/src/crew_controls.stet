@@ -77,6 +77,17 @@ view RemoveButton(game: ShownGame, mate: Crewmate) {
   </button>
 }
 
+// The server says when the wait is over, since this device's clock may be wrong.
+pub view TakeOverButton(game_id: Text) {
+  live can_take_over = Server.hosting.can_take_over(game_id)
+
+  if @can_take_over == true {
+    <button on.click={await Server.hosting.take_over(game_id)}>
+      <Icon name={icons.crown}/>"Take over as host"
+    </button>
+  }
+}
+
 pub view LeaveButton(game: ShownGame) {
   action leave(id: Text) {
     skip if running
