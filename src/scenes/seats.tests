@@ -1,15 +1,16 @@
 // The store's rules would also be kept by a server that refused everything. So this compares what
 // the server accepts with a plain model of NOTES.md, as people come, go and play in any order.
 import calls
-import server/scenarios { Reply, TestClient }
+import server/scenarios { Reply, TestClient, wait }
 import ../account { joined }
 import ../crew { code_of, gather, id_in_seat, names_in }
 import ../games
+import ../hosting
 import ../lobby
 import ../main { play }
 import ../nudges { progress_of }
 
-type Person = ann | bo | cy | di  // Ann is the host.
+type Person = ann | bo | cy | di  // Ann is the first host.
 
 type Step =
   | join(Person)
@@ -19,7 +20,13 @@ type Step =
   | take_back(Person)
   | start
   | call_off(Person)
+  | hand_over(Person)
+  | take_over(Person, minutes_later: Minutes)
 
+// All of a scene's calls take under a minute, so the model can leave their time out.
+type Minutes = Int where 0 <= it <= 10
+
+type OpeningSize = Int where 1 <= it <= 3
 type Steps = List<Step> where it.size <= 40
 
 data ModelSeat { holder: Person?, has_chosen: Bool = false }
@@ -30,6 +37,8 @@ data Model {
   has_started: Bool = false,
   is_over: Bool = false,
   round: Int = 1,
+  host: Person = :ann,
+  minutes_waited: Int = 0,
 }
 
 fn Model.seat_of(self, person: Person) -> Int? { @seats.find_where(seat => seat.holder == person) }
@@ -55,7 +64,7 @@ fn Model.take_step(edit self, step: Step) -> Bool {
     }
     :leave(person) | :remove(person) => {
       seat = @seat_of(person) else return false
-      if person is :ann { return false }
+      if person == @host { return false }
       if not @has_started {
         _ = @seats.remove(seat)
         return true
@@ -71,16 +80,30 @@ fn Model.take_step(edit self, step: Step) -> Bool {
       if @seats.all(it => it.has_chosen) {
         for edit it in @seats { it.has_chosen = false }
         @round += 1
+        @minutes_waited = 0
         @is_over = @round > 14
       }
     }
     :start => {
       if @has_started { return false }
       @has_started = true
+      @minutes_waited = 0
     }
     :call_off(person) => {
-      if not @has_started or person is not :ann { return false }
+      if not @has_started or person != @host { return false }
       @is_over = true
+    }
+    :hand_over(person) => {
+      if person == @host or @seat_of(person) is none { return false }
+      @host = person
+      @minutes_waited = 0
+    }
+    :take_over(person, minutes_later) => {
+      @minutes_waited += minutes_later
+      seat = @seat_of(person) else return false
+      if person == @host or not @seats[seat].has_chosen or @minutes_waited < 10 { return false }
+      @host = person
+      @minutes_waited = 0
     }
   }
 
@@ -89,23 +112,29 @@ fn Model.take_step(edit self, step: Step) -> Bool {
 
 // Everyone nudges only their first mirror, so the game is never won.
 fn send_step(people: [TestClient], ids: [Text], id: Str, model: Model, step: Step) -> Reply {
-  ann = people[0]
+  host = people[Int(model.host)]
   match step {
-    :join(person) => people[Int(person)].post_call(Server.crew.join(code_of(ann, id)))
+    :join(person) => people[Int(person)].post_call(Server.crew.join(code_of(host, id)))
     :leave(person) => people[Int(person)].post_call(Server.crew.leave(id))
-    :remove(person) => ann.post_call(Server.crew.remove(id, ids[Int(person)]))
+    :remove(person) => host.post_call(Server.crew.remove(id, ids[Int(person)]))
     :choose(person) => {
       mirror = (model.seat_of(person) else 0) * 2
       people[Int(person)].post_call(Server.nudges.choose(id, model.round, mirror, :up))
     }
     :take_back(person) => people[Int(person)].post_call(Server.nudges.take_back(id, model.round))
     :start =>
-      ann.post_call(Server.lobby.start(calls.Seen.of(ann.send(Server.games.show(id)).lineup)))
+      host.post_call(Server.lobby.start(calls.Seen.of(host.send(Server.games.show(id)).lineup)))
     :call_off(person) => people[Int(person)].post_call(Server.nudges.call_off(id))
+    :hand_over(person) => host.post_call(Server.hosting.hand_over(id, ids[Int(person)]))
+    :take_over(person, minutes_later) => {
+      wait(1m * minutes_later)
+      people[Int(person)].post_call(Server.hosting.take_over(id))
+    }
   }
 }
 
-test "seats and rounds follow a plain model" (steps: Steps, starts_at_once: Bool) with scenarios {
+test "seats, hosts and rounds follow a plain model" (steps: Steps, opening_size: OpeningSize)
+    with scenarios {
   set_time_limit(5m)
   play(() => {
     people = Person.all.map(person => joined(person.name))
@@ -113,20 +142,23 @@ test "seats and rounds follow a plain model" (steps: Steps, starts_at_once: Bool
     ids = List.filled_by(4, seat => id_in_seat(people[0], id, seat))
     var model = Model { seats: Person.all.map(holder => ModelSeat { holder }) }
 
-    // Di leaves, so that there's someone to be a substitute.
-    opening: List<Step> = if starts_at_once { [:leave(:di), :start] } else { [:leave(:di)] }
+    // Di leaves, so that there's someone to be a substitute, and Bo may be ready to take over.
+    var opening: List<Step> = [:leave(:di), :start, :choose(:bo)]
+    opening.truncate(opening_size)
     for step in opening + steps {
       status = send_step(people, ids, id, model, step).status()
       expect if model.take_step(step) { status == 200 } else { status is 400 | 403 | 404 }
-      expect names_in(people[0], id)
-        == model.seats.map(seat => Text(seat.holder?.name else "Open seat"))
+      host = people[Int(model.host)]
+      expect host.send(Server.games.show(id)).crew.map(mate => mate.is_host)
+        == model.seats.map(seat => seat.holder == model.host)
+      expect names_in(host, id) == model.seats.map(seat => Text(seat.holder?.name else "Open seat"))
       for person in Person.all {
         is_shown = people[Int(person)].post_call(Server.games.show(id)).status() == 200
         expect is_shown == (model.seat_of(person) is not none)
       }
 
       if model.has_started {
-        now = progress_of(people[0], id)
+        now = progress_of(host, id)
         expect now.has_chosen == model.seats.map(seat => seat.has_chosen)
         expect now.pictures.size == model.round and (now.answer is not none) == model.is_over
       }
