@@ -1,8 +1,9 @@
 import tasks
 import test_tabs { css, wait }
-import server/scenarios
+import server/scenarios { TestClient }
 import ./account { joined }
-import ./crew { gather, id_in_seat, names_in }
+import ./crew { code_of, gather, id_in_seat, names_in }
+import ./games
 import ./lobby { begin }
 import ./main { play }
 import ./nudges { game_for_two }
@@ -57,5 +58,37 @@ test "someone who is removed from a rematch can't come back through the old game
     _ = bo.send(Server.rematch.play_again(id))
     ann.send(Server.crew.remove(next, id_in_seat(ann, next, 1)))
     expect bo.send(Server.rematch.play_again(id)) fails e and e.kind is :forbidden
+  })
+}
+
+// Orion is over, on Deep field, and Ann and Bo are in the lobby of its rematch.
+fn rematch_without_cy() -> (TestClient, TestClient, TestClient, Text, Text) {
+  (ann, bo, cy) = (joined("ann"), joined("bo"), joined("cy"))
+  id = gather("Orion", ann, [copy bo, copy cy])
+  ann.send(Server.lobby.set_difficulty(id, :tricky))
+  begin(ann, id)
+  ann.send(Server.nudges.call_off(id))
+  next = ann.send(Server.rematch.play_again(id))
+  _ = bo.send(Server.rematch.play_again(id))
+  (ann, bo, cy, id, next)
+}
+
+test "someone who missed the rematch hosts a fresh game" with scenarios, test_tabs {
+  play(() => {
+    (ann, bo, cy, id, next) = rematch_without_cy()
+    (bos, cys) = (bo.open_tab("/games/{id}"), cy.open_tab("/games/{id}"))
+    expect cys.texts(css(".ending button")) == ["Join ann's rematch"]
+    begin(ann, next)
+    wait(2s)
+    expect cys.texts(css(".ending button")) == ["Play again"]
+
+    cys.click("Play again")
+    expect cys.texts(css("h1")) == ["Orion"] and cys.is_visible("Practice alone")
+    expect cys.attribute("Deep field", "aria-pressed") == "true"
+    fresh = bo.send(Server.crew.join(cys.texts(css(".code"))[0]))
+    expect cys.address() == "/games/{fresh}" and names_in(cy, fresh) == ["cy", "bo"]
+
+    bos.click("Join ann's rematch")
+    expect bos.address() == "/games/{next}"
   })
 }
