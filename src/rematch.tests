@@ -92,3 +92,57 @@ test "someone who missed the rematch hosts a fresh game" with scenarios, test_ta
     expect bos.address() == "/games/{next}"
   })
 }
+
+// What happens next in that rematch, and whether it's then open to Cy.
+table Sequel          | is_open_to_cy: Bool {
+  gathering           | true
+  full                | false
+  cy_left             | true
+  cy_removed          | false
+  started             | false
+  seat_opened         | true
+  over_with_open_seat | false
+  cy_playing          | true
+  cy_replaced         | false
+  over_with_cy        | true
+}
+
+fn play_out(sequel: Sequel, crew: [TestClient], id: Str, next: Str) {
+  [ann, bo, cy] = crew else panic("there are three")
+  if sequel is :cy_left | :cy_removed | :cy_playing | :cy_replaced | :over_with_cy {
+    _ = cy.send(Server.rematch.play_again(id))
+  }
+
+  if sequel is not :gathering | :full | :cy_left | :cy_removed { begin(ann, next) }
+  match sequel {
+    :gathering | :started | :cy_playing => {}
+    :full => for n in 0..4 {
+      _ = joined("friend{n}").send(Server.crew.join(code_of(ann, next)))
+    }
+    :cy_left => cy.send(Server.crew.leave(next))
+    :cy_removed => ann.send(Server.crew.remove(next, id_in_seat(ann, next, 2)))
+    :seat_opened | :over_with_open_seat => bo.send(Server.crew.leave(next))
+    :cy_replaced => {
+      cy.send(Server.crew.leave(next))
+      _ = joined("di").send(Server.crew.join(code_of(ann, next)))
+      bo.send(Server.crew.leave(next))
+    }
+    :over_with_cy => {}
+  }
+
+  if sequel is :over_with_open_seat | :over_with_cy { ann.send(Server.nudges.call_off(next)) }
+}
+
+test "whatever becomes of a rematch, the button gives the seat that it offers" with scenarios {
+  set_time_limit(2m)
+  sequel = each(Sequel.all)
+  play(() => {
+    (ann, bo, cy, id, next) = rematch_without_cy()
+    play_out(sequel, [copy ann, bo, copy cy], id, next)
+    offer = cy.send(Server.games.show(id)).rematch_host
+    entered = cy.send(Server.rematch.play_again(id))
+    expect (offer == "ann") == sequel.is_open_to_cy and (entered == next) == sequel.is_open_to_cy
+    expect names_in(ann, next).has("cy") == sequel.is_open_to_cy
+    if not sequel.is_open_to_cy { expect offer is none and names_in(cy, entered) == ["cy"] }
+  })
+}
