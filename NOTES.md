@@ -58,5 +58,6 @@ Who may do what
 - That wait runs from the latest picture or the latest change of host, whichever is later, and a restart doesn't reset it. A picture from before its time was saved counts as having waited.
 - When a player leaves or is removed mid-game, their seat stays open for anyone with the code. A choice that was locked in stays too. The substitute gets that seat's mirrors, its nudges and the crew's talk, but not the notes.
 - Whoever first presses Play again hosts the rematch, at the same difficulty. The rest of that crew can join it without its code.
+- The rematch is offered only to someone who is in it, or is still invited and could take a seat in it. For anyone else the button says Play again, and each press hosts a fresh game with the same name and difficulty, which others join by its code. What a press does goes by how the rematch stands when it arrives.
 - Messages and notes have up to 300 characters, and can't be edited. A notebook opens when the game starts and holds 200 notes, which can be deleted.
 - A tag is only a guess. It follows that player's own nudges, and is checked only against the pictures.

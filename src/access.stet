@@ -8,6 +8,8 @@ import ./game { Game, Stage, takeover_wait }
 import ./puzzle { Puzzle }
 import ./state { Message, Notebook, State }
 
+pub const game_over = "This game is over."
+
 // Someone who has a seat in a game. Only this module can make one.
 pub check Player {
   pub readonly user_id: Text,
@@ -65,7 +67,7 @@ pub fn refusal_to_take_over(db: State, seated: Player, now: Moment) -> Text? {
   if seated.is_host() { return "You're already the host." }
   dealt = puzzle_of(db, seated) else return "This game hasn't started yet."
   standing = dealt.standing(seated.seat)
-  if standing.outcome is not :under_way { return "This game is over." }
+  if standing.outcome is not :under_way { return game_over }
   if not standing.has_chosen { return "Lock in your nudge first." }
   if seated.game.has_waited(dealt.latest_picture_time(), now) { return none }
   "You can take over once the picture and the host have stayed the same for {takeover_wait / 1m} minutes."
@@ -77,9 +79,23 @@ pub fn game_with_code(db: State, typed: Str) -> (Text, Game) {
     else fail calls.not_found("No game has that code. Check it, or ask the host for a new one.")
 }
 
-// The game that follows the player's own, if someone has asked to play again.
-pub fn rematch(db: State, seated: Player) -> (Text, Game)? {
-  db.games.find(it => it.rematch_of, seated.game_id)
+// Returns why this person can't have a seat, or none if they can or already do.
+pub fn refusal_to_seat(db: State, user_id: Str, game_id: Str, saved: Game) -> Text? {
+  if is_over(db, game_id) and not saved.has_player(user_id) { return game_over }
+  saved.refusal_to_seat(user_id)
+}
+
+// Whether any game follows the player's own.
+pub fn has_rematch(db: State, seated: Player) -> Bool {
+  db.games.find(it => it.rematch_of, seated.game_id) is not none
+}
+
+// The game that follows the player's own, if they're in it or could take a seat in it.
+pub fn open_rematch(db: State, seated: Player) -> (Text, Game)? {
+  (id, next) = try db.games.find(it => it.rematch_of, seated.game_id)
+  if not next.invites(seated.user_id) { return none }
+  if refusal_to_seat(db, seated.user_id, id, next) is not none { return none }
+  (id, next)
 }
 
 // The user's seats in all of their games, with the newest first.

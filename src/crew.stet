@@ -24,20 +24,13 @@ export query invitation(user: User, db: State, code: Text) -> Invitation {
     name: game.name,
     host: account.name_of(db, game.host_id),
     crew: game.player_ids().map(player_id => account.name_of(db, player_id)),
-    refusal: refusal_to_seat(db, user, id, game),
+    refusal: access.refusal_to_seat(db, user.id, id, game),
     joined_id: if game.has_player(user.id) { id } else { none },
   }
 }
 
-const game_over = "This game is over."
-
-fn refusal_to_seat(db: State, user: User, id: Str, game: Game) -> Text? {
-  if access.is_over(db, id) and not game.has_player(user.id) { return game_over }
-  game.refusal_to_seat(user.id)
-}
-
 pub fn check_unfinished(db: State, id: Str) {
-  if access.is_over(db, id) { fail calls.invalid(game_over) }
+  if access.is_over(db, id) { fail calls.invalid(access.game_over) }
 }
 
 // Returns the game's id. Joining twice does no harm.
@@ -48,7 +41,7 @@ export mutation join(user: User, edit db: State, code: Text) -> Text {
 }
 
 pub fn take_seat(edit db: State, user: User, id: Str, take game: Game) {
-  if refusal_to_seat(db, user, id, game) is some(reason) { fail calls.invalid(reason) }
+  if access.refusal_to_seat(db, user.id, id, game) is some(reason) { fail calls.invalid(reason) }
   game.add_player(user.id)
   db.games.put(id, game)
 }

@@ -1,4 +1,5 @@
 // Playing again with the same crew. The first to ask hosts the new game, and the rest join it.
+// Anyone who can't join it gets a fresh game, to which nobody is invited.
 import calls
 import server/backend { After, Tx, User }
 import ./access
@@ -12,7 +13,7 @@ export mutation play_again(_user: User, id: Text) -> After<Request, Text> {
   After(Request { id, code: codes.draw() })
 }
 
-// `code` is for the new game, if there isn't one yet.
+// `code` is for the new game, if one has to be made.
 pub data Request { id: Text, code: Text }
 
 pub Request is backend.Change {
@@ -20,13 +21,15 @@ pub Request is backend.Change {
     player = access.player(db, user, @id)
     if not access.is_over(db, @id) { fail calls.invalid("This game isn't over yet.") }
 
-    if access.rematch(db, player) is some((id, game)) {
-      if not game.invites(user.id) {
-        fail calls.forbidden("The new game's host has removed you. Ask them for its code.")
-      }
-
+    if access.open_rematch(db, player) is some((id, game)) {
       crew.take_seat(edit db, user, id, game)
       return id
+    }
+
+    rematch = if access.has_rematch(db, player) {
+      none
+    } else {
+      some(Rematch { earlier_id: @id, invited_ids: player.game.player_ids() })
     }
 
     id = tx.new_id()
@@ -37,7 +40,8 @@ pub Request is backend.Change {
       created: tx.now,
       seats: [Seat { player_id: user.id }],
       difficulty: player.game.difficulty,
-      rematch: Rematch { earlier_id: @id, invited_ids: player.game.player_ids() },
+      rematch,
+      host_changed: none,
     })
 
     id

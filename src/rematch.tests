@@ -57,7 +57,7 @@ test "someone who is removed from a rematch can't come back through the old game
     next = ann.send(Server.rematch.play_again(id))
     _ = bo.send(Server.rematch.play_again(id))
     ann.send(Server.crew.remove(next, id_in_seat(ann, next, 1)))
-    expect bo.send(Server.rematch.play_again(id)) fails e and e.kind is :forbidden
+    expect bo.send(Server.rematch.play_again(id)) != next and names_in(ann, next) == ["ann"]
   })
 }
 
