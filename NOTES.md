@@ -25,7 +25,7 @@ Playing
 
 Hosting
 - A game always has exactly one host, who has a seat. The host changes only by the host's own choice, or by a seated player's taking over after the full wait.
-- A change of host changes no seat, mirror, setting, choice, picture or note, and tells nobody a secret.
+- A change of host or of code changes no seat, mirror, setting, choice, picture or note, and tells nobody a secret.
 
 Secrets
 - A picture shows exactly how many spots are in each cell, and nothing about whose they are.
@@ -36,7 +36,7 @@ Who may do what
 - **A visitor** can read how to play, create an account and sign in.
 - **Anyone who is signed in** can host a game. With a game's code they can see its name and who is in it, and take a free seat. They see nothing else of a game that they aren't in.
 - **A player** sees the pictures, who holds which mirrors, who has chosen, their own nudges and the crew's talk. They can talk, only in their own name, and can leave a game that isn't over.
-- **The host** is a player, and the only one who can divide the mirrors, set the difficulty, start the game, remove a player, make another player the host or end the game early.
+- **The host** is a player, and the only one who can divide the mirrors, set the difficulty, start the game, remove a player, change the code, make another player the host or end the game early.
 - **Staff and admins** look after accounts. They have no more rights in a game than anyone else.
 
 ## Other rules that a player would notice
@@ -52,7 +52,9 @@ Who may do what
 - Each player's spots are, in total, an even number of steps from the center, or else each player's are an odd number. That's what lets everyone arrive together.
 - A choice can be changed or taken back until the last player has chosen.
 - Letter keys can pick a nudge, but it takes Shift+Enter or the button to lock it in. So a message that's typed outside its box never plays one.
-- Removing a player gives the game a new code. The host can delete a game that hasn't started.
+- The host can press New code in any game that isn't over. The old code and link stop working, and in a rematch so does the invitation of everyone who isn't seated. Seated players stay.
+- Removing a player gives the game a new code too, but ends only that player's invitation.
+- The host can delete a game that hasn't started.
 - The host can't leave, but can make any other seated player the host in a game that isn't over. The old host is then an ordinary player, who can leave or be removed. The crew list always marks the host.
 - In a game under way, any other seated player who has locked in can take over as host after a wait of 10 minutes, even if the host has locked in too. A substitute who inherits a choice has locked in. Their page offers it within a few seconds of the time.
 - That wait runs from the latest picture or the latest change of host, whichever is later, and a restart doesn't reset it. A picture from before its time was saved counts as having waited.

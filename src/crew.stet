@@ -69,3 +69,27 @@ pub Removal is backend.Change {
     db.games.put(@id, game)
   }
 }
+
+export mutation new_code(_user: User, id: Text) -> After<NewCode, ()> {
+  After(NewCode { id, code: codes.draw() })
+}
+
+pub data NewCode { id: Text, code: Text }
+
+pub NewCode is backend.Change {
+  fn save(self, user: User, edit db: State, edit _tx: Tx) {
+    claim identical(db, State { ..old db, games: db.games })
+    claim db.games.differs_only_at(old db.games, @id)
+    claim if succeeds {
+      (old db).games.row(@id) is some(was)
+        and db.games.row(@id) is some(game)
+        and game == Game { ..was, code: @code, rematch: game.rematch }
+        and every user_id: Text { game.invites(user_id) == was.has_player(user_id) }
+    }
+
+    var game = copy access.host(db, user, @id).game
+    check_unfinished(db, @id)
+    game.change_code(@code)
+    db.games.put(@id, game)
+  }
+}

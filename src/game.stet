@@ -121,6 +121,13 @@ pub fn Game.turn_out(edit self, user_id: Str, new_code: Str) {
   if edit @rematch is some(rematch) { rematch.invited_ids.retain(id => id != user_id) }
 }
 
+// Closes every way in to those who have no seat.
+pub fn Game.change_code(edit self, new_code: Str) {
+  @code = new_code
+  seated_ids = @player_ids()
+  if edit @rematch is some(rematch) { rematch.invited_ids.retain(id => seated_ids.has(id)) }
+}
+
 // How far a game had got when something was written.
 pub type Stage = before | round(Int) | after
 

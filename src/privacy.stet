@@ -224,7 +224,7 @@ pub fn Worlds.cancel(self, id: Text) -> ProofOnly<Bool> {
   @saves_agree((edit db) => lobby.cancel(@user, edit db, id))
 }
 
-// These four draw random numbers first, and then make a change. Both worlds get the same new ids.
+// These five draw random numbers first, and then make a change. Both worlds get the same new ids.
 fn Worlds.changes_agree<T, E>(
   self,
   tx: Tx,
@@ -245,6 +245,12 @@ pub fn Worlds.host(self, change: games.NewGame, tx: Tx) -> ProofOnly<Bool> {
 }
 
 pub fn Worlds.remove(self, change: crew.Removal, tx: Tx) -> ProofOnly<Bool> {
+  claim result
+
+  @changes_agree(tx, (edit db, edit own) => change.save(@user, edit db, edit own))
+}
+
+pub fn Worlds.new_code(self, change: crew.NewCode, tx: Tx) -> ProofOnly<Bool> {
   claim result
 
   @changes_agree(tx, (edit db, edit own) => change.save(@user, edit db, edit own))

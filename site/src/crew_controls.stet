@@ -24,6 +24,19 @@ pub view Invite(code: Str) {
   </div>
 }
 
+pub view NewCodeButton(game_id: Text) {
+  <button
+    class="ghost small"
+    data-tip="Shut out everyone who has no seat"
+    on.click={
+      await Server.crew.new_code(game_id)
+      toasts.show("The game has a new code. The old code and link have stopped working.", kind: :success)
+    }
+  >
+    "New code"
+  </button>
+}
+
 // What the host can do about one of the crew. It takes the same room if that's nothing.
 pub view MateButtons(game: ShownGame, mate: Crewmate) {
   <span class="mate-buttons">

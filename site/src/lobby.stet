@@ -5,7 +5,7 @@ import widgets/dialog
 import ../../share/setup { Difficulty, MirrorCount, max_mirrors_each, max_players }
 import ../../src/games { Crewmate, ShownGame }
 import ../../src/lobby
-import ./crew_controls { Invite, LeaveButton, MateButtons }
+import ./crew_controls { Invite, LeaveButton, MateButtons, NewCodeButton }
 import ./talk_card { TalkCard }
 import ./telescope { MirrorChips, Telescope }
 
@@ -43,7 +43,10 @@ view CrewCard(game: ShownGame) {
     <ul class="list" aria-label="Crew" tabindex="-1">
       for mate in game.crew key mate.id else "" { <CrewRow game={game} mate={mate}/> }
     </ul>
-    <Invite code={game.code}/>
+    <div class="row">
+      <Invite code={game.code}/>
+      if game.is_host { <NewCodeButton game_id={game.id}/> }
+    </div>
   </div>
 }
 

@@ -2,7 +2,7 @@
 import test_tabs { css, wait }
 import server/scenarios
 import ../account { joined }
-import ../crew { code_of, gather, names_in }
+import ../crew { code_of, names_in }
 import ../lobby { begin }
 import ../main { play }
 import ../nudges { game_for_three }
@@ -16,6 +16,7 @@ test "a new code keeps out a player who has left, and lets in a substitute"
     cy.send(Server.crew.leave(id))
     (anns, bos) = (ann.open_tab("/games/{id}"), bo.open_tab("/games/{id}"))
     expect not bos.is_visible("New code")
+    expect bo.send(Server.crew.new_code(id)) fails e and e.kind is :forbidden
 
     anns.click("New code")
     wait(1s)
@@ -24,6 +25,21 @@ test "a new code keeps out a player who has left, and lets in a substitute"
     expect cy.open_tab("/join/{old_code}").has_text(css("h1"), "No game has that code")
     _ = joined("di").send(Server.crew.join(bos.texts(css(".code"))[0]))
     expect names_in(ann, id) == ["ann", "bo", "di"]
+
+    ann.send(Server.nudges.call_off(id))
+    expect ann.send(Server.crew.new_code(id)) fails e and e.message == "This game is over."
+  })
+}
+
+test "a player who has a seat when the code changes keeps their invitation" with scenarios {
+  play(() => {
+    (ann, bo, _, earlier) = game_for_three()
+    ann.send(Server.nudges.call_off(earlier))
+    id = ann.send(Server.rematch.play_again(earlier))
+    _ = bo.send(Server.rematch.play_again(earlier))
+    ann.send(Server.crew.new_code(id))
+    bo.send(Server.crew.leave(id))
+    expect bo.send(Server.rematch.play_again(earlier)) == id
   })
 }
 
