@@ -34,9 +34,10 @@ test "a tab that has been away catches up, whichever reply comes last" with scen
     (ann, bo, id) = game_for_two()
     tab = bo.open_tab("/games/{id}")
     tab.hide()
-    wait(1m)
+    wait(40s)  // This ends between two of a hidden tab's refreshes.
     make_happen(:round, ann, bo, id)
     make_happen(event, ann, bo, id)
+    expect tab.is_visible("First picture")
 
     tab.set_network(:late_reply(3s), only: slow_query)
     tab.show()
