@@ -30,6 +30,9 @@
 /* What players write may be long, with nowhere to break a line. */
 .card, dialog, hgroup { overflow-wrap: anywhere }
 
+/* A whole game takes the focus only so that its shortcuts are heard, with no ring or scrolling. */
+#game { outline: none; scroll-margin-top: 100vh }
+
 /* A card's title, with a button at its end. */
 .heading { display: flex; justify-content: space-between; align-items: center }
 .heading .ghost { flex: none; color: var(--muted-foreground) }

@@ -66,6 +66,8 @@ pub view Board(game: ShownGame, progress: Progress, notebook: ShownNotebook) {
     if @is_my_move { "Your move · {game.name}" } else { {game.name} }
   </title>
   <main
+    id="game"
+    tabindex="-1"
     class="board"
     on.keydown={if @listener.press(event, @commands) is some(shortcut) { run(shortcut) }}
   >

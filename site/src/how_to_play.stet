@@ -28,17 +28,23 @@ pub view Basics() {
 pub view HelpButton() {
   var is_open = false
 
+  // The focus would go back to this button, where a game's shortcuts aren't heard.
+  fn close() {
+    @is_open = false
+    Window.focus("game")
+  }
+
   <button class="ghost small" aria-label="How to play" on.click={@is_open = true}>
     <Icon name={icons.circle_question_mark}/>
     <span class="wide-only">"How to play"</span>
   </button>
   if @is_open {
-    <dialog.Dialog aria-label="How to play" on.close={@is_open = false}>
+    <dialog.Dialog aria-label="How to play" on.close={close()}>
       <div class="stack">
         <h2>"How to play"</h2>
         <Basics/>
         <Tips/>
-        <button class="primary" on.click={@is_open = false}>"Got it"</button>
+        <button class="primary" on.click={close()}>"Got it"</button>
       </div>
     </dialog.Dialog>
   }

@@ -11,7 +11,7 @@ import ./telescope { MirrorChips, Telescope }
 
 pub view Lobby(game: ShownGame) {
   <title>{game.name}</title>
-  <main class="flow">
+  <main id="game" tabindex="-1" class="flow">
     <header>
       <hgroup>
         <h1>{game.name}</h1>

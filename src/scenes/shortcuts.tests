@@ -84,3 +84,19 @@ test "the shortcuts work after anything else that opens over the board" with sce
     expect_keys_to_work(tab)
   })
 }
+
+test "closing How to play doesn't scroll a game, and elsewhere goes back to its button"
+    with scenarios, test_tabs {
+  play(() => {
+    (ann, _, id) = game_for_two()
+    tab = ann.open_tab("/games/{id}")
+    tab.resize(360, 640)
+    before = tab.bounding_box(css("h1"))
+    for button in ["How to play", "Got it"] { tab.click(button) }
+    expect tab.bounding_box(css("h1")) == before
+
+    tab.visit("/")
+    for button in ["How to play", "Got it"] { tab.click(button) }
+    expect tab.is_focused("How to play")
+  })
+}
