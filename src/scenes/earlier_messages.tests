@@ -2,7 +2,7 @@
 import test_tabs { BrowserTab, css, wait }
 import server/scenarios { TestClient }
 import ../main { play }
-import ../nudges { game_for_two }
+import ../nudges { game_for_two, play_round }
 import ../talk
 
 fn say_numbers(player: TestClient, id: Str, first: Int, last: Int) {
@@ -37,5 +37,58 @@ test "showing earlier messages keeps my place" with scenarios, test_tabs {
     expect is_in_view(tab, 151) and tab.texts(css(".message"))[0] == "ann Number 51."
     scroll_talk(tab, -40.0)
     expect is_in_view(tab, 150)
+  })
+}
+
+type Interruption = new_message | new_round | earlier | earlier_twice | earlier_slowly
+
+test "nothing moves the message that I've scrolled back to" with scenarios, test_tabs {
+  set_time_limit(2m)
+  (interruption, width) = (each(Interruption.all), each(360, 1280))
+  play(() => {
+    (ann, bo, id) = game_for_two()
+    say_numbers(ann, id, 1, 210)
+    tab = bo.open_tab("/games/{id}")
+    tab.resize(width, 800)
+    scroll_talk(tab, -100_000.0)
+    var reading = 111
+    if interruption is :earlier_twice {
+      tab.click("Show earlier messages")
+      scroll_talk(tab, -100_000.0)
+      reading = 11
+    }
+
+    (depth, log) = (depth_of(tab, reading), tab.bounding_box(css(".log")))
+    match interruption {
+      :new_message => say_numbers(ann, id, 211, 212)
+      :new_round => play_round([copy ann, bo], id, 1)
+      :earlier | :earlier_twice => tab.click("Show earlier messages")
+      :earlier_slowly => {
+        tab.set_network(:late_reply(2s), only: "talk/latest")
+        tab.click("Show earlier messages")
+        expect is_in_view(tab, reading)
+        say_numbers(ann, id, 211, 212)
+      }
+    }
+
+    wait(5s)
+    expect (depth_of(tab, reading) - depth).abs() <= 1.0 and tab.bounding_box(css(".log")) == log
+
+    // No message is missing, and sending one still goes back to the end.
+    tab.type("Message", "Done")
+    tab.click("Send")
+    wait(1s)
+    shown = tab.texts(css(".message"))
+    (first, last) = match interruption {
+      :new_message => (111, 212)
+      :new_round => (111, 210)
+      :earlier => (11, 210)
+      :earlier_twice => (1, 210)
+      :earlier_slowly => (11, 212)
+    }
+
+    expect shown[..shown.size - 1]
+      == List.filled_by(last - first + 1, n => "ann Number {first + n}.")
+    expect is_in_view(tab, last)
   })
 }
