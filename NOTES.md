@@ -64,4 +64,5 @@ Who may do what
 - Whoever first presses Play again hosts the rematch, at the same difficulty. The rest of that crew can join it without its code.
 - The rematch is offered only to someone who is in it, or is still invited and could take a seat in it. For anyone else the button says Play again, and each press hosts a fresh game with the same name and difficulty, which others join by its code. What a press does goes by how the rematch stands when it arrives.
 - Messages and notes have up to 300 characters, and can't be edited. A notebook opens when the game starts and holds 200 notes, which can be deleted.
+- The talk shows its last 100 messages, and Show earlier messages adds 100 above them. Neither that nor a new message moves the one that a player has scrolled back to.
 - A tag is only a guess. It follows that player's own nudges, and is checked only against the pictures.

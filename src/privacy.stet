@@ -82,10 +82,10 @@ pub fn Worlds.my_notes(self, id: Text) -> ProofOnly<Bool> {
   @replies_agree(db => notes.mine(@user, db, id))
 }
 
-pub fn Worlds.latest_talk(self, id: Text, count: Size) -> ProofOnly<Bool> {
+pub fn Worlds.latest_talk(self, id: Text, count: Size, back_to: Size?) -> ProofOnly<Bool> {
   claim result
 
-  @replies_agree(db => talk.latest(@user, db, id, count))
+  @replies_agree(db => talk.latest(@user, db, id, count, back_to))
 }
 
 pub fn Worlds.invitation(self, code: Text) -> ProofOnly<Bool> {

@@ -15,10 +15,23 @@ pub data ShownMessage {
   text: Text,
 }
 
-// The last `count` messages, with the oldest first.
-export query latest(user: User, db: State, id: Text, count: Size) -> List<ShownMessage> {
+// The last `count` messages, or as many more as reach the one numbered `back_to`, with the oldest
+// first.
+export query latest(
+  user: User,
+  db: State,
+  id: Text,
+  count: Size,
+  back_to: Size?,
+) -> List<ShownMessage> {
   player = access.player(db, user, id)
-  access.messages(db, player, count).map(((number, message)) => ShownMessage {
+  needed = if back_to is some(first) {
+    max(count, db.messages.count_under(id) - first)
+  } else {
+    count
+  }
+
+  access.messages(db, player, needed).map(((number, message)) => ShownMessage {
     number,
     author: account.name_of(db, message.author_id),
     seat: player.game.seat_of(message.author_id),

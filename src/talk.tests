@@ -56,7 +56,7 @@ test "someone who has left can't read or talk, and deleting a game deletes its t
     id = gather("Orion", ann, [copy bo])
     bo.send(Server.talk.say(id, "Bye"))
     bo.send(Server.crew.leave(id))
-    expect bo.send(Server.talk.latest(id, 10)) fails e and e.kind is :not_found
+    expect bo.send(Server.talk.latest(id, 10, none)) fails e and e.kind is :not_found
     expect bo.send(Server.talk.say(id, "Hello?")) fails e and e.kind is :not_found
     ann.send(Server.lobby.cancel(id))
     expect scenarios.stored_rows("messages").is_empty()

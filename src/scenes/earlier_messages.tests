@@ -50,6 +50,7 @@ test "nothing moves the message that I've scrolled back to" with scenarios, test
     say_numbers(ann, id, 1, 210)
     tab = bo.open_tab("/games/{id}")
     tab.resize(width, 800)
+    tab.focus(css(".log"))  // On a phone, this scrolls the page down to it.
     scroll_talk(tab, -100_000.0)
     var reading = 111
     if interruption is :earlier_twice {
@@ -58,7 +59,7 @@ test "nothing moves the message that I've scrolled back to" with scenarios, test
       reading = 11
     }
 
-    (depth, log) = (depth_of(tab, reading), tab.bounding_box(css(".log")))
+    (depth, log_top) = (depth_of(tab, reading), tab.bounding_box(css(".log")).y)
     match interruption {
       :new_message => say_numbers(ann, id, 211, 212)
       :new_round => play_round([copy ann, bo], id, 1)
@@ -71,8 +72,10 @@ test "nothing moves the message that I've scrolled back to" with scenarios, test
       }
     }
 
+    // A browser scrolls by whole pixels.
     wait(5s)
-    expect (depth_of(tab, reading) - depth).abs() <= 1.0 and tab.bounding_box(css(".log")) == log
+    expect (depth_of(tab, reading) - depth).abs() <= 1.0
+    expect (tab.bounding_box(css(".log")).y - log_top).abs() <= 1.0
 
     // No message is missing, and sending one still goes back to the end.
     tab.type("Message", "Done")
