@@ -44,7 +44,14 @@ fn Game.seats_of_others(self, user_id: Str) -> List<Seat> {
 
 // Players come and go, and the host, the code and a rematch's invitations may change.
 pub fn Game.has_same_settings(self, earlier: Game) -> Bool {
-  self == Game { ..earlier, seats: @seats, code: @code, rematch: @rematch, host_id: @host_id, host_changed: @host_changed }
+  self == Game {
+    ..earlier,
+    seats: @seats,
+    code: @code,
+    rematch: @rematch,
+    host_id: @host_id,
+    host_changed: @host_changed,
+  }
     and @seats.size == earlier.seats.size
     and every index, seat in earlier.seats { @seats[index].mirror_count == seat.mirror_count }
 }

@@ -83,7 +83,8 @@ export query show(user: User, db: State, id: Text) -> ShownGame {
     backward_count: game.difficulty.backward_count(mirror_count),
     round_limit: game.difficulty.round_limit(game.mirror_counts()),
     lineup: lineup_of(id, game),
-    rematch_host: access.open_rematch(db, player).map(((_, next)) => account.name_of(db, next.host_id)),
+    rematch_host: access.open_rematch(db, player)
+      .map(((_, next)) => account.name_of(db, next.host_id)),
     progress: access.puzzle_of(db, player)?.progress(player.seat),
   }
 }

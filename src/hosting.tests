@@ -3,7 +3,6 @@ import test_tabs { BrowserTab, css, wait }
 import server/scenarios { TestClient, kill, start }
 import ./account { joined }
 import ./crew { code_of, gather, id_in_seat, names_in }
-import ./lobby { begin }
 import ./main { play }
 import ./nudges { game_for_three, game_for_two, play_round, progress_of }
 import ./puzzle { nudge }

@@ -1,7 +1,9 @@
 // Who holds which mirrors in a game that has started, and who has chosen.
 import ../../src/games { Crewmate, ShownGame }
 import ../../src/puzzle { Progress }
-import ./crew_controls { EndButton, Invite, LeaveButton, MateButtons, NewCodeButton, TakeOverButton }
+import ./crew_controls {
+  EndButton, Invite, LeaveButton, MateButtons, NewCodeButton, TakeOverButton,
+}
 import ./telescope { MirrorChips }
 
 pub view CrewCard(game: ShownGame, progress: Progress) {
@@ -11,7 +13,11 @@ pub view CrewCard(game: ShownGame, progress: Progress) {
     <div class="heading">
       <h2>"Crew"</h2>
       if @is_under_way {
-        if game.is_host { <div class="row"><NewCodeButton game_id={game.id}/><EndButton game={game}/></div> } else { <LeaveButton game={game}/> }
+        if game.is_host {
+          <div class="row"><NewCodeButton game_id={game.id}/><EndButton game={game}/></div>
+        } else {
+          <LeaveButton game={game}/>
+        }
       }
     </div>
     <ul class="crew" aria-label="Crew" tabindex="-1">

@@ -30,7 +30,10 @@ pub view NewCodeButton(game_id: Text) {
     data-tip="Shut out everyone who has no seat"
     on.click={
       await Server.crew.new_code(game_id)
-      toasts.show("The game has a new code. The old code and link have stopped working.", kind: :success)
+      toasts.show(
+        "The game has a new code. The old code and link have stopped working.",
+        kind: :success,
+      )
     }
   >
     "New code"
