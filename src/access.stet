@@ -92,6 +92,10 @@ pub fn has_rematch(db: State, seated: Player) -> Bool {
 
 // The game that follows the player's own, if they're in it or could take a seat in it.
 pub fn open_rematch(db: State, seated: Player) -> (Text, Game)? {
+  claim if result is some((id, next)) {
+    db.games.row(id) is some(saved) and identical(saved, next) and saved.invites(seated.user_id)
+  }
+
   (id, next) = try db.games.find(it => it.rematch_of, seated.game_id)
   if not next.invites(seated.user_id) { return none }
   if refusal_to_seat(db, seated.user_id, id, next) is not none { return none }
