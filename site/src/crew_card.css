@@ -3,6 +3,7 @@ p { margin: 0 }
 
 .crew { display: grid; grid-template-columns: minmax(0, 1fr); margin: 0; padding: 0; list-style: none }
 .crew li { display: flex; gap: 0.4rem; align-items: center; min-height: 1.9rem }
-.who { flex: 1; display: grid; min-width: 0; line-height: 1.2 }
+.who { flex: 1; display: grid; min-width: 0; padding-block: 0.25rem; line-height: 1.15 }
+.who small { color: var(--primary-text); font-size: 0.7rem }
 .who b { overflow: hidden; font-weight: 500; text-overflow: ellipsis; white-space: nowrap }
 .status { flex: none; width: 4.2rem; font-size: 0.8rem }

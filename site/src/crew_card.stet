@@ -25,7 +25,7 @@ pub view CrewCard(game: ShownGame, progress: Progress) {
         <li>
           <div class="who">
             <b class.muted={mate.id is none}>{mate.name}</b>
-            if mate.is_host { <small class="muted">"Host"</small> }
+            if mate.is_host { <small>"Host"</small> }
           </div>
           <MirrorChips mate={mate}/>
           if @is_under_way {

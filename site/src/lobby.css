@@ -11,6 +11,13 @@ h2 small { font-weight: 400 }
 .list .segmented button { min-width: 2rem }
 .primary { width: 100% }
 
+/* On a phone, the host's controls leave no room for a name beside them. */
+@media (max-width: 30rem) {
+  .list > li:has(.segmented) { flex-wrap: wrap; row-gap: 0.3rem }
+  .list > li:has(.segmented) > :first-child { flex-basis: 100% }
+  .list .segmented { margin-inline-start: auto }
+}
+
 .difficulty { display: grid; grid-template-columns: repeat(3, 1fr); width: 100% }
 .difficulty button { flex-direction: column; gap: 0; height: auto; padding: 0.4rem }
 .difficulty small { font-weight: 400; opacity: 0.75 }
