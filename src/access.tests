@@ -1,10 +1,11 @@
 import server/access_test { Customer }
 import server/request_search
-import server/scenarios { TestClient, anonymous }
+import server/scenarios { TestClient, anonymous, wait }
 import server/two_worlds
 import ./account { joined, signed_in }
 import ./crew { code_of, gather, id_in_seat }
 import ./guesses { tag_a_spot }
+import ./hosting
 import ./lobby { begin }
 import ./main { play }
 import ./people { invited }
@@ -88,7 +89,7 @@ fn set_up_users(name: Str) -> Customer {
 }
 
 // The search doesn't manage to replay the start of a game with friends, so one game is solo. The
-// other gets as far as a second round, and a player who has left and come back.
+// other gets as far as a second round, a player who has left and come back, and new hosts.
 fn play_other_games(name: Str, user: TestClient, friend: TestClient) {
   solo = gather("{name}'s solo game", user, [])
   user.send(Server.lobby.give_mirrors(solo, id_in_seat(user, solo, 0), 1))
@@ -102,5 +103,10 @@ fn play_other_games(name: Str, user: TestClient, friend: TestClient) {
   user.send(Server.nudges.choose(pair, 1, 0, :up))
   friend.send(Server.nudges.choose(pair, 1, 2, :up))
   friend.send(Server.crew.leave(pair))
+  user.send(Server.crew.new_code(pair))
   _ = friend.send(Server.crew.join(code_of(user, pair)))
+  user.send(Server.hosting.hand_over(pair, id_in_seat(user, pair, 1)))
+  user.send(Server.nudges.choose(pair, 2, 0, :up))
+  wait(10m)
+  user.send(Server.hosting.take_over(pair))
 }

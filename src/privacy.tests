@@ -1,11 +1,12 @@
 // Each of these plays a scene twice on the real server, changing only a secret, and fails if any
 // route then sends an outsider something different. They cover what privacy.stet's proofs don't:
 // the accounts' routes, and all that the server does around an export.
-import server/scenarios { Reply, TestClient, anonymous, stored_rows }
+import server/scenarios { Reply, TestClient, anonymous, stored_rows, wait }
 import server/two_worlds
 import ./account { joined, signed_in }
 import ./crew { code_of, gather, id_in_seat }
 import ./deal { Dice, DiceFirst, LoadedDice }
+import ./hosting
 import ./lobby { begin }
 import ./main { play, play_with }
 import ./nudges { game_for_two, progress_of }
@@ -25,6 +26,7 @@ pub fn pry(outsiders: [TestClient], host: TestClient, id: Str) {
     }
 
     _ = outsider.post_call(Server.lobby.give_mirrors(id, player_id, 1))
+    _ = outsider.post_call(Server.hosting.take_over(id))
     _ = outsider.post_call(Server.rematch.play_again(id))
   }
 }
@@ -36,6 +38,10 @@ fn play_other_games(host: TestClient) {
   host.send(Server.lobby.set_difficulty(played, :tricky))
   begin(host, played)
   host.send(Server.nudges.choose(played, 1, 0, :up))
+  host.send(Server.crew.new_code(played))
+  host.send(Server.hosting.hand_over(played, friend_id))
+  wait(10m)
+  host.send(Server.hosting.take_over(played))
   host.send(Server.nudges.take_back(played, 1))
   host.send(Server.crew.remove(played, friend_id))
   host.send(Server.nudges.call_off(played))
