@@ -35,7 +35,7 @@ Secrets
 Who may do what
 - **A visitor** can read how to play, create an account and sign in.
 - **Anyone who is signed in** can host a game. With a game's code they can see its name and who is in it, and take a free seat. They see nothing else of a game that they aren't in.
-- **A player** sees the pictures, who holds which mirrors, who has chosen, their own nudges and the crew's talk. They can talk, only in their own name, and can leave a game that isn't over.
+- **A player** sees the pictures, who holds which mirrors, who has chosen, their own nudges and the crew's talk. They can talk, only in their own name, and can leave a game that isn't over unless they're its host.
 - **The host** is a player, and the only one who can divide the mirrors, set the difficulty, start the game, remove a player, change the code, make another player the host or end the game early.
 - **Staff and admins** look after accounts. They have no more rights in a game than anyone else.
 

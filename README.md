@@ -2,7 +2,7 @@
 
 A cooperative telescope puzzle for up to six friends. Each mirror throws one unlabeled spot onto a shared grid. In every round, everyone secretly nudges one of their mirrors, and then sees a new picture. Some mirrors are backward. Work out which spots are yours, and gather them all at the center before the rounds run out.
 
-Players can talk, keep private notes, look back through the pictures, and tag the spot that they think is theirs. At the end, everyone is shown whose spot was whose.
+Players can talk, keep private notes, look back through the pictures, and tag the spot that they think is theirs. At the end, everyone is shown whose spot was whose. The host can hand the role to another player, and if the host goes away mid-game, another can take over after 10 minutes.
 
     stet run --watch    # serves it at http://127.0.0.1:8081, and needs Node 22.15 or later
     stet test           # checks the code and runs its tests, some of which need Chromium
@@ -33,15 +33,22 @@ These stop at the puzzle. That an export hands it the round and the nudge that w
 
 About every mutation, and also checked on every save:
 - A game starts with nothing played, and with a deal that can be won. That deal has the rounds, the distances and the number of backward mirrors that its difficulty sets.
-- After that its difficulty, its shares of mirrors, its deal and its past rounds never change, even for the host. Nor do a finished game's result and crew.
+- After that its difficulty, its shares of mirrors, its deal and its past rounds never change, even for the host. Nor do a finished game's result, crew, host and code.
 - Nobody trades places in a game that has started, and someone who has left can come back only to their own seat.
 - Nobody makes, changes or takes back the choice of a seat that isn't theirs, and no round is played without everyone's.
-- Nobody is put in a game by someone else. Only the host divides the mirrors, changes a game's settings or other players' seats, or ends it early.
+- Nobody is put in a game by someone else. Only the host divides the mirrors, changes a game's settings, its code or other players' seats, or ends it early.
+- The host changes only by the host's own choice, or when a player takes over. That player's seat has a choice locked in, the game is under way, and 10 minutes have passed on the server's clock since both the latest picture and the latest change of host. Each picture and each change of host is saved with its time, which only the next one replaces. An older build's picture has none, and counts as having waited.
 - Only the crew talks, each in their own name, and only its owner writes in a notebook.
 - Nobody has two seats, the host has one, and each seat holds the mirrors that the crew is shown. A server also checks these three as it starts, on games that were saved without them.
 
+About passing the role and changing the code:
+- Handing over or taking over saves nothing but that game's new host, and the time.
+- New code saves nothing but that game's code and its rematch's invitations. Afterward, nobody without a seat is invited.
+
+That these are accepted when they should be, and that the old code then finds no game, is only tested.
+
 About secrets, for every query and mutation about games, notes and talk:
-- While a game is on, no reply or refusal to a player depends on which spot is whose, which mirrors are backward, or what another seat nudged or chose, beyond what the pictures show. Someone who isn't in a game learns nothing of its puzzle but whether it's over.
+- While a game is on, no reply or refusal to a player depends on which spot is whose, which mirrors are backward, or what another seat nudged or chose, beyond what the pictures show and when the latest appeared. Someone who isn't in a game learns nothing of its puzzle but whether it's over.
 - No reply or refusal depends on another person's notes, tags or guesses, even after the game.
 - No mutation copies what's hidden from its caller into a game's settings, its talk, a name or their own notebook. Choosing saves nothing but the puzzle, a note or a guess nothing but its owner's notebook, and a message nothing but its author, its words and the stage of the game.
 
@@ -53,11 +60,11 @@ The compiler checks that only four functions in src/access.stet, and the store's
 - That only staff can set someone else's name.
 
 ## What's only tested
-- That the server accepts what it should. Joining, leaving, substitutes and rounds are compared with a plain model.
+- That the server accepts what it should. Joining, leaving, substitutes, changes of host and rounds are compared with a plain model.
 - That joining takes a game's code or a rematch's invitation, and that a stranger learns nothing of a game's name, crew or talk.
 - That the whole running server keeps the secrets above, on the accounts' routes too, and that only staff see email addresses.
 - Each difficulty's numbers, and that deals vary.
-- Accounts, rematches, crashes, lost replies and players who act at once. The search for a request that breaks a rule doesn't get staff's `withdraw` to save.
+- Accounts, who is offered a rematch and what its button does, crashes, lost replies and players who act at once. The search for a request that breaks a rule doesn't get staff's `withdraw` to save.
 - Everything on the page, including how a tag follows its spot, and that it sends only the nudge that was chosen.
 
 Whoever runs the server can read its files, which hold the answers and the notes. Nothing limits how many games or messages one account saves, so anyone who can create an account can fill the server's memory. One account filled 512 MB in under three minutes, and other people's saves were then refused. To allow only invited people, set `anyone_may_join` to false in share/joining.stet and build the server again. Sign in as the admin (see Putting it online), and invite each friend at /people. Accounts that already exist still work, and can be disabled there.
@@ -71,6 +78,6 @@ Stet's pages are experimental, and `stet doc KNOWN.pages` lists their known bugs
 For a hosting service, run `stet release --verify --target x86_64-linux-gnu` and then `stet deploy docker`, which adds a Dockerfile and out/backup. Ship everything in out/, and give it these settings. `stet doc DEPLOY BACKUPS` has the rest.
 - HOST=0.0.0.0 serves other machines, and PORT is 8080 by default. HOSTS lists the names that people call it by, separated by commas, such as notes.example.com or a router's nas.lan or nas.fritz.box. The server refuses any other, apart from an address or a local name such as localhost.
 - STET_BEHIND_PROXY=https says that a proxy in front of it handles TLS. With no proxy, as on a local network, set it to `none`. Passwords and cookies then travel unencrypted.
-- DATA is the folder that it saves in, which has to be on a disk that lasts. After the first start, set DATA_THERE=1, so that it won't start empty if that disk is missing. Back it up with `out/backup --from FOLDER --to NEW_FOLDER`, and never with cp.
+- DATA is the folder that it saves in, which has to be on a disk that lasts. After the first start, set DATA_THERE=1, so that it won't start empty if that disk is missing. Back it up with `out/backup --from FOLDER --to NEW_FOLDER`, and never with cp. Do that before an upgrade too, since an older build may refuse what a newer one has saved.
 - ADMIN_EMAIL and ADMIN_PASSWORD add an admin. Use an address that's yours, since its mail can reset the password. If no admin can sign in, a new address adds another.
 - SMTP is the mail relay's HOST:PORT, and SMTP_LOGIN is user:password@HOST if it needs a login. MAIL_FROM is the sender's address, and SITE_URL is where a mail's links lead.
