@@ -1,17 +1,12 @@
 // People stop playing without a word, and the host is no exception.
 import test_tabs { wait }
 import server/scenarios
-import ../account { joined }
-import ../crew { gather }
-import ../lobby { begin }
 import ../main { play }
-import ../nudges
+import ../nudges { game_for_three, play_round }
 
 test "when the host goes away, another player can open her seat" with scenarios, test_tabs {
   play(() => {
-    (ann, bo, cy) = (joined("ann"), joined("bo"), joined("cy"))
-    id = gather("Orion", ann, [copy bo, copy cy])
-    begin(ann, id)
+    (_, bo, _, id) = game_for_three()
     bo.send(Server.nudges.choose(id, 1, 2, :up))
     tab = bo.open_tab("/games/{id}")
     wait(11m)
@@ -26,12 +21,9 @@ test "whoever is left at their screen can bring a game to its end" with scenario
   set_time_limit(5m)
   (stayer, rounds_played, has_next_chosen) = (each(0..3), each(0, 1), each(false, true))
   play(() => {
-    crew = [joined("ann"), joined("bo"), joined("cy")]
-    id = gather("Orion", crew[0], crew[1..])
-    begin(crew[0], id)
-    for round in 1..=rounds_played {
-      for seat, player in crew { player.send(Server.nudges.choose(id, round, seat * 2, :up)) }
-    }
+    (ann, bo, cy, id) = game_for_three()
+    crew = [ann, bo, cy]
+    for round in 1..=rounds_played { play_round(crew, id, round) }
 
     next = (stayer + 1) % 3
     if has_next_chosen {
