@@ -31,7 +31,7 @@ pub view HelpButton() {
   // The focus would go back to this button, where a game's shortcuts aren't heard.
   fn close() {
     @is_open = false
-    Window.focus("game")
+    if not Window.find("#game", "id").is_empty() { Window.focus("game") }
   }
 
   <button class="ghost small" aria-label="How to play" on.click={@is_open = true}>
