@@ -5,7 +5,8 @@ There are none. The owner has decided these:
 - **Nobody sits a round out.** A player whose spots are home nudges one out and back. Every deal is made so that the whole crew can still arrive in the same round.
 - **The grid has no wall.** It grows when a spot strays.
 - **No timer moves for anyone.** If someone stops playing, the host can open their seat for a substitute, or end the game. If it's the host who stops, another player can take over.
-- **The program doesn't reveal a seat's nudges before the end.** Players may tell each other what they did.
+- **The program reveals a seat's nudges before the end only if its player shares them.** Sharing and pinning are the only exceptions to the secrets.
+- **A player may take over from a host who has locked in,** since she may have gone too.
 - **The rules go by account, and a substitute gets the seat's nudges.** So a host who removes a player and takes that seat with a second account sees its nudges and any choice that's locked in, though not its notes.
 - **The hint from even and odd steps is fair deduction.** If three players hold 1, 1 and 2 mirrors, and the spots are 2, 2, 3 and 3 steps out, the far two are the third player's.
 - **The game is for friends.** Sign-up stays open, with no allowance, and a game that has started is never deleted. README.md warns about memory, and says how to allow only invited people.
@@ -29,13 +30,20 @@ Hosting
 
 Secrets
 - A picture shows exactly how many spots are in each cell, and nothing about whose they are.
-- Until the game is over, nobody is told which spot is whose, which mirrors are backward, or what another seat nudged. That includes the host.
-- Only I can read or change my notes and guesses, even after the game.
+- Until the game is over, nobody is told which spot is whose, or which mirrors are backward. That includes the host.
+- Until then, another seat's nudge is shown only after it has been played and that seat's player has chosen to share it. It's always the nudge that was really played.
+- Only I can read or change my notes and guesses, even after the game. The crew sees only the copy of a guess that I pin.
+
+Sharing and pinning
+- Only a seat's player works its switch and its pins, and only in a game that's under way. The host has no say, except that a seat's switch goes off when its player leaves or is removed.
+- A nudge that has been shared stays shared.
+- Pins and warnings tell nobody more than follows from the pictures, the game's settings, the shared nudges and what was pinned.
+- Sharing and pinning change no choice, picture, note or private guess, and don't restart the wait to take over.
 
 Who may do what
 - **A visitor** can read how to play, create an account and sign in.
 - **Anyone who is signed in** can host a game. With a game's code they can see its name and who is in it, and take a free seat. They see nothing else of a game that they aren't in.
-- **A player** sees the pictures, who holds which mirrors, who has chosen, their own nudges and the crew's talk. They can talk, only in their own name, and can leave a game that isn't over unless they're its host.
+- **A player** sees the pictures, who holds which mirrors, who has chosen, their own nudges, whose switch is on, the shared nudges, the pins and the crew's talk. They can talk, only in their own name, and can leave a game that isn't over unless they're its host.
 - **The host** is a player, and the only one who can divide the mirrors, set the difficulty, start the game, remove a player, change the code, make another player the host or end the game early.
 - **Staff and admins** look after accounts. They have no more rights in a game than anyone else.
 
@@ -66,3 +74,11 @@ Who may do what
 - Messages and notes have up to 300 characters, and can't be edited. A notebook opens when the game starts and holds 200 notes, which can be deleted.
 - The talk shows its last 100 messages, and Show earlier messages adds 100 above them. Neither that nor a new message moves the one that a player has scrolled back to.
 - A tag is only a guess. It follows that player's own nudges, and is checked only against the pictures.
+- "Share my nudges" starts off. Turning it on shares every nudge that the seat has played, and each later one as its round is played. Turning it off shares no more. Every game starts with nothing shared or pinned, and so does one that was saved before there was sharing.
+- Under each picture are that round's shared nudges. The crew log has a row for each played round and a column for each seat, with my own nudges and the shared ones. It marks what isn't shared, including my own, and shows every nudge once the game is over. Picking a row shows its picture.
+- A pin is a copy of my guess about a tagged mirror: its picture, its cell and whether it's backward. A mirror has one at most, which I can replace or remove. Pinning is refused if my guess has changed since my screen showed it, as from another device.
+- A pin is drawn in the picture that was tagged. In another it's drawn only if its seat has shared every round in between, and follows those nudges. That goes for its owner too, and after the game. The grid grows to hold a pin that strays.
+- Hiding the pins lasts until the page is reloaded or left, and doesn't hide the warnings.
+- It's a clash when a picture has more pins drawn in a cell than spots there. Everyone is told of each clash in the earliest picture that has one, and warned when more mirrors are pinned as backward than the game has. A warning refuses nothing, and goes when its cause does, so one that's there at the end stays.
+- An open seat keeps its shared nudges and its pins. Whoever takes it can share the rest, including nudges that an earlier player chose, and change the pins.
+- The answer says that a pin was right if that mirror's spot was in that cell in that picture, and it's mounted as pinned. The answer's letters are at their spots in the picture that's shown.
