@@ -5,6 +5,7 @@ import ./access
 import ./account
 import ./codes
 import ./game { Game }
+import ./pooling
 import ./state { State }
 
 // All that a code shows to someone who hasn't joined.
@@ -47,8 +48,10 @@ pub fn take_seat(edit db: State, user: User, id: Str, take game: Game) {
 }
 
 export mutation leave(user: User, edit db: State, id: Text) {
-  var game = copy access.guest(db, user, id).game
+  player = access.guest(db, user, id)
   check_unfinished(db, id)
+  pooling.stop_sharing(edit db, player, player.seat)
+  var game = copy player.game
   game.remove_player(user.id)
   db.games.put(id, game)
 }
@@ -61,10 +64,12 @@ pub data Removal { id: Text, player_id: Text, new_code: Text }
 
 pub Removal is backend.Change {
   fn save(self, user: User, edit db: State, edit _tx: Tx) {
-    var game = copy access.host(db, user, @id).game
+    host = access.host(db, user, @id)
+    var game = copy host.game
     check_unfinished(db, @id)
     if @player_id == game.host_id { fail calls.invalid("The host can't be removed.") }
-    if not game.has_player(@player_id) { fail calls.invalid("That player has already left.") }
+    seat = game.seat_of(@player_id) else fail calls.invalid("That player has already left.")
+    pooling.stop_sharing(edit db, host, seat)
     game.turn_out(@player_id, @new_code)
     db.games.put(@id, game)
   }

@@ -13,12 +13,14 @@ import server/http
 import server/private_rows
 import server/saved_state
 import ./access
+import ./crew
 import ./games
 import ./guesses
 import ./hosting
 import ./notes
 import ./nudges
 import ./people
+import ./pooling
 import ./privacy
 import ./routes
 import ./state { database }
@@ -38,6 +40,8 @@ claim never uses private_rows.read_as except [
 // Only the exports that have a proof in privacy.stet can reach a puzzle or a notebook. Before you
 // add one to these lists, give it a proof too.
 claim never uses access.puzzle_of except [
+  crew.leave,
+  crew.Removal.save,
   games.show,
   games.mine,
   hosting.take_over,
@@ -45,6 +49,7 @@ claim never uses access.puzzle_of except [
   nudges.choose,
   nudges.take_back,
   nudges.call_off,
+  pooling.set_sharing,
   guesses.tag,
   notes.add,
   talk.say,

@@ -14,6 +14,7 @@ import ./hosting
 import ./lobby
 import ./notes
 import ./nudges
+import ./pooling
 import ./puzzle { Puzzle }
 import ./rematch
 import ./state { State }
@@ -137,6 +138,12 @@ pub fn Worlds.call_off(self, id: Text) -> ProofOnly<Bool> {
   claim result
 
   @saves_agree((edit db) => nudges.call_off(@user, edit db, id))
+}
+
+pub fn Worlds.set_sharing(self, id: Text, is_on: Bool) -> ProofOnly<Bool> {
+  claim result
+
+  @saves_agree((edit db) => pooling.set_sharing(@user, edit db, id, is_on))
 }
 
 pub fn Worlds.tag(

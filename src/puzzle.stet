@@ -1,10 +1,12 @@
 // The game itself. A Puzzle's fields are private, so the rest of the server can learn only what
 // `progress` tells a player, and can change it only by the methods here.
 part puzzle_changes
+part puzzle_pool
 part puzzle_reveal
 part puzzle_winning
 
 import server/store
+import ../share/pool { Pool, SharedNudges }
 import ../share/setup { Difficulty, MirrorCount, first_mirror }
 import ../share/sky { Cell, Direction, Nudge, Picture, center, picture_of }
 
@@ -26,6 +28,7 @@ pub type Puzzle {
   is_called_off: Bool = false,
   // when the latest picture appeared, unless that was before times were saved
   pictured: Moment? = none,
+  sharing: List<Sharing> = [],  // by seat, or empty until a switch is worked
 }
   claim @rounds.size <= @round_limit
   claim every mirror in @mirrors { 0 <= mirror.seat < @choices.size }
@@ -37,6 +40,10 @@ pub type Puzzle {
   claim every round in @rounds {
     round.nudges.size == @choices.size
       and every seat, nudge in round.nudges { holds(@mirrors, seat, nudge) }
+  }
+  // A switch that's off never shares a round that's still to come.
+  claim every switch in @sharing {
+    if switch is :off(count) { count <= @rounds.size }
   }
 
 pub Puzzle is store.Row
@@ -153,6 +160,7 @@ pub fn Puzzle.choose(edit self, seat: Int, round: Int, nudge: Nudge, now: Moment
   claim @mirrors == was.mirrors
     and @round_limit == was.round_limit
     and @is_called_off == was.is_called_off
+    and @sharing == was.sharing
   claim @pictured == if succeeds and is_last { some(now) } else { was.pictured }
   claim if succeeds and not is_last {
     @rounds == was.rounds
@@ -216,6 +224,7 @@ pub data Progress {
   has_chosen: List<Bool>,  // by seat
   my_nudges: List<Nudge>,  // by round
   my_choice: Nudge?,
+  pool: Pool,
   answer: Reveal?,
 }
 
@@ -224,6 +233,7 @@ pub fn Puzzle.progress(self, seat: Int) -> Progress {
   claim (result.answer is none) == (@outcome() is :under_way)
   claim if result.answer is some(shown) { shown == @answer() }
   claim result.pictures == @pictures() and result.outcome == @outcome()
+  claim result.pool == @pool()
   claim result.round_limit == @round_limit and result.my_choice == @choices[seat]
   claim result.has_chosen.size == @choices.size
     and every other, choice in @choices { result.has_chosen[other] == (choice is not none) }
@@ -238,14 +248,15 @@ pub fn Puzzle.progress(self, seat: Int) -> Progress {
     has_chosen: @choices.map(choice => choice is not none),
     my_nudges: @rounds.map(round => round.nudges[seat]),
     my_choice: @choices[seat],
+    pool: @pool(),
     answer: if outcome is :under_way { none } else { @answer() },
   }
 }
 
 // Two games in play look the same to a player if they have the same pictures, the latest appeared
-// at the same time, the same people have chosen, and that player's own nudges are the same. They
-// may differ in which spot is whose, which mirrors are backward, and everything that another seat
-// has nudged or chosen.
+// at the same time, the same people have chosen, that player's own nudges are the same, and so is
+// what has been pooled. They may differ in which spot is whose, which mirrors are backward, what
+// another seat has chosen, and every nudge that it hasn't shared.
 pub spec fn look_alike(one: Puzzle, other: Puzzle, seat: Int) -> Bool {
   opaque
   one.outcome() is :under_way
@@ -258,7 +269,14 @@ pub spec fn look_alike(one: Puzzle, other: Puzzle, seat: Int) -> Bool {
     and (every i, choice in one.choices { (choice is none) == (other.choices[i] is none) })
     and one.choices[seat] == other.choices[seat]
     and one.rounds.size == other.rounds.size
-    and every n, round in one.rounds { round.nudges[seat] == other.rounds[n].nudges[seat] }
+    and one.sharing == other.sharing
+    and every n, round in one.rounds {
+      every holder, nudge in round.nudges {
+        if holder == seat or n < one.rounds_shared(holder) {
+          nudge == other.rounds[n].nudges[holder]
+        }
+      }
+    }
 }
 
 // Who holds which mirror is public, and a refused nudge shows it.

@@ -26,7 +26,10 @@ pub fn Puzzle.respects_others(self, earlier: Puzzle, seat: Int) -> Bool {
 }
 
 pub fn Puzzle.is_unplayed(self) -> Bool {
-  @rounds.is_empty() and @choices.all(choice => choice is none) and not @is_called_off
+  @rounds.is_empty()
+    and @choices.all(choice => choice is none)
+    and not @is_called_off
+    and @sharing.is_empty()
 }
 
 // Whether each seat holds this many mirrors, and they're the ones that the crew is shown.
@@ -62,6 +65,22 @@ pub fn Puzzle.is_timed_truly(self, earlier: Puzzle?, now: Moment) -> Bool {
 }
 
 pub fn Puzzle.has_choice_from(self, seat: Int) -> Bool { @choices.get(seat) is some(some(_)) }
+
+pub fn Puzzle.is_sharing(self, seat: Int) -> Bool { @sharing.get(seat) is some(:on) }
+
+// Whether only `own_seat`'s switch has gone on, and only it or an open seat's has gone off. One
+// that goes off has shared just the rounds that were played while it was on, or before.
+pub fn Puzzle.shares_by_choice(self, earlier: Puzzle, own_seat: Int, is_open: [Bool]) -> Bool {
+  every seat in 0..@choices.size {
+    match (earlier.sharing.get(seat) else :off(0), @sharing.get(seat) else :off(0)) {
+      (:on, :on) => true
+      (:off(_), :on) => seat == own_seat
+      (:on, :off(count)) =>
+        count == earlier.rounds.size and (seat == own_seat or is_open.get(seat) == true)
+      (:off(before), :off(count)) => count == before
+    }
+  }
+}
 
 // So a change that keeps the deal and the past rounds can't alter a picture that was taken earlier.
 pub proof fn earlier_pictures_stay(earlier: Puzzle, later: Puzzle, n: Int) {

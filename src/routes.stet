@@ -9,6 +9,7 @@ import ./guesses
 import ./hosting
 import ./lobby
 import ./people
+import ./pooling
 import ./notes
 import ./nudges
 import ./rematch
@@ -31,6 +32,7 @@ pub fn add(edit router: backend.Router) {
   hosting.add_routes(edit router)
   lobby.add_routes(edit router)
   people.add_routes(edit router)
+  pooling.add_routes(edit router)
   notes.add_routes(edit router)
   nudges.add_routes(edit router)
   rematch.add_routes(edit router)

@@ -140,6 +140,25 @@ fn leaves_ending_to_host(before: State, after: State, user_id: Str) -> Bool {
   })
 }
 
+fn shares_only_own_nudges(before: State, after: State, user_id: Str) -> Bool {
+  all_moves(before, after, (id, was, now) => {
+    before.games.get(id)?.seat_of(user_id) is some(seat)
+      and after.games.get(id) is some(saved)
+      and now.shares_by_choice(was, seat, saved.seats.map(it => it.player_id is none))
+  })
+}
+
+fn stops_sharing_for_leavers(before: State, after: State) -> Bool {
+  all_started(before, after, (id, was, now) => {
+    played = opened(after.puzzles.get(id) else return true)
+    every index, seat in was.seats {
+      seat.player_id is none
+        or now.seats.get(index)?.player_id == seat.player_id
+        or not played.is_sharing(index)
+    }
+  })
+}
+
 // Whether `rule` holds for each puzzle that has just been dealt.
 fn all_deals(before: State, after: State, rule: fn(Text, Puzzle) -> Bool) -> Bool {
   after.puzzles.all_changes(before.puzzles, (id, old_row, new_row) => {

@@ -163,6 +163,18 @@ pub State is saved_state.Stored {
       tx.keeps_rule("a finished game's crew stays as it is", keeps_finished_games(before, after))
     proved require kept_crew
 
+    kept_sharing = tx.keeps_rule(
+      "only a seat's player shares its nudges, and none is taken back",
+      shares_only_own_nudges(before, after, user_id),
+    )
+    proved require kept_sharing
+
+    kept_switches = tx.keeps_rule(
+      "a seat's switch goes off when its player goes",
+      stops_sharing_for_leavers(before, after),
+    )
+    proved require kept_switches
+
     kept_talk = tx.keeps_rule(
       "only the crew talks, each in their own name",
       talks_only_as_self(before, after, user_id),

@@ -219,6 +219,45 @@ test "a game's seats match its puzzle" {
   }))
 }
 
+// ## Sharing and pinning
+
+fn switched(take played: Puzzle, seat: Int, is_on: Bool) -> Puzzle {
+  played.set_sharing(seat, is_on) catch _ { panic("refused") }
+  played
+}
+
+test "only a seat's player shares its nudges, and none is taken back" {
+  unshared = chosen([(0, nudge(0, :up)), (1, nudge(2, :up))])
+  on = switched(unshared, 1, true)
+  off = switched(on, 1, false)
+  expect broken_by("bo", unshared, on) == "" and broken_by("bo", on, off) == ""
+
+  rule = "shares its nudges"
+  expect broken_by("ann", unshared, each(copy on, copy off)).contains(rule)
+  expect broken_by("ann", on, off).contains(rule)
+  expect broken_by("bo", each(copy on, copy off), unshared).contains(rule)
+}
+
+test "a seat's switch goes off when its player goes" {
+  on = switched(small_puzzle(), 1, true)
+  (user_id, is_on) = (each("ann", "bo"), each(false, true))
+  var after = state_with(switched(on, 1, is_on)), tx = saved_state.fake_tx(user_id, noon, 0)
+  _ = after.games.update("1", saved => saved.remove_player("bo"))
+  saved_state.run_rules(state_with(on), after, edit tx)
+  expect (tx.broken_rule?.text() else "")
+    == if is_on { "a seat's switch goes off when its player goes" } else { "" }
+}
+
+test "a game starts with nothing shared, and a finished one's switches stay as they are" {
+  expect broken_by("ann", none, switched(dealt_with(_ => {}), 0, true))
+    .contains("starts with nothing")
+
+  var ended = small_puzzle(), ended_on = switched(small_puzzle(), 0, true)
+  ended.call_off()
+  ended_on.call_off()
+  expect broken_by("ann", ended, ended_on).contains("finished games")
+}
+
 // ## Games that have started
 
 // Returns the rule that's broken if `user_id` edits a game of Ann's that has started with these
