@@ -1,4 +1,5 @@
 import tasks
+import test_tabs { BrowserTab }
 import server/scenarios { TestClient, kill, start }
 import ../share/setup { mirror_name }
 import ./account { joined }
@@ -35,6 +36,10 @@ pub fn play_known_game(scene: fn(KnownGame)) {
 }
 
 pub fn KnownGame.crew(self) -> List<TestClient> { [copy @ann, copy @bo, copy @cy] }
+
+pub fn KnownGame.open_tab(self, player: TestClient) -> BrowserTab {
+  player.open_tab("/games/{@id}")
+}
 
 // Locks in the table's nudge for each of these seats.
 pub fn KnownGame.choose(self, round: Int, seats: [Int]) {

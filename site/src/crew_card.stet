@@ -1,5 +1,6 @@
-// Who holds which mirrors in a game that has started, and who has chosen.
+// Who holds which mirrors in a game that has started, who has chosen, and who is sharing.
 import ../../src/games { Crewmate, ShownGame }
+import ../../src/pooling
 import ../../src/puzzle { Progress }
 import ./crew_controls {
   EndButton, Invite, LeaveButton, MateButtons, NewCodeButton, TakeOverButton,
@@ -26,6 +27,9 @@ pub view CrewCard(game: ShownGame, progress: Progress) {
           <div class="who">
             <b class.muted={mate.id is none}>{mate.name}</b>
             if mate.is_host { <small>"Host"</small> }
+            if @is_under_way and progress.pool.seats[mate.seat].is_on {
+              <span class="sharing">"Sharing"</span>
+            }
           </div>
           <MirrorChips mate={mate}/>
           if @is_under_way {
@@ -34,6 +38,9 @@ pub view CrewCard(game: ShownGame, progress: Progress) {
         </li>
       }
     </ul>
+    if @is_under_way {
+      <SharingSwitch game_id={game.id} is_on={progress.pool.seats[game.my_seat].is_on}/>
+    }
     if @is_under_way and progress.my_choice is not none and not game.is_host {
       <TakeOverButton game_id={game.id}/>
     }
@@ -41,6 +48,23 @@ pub view CrewCard(game: ShownGame, progress: Progress) {
       <p class="muted">"Invite someone to take the open seat, and its mirrors."</p>
       <Invite code={game.code}/>
     }
+  </div>
+}
+
+view SharingSwitch(game_id: Text, is_on: Bool) {
+  <div class="sharing-switch">
+    <label>
+      <input
+        type="checkbox"
+        role="switch"
+        aria-describedby="sharing-hint"
+        data-never-store=""
+        checked={Server.pooling.set_sharing.pending_for(game_id)?.is_on else is_on}
+        on.change={Server.pooling.set_sharing(game_id, checked)}
+      />
+      "Share my nudges"
+    </label>
+    <small id="sharing-hint" class="muted">"Earlier rounds too. What's shared stays shared."</small>
   </div>
 }
 

@@ -51,11 +51,15 @@ pub view Timeline(progress: Progress, shown: Int, on.show: Int) {
 view Changes(progress: Progress, round: Int) {
   live dimmer = brighter(progress.pictures[round - 1], progress.pictures[round])
   live gained = brighter(progress.pictures[round], progress.pictures[round - 1])
+  live shared = progress.pool.seats.filter_map(seat => seat.nudges.get(round - 1))
 
   if progress.answer is some(answer) {
     <p>"The crew nudged " <b>{answer.nudges[round - 1].map(nudge_name).join(", ")}</b></p>
   } else {
     <p>"You nudged " <b>{nudge_name(progress.my_nudges[round - 1])}</b></p>
+    if not @shared.is_empty() {
+      <p class="shared">"Shared: " <b>{@shared.map(nudge_name).join(", ")}</b></p>
+    }
   }
   if @dimmer.is_empty() {
     <p>"The picture looks the same, so spots traded places."</p>

@@ -1,0 +1,75 @@
+import test_tabs { BrowserTab, css, wait }
+import server/scenarios
+import ../crew { code_of }
+import ../deal { Dice, LoadedDice }
+import ../nudges { progress_of }
+import ../pooling { play_known_game }
+
+with Dice = LoadedDice()
+
+// The names that the crew list marks as sharing.
+fn sharers(tab: BrowserTab) -> List<Text> { tab.texts(css(".who:has(.sharing) b")) }
+
+fn shared_under(tab: BrowserTab, round: Int) -> List<Text> {
+  tab.type("Picture", "{round}")
+  tab.texts(css(".changes .shared b"))
+}
+
+test "a switch shows the crew what a seat has played, and not what it has locked in"
+    with scenarios, test_tabs {
+  play_known_game(known => {
+    for round in 1..=2 { known.play_round(round) }
+    (anns, bos) = (known.open_tab(known.ann), known.open_tab(known.bo))
+    expect not anns.is_checked("Share my nudges") and sharers(bos) == []
+    expect shared_under(bos, each(1, 2)) == []
+
+    anns.click("Share my nudges")
+    wait(1s)
+    expect sharers(bos) == ["ann"] and not bos.is_checked("Share my nudges")
+    expect shared_under(bos, 1) == ["A up"] and shared_under(bos, 2) == ["A left"]
+
+    // The shortcuts are still heard while the switch has the focus.
+    for key in ["s", "shift+enter"] { anns.press(key) }
+    expect anns.has_text(css(".nudge-card"), "You chose A down.")
+    known.choose(3, [0])
+    wait(1s)
+    expect bos.texts(css(".crew .status")) == ["Ready", "Thinking", "Thinking"]
+    expect not bos.screen().contains("B up") and not bos.received_text().contains(`"mirror":1`)
+
+    known.choose(3, [1, 2])
+    wait(1s)
+    expect shared_under(bos, 3) == ["B up"] and shared_under(anns, 3) == ["B up"]
+
+    anns.click("Share my nudges")
+    wait(1s)
+    expect sharers(bos) == [] and shared_under(bos, 1) == ["A up"]
+  })
+}
+
+test "a switch is off for a player who comes back" with scenarios, test_tabs {
+  play_known_game(known => {
+    tab = known.open_tab(known.cy)
+    tab.click("Share my nudges")
+    tab.click("Leave game")
+    tab.click("Leave")
+    tab.visit("/join/{code_of(known.ann, known.id)}")
+    tab.click("Take a seat")
+    expect not tab.is_checked("Share my nudges") and sharers(tab) == []
+  })
+}
+
+test "turning a switch off on a slow connection comes before the next nudge"
+    with scenarios, test_tabs {
+  play_known_game(known => {
+    known.share(known.ann)
+    known.choose(1, [1, 2])
+    tab = known.open_tab(known.ann)
+    tab.set_network(:late_request(5s), only: "pooling/set_sharing")
+    tab.click("Share my nudges")
+    tab.click("Nudge up")
+    tab.click("Lock in A up")
+    wait(20s)
+    seen = progress_of(known.bo, known.id)
+    expect seen.pictures.size == 2 and seen.pool.seats[0].nudges == []
+  })
+}
