@@ -16,7 +16,7 @@ h1 { flex: 1 1 10rem; margin: 0; font-size: 1.4rem; overflow-wrap: anywhere }
 .score dt { color: var(--muted-foreground); font-size: 0.75rem }
 .score dd { margin: 0; font-size: 1.1rem; font-weight: 600; font-variant-numeric: tabular-nums }
 
-.eyepiece { position: relative; display: grid; gap: 0.4rem; align-content: start }
+.eyepiece { position: relative; display: grid; gap: 0.4rem; align-content: start; scroll-margin-top: 5rem }
 .looking-back :global(.sky) { outline: 2px dashed var(--muted-foreground); outline-offset: -2px }
 .to-latest { position: absolute; top: -0.9rem; left: 50%; translate: -50% }
 
@@ -24,6 +24,7 @@ h1 { flex: 1 1 10rem; margin: 0; font-size: 1.4rem; overflow-wrap: anywhere }
 .controls > :global(:last-child), .company > :global(:last-child) { flex: 1 }
 
 .answer { grid-column: 1 / -1; display: grid; gap: 0.6rem }
+.pooled { grid-column: 1 / -1; display: grid; gap: 1rem }
 
 /* On a phone, the crew and their talk come before one's own notes. */
 @media (max-width: 47.99rem) {

@@ -7,6 +7,7 @@ import ../../src/notes { ShownNotebook }
 import ../../src/nudges
 import ../../src/puzzle { Progress }
 import ./crew_card { CrewCard }
+import ./crew_log { CrewLog }
 import ./ending { AnswerTable, EndingCard, Starburst, Trails }
 import ./guess_card { GuessCard, Tags }
 import ./keys { Shortcut }
@@ -47,6 +48,12 @@ pub view Board(game: ShownGame, progress: Progress, notebook: ShownNotebook) {
     }
   }
 
+  // For the controls that can be a long way from the picture.
+  fn go_to_picture(round: Int) {
+    @looking_back_at = round
+    Window.scroll_into_view("eyepiece")
+  }
+
   action lock_in(nudge: Nudge) {
     skip if running
 
@@ -75,7 +82,7 @@ pub view Board(game: ShownGame, progress: Progress, notebook: ShownNotebook) {
       <h1>{game.name}</h1>
       <Score game={game} progress={progress}/>
     </header>
-    <div class="eyepiece" class.looking-back={@shown < @latest}>
+    <div id="eyepiece" class="eyepiece" class.looking-back={@shown < @latest}>
       <SkyChart
         picture={progress.pictures[@shown]}
         previous={progress.pictures[max(@shown - 1, 0)]}
@@ -128,6 +135,9 @@ pub view Board(game: ShownGame, progress: Progress, notebook: ShownNotebook) {
     if progress.answer is some(answer) {
       <div class="answer"><AnswerTable game={game} answer={answer}/></div>
     }
+    <div class="pooled">
+      <CrewLog game={game} progress={progress} shown={@shown} on.show={go_to_picture(value)}/>
+    </div>
   </main>
 }
 

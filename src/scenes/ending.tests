@@ -66,7 +66,8 @@ test "a crew that gathers every spot wins, and is shown the answer" with scenari
       (name, player) = ("ABCD"[i..i + 1], if i < 2 { "ann" } else { "bo" })
       (mounting, Cell { x, y }) =
         (if secret.is_backward { "Backward" } else { "Normally" }, secret.start)
-      expect tab.texts(css("tbody tr"))[i] == "{name} {player} {mounting} ({x}, {y}) the center"
+      expect tab.texts(css(".answer tbody tr"))[i]
+        == "{name} {player} {mounting} ({x}, {y}) the center"
       expect tab.attribute(css(".trail:nth-child({i + 1}) polyline"), "points") is some(points)
         and points.starts_with("{x * 40},{y * -40} ")
         and points.ends_with(" 0,0")
@@ -112,6 +113,6 @@ test "only the host can end a game early" with scenarios, test_tabs {
     anns.click("End game")
     anns.click("End it")
     wait(1s)
-    expect bos.is_visible("Ended early") and bos.count(css("tbody tr")) == 4
+    expect bos.is_visible("Ended early") and bos.count(css(".answer tbody tr")) == 4
   })
 }

@@ -73,3 +73,63 @@ test "turning a switch off on a slow connection comes before the next nudge"
     expect seen.pictures.size == 2 and seen.pool.seats[0].nudges == []
   })
 }
+
+// Each row's cells, with a bar between them.
+fn log_in(tab: BrowserTab) -> List<Text> {
+  tab.texts(css(".crew-log tbody td")).chunks(4).map(cells => cells.join(" | "))
+}
+
+test "the log has my own nudges and the shared ones, and all of them once the game is over"
+    with scenarios, test_tabs {
+  play_known_game(known => {
+    (anns, bos) = (known.open_tab(known.ann), known.open_tab(known.bo))
+    expect bos.has_text(css(".crew-log"), "No rounds have been played yet.")
+    for round in 1..=2 { known.play_round(round) }
+    wait(1s)
+    expect bos.texts(css(".crew-log th")) == ["Round", "ann", "bo", "cy"]
+    expect log_in(bos) == [
+      "1 | Not shared | C down Not shared | Not shared",
+      "2 | Not shared | C left Not shared | Not shared",
+    ]
+
+    known.share(known.ann)
+    known.play_round(3)
+    wait(1s)
+    expect log_in(bos) == [
+      "1 | A up | C down Not shared | Not shared",
+      "2 | A left | C left Not shared | Not shared",
+      "3 | B up | C up Not shared | Not shared",
+    ]
+    expect log_in(anns) == [
+      "1 | A up | Not shared | Not shared",
+      "2 | A left | Not shared | Not shared",
+      "3 | B up | Not shared | Not shared",
+    ]
+
+    known.ann.send(Server.nudges.call_off(known.id))
+    wait(1s)
+    expect log_in(bos)
+      == ["1 | A up | C down | D left", "2 | A left | C left | D down", "3 | B up | C up | D right"]
+    expect not bos.is_visible("Share my nudges")
+  })
+}
+
+test "picking any part of a row in the log brings its picture into view" with scenarios, test_tabs {
+  play_known_game(known => {
+    for round in 1..=3 { known.play_round(round) }
+    tab = known.open_tab(known.bo)
+    tab.resize(each(360, 1280), 740)
+    tab.click("Show the picture after round 2")
+    wait(1s)
+    expect tab.is_visible("After round 2") and tab.is_visible("2 spots at (-1, 1)")
+    expect tab.texts(css(".crew-log [aria-current]")) == ["2"]
+    drawing = tab.bounding_box(css(".sky"))
+    expect drawing.y >= 0.0 and drawing.y + drawing.height <= 740.0
+
+    tab.focus("Show the picture after round 1")
+    tab.point_at(css(".crew-log tbody tr:first-child"), 250.0, 10.0)
+    tab.pointer_down()
+    tab.pointer_up()
+    expect tab.is_visible("After round 1")
+  })
+}
