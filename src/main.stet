@@ -50,6 +50,8 @@ claim never uses access.puzzle_of except [
   nudges.take_back,
   nudges.call_off,
   pooling.set_sharing,
+  pooling.pin,
+  pooling.unpin,
   guesses.tag,
   notes.add,
   talk.say,
@@ -62,6 +64,7 @@ claim never uses access.notebook except [
   guesses.tag,
   guesses.untag,
   guesses.set_backward,
+  pooling.pin,
 ]
 
 fn main() {

@@ -45,7 +45,7 @@ export mutation call_off(user: User, edit db: State, id: Text) {
   db.puzzles.put(id, Private(id, played))
 }
 
-pub table explain(refusal: Refusal) -> Str {
+table explain(refusal: Refusal) -> Str {
   :game_over       => "This game is over."
   :wrong_round     => "The crew is on another round now. Look at the new picture, and choose again."
   :not_your_mirror => "You can nudge only your own mirrors."

@@ -1,26 +1,65 @@
-// Sharing one's nudges with the crew.
-import calls
+// Sharing one's nudges with the crew, and pinning one's guesses.
+import calls { Seen }
 import server/backend { User }
 import server/private_rows { Private }
+import ../share/guess { Guess }
+import ../share/pool { Pin }
 import ./access { Player }
-import ./nudges { explain }
-import ./puzzle { Puzzle }
+import ./privacy
+import ./puzzle { Puzzle, Refusal }
 import ./state { State }
 
 export mutation set_sharing(user: User, edit db: State, id: Text, is_on: Bool) {
-  claim identical(db, State { ..old db, puzzles: db.puzzles })
+  claim only_pools(old db, db, id)
 
   player = access.player(db, user, id)
-  set_switch(edit db, player, player.seat, is_on)
+  revise(edit db, player, played => played.set_sharing(player.seat, is_on))
 }
 
 // Turns off the switch of a seat that's being left, so that its next player chooses for themselves.
 pub fn stop_sharing(edit db: State, player: Player, seat: Int) {
-  if player.game.has_started { set_switch(edit db, player, seat, false) }
+  if player.game.has_started {
+    revise(edit db, player, played => played.set_sharing(seat, false))
+  }
 }
 
-fn set_switch(edit db: State, player: Player, seat: Int, is_on: Bool) {
+// This takes the guess that's on the screen, so that it never shows the crew some other one.
+export mutation pin(user: User, edit db: State, id: Text, seen: Seen<Guess>) {
+  claim only_pools(old db, db, id)
+
+  player = access.player(db, user, id)
+  guessed = access.notebook(db, player).guess_about(seen.value.mirror)
+  seen.check_unchanged(guessed, message: "Your guess has changed. Look at it, and pin it again.")
+  tag = guessed.tag else fail calls.invalid("You can pin only a mirror that you've tagged.")
+  pinned = Pin { mirror: guessed.mirror, seat: player.seat, tag, is_backward: guessed.is_backward }
+  revise(edit db, player, played => played.pin(pinned))
+}
+
+export mutation unpin(user: User, edit db: State, id: Text, mirror: Int) {
+  claim only_pools(old db, db, id)
+
+  player = access.player(db, user, id)
+  revise(edit db, player, played => played.unpin(player.seat, mirror))
+}
+
+fn revise(edit db: State, player: Player, change: fn(edit Puzzle) fails Refusal) {
   var played = access.started_puzzle(db, player)
-  played.set_sharing(seat, is_on) catch refusal { fail calls.invalid(explain(refusal)) }
+  change(edit played) catch refusal { fail calls.invalid(explain(refusal)) }
   db.puzzles.put(player.game_id, Private(player.game_id, played))
+}
+
+table explain(refusal: Refusal) -> Str {
+  :game_over or :wrong_round => "This game is over."
+  :not_your_mirror           => "That isn't one of your mirrors."
+}
+
+// Whether nothing has changed but this game's switches and pins. So no choice, picture, note or
+// guess has, and nor has either time that the wait to take over runs from.
+spec fn only_pools(before: State, after: State, id: Str) -> Bool {
+  if not identical(after, State { ..before, puzzles: after.puzzles }) { return false }
+  if not after.puzzles.differs_only_at(before.puzzles, id) { return false }
+  after.puzzles.row(id) == before.puzzles.row(id)
+    or (privacy.puzzle_in(before, id) is some(was)
+      and privacy.puzzle_in(after, id) is some(now)
+      and now.is_same_but_for_pool(was))
 }

@@ -1,8 +1,10 @@
 // Proves that no reply gives a secret away. Each proof calls a real export on two states that
 // differ only in what's hidden from the user, and the two replies or refusals have to be identical.
 // Nothing calls this code.
+import calls { Seen }
 import server/backend { Now, Tx, User }
 import server/private_rows
+import ../share/guess { Guess }
 import ../share/setup { Difficulty, MirrorCount }
 import ../share/sky { Direction }
 import ../share/writing { Remark }
@@ -47,7 +49,7 @@ spec fn hides_puzzle(one: State, other: State, user_id: Str, id: Str) -> Bool {
   }
 }
 
-spec fn puzzle_in(db: State, id: Str) -> Puzzle? {
+pub spec fn puzzle_in(db: State, id: Str) -> Puzzle? {
   stored = try db.puzzles.row(id)
   stored.read(private_rows.read_as(id))
 }
@@ -144,6 +146,18 @@ pub fn Worlds.set_sharing(self, id: Text, is_on: Bool) -> ProofOnly<Bool> {
   claim result
 
   @saves_agree((edit db) => pooling.set_sharing(@user, edit db, id, is_on))
+}
+
+pub fn Worlds.pin(self, id: Text, seen: Seen<Guess>) -> ProofOnly<Bool> {
+  claim result
+
+  @saves_agree((edit db) => pooling.pin(@user, edit db, id, seen))
+}
+
+pub fn Worlds.unpin(self, id: Text, mirror: Int) -> ProofOnly<Bool> {
+  claim result
+
+  @saves_agree((edit db) => pooling.unpin(@user, edit db, id, mirror))
 }
 
 pub fn Worlds.tag(

@@ -6,7 +6,8 @@ part puzzle_reveal
 part puzzle_winning
 
 import server/store
-import ../share/pool { Pool, SharedNudges }
+import ../share/guess { Guess }
+import ../share/pool { Pin, Pool, SharedNudges }
 import ../share/setup { Difficulty, MirrorCount, first_mirror }
 import ../share/sky { Cell, Direction, Nudge, Picture, center, picture_of }
 
@@ -29,6 +30,7 @@ pub type Puzzle {
   // when the latest picture appeared, unless that was before times were saved
   pictured: Moment? = none,
   sharing: List<Sharing> = [],  // by seat, or empty until a switch is worked
+  pins: List<Pin> = [],
 }
   claim @rounds.size <= @round_limit
   claim every mirror in @mirrors { 0 <= mirror.seat < @choices.size }
@@ -44,6 +46,11 @@ pub type Puzzle {
   // A switch that's off never shares a round that's still to come.
   claim every switch in @sharing {
     if switch is :off(count) { count <= @rounds.size }
+  }
+  // A pin is from its mirror's holder, and a mirror has one at most.
+  claim every pin in @pins { is_held_by(@mirrors, pin.seat, pin.mirror) }
+  claim every i, pin in @pins {
+    every j, other in @pins { i == j or pin.mirror != other.mirror }
   }
 
 pub Puzzle is store.Row
@@ -161,6 +168,7 @@ pub fn Puzzle.choose(edit self, seat: Int, round: Int, nudge: Nudge, now: Moment
     and @round_limit == was.round_limit
     and @is_called_off == was.is_called_off
     and @sharing == was.sharing
+    and @pins == was.pins
   claim @pictured == if succeeds and is_last { some(now) } else { was.pictured }
   claim if succeeds and not is_last {
     @rounds == was.rounds
@@ -270,6 +278,7 @@ pub spec fn look_alike(one: Puzzle, other: Puzzle, seat: Int) -> Bool {
     and one.choices[seat] == other.choices[seat]
     and one.rounds.size == other.rounds.size
     and one.sharing == other.sharing
+    and one.pins == other.pins
     and every n, round in one.rounds {
       every holder, nudge in round.nudges {
         if holder == seat or n < one.rounds_shared(holder) {

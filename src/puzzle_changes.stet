@@ -30,6 +30,7 @@ pub fn Puzzle.is_unplayed(self) -> Bool {
     and @choices.all(choice => choice is none)
     and not @is_called_off
     and @sharing.is_empty()
+    and @pins.is_empty()
 }
 
 // Whether each seat holds this many mirrors, and they're the ones that the crew is shown.
@@ -80,6 +81,14 @@ pub fn Puzzle.shares_by_choice(self, earlier: Puzzle, own_seat: Int, is_open: [B
       (:off(before), :off(count)) => count == before
     }
   }
+}
+
+// Whether only this seat's pins have come or gone, and each new one is a copy of one of `guesses`.
+pub fn Puzzle.pins_by_choice(self, earlier: Puzzle, seat: Int, guesses: [Guess]) -> Bool {
+  earlier.pins.all(pin => pin.seat == seat or @pins.has(pin)) and @pins.all(pin => {
+    copied = Guess { mirror: pin.mirror, tag: pin.tag, is_backward: pin.is_backward }
+    earlier.pins.has(pin) or (pin.seat == seat and guesses.has(copied))
+  })
 }
 
 // So a change that keeps the deal and the past rounds can't alter a picture that was taken earlier.

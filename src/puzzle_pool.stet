@@ -35,9 +35,39 @@ pub fn Puzzle.set_sharing(edit self, seat: Int, is_on: Bool) {
   })
 }
 
+fn is_held_by(mirrors: [Mirror], seat: Int, mirror: Int) -> Bool {
+  claim result == (0 <= mirror < mirrors.size and mirrors[mirror].seat == seat)
+
+  mirrors.get(mirror)?.seat == seat
+}
+
+// Makes or replaces a pin. Whether it's right or clashes has no say in whether it's accepted.
+pub fn Puzzle.pin(edit self, pin: Pin) {
+  spec was = old self
+  claim succeeds == (was.outcome() is :under_way and is_held_by(was.mirrors, pin.seat, pin.mirror))
+  claim if fails { identical(self, was) }
+  claim identical(self, Puzzle { ..was, pins: @pins })
+  claim if succeeds { @pins == was.pins.filter(other => other.mirror != pin.mirror) + [pin] }
+
+  @unpin(pin.seat, pin.mirror)
+  @pins.push(pin)
+}
+
+pub fn Puzzle.unpin(edit self, seat: Int, mirror: Int) {
+  spec was = old self
+  claim succeeds == (was.outcome() is :under_way and is_held_by(was.mirrors, seat, mirror))
+  claim if fails { identical(self, was) }
+  claim identical(self, Puzzle { ..was, pins: @pins })
+  claim if succeeds { @pins == was.pins.filter(other => other.mirror != mirror) }
+
+  @check_open(@next_round())
+  if not is_held_by(@mirrors, seat, mirror) { fail Refusal.not_your_mirror }
+  @pins.retain(other => other.mirror != mirror)
+}
+
 fn Puzzle.pool(self) -> Pool {
   // Each seat shows just the rounds that it has shared, and what it really played in them.
-  claim result.seats.size == @choices.size
+  claim result.seats.size == @choices.size and result.pins == @pins
   claim every seat, shared in result.seats {
     shared.is_on == (@sharing_of(seat) is :on)
       and shared.nudges.size == @rounds_shared(seat)
@@ -49,5 +79,9 @@ fn Puzzle.pool(self) -> Pool {
     nudges: @rounds[..@rounds_shared(seat)].map(round => round.nudges[seat]),
   })
 
-  Pool { seats }
+  Pool { seats, pins: @pins }
+}
+
+pub spec fn Puzzle.is_same_but_for_pool(self, earlier: Puzzle) -> Bool {
+  identical(self, Puzzle { ..earlier, sharing: @sharing, pins: @pins })
 }

@@ -159,6 +159,19 @@ fn stops_sharing_for_leavers(before: State, after: State) -> Bool {
   })
 }
 
+fn pins_only_own_guesses(before: State, after: State, user_id: Str) -> Bool {
+  all_moves(before, after, (id, was, now) => {
+    notebook = if before.notebooks.get((id, user_id)) is some(row) {
+      opened(row)
+    } else {
+      Notebook {}
+    }
+
+    before.games.get(id)?.seat_of(user_id) is some(seat)
+      and now.pins_by_choice(was, seat, notebook.guesses)
+  })
+}
+
 // Whether `rule` holds for each puzzle that has just been dealt.
 fn all_deals(before: State, after: State, rule: fn(Text, Puzzle) -> Bool) -> Bool {
   after.puzzles.all_changes(before.puzzles, (id, old_row, new_row) => {

@@ -175,6 +175,12 @@ pub State is saved_state.Stored {
     )
     proved require kept_switches
 
+    kept_pins = tx.keeps_rule(
+      "only a seat's player changes its pins, by copying their own guess",
+      pins_only_own_guesses(before, after, user_id),
+    )
+    proved require kept_pins
+
     kept_talk = tx.keeps_rule(
       "only the crew talks, each in their own name",
       talks_only_as_self(before, after, user_id),

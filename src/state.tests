@@ -1,6 +1,8 @@
 // These tests break each rule in `State.rules` on purpose. The mutations never do, so nothing else
 // would notice if a rule were weakened or removed.
 
+import ../share/guess { Tag }
+import ../share/pool { Pin }
 import ../share/sky { Nudge }
 import ./deal
 import ./game { Seat }
@@ -248,8 +250,47 @@ test "a seat's switch goes off when its player goes" {
     == if is_on { "a seat's switch goes off when its player goes" } else { "" }
 }
 
-test "a game starts with nothing shared, and a finished one's switches stay as they are" {
-  expect broken_by("ann", none, switched(dealt_with(_ => {}), 0, true))
+const bos_pin = Pin {
+  mirror: 2,
+  seat: 1,
+  tag: Tag { after_round: 0, cell: at(1, 1) },
+  is_backward: true,
+}
+
+fn pinned(take played: Puzzle, pin: Pin) -> Puzzle {
+  played.pin(pin) catch _ { panic("refused") }
+  played
+}
+
+// Like `broken_by`, when both players' notebooks have the guess that's in `bos_pin`.
+fn broken_by_pinning(user_id: Str, was: Puzzle, now: Puzzle) -> Text {
+  var before = state_with(was), tx = saved_state.fake_tx(user_id, noon, 0)
+  notebook = Notebook { guesses: [Guess { mirror: 2, tag: bos_pin.tag, is_backward: true }] }
+  for owner in ["ann", "bo"] { before.notebooks.put(("1", owner), Private(owner, notebook)) }
+  var after = copy before
+  after.puzzles.put("1", Private("1", now))
+  saved_state.run_rules(before, after, edit tx)
+  tx.broken_rule?.text() else ""
+}
+
+test "only a seat's player changes its pins, by copying their own guess" {
+  (bare, with_pin) = (small_puzzle(), pinned(small_puzzle(), bos_pin))
+  expect broken_by_pinning("bo", bare, with_pin) == ""
+  expect broken_by_pinning("bo", with_pin, bare) == ""
+
+  rule = "changes its pins"
+  expect broken_by_pinning("ann", bare, with_pin).contains(rule)
+  expect broken_by_pinning("ann", with_pin, bare).contains(rule)
+  not_a_copy = each(
+    Pin { ..bos_pin, is_backward: false },
+    Pin { ..bos_pin, tag: Tag { after_round: 0, cell: at(0, 1) } },
+  )
+  expect broken_by_pinning("bo", bare, pinned(bare, not_a_copy)).contains(rule)
+}
+
+test "a game starts with nothing shared or pinned, and a finished one's switches stay as they are" {
+  dealt = dealt_with(_ => {})
+  expect broken_by("ann", none, each(switched(dealt, 0, true), pinned(dealt, bos_pin)))
     .contains("starts with nothing")
 
   var ended = small_puzzle(), ended_on = switched(small_puzzle(), 0, true)
