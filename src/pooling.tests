@@ -75,10 +75,13 @@ pub fn KnownGame.pin(
   y: Int,
   is_backward: Bool = false,
 ) {
-  player.send(Server.guesses.tag(@id, mirror, round, x, y))
-  player.send(Server.guesses.set_backward(@id, mirror, is_backward))
-  guessed = Guess { mirror, tag: Tag { after_round: round, cell: at(x, y) }, is_backward }
-  player.send(Server.pooling.pin(@id, Seen.of(guessed)))
+  tag_and_pin(player, @id, mirror, Tag { after_round: round, cell: at(x, y) }, is_backward)
+}
+
+pub fn tag_and_pin(player: TestClient, id: Str, mirror: Int, tag: Tag, is_backward: Bool) {
+  player.send(Server.guesses.tag(id, mirror, tag.after_round, tag.cell.x, tag.cell.y))
+  player.send(Server.guesses.set_backward(id, mirror, is_backward))
+  player.send(Server.pooling.pin(id, Seen.of(Guess { mirror, tag, is_backward })))
 }
 
 // Each seat's switch and shared nudges, as this player is sent them.

@@ -49,6 +49,7 @@ pub type Puzzle {
   }
   // A pin is from its mirror's holder, and a mirror has one at most.
   claim every pin in @pins { is_held_by(@mirrors, pin.seat, pin.mirror) }
+  // allow(slow-guard): a telescope has 18 mirrors at most.
   claim every i, pin in @pins {
     every j, other in @pins { i == j or pin.mirror != other.mirror }
   }

@@ -47,7 +47,9 @@ pub fn Puzzle.pin(edit self, pin: Pin) {
   claim succeeds == (was.outcome() is :under_way and is_held_by(was.mirrors, pin.seat, pin.mirror))
   claim if fails { identical(self, was) }
   claim identical(self, Puzzle { ..was, pins: @pins })
-  claim if succeeds { @pins == was.pins.filter(other => other.mirror != pin.mirror) + [pin] }
+  claim if succeeds {
+    @pins == was.pins.filter(other => other.mirror != pin.mirror) + [pin]
+  }
 
   @unpin(pin.seat, pin.mirror)
   @pins.push(pin)

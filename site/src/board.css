@@ -16,7 +16,7 @@ h1 { flex: 1 1 10rem; margin: 0; font-size: 1.4rem; overflow-wrap: anywhere }
 .score dt { color: var(--muted-foreground); font-size: 0.75rem }
 .score dd { margin: 0; font-size: 1.1rem; font-weight: 600; font-variant-numeric: tabular-nums }
 
-.eyepiece { position: relative; display: grid; gap: 0.4rem; align-content: start; scroll-margin-top: 5rem }
+.eyepiece { position: relative; display: grid; grid-template-columns: minmax(0, 1fr); gap: 0.4rem; align-content: start; scroll-margin-top: 5rem }
 .looking-back :global(.sky) { outline: 2px dashed var(--muted-foreground); outline-offset: -2px }
 .to-latest { position: absolute; top: -0.9rem; left: 50%; translate: -50% }
 
@@ -24,18 +24,19 @@ h1 { flex: 1 1 10rem; margin: 0; font-size: 1.4rem; overflow-wrap: anywhere }
 .controls > :global(:last-child), .company > :global(:last-child) { flex: 1 }
 
 .answer { grid-column: 1 / -1; display: grid; gap: 0.6rem }
-.pooled { grid-column: 1 / -1; display: grid; gap: 1rem }
+.pooled { grid-column: 1 / -1; display: grid; grid-template-columns: minmax(0, 1fr); gap: 1rem; align-items: start }
 
 /* On a phone, the crew and their talk come before one's own notes. */
 @media (max-width: 47.99rem) {
   .controls, .company { display: contents }
   .controls > :global(:last-child) { order: 1 }
-  .answer { order: 2 }
+  .answer, .pooled { order: 2 }
 }
 
 /* The picture is as large as it can be while it and its timeline fit in the window. */
 @media (min-width: 48rem) {
   .board { grid-template-columns: minmax(0, max(24rem, 100dvh - 15rem)) 19rem }
+  .pooled { grid-template-columns: minmax(0, 1fr) 19rem }
   .company { grid-column: 1 / -1; display: grid; grid-template-columns: 19rem minmax(0, 1fr) }
 }
 

@@ -9,11 +9,12 @@ import ../../src/puzzle { Progress }
 import ./crew_card { CrewCard }
 import ./crew_log { CrewLog }
 import ./ending { AnswerTable, EndingCard, Starburst, Trails }
-import ./guess_card { GuessCard, Tags }
+import ./guess_card { GuessCard, Tags, tag_places }
 import ./keys { Shortcut }
 import ./notes_card { NotesCard }
 import ./nudge_card { NudgeCard }
 import ./pictures { grid_radius }
+import ./pins { HidePinsButton, PinList, Pins }
 import ./sky_chart { SkyChart }
 import ./talk_card { TalkCard }
 import ./timeline { Timeline }
@@ -22,6 +23,7 @@ pub view Board(game: ShownGame, progress: Progress, notebook: ShownNotebook) {
   var mirror = progress.my_choice?.mirror else game.crew[game.my_seat].mirrors[0]
   var direction: Direction? = none
   var looking_back_at: Int? = none
+  var are_pins_hidden = false
   var listener = shortcuts.Listener()
   live commands = keys.commands(game.crew[game.my_seat].mirrors)
   live latest = progress.pictures.size - 1
@@ -32,6 +34,13 @@ pub view Board(game: ShownGame, progress: Progress, notebook: ShownNotebook) {
     progress.my_choice
   }
 
+  // The pins that are drawn in each picture.
+  live drawn = List.filled_by(@latest + 1, round => {
+    if @are_pins_hidden { [] } else { progress.pool.drawn(round) }
+  })
+
+  live pinned_cells = @drawn.flat_map(pins => pins.map(it => it.cell))
+  live radius = grid_radius(progress.pictures, @pinned_cells, game.difficulty.reach)
   live is_under_way = progress.outcome is :under_way
   live is_my_move = @is_under_way and progress.my_choice is none
 
@@ -86,13 +95,19 @@ pub view Board(game: ShownGame, progress: Progress, notebook: ShownNotebook) {
       <SkyChart
         picture={progress.pictures[@shown]}
         previous={progress.pictures[max(@shown - 1, 0)]}
-        radius={grid_radius(progress.pictures, game.difficulty.reach)}
+        radius={@radius}
         on.pick={await tag(value)}
       >
         if progress.answer is some(answer) {
           if progress.outcome is :aligned and @shown == @latest { <Starburst/> }
           <Trails answer={answer} round={@shown}/>
+          <Pins drawn={@drawn[@shown]} radius={@radius} taken={[]}/>
         } else {
+          <Pins
+            drawn={@drawn[@shown]}
+            radius={@radius}
+            taken={tag_places(notebook.guesses, progress, @shown)}
+          />
           <Tags
             my_guesses={notebook.guesses}
             progress={progress}
@@ -107,7 +122,11 @@ pub view Board(game: ShownGame, progress: Progress, notebook: ShownNotebook) {
           "Back to the latest picture"
         </button>
       }
-      <Timeline progress={progress} shown={@shown} on.show={@looking_back_at = value}/>
+      <Timeline progress={progress} shown={@shown} on.show={@looking_back_at = value}>
+        if not progress.pool.pins.is_empty() {
+          <HidePinsButton are_hidden={edit @are_pins_hidden}/>
+        }
+      </Timeline>
     </div>
     <div class="controls">
       if progress.answer is some(answer) {
@@ -137,6 +156,7 @@ pub view Board(game: ShownGame, progress: Progress, notebook: ShownNotebook) {
     }
     <div class="pooled">
       <CrewLog game={game} progress={progress} shown={@shown} on.show={go_to_picture(value)}/>
+      <PinList pooled={progress.pool} on.show={go_to_picture(value)}/>
     </div>
   </main>
 }

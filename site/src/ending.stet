@@ -9,7 +9,7 @@ import ../../src/puzzle { Outcome, Progress, Reveal, RevealedMirror }
 import ../../src/rematch
 import ./pictures { cell_name }
 import ./sky_chart { x_of, y_of }
-import ./telescope { MirrorChip, MirrorTag }
+import ./telescope { MirrorChip, MirrorTag, corner }
 
 pub table outcome_title(outcome: Outcome) -> Str {
   :under_way     => "Under way"
@@ -102,7 +102,7 @@ pub view Trails(answer: Reveal, round: Int) {
     start = shown.path[0]
     place = answer.mirrors[..shown.mirror].count(other => other.path[0] == start)
     <g class="origin" transform="translate({x_of(start)} {y_of(start)})">
-      <MirrorTag mirror={shown.mirror} seat={shown.seat} place={place}/>
+      <MirrorTag mirror={shown.mirror} seat={shown.seat} offset={corner(place)}/>
     </g>
   }
 }

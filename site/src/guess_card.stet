@@ -1,15 +1,18 @@
 // A player's guesses about their own mirrors, as a list and as tags on the picture.
+import calls
 import icons { Icon }
 import ../../share/guess { Guess }
+import ../../share/pool { Pin }
 import ../../share/setup { mirror_name }
 import ../../share/sky { Cell, Direction, Nudge }
 import ../../src/games { ShownGame }
 import ../../src/guesses
+import ../../src/pooling
 import ../../src/puzzle { Progress }
 import ./notes_card { OnlyYou }
 import ./pictures { cell_name }
-import ./sky_chart { x_of, y_of }
-import ./telescope { MirrorChip, MirrorTag }
+import ./sky_chart { Point, x_of, y_of }
+import ./telescope { MirrorChip, MirrorTag, corner }
 
 pub view GuessCard(game: ShownGame, progress: Progress, my_guesses: List<Guess>, selected: Int) {
   <div class="card">
@@ -45,10 +48,50 @@ pub view GuessCard(game: ShownGame, progress: Progress, my_guesses: List<Guess>,
             <Icon name={if guessed.is_backward { icons.square_check } else { icons.square }}/>
             "Backward"
           </button>
+          <PinButtons
+            game_id={game.id}
+            guessed={guessed}
+            pin={progress.pool.pin_on(guessed.mirror)}
+          />
         </li>
       }
     </ul>
   </div>
+}
+
+// A pin can be there with no tag, as when it was made by the seat's last player.
+view PinButtons(game_id: Text, guessed: Guess, pin: Pin?) {
+  live name = mirror_name(guessed.mirror)
+  live decision = calls.deciding_on(guessed)
+  live is_as_pinned = pin?.tag == guessed.tag and pin?.is_backward == guessed.is_backward
+
+  if guessed.tag is not none or pin is not none {
+    <div class="pinning">
+      if guessed.tag is none or @is_as_pinned {
+        <small class="muted"><Icon name={icons.map_pin}/>"Pinned for the crew"</small>
+      } else {
+        <button
+          class="ghost small"
+          aria-label={
+            if pin is none { "Pin {@name} for the crew" } else { "Replace {@name}'s pin" }
+          }
+          on.click={await Server.pooling.pin(game_id, @decision.seen)}
+        >
+          <Icon name={icons.map_pin}/>
+          if pin is none { "Pin for the crew" } else { "Replace pin" }
+        </button>
+      }
+      if pin is not none {
+        <button
+          class="ghost small"
+          aria-label="Unpin {@name}"
+          on.click={await Server.pooling.unpin(game_id, guessed.mirror)}
+        >
+          "Unpin"
+        </button>
+      }
+    </div>
+  }
 }
 
 view Whereabouts(guessed: Guess, progress: Progress, is_selected: Bool) {
@@ -92,7 +135,18 @@ pub view Tags(my_guesses: List<Guess>, progress: Progress, round: Int, seat: Int
           transform="matrix({step.x} {-step.y} {step.y} {step.x} 0 0)"
         />
       }
-      <MirrorTag mirror={guessed.mirror} seat={seat} place={i}/>
+      <MirrorTag mirror={guessed.mirror} seat={seat} offset={corner(i)}/>
     </g>
   }
+}
+
+// Where `Tags` draws its letters.
+pub fn tag_places(my_guesses: [Guess], progress: Progress, round: Int) -> List<Point> {
+  var places = List<Point>()
+  for i, guessed in my_guesses {
+    cell = guessed.cell_after(round, progress.my_nudges) else continue
+    places.push(Point { x: x_of(cell) + corner(i).x, y: y_of(cell) + corner(i).y })
+  }
+
+  places
 }

@@ -3,7 +3,9 @@ import ../../share/sky { Cell, Picture, Spot }
 import ./pictures { brighter, cell_name }
 
 // A cell's width in the drawing's units.
-const cell_size = 40
+pub const cell_size = 40
+
+pub data Point { x: Int, y: Int }
 
 pub fn x_of(cell: Cell) -> Int { cell.x * cell_size }
 pub fn y_of(cell: Cell) -> Int { -cell.y * cell_size }

@@ -1,6 +1,7 @@
 // The telescope's mirrors, each in the color of the player who holds it.
 import ../../share/setup { mirror_name }
 import ../../src/games { Crewmate }
+import ./sky_chart { Point }
 
 // The inner ring and then the outer one, as a column and a row in a honeycomb.
 const places: List<(Int, Int)> = [
@@ -43,11 +44,14 @@ pub view MirrorChips(mate: Crewmate) {
 // Up to four tags fit around a cell without covering each other.
 const corners: List<(Int, Int)> = [(15, -15), (-15, -15), (15, 15), (-15, 15)]
 
-// A mirror's letter on the picture, at one of its cell's corners.
-pub view MirrorTag(mirror: Int, seat: Int, place: Int) {
-  live corner = corners[place % corners.size]
+pub fn corner(place: Int) -> Point {
+  (x, y) = corners[place % corners.size]
+  Point { x, y }
+}
 
-  <g class="mirror-tag seat-{seat}" transform="translate({@corner.0} {@corner.1})">
+// A mirror's letter on the picture, this far from its cell.
+pub view MirrorTag(mirror: Int, seat: Int, offset: Point) {
+  <g class="mirror-tag seat-{seat}" transform="translate({offset.x} {offset.y})">
     <polygon class="held" points="9,0 4.5,7.8 -4.5,7.8 -9,0 -4.5,-7.8 4.5,-7.8"/>
     <text>{mirror_name(mirror)}</text>
   </g>

@@ -1,16 +1,15 @@
 // Looking back through a game's pictures.
 import icons { Icon }
 import ../../src/puzzle { Progress }
-import ./pictures { brighter, nudge_name, spot_names }
+import ./pictures { brighter, nudge_name, picture_name, spot_names }
 
-// `shown` is the number of rounds that had been played when the picture was taken.
-pub view Timeline(progress: Progress, shown: Int, on.show: Int) {
+// `shown` is the number of rounds that had been played when the picture was taken. The children
+// follow the buttons.
+pub view Timeline(progress: Progress, shown: Int, on.show: Int, children: view()) {
   live latest = progress.pictures.size - 1
 
   <div class="timeline">
-    <b class="when">
-      if shown == 0 { "First picture" } else { "After round {shown}" }
-    </b>
+    <b class="when">{picture_name(shown)}</b>
     <button
       class="ghost icon small"
       aria-label="Earlier picture"
@@ -38,6 +37,7 @@ pub view Timeline(progress: Progress, shown: Int, on.show: Int) {
     >
       <Icon name={icons.chevron_right}/>
     </button>
+    children()
   </div>
   <div class="changes" role="status">
     if shown == 0 {

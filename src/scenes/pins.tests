@@ -1,0 +1,165 @@
+import test_tabs { BrowserTab, css, role, wait }
+import server/scenarios { TestClient }
+import ../../share/guess { Tag }
+import ../account { joined }
+import ../crew { code_of, gather, id_in_seat }
+import ../deal { Dice, LoadedDice }
+import ../lobby { begin }
+import ../main { play }
+import ../nudges { progress_of }
+import ../pooling { KnownGame, play_known_game, tag_and_pin }
+
+with Dice = LoadedDice()
+
+// The pins in the picture from after `round`. Each needle has to point at the cell that's named.
+fn pins_in(tab: BrowserTab, round: Int) -> List<Text> {
+  wait(1s)
+  tab.type("Picture", "{round}")
+  List.filled_by(tab.count(css(".pin")), i => {
+    name = tab.name_of(css(":nth-child({i + 1} of .pin)"))
+    points = tab.attribute(css(":nth-child({i + 1} of .needle)"), "points") else panic("no needle")
+    tip = points.cut(' ').0.split(',').list().map(it => it.to_int() else panic("not a number"))
+    expect name.contains("({tip[0] / 40}, {tip[1] / -40})")
+    name
+  })
+}
+
+test "a pin is only in its own picture until its seat shares, even for its owner"
+    with scenarios, test_tabs {
+  set_time_limit(2m)
+  play_known_game(known => {
+    known.play_round(1)
+    tabs = known.crew().map(player => known.open_tab(player))
+    bos = tabs[1]
+    expect not bos.is_visible("Pin C for the crew") and bos.is_visible("Nothing is pinned.")
+    bos.click("1 spot at (-2, 1)")
+    bos.click("C is backward")
+    expect pins_in(tabs[0], 1) == []
+    bos.click("Pin C for the crew")
+    known.play_round(2)
+    for tab in tabs {
+      expect pins_in(tab, 0) == [] and pins_in(tab, 2) == []
+      tab.click(css(".pin-list button", text: "C At (-2, 1), backward After round 1"))
+      expect tab.is_visible(role(:img, "C pinned at (-2, 1), backward"))
+        and tab.count(css(".pin.backward")) == 1
+    }
+
+    bos.click("Share my nudges")
+    bos.click("1 spot at (2, 1)")
+    bos.click("C is backward")
+    for tab in tabs {
+      expect pins_in(tab, 0) == ["C pinned at (-2, 0), backward"]
+      expect pins_in(tab, 1) == ["C pinned at (-2, 1), backward"]
+      expect pins_in(tab, 2) == ["C pinned at (-1, 1), backward"]
+    }
+
+    expect tabs.map(tab => tab.count(css(".tag"))) == [0, 1, 0]
+    bos.click("Replace C's pin")
+    expect pins_in(tabs[0], 2) == ["C pinned at (1, 1), not backward"]
+
+    tabs[0].click("Hide pins")
+    expect pins_in(tabs[0], 2) == [] and pins_in(tabs[2], 2).size == 1
+    tabs[0].click("Show pins")
+    expect pins_in(tabs[0], 2).size == 1
+  })
+}
+
+test "a pin stays with its seat, and follows only the nudges that were shared"
+    with scenarios, test_tabs {
+  set_time_limit(2m)
+  play_known_game(known => {
+    KnownGame { ann, bo: _, cy, id } = known
+    known.share(cy)
+    known.play_round(1)
+    known.pin(cy, 3, 1, -1, 2)
+    known.choose(2, [2])
+    cy.send(Server.crew.leave(id))
+    di = joined("di")
+    _ = di.send(Server.crew.join(code_of(ann, id)))
+    known.choose(2, [0, 1])
+    (anns, dis) = (known.open_tab(ann), known.open_tab(di))
+    for tab in [anns, dis] {
+      expect pins_in(tab, 0) == ["D pinned at (0, 2), not backward"]
+      expect pins_in(tab, 1) == ["D pinned at (-1, 2), not backward"] and pins_in(tab, 2) == []
+    }
+
+    dis.click("Share my nudges")
+    expect pins_in(anns, 2) == ["D pinned at (-1, 1), not backward"]
+    expect ann.send(Server.pooling.unpin(id, 3)) fails e and e.kind is :invalid
+    expect cy.send(Server.pooling.unpin(id, 3)) fails e and e.kind is :not_found
+    expect not anns.is_visible("Unpin D") and dis.count(css(".tag")) == 0
+
+    dis.click("Unpin D")
+    expect pins_in(anns, 1) == []
+
+    // The button has gone, and the shortcuts are still heard.
+    dis.press("w")
+    expect dis.is_visible("Lock in D up")
+  })
+}
+
+test "the grid grows to hold a pin that strays" with scenarios, test_tabs {
+  play_known_game(known => {
+    known.share(known.ann)
+    known.pin(known.ann, 0, 0, -2, 0)
+    for round in 1..=2 {
+      known.ann.send(Server.nudges.choose(known.id, round, 0, :left))
+      known.choose(round, [1, 2])
+    }
+
+    tab = known.open_tab(known.bo)
+    expect pins_in(tab, 2) == ["A pinned at (-4, 0), not backward"]
+    expect tab.texts(css(".grid text[x='-160']")) == ["-4"]
+  })
+}
+
+// Six players with three mirrors each, who all share. They pin each mirror to one of the first
+// `spot_count` spots.
+pub fn fully_pinned(spot_count: Int) -> (List<TestClient>, Text) {
+  crew = List.filled_by(6, n => joined("someone-with-a-long-name-{n}"))
+  id = gather("Orion", crew[0], crew[1..])
+  for seat in 0..6 {
+    crew[0].send(Server.lobby.give_mirrors(id, id_in_seat(crew[0], id, seat), 3))
+  }
+
+  crew[0].send(Server.lobby.set_difficulty(id, :fiendish))
+  begin(crew[0], id)
+  for seat, player in crew {
+    player.send(Server.pooling.set_sharing(id, true))
+    player.send(Server.nudges.choose(id, 1, seat * 3, :right))
+  }
+
+  spots = copy progress_of(crew[0], id).pictures[1].spots
+  for mirror in 0..18 {
+    cell = spots[mirror % min(spot_count, spots.size)].cell
+    tag_and_pin(crew[mirror / 3], id, mirror, Tag { after_round: 1, cell }, mirror % 2 == 0)
+  }
+
+  (crew, id)
+}
+
+// Checks that there are this many shapes, all inside the picture, and that none covers another.
+pub fn expect_readable(tab: BrowserTab, shapes: Str, count: Int) {
+  (drawing, boxes) = (tab.bounding_box(css(".sky")), tab.bounding_boxes(css(shapes)))
+  expect boxes.size == count
+  for i, box in boxes {
+    expect box.width >= 10.0 and not boxes[..i].any(other => other.overlaps(box))
+    expect drawing.x <= box.x and box.x + box.width <= drawing.x + drawing.width
+    expect drawing.y <= box.y and box.y + box.height <= drawing.y + drawing.height
+  }
+}
+
+test "eighteen pins and a full crew's log can be read on a phone" with scenarios, test_tabs {
+  set_time_limit(2m)
+  spot_count = each(1, 4, 18)
+  play(() => {
+    (crew, id) = fully_pinned(spot_count)
+    tab = crew[0].open_tab("/games/{id}")
+    tab.resize(360, 740)
+    wait(1s)
+    expect_readable(tab, ".pin circle, .tag polygon", 21)
+    cores = tab.bounding_boxes(css(".light .core"))
+    expect not tab.bounding_boxes(css(".pin circle")).any(pin => cores.any(it => it.overlaps(pin)))
+    expect not tab.overflows_horizontally(css("html, .card, .crew-log td"))
+  })
+}
