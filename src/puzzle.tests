@@ -1,3 +1,4 @@
+import ../share/guess { Tag }
 import ../share/sky { Direction, Spot }
 
 pub const noon = Moment.epoch() + 12h
@@ -113,4 +114,114 @@ test "a deal isn't fair if a player is short of time, or can't arrive with the o
   var uneven = small_puzzle()
   uneven.mirrors[2].start = at(0, 1)
   expect not uneven.is_fair()
+}
+
+// ## Sharing and pinning
+
+type SmallMirror = Int where 0 <= it <= 2
+
+type PoolStep =
+  | play(is_second: Bool, first_way: Direction, second_way: Direction)
+  | switch(is_second_seat: Bool, is_on: Bool)
+  | pin(mirror: SmallMirror, on_spot_of: SmallMirror, rounds_back: u8, is_backward: Bool)
+  | unpin(SmallMirror)
+
+const holders = [0, 0, 1]
+
+// The model marks each nudge as it's shared, and walks a pin from its picture a round at a time.
+data PoolModel {
+  rounds: List<List<Nudge>> = [],
+  is_on: List<Bool> = [false, false],
+  shared: Set<(Int, Int)> = Set(),  // a round's index, and a seat
+  pins: List<Pin?> = [none, none, none],
+}
+
+fn PoolModel.pin_cell(self, mirror: Int, round: Int) -> Cell? {
+  pin = try @pins[mirror]
+  var cell = pin.tag.cell
+  for n in min(round, pin.tag.after_round)..max(round, pin.tag.after_round) {
+    if not @shared.has((n, pin.seat)) { return none }
+    moved = @rounds[n][pin.seat]
+    step = if pin.is_backward == (round < pin.tag.after_round) { 1 } else { -1 }
+    if moved.mirror == mirror {
+      cell = at(cell.x + step * moved.direction.dx, cell.y + step * moved.direction.dy)
+    }
+  }
+
+  cell
+}
+
+fn take_step(edit puzzle: Puzzle, edit model: PoolModel, step: PoolStep) {
+  match step {
+    :play(is_second, first_way, second_way) => {
+      nudges = [nudge(if is_second { 1 } else { 0 }, first_way), nudge(2, second_way)]
+      puzzle.play_round(nudges)
+      model.rounds.push(nudges)
+    }
+    :switch(is_second_seat, is_on) => {
+      seat = if is_second_seat { 1 } else { 0 }
+      puzzle.set_sharing(seat, is_on)
+      model.is_on[seat] = is_on
+    }
+    :pin(mirror, on_spot_of, rounds_back, is_backward) => {
+      after_round = model.rounds.size - Int(rounds_back) % (model.rounds.size + 1)
+      tag = Tag { after_round, cell: puzzle.path(on_spot_of)[after_round] }
+      model.pins[mirror] = Pin { mirror, seat: holders[mirror], tag, is_backward }
+      puzzle.pin(Pin { mirror, seat: holders[mirror], tag, is_backward })
+    }
+    :unpin(mirror) => {
+      puzzle.unpin(holders[mirror], mirror)
+      model.pins[mirror] = none
+    }
+  }
+
+  for seat in 0..2 {
+    if not model.is_on[seat] { continue }
+    for n in 0..model.rounds.size { model.shared.add((n, seat)) }
+  }
+}
+
+test "shared nudges, pins and clashes match a plain model" (steps: List<PoolStep>) {
+  var puzzle = small_puzzle(round_limit: 30), model = PoolModel {}
+  for step in steps {
+    if puzzle.outcome() is not :under_way { return }
+    take_step(edit puzzle, edit model, step)
+    told = puzzle.progress(0)
+    expect told.pool == puzzle.progress(1).pool
+    for n, nudges in model.rounds {
+      for seat in 0..2 {
+        expected = if model.shared.has((n, seat)) { some(nudges[seat]) } else { none }
+        expect told.pool.seats[seat].nudges.get(n) == expected
+      }
+    }
+
+    var clashing_round: Int? = none
+    for round in reverse 0..=model.rounds.size {
+      cells = List.filled_by(3, mirror => model.pin_cell(mirror, round))
+      drawn = told.pool.drawn(round)
+      for mirror, cell in cells {
+        expect drawn.filter(it => it.pin.mirror == mirror).map(it => it.cell).first() == cell
+        spot_count = puzzle.cells_after(round).count(it => it == cell)
+        if cell is not none and cells.count(it => it == cell) > spot_count {
+          clashing_round = round
+        }
+      }
+    }
+
+    expect told.pool.first_clashes(told.pictures)?.0 == clashing_round
+  }
+}
+
+test "pins that are right never clash, whatever has been shared" (steps: List<PoolStep>) {
+  var puzzle = small_puzzle(round_limit: 30), model = PoolModel {}
+  for step in steps {
+    if puzzle.outcome() is not :under_way { return }
+    made_right: PoolStep = match step {
+      :pin(mirror, _, rounds_back, _) => :pin(mirror, mirror, rounds_back, mirror == 1)
+      else => step
+    }
+
+    take_step(edit puzzle, edit model, made_right)
+    expect puzzle.pool().first_clashes(puzzle.pictures()) is none
+  }
 }

@@ -14,6 +14,7 @@ import ./keys { Shortcut }
 import ./notes_card { NotesCard }
 import ./nudge_card { NudgeCard }
 import ./pictures { grid_radius }
+import ./pin_warnings { PinWarnings }
 import ./pins { HidePinsButton, PinList, Pins }
 import ./sky_chart { SkyChart }
 import ./talk_card { TalkCard }
@@ -145,6 +146,11 @@ pub view Board(game: ShownGame, progress: Progress, notebook: ShownNotebook) {
           selected={@mirror}
         />
       }
+      <PinWarnings
+        progress={progress}
+        backward_count={game.backward_count}
+        on.show={go_to_picture(value)}
+      />
       <NotesCard game_id={game.id} notes={notebook.notes}/>
     </div>
     <div class="company">

@@ -113,6 +113,92 @@ test "the grid grows to hold a pin that strays" with scenarios, test_tabs {
   })
 }
 
+// Checks that each of these tabs has just these warnings.
+fn expect_warnings(tabs: [BrowserTab], lines: [Str]) {
+  wait(1s)
+  for tab in tabs {
+    expect tab.texts(css(".warnings p")).join("\n") == lines.join("\n")
+  }
+}
+
+test "everyone is told of the earliest clash, until its cause goes" with scenarios, test_tabs {
+  set_time_limit(2m)
+  play_known_game(known => {
+    KnownGame { ann, bo, cy, id: _ } = known
+    for player in [copy ann, copy cy] { known.share(player) }
+    known.play_round(1)
+    tabs = known.crew().map(player => known.open_tab(player))
+    known.pin(bo, 2, 1, -2, 1, is_backward: true)
+    known.pin(ann, 0, 1, -2, 1)
+    expect_warnings(tabs, [
+      "In the picture after round 1:",
+      "A and C are pinned at (-2, 1), which has 1 spot.",
+    ])
+
+    known.share(bo)
+    expect_warnings(tabs, [
+      "In the first picture:",
+      "A and C are pinned at (-2, 0), which has 1 spot.",
+    ])
+    tabs[2].click("Hide pins")
+    tabs[2].click("Show that picture")
+    expect tabs[2].texts(css(".when")) == ["First picture"]
+
+    known.pin(ann, 0, 1, 2, 1)
+    expect_warnings(tabs, [])
+
+    known.pin(cy, 3, 1, -1, 2)
+    known.play_round(2)
+    expect pins_in(tabs[0], 2) == [
+      "A pinned at (1, 1), not backward",
+      "C pinned at (-1, 1), backward",
+      "D pinned at (-1, 1), not backward",
+    ]
+    expect_warnings(tabs, [])
+  })
+}
+
+test "a wrong pin brings a warning only when the crew could have worked that out"
+    with scenarios, test_tabs {
+  set_time_limit(2m)
+  is_sharing = each(false, true)
+  play_known_game(known => {
+    KnownGame { ann, bo, cy: _, id } = known
+    known.share(ann, is_on: is_sharing)
+    known.play_round(1)
+    tabs = known.crew().map(player => known.open_tab(player))
+    known.pin(ann, 0, 1, -2, 1)
+    expect_warnings(tabs, [])
+
+    known.play_round(2)
+    no_spot = ["In the picture after round 2:", "A is pinned at (-3, 1), where there's no spot."]
+    expect_warnings(tabs, if is_sharing { no_spot[..] } else { [] })
+
+    ann.send(Server.pooling.unpin(id, 0))
+    known.pin(ann, 1, 2, 0, -2, is_backward: true)
+    expect_warnings(tabs, [])
+    known.pin(bo, 2, 2, -1, 1, is_backward: true)
+    expect_warnings(tabs, ["2 mirrors are pinned as backward, and the game has 1."])
+  })
+}
+
+test "each clashing cell in that picture is named" with scenarios, test_tabs {
+  play_known_game(known => {
+    known.pin(known.cy, 3, 0, 2, 0)
+    known.pin(known.bo, 2, 0, 0, -2)
+    known.pin(known.ann, 1, 0, 0, -2)
+    known.pin(known.ann, 0, 0, 2, 0)
+    expect_warnings(
+      [known.open_tab(known.bo)],
+      [
+        "In the first picture:",
+        "B and C are pinned at (0, -2), which has 1 spot.",
+        "A and D are pinned at (2, 0), which has 1 spot.",
+      ],
+    )
+  })
+}
+
 // Six players with three mirrors each, who all share. They pin each mirror to one of the first
 // `spot_count` spots.
 pub fn fully_pinned(spot_count: Int) -> (List<TestClient>, Text) {

@@ -1,0 +1,7 @@
+.warnings { display: grid; gap: 0.5rem; font-size: 0.85rem }
+
+/* With nothing to say it takes no room, but stays, so that a screen reader hears the next warning. */
+.warnings:not(:has(*)) { margin-top: -1rem }
+
+p { margin: 0 }
+button { margin-top: 0.4rem }
