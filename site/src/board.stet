@@ -8,9 +8,10 @@ import ../../src/nudges
 import ../../src/puzzle { Progress }
 import ./crew_card { CrewCard }
 import ./crew_log { CrewLog }
-import ./ending { AnswerTable, EndingCard, Starburst, Trails }
+import ./ending { AnswerTable, EndingCard, Letters, Starburst, Trails }
 import ./guess_card { GuessCard, Tags, tag_places }
 import ./keys { Shortcut }
+import ./labels
 import ./notes_card { NotesCard }
 import ./nudge_card { NudgeCard }
 import ./pictures { grid_radius }
@@ -102,7 +103,9 @@ pub view Board(game: ShownGame, progress: Progress, notebook: ShownNotebook) {
         if progress.answer is some(answer) {
           if progress.outcome is :aligned and @shown == @latest { <Starburst/> }
           <Trails answer={answer} round={@shown}/>
-          <Pins drawn={@drawn[@shown]} radius={@radius} taken={[]}/>
+          places = labels.spread(answer.mirrors.map(it => it.path[@shown]), @radius, [])
+          <Pins drawn={@drawn[@shown]} radius={@radius} taken={places}/>
+          <Letters answer={answer} round={@shown} places={places}/>
         } else {
           <Pins
             drawn={@drawn[@shown]}

@@ -7,6 +7,7 @@
 
 .trail polyline { fill: none; stroke: var(--seat); stroke-width: 2; stroke-linecap: round; stroke-linejoin: round; opacity: 0.85 }
 .trail circle { fill: var(--seat) }
+.tie { stroke: var(--seat); stroke-width: 1 }
 
 .starburst { animation: burst 1.4s ease-out }
 .starburst path { fill: var(--starlight); opacity: 0.75 }

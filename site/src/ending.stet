@@ -8,8 +8,8 @@ import ../../src/games { ShownGame }
 import ../../src/puzzle { Outcome, Progress, Reveal, RevealedMirror }
 import ../../src/rematch
 import ./pictures { cell_name }
-import ./sky_chart { x_of, y_of }
-import ./telescope { MirrorChip, MirrorTag, corner }
+import ./sky_chart { Point, x_of, y_of }
+import ./telescope { MirrorChip, MirrorTag }
 
 pub table outcome_title(outcome: Outcome) -> Str {
   :under_way     => "Under way"
@@ -51,6 +51,7 @@ data AnswerRow {
   mounting: Text,
   start: Text,
   finish: Text,
+  pin: Text,
 }
 
 AnswerRow is fields.Fields
@@ -62,6 +63,7 @@ pub view AnswerTable(game: ShownGame, answer: Reveal) {
     data_table.column("mounting", "Mounted"),
     data_table.column("start", "Started at", sortable: false),
     data_table.column("finish", "Ended at", sortable: false),
+    data_table.column("pin", "Pin", hidden: answer.verdicts.is_empty()),
   ]
   live rows = answer.mirrors.map(shown => AnswerRow {
     mirror: mirror_name(shown.mirror),
@@ -70,6 +72,10 @@ pub view AnswerTable(game: ShownGame, answer: Reveal) {
     mounting: if shown.is_backward { "Backward" } else { "Normally" },
     start: cell_name(shown.path[0]),
     finish: cell_name(shown.path[answer.nudges.size]),
+    pin: match answer.verdicts.first_where(verdict => verdict.mirror == shown.mirror) {
+      some(verdict) => if verdict.is_right { "Right" } else { "Wrong" }
+      none => "Not pinned"
+    },
   })
 
   live answers = data_table.table(@rows, row => row.mirror, @columns)
@@ -98,13 +104,19 @@ pub view Trails(answer: Reveal, round: Int) {
       </g>
     }
   </g>
+}
+
+// Each mirror's letter, tied to its spot in the picture from after `round`. `places` is by mirror.
+pub view Letters(answer: Reveal, round: Int, places: List<Point>) {
   for shown in answer.mirrors {
-    start = shown.path[0]
-    place = answer.mirrors[..shown.mirror].count(other => other.path[0] == start)
-    <g class="origin" transform="translate({x_of(start)} {y_of(start)})">
-      <MirrorTag mirror={shown.mirror} seat={shown.seat} offset={corner(place)}/>
-    </g>
+    (cell, place) = (shown.path[round], places[shown.mirror])
+    <line class="tie seat-{shown.seat}" x1={x_of(cell)} y1={y_of(cell)} x2={place.x} y2={place.y}/>
   }
+  <g class="letters">
+    for shown in answer.mirrors {
+      <MirrorTag mirror={shown.mirror} seat={shown.seat} place={places[shown.mirror]}/>
+    }
+  </g>
 }
 
 // The one bright star that a telescope sees once it's in focus.

@@ -12,7 +12,7 @@ import ../../src/puzzle { Progress }
 import ./notes_card { OnlyYou }
 import ./pictures { cell_name }
 import ./sky_chart { Point, x_of, y_of }
-import ./telescope { MirrorChip, MirrorTag, corner }
+import ./telescope { MirrorChip, MirrorTag }
 
 pub view GuessCard(game: ShownGame, progress: Progress, my_guesses: List<Guess>, selected: Int) {
   <div class="card">
@@ -122,6 +122,9 @@ fn first_miss(guessed: Guess, progress: Progress) -> Int? {
   none
 }
 
+// Each of a player's tags has its own corner of a cell, so that they never cover each other.
+const corners = [Point { x: 15, y: -15 }, Point { x: -15, y: -15 }, Point { x: 15, y: 15 }]
+
 // `planned` is the nudge that the player has in mind, which is drawn as an arrow from its tag.
 pub view Tags(my_guesses: List<Guess>, progress: Progress, round: Int, seat: Int, planned: Nudge?) {
   for i, guessed in my_guesses {
@@ -135,7 +138,7 @@ pub view Tags(my_guesses: List<Guess>, progress: Progress, round: Int, seat: Int
           transform="matrix({step.x} {-step.y} {step.y} {step.x} 0 0)"
         />
       }
-      <MirrorTag mirror={guessed.mirror} seat={seat} offset={corner(i)}/>
+      <MirrorTag mirror={guessed.mirror} seat={seat} place={corners[i]}/>
     </g>
   }
 }
@@ -145,7 +148,7 @@ pub fn tag_places(my_guesses: [Guess], progress: Progress, round: Int) -> List<P
   var places = List<Point>()
   for i, guessed in my_guesses {
     cell = guessed.cell_after(round, progress.my_nudges) else continue
-    places.push(Point { x: x_of(cell) + corner(i).x, y: y_of(cell) + corner(i).y })
+    places.push(Point { x: x_of(cell) + corners[i].x, y: y_of(cell) + corners[i].y })
   }
 
   places

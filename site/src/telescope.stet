@@ -41,17 +41,9 @@ pub view MirrorChips(mate: Crewmate) {
   </span>
 }
 
-// Up to four tags fit around a cell without covering each other.
-const corners: List<(Int, Int)> = [(15, -15), (-15, -15), (15, 15), (-15, 15)]
-
-pub fn corner(place: Int) -> Point {
-  (x, y) = corners[place % corners.size]
-  Point { x, y }
-}
-
-// A mirror's letter on the picture, this far from its cell.
-pub view MirrorTag(mirror: Int, seat: Int, offset: Point) {
-  <g class="mirror-tag seat-{seat}" transform="translate({offset.x} {offset.y})">
+// A mirror's letter on the picture.
+pub view MirrorTag(mirror: Int, seat: Int, place: Point) {
+  <g class="mirror-tag seat-{seat}" transform="translate({place.x} {place.y})">
     <polygon class="held" points="9,0 4.5,7.8 -4.5,7.8 -9,0 -4.5,-7.8 4.5,-7.8"/>
     <text>{mirror_name(mirror)}</text>
   </g>

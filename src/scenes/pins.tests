@@ -4,10 +4,12 @@ import ../../share/guess { Tag }
 import ../account { joined }
 import ../crew { code_of, gather, id_in_seat }
 import ../deal { Dice, LoadedDice }
+import ../guesses
 import ../lobby { begin }
 import ../main { play }
 import ../nudges { progress_of }
 import ../pooling { KnownGame, play_known_game, tag_and_pin }
+import ../rematch
 
 with Dice = LoadedDice()
 
@@ -199,6 +201,60 @@ test "each clashing cell in that picture is named" with scenarios, test_tabs {
   })
 }
 
+// Each of the answer's letters in the picture from after `round`, and the cell that it's tied to.
+fn letters_in(tab: BrowserTab, round: Int) -> List<Text> {
+  tab.type("Picture", "{round}")
+  List.filled_by(tab.count(css(".letters .mirror-tag")), i => {
+    letter = css(".letters .mirror-tag:nth-child({i + 1})")
+    [x1, y1, x2, y2] = ["x1", "y1", "x2", "y2"].map(name => {
+      tab.attribute(css(":nth-child({i + 1} of .tie)"), name)?.to_int() else panic("no tie")
+    }) else panic("there are four")
+
+    expect tab.attribute(letter, "transform") == "translate({x2} {y2})"
+    expect (x2 - x1).abs() <= 20 and (y2 - y1).abs() <= 20
+    "{tab.texts(letter)[0]} ({x1 / 40}, {y1 / -40})"
+  })
+}
+
+test "the answer judges each pin, puts its letters at their spots, and keeps other guesses private"
+    with scenarios, test_tabs {
+  set_time_limit(2m)
+  play_known_game(known => {
+    KnownGame { ann, bo, cy, id } = known
+    known.play_round(1)
+    known.pin(ann, 0, 1, -2, 1)
+    known.pin(bo, 2, 1, -2, 1, is_backward: true)
+    known.pin(cy, 3, 1, -1, 2, is_backward: true)
+    ann.send(Server.guesses.tag(id, 1, 1, 0, -2))
+    known.play_round(2)
+    tab = known.open_tab(bo)
+    expect not tab.received_text().contains("is_right")
+    ann.send(Server.nudges.call_off(id))
+    wait(1s)
+
+    expect tab.texts(css(".crew-log .entry"))
+      == ["A up", "C down", "D left", "A left", "C left", "D down"]
+    expect tab.texts(css(".answer td:last-child")) == ["Wrong", "Not pinned", "Right", "Wrong"]
+    expect tab.texts(css(".pin-list .mirror")) == ["A", "C", "D"] and pins_in(tab, 1).size == 3
+    expect not tab.is_visible("Unpin C") and pins_in(tab, 2) == []
+    expect letters_in(tab, 2) == ["A (1, 1)", "B (0, -2)", "C (-1, 1)", "D (-1, 1)"]
+    expect letters_in(tab, 0) == ["A (2, 0)", "B (0, -2)", "C (-2, 0)", "D (0, 2)"]
+  })
+}
+
+test "a rematch begins with nothing shared or pinned" with scenarios, test_tabs {
+  play_known_game(known => {
+    for player in known.crew() { known.share(player) }
+    known.pin(known.ann, 0, 0, 2, 0)
+    known.ann.send(Server.nudges.call_off(known.id))
+    rematch_ids = known.crew().map(player => player.send(Server.rematch.play_again(known.id)))
+    begin(known.ann, rematch_ids[0])
+    tab = known.ann.open_tab("/games/{rematch_ids[0]}")
+    expect tab.count(css(".crew li")) == 3 and tab.count(css(".sharing, .pin")) == 0
+    expect not tab.is_checked("Share my nudges") and tab.is_visible("Nothing is pinned.")
+  })
+}
+
 // Six players with three mirrors each, who all share. They pin each mirror to one of the first
 // `spot_count` spots.
 pub fn fully_pinned(spot_count: Int) -> (List<TestClient>, Text) {
@@ -225,7 +281,7 @@ pub fn fully_pinned(spot_count: Int) -> (List<TestClient>, Text) {
 }
 
 // Checks that there are this many shapes, all inside the picture, and that none covers another.
-pub fn expect_readable(tab: BrowserTab, shapes: Str, count: Int) {
+fn expect_readable(tab: BrowserTab, shapes: Str, count: Int) {
   (drawing, boxes) = (tab.bounding_box(css(".sky")), tab.bounding_boxes(css(shapes)))
   expect boxes.size == count
   for i, box in boxes {
@@ -247,5 +303,10 @@ test "eighteen pins and a full crew's log can be read on a phone" with scenarios
     cores = tab.bounding_boxes(css(".light .core"))
     expect not tab.bounding_boxes(css(".pin circle")).any(pin => cores.any(it => it.overlaps(pin)))
     expect not tab.overflows_horizontally(css("html, .card, .crew-log td"))
+
+    crew[0].send(Server.nudges.call_off(id))
+    wait(1s)
+    expect_readable(tab, ".pin circle, .letters polygon", 36)
+    expect not tab.overflows_horizontally(css("html, .card"))
   })
 }
