@@ -19,3 +19,6 @@ h3 { margin: 0; font-size: 1rem }
 p, .tips { margin: 0.2rem 0 0; color: var(--muted-foreground) }
 .tips { margin: -0.5rem 0 0; padding-inline-start: 1.2rem; white-space: normal }
 .tips li + li { margin-top: 0.4rem }
+
+/* This button gets the focus, so if it were out of view the rules would open at their end. */
+.primary { position: sticky; bottom: 0 }

@@ -43,11 +43,27 @@ pub view HelpButton() {
       <div class="stack">
         <h2>"How to play"</h2>
         <Basics/>
+        <Pooling/>
         <Tips/>
         <button class="primary" on.click={close()}>"Got it"</button>
       </div>
     </dialog.Dialog>
   }
+}
+
+view Pooling() {
+  <h3>"Comparing notes"</h3>
+  <ul class="tips">
+    <li>
+      "Turn on Share my nudges to show the crew every nudge that you've played, under its picture and in the crew log. A nudge is never shown before its round is played. Turning it off shares no more, but takes nothing back."
+    </li>
+    <li>
+      "Once you've tagged a spot, you can pin a copy of that guess for the crew. A pin is round, and hollow if it says backward. It shows in other pictures only as far as you've shared your nudges. Hide pins clears them from your own screen."
+    </li>
+    <li>
+      "Everyone is warned if a cell has more pins than spots, or too many mirrors are pinned as backward. No warning doesn't mean that a pin is right, which only the answer says."
+    </li>
+  </ul>
 }
 
 view Tips() {

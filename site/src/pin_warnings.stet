@@ -17,7 +17,9 @@ pub view PinWarnings(progress: Progress, backward_count: Int, on.show: Int) {
           <p>
             if round == 0 { "In the first picture:" } else { "In the picture after round {round}:" }
           </p>
-          for clash in clashes { <p>{describe(clash)}</p> }
+          <div class="clashes">
+            for clash in clashes { <p>{describe(clash)}</p> }
+          </div>
           <button class="small" on.click={on.show(round)}>"Show that picture"</button>
         </div>
       </div>

@@ -133,3 +133,20 @@ test "picking any part of a row in the log brings its picture into view" with sc
     expect tab.is_visible("After round 1")
   })
 }
+
+test "How to play explains sharing and pinning, and can be closed on a phone"
+    with scenarios, test_tabs {
+  play_known_game(known => {
+    tab = known.open_tab(known.bo)
+    tab.resize(360, 640)
+    tab.click("How to play")
+    for words in ["Share my nudges", "pin a copy", "more pins than spots"] {
+      expect tab.has_text(css("dialog[open]"), words)
+    }
+
+    wait(1s)
+    expect tab.bounding_box(css("dialog[open] h2")).y >= 0.0
+    tab.click("Got it")
+    expect tab.count(css("dialog[open]")) == 0
+  })
+}
