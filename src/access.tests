@@ -1,3 +1,4 @@
+import calls { Seen }
 import server/access_test { Customer }
 import server/request_search
 import server/scenarios { TestClient, anonymous, wait }
@@ -9,6 +10,7 @@ import ./hosting
 import ./lobby { begin }
 import ./main { play }
 import ./people { invited }
+import ./pooling
 import ./privacy { pry }
 import ./rematch
 import ./talk
@@ -71,6 +73,9 @@ fn set_up_users(name: Str) -> Customer {
   begin(user, started)
   user.send(Server.nudges.choose(started, 1, 0, :up))
   tag_a_spot(user, started)
+  user.send(Server.pooling.set_sharing(started, true))
+  user.send(Server.pooling.unpin(started, 0))
+  user.send(Server.pooling.pin(started, Seen.of(user.send(Server.notes.mine(started)).guesses[0])))
   user.send(Server.notes.add(started, "{name}'s note"))
   user.send(Server.talk.say(started, "{name}'s message"))
   finished = gather("{name}'s other game", user, [copy friend, copy leaver])
@@ -102,6 +107,7 @@ fn play_other_games(name: Str, user: TestClient, friend: TestClient) {
   begin(user, pair)
   user.send(Server.nudges.choose(pair, 1, 0, :up))
   friend.send(Server.nudges.choose(pair, 1, 2, :up))
+  friend.send(Server.pooling.set_sharing(pair, true))
   friend.send(Server.crew.leave(pair))
   user.send(Server.crew.new_code(pair))
   _ = friend.send(Server.crew.join(code_of(user, pair)))

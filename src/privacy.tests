@@ -1,8 +1,10 @@
 // Each of these plays a scene twice on the real server, changing only a secret, and fails if any
 // route then sends an outsider something different. They cover what privacy.stet's proofs don't:
 // the accounts' routes, and all that the server does around an export.
+import calls { Seen }
 import server/scenarios { Reply, TestClient, anonymous, stored_rows, wait }
 import server/two_worlds
+import ../share/guess { Guess, Tag }
 import ./account { joined, signed_in }
 import ./crew { code_of, gather, id_in_seat }
 import ./deal { Dice, DiceFirst, LoadedDice }
@@ -11,6 +13,8 @@ import ./lobby { begin }
 import ./main { play, play_with }
 import ./nudges { game_for_two, progress_of }
 import ./people { invited }
+import ./pooling { tag_and_pin }
+import ./puzzle { at }
 import ./rematch
 
 // `two_worlds` needs to see these mutations work before it can aim them at the secret. So the host
@@ -23,8 +27,13 @@ pub fn pry(outsiders: [TestClient], host: TestClient, id: Str) {
       for spot in picture.spots {
         _ = outsider.post_call(Server.guesses.tag(id, mirror, 0, spot.cell.x, spot.cell.y))
       }
+
+      tag = Tag { after_round: 0, cell: picture.spots[picture.spots.size - 1].cell }
+      _ = outsider.post_call(Server.pooling.unpin(id, mirror))
+      _ = outsider.post_call(Server.pooling.pin(id, Seen.of(Guess { mirror, tag })))
     }
 
+    _ = outsider.post_call(Server.pooling.set_sharing(id, true))
     _ = outsider.post_call(Server.lobby.give_mirrors(id, player_id, 1))
     _ = outsider.post_call(Server.hosting.take_over(id))
     _ = outsider.post_call(Server.rematch.play_again(id))
@@ -38,6 +47,10 @@ fn play_other_games(host: TestClient) {
   host.send(Server.lobby.set_difficulty(played, :tricky))
   begin(host, played)
   host.send(Server.nudges.choose(played, 1, 0, :up))
+  host.send(Server.pooling.set_sharing(played, true))
+  lit = progress_of(host, played).pictures[0].spots[0].cell
+  tag_and_pin(host, played, 0, Tag { after_round: 0, cell: lit }, false)
+  host.send(Server.pooling.unpin(played, 0))
   host.send(Server.crew.new_code(played))
   host.send(Server.hosting.hand_over(played, friend_id))
   wait(10m)
@@ -127,6 +140,36 @@ test "nobody can tell what another player nudged in a round that has been played
       cy.send(Server.nudges.choose(id, 1, 4, :right))
       expect progress_of(ann, id).pictures.size == 2
       pry(outsiders, ann, id)
+    },
+  )
+}
+
+test "a pin and a switch show nothing of a choice, nor of a nudge that's played once it's off"
+    with scenarios, Dice = LoadedDice() {
+  set_time_limit(10m)
+  is_played = each(false, true)
+  two_worlds.run(
+    scene => play_with(DiceFirst {}, scene),
+    worlds => {
+      (ann, bo) = (joined("ann"), joined("bo"))
+      id = gather("Orion", ann, [copy bo])
+      Dice.load([0, 1, 2, 2], backward: [3])
+      begin(ann, id)
+      bo.send(Server.pooling.set_sharing(id, true))
+      tag_and_pin(bo, id, 2, Tag { after_round: 0, cell: at(-2, 0) }, false)
+      _ = worlds.secretly_either(
+        owner: bo,
+        outsiders: [copy ann],
+        () => bo.post_call(Server.nudges.choose(id, 1, 2, :up)),
+        () => bo.post_call(Server.nudges.choose(id, 1, 3, :down)),
+      )
+
+      if is_played {
+        bo.send(Server.pooling.set_sharing(id, false))
+        ann.send(Server.nudges.choose(id, 1, 0, :left))
+      }
+
+      pry([copy ann], ann, id)
     },
   )
 }

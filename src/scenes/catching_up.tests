@@ -1,13 +1,15 @@
 // A game's screen is drawn from several queries, whose replies can be from different moments.
 import test_tabs { wait }
 import server/scenarios { TestClient }
+import ../../share/guess { Tag }
 import ../guesses
 import ../main { play }
 import ../notes
 import ../nudges { game_for_two, progress_of }
+import ../pooling { tag_and_pin }
 import ../talk
 
-type Event = round | tag | backward | note | message | call_off
+type Event = round | tag | backward | share | pin | note | message | call_off
 
 fn make_happen(event: Event, ann: TestClient, bo: TestClient, id: Str) {
   pictures = progress_of(bo, id).pictures
@@ -20,6 +22,8 @@ fn make_happen(event: Event, ann: TestClient, bo: TestClient, id: Str) {
     }
     :tag => bo.send(Server.guesses.tag(id, 2, latest, lit.x, lit.y))
     :backward => bo.send(Server.guesses.set_backward(id, 2, true))
+    :share => ann.send(Server.pooling.set_sharing(id, true))
+    :pin => tag_and_pin(bo, id, 2, Tag { after_round: latest, cell: lit }, true)
     :note => bo.send(Server.notes.add(id, "Hm"))
     :message => ann.send(Server.talk.say(id, "Hello"))
     :call_off => ann.send(Server.nudges.call_off(id))
@@ -27,7 +31,7 @@ fn make_happen(event: Event, ann: TestClient, bo: TestClient, id: Str) {
 }
 
 test "a tab that has been away catches up, whichever reply comes last" with scenarios, test_tabs {
-  set_time_limit(2m)
+  set_time_limit(4m)
   event = each(Event.all)
   slow_query = each("games/show", "notes/mine", "talk/latest")
   play(() => {

@@ -9,6 +9,7 @@ import ../hosting
 import ../lobby
 import ../main { play }
 import ../nudges { progress_of }
+import ../pooling
 
 type Person = ann | bo | cy | di  // Ann is the first host.
 
@@ -18,6 +19,7 @@ type Step =
   | remove(Person)
   | choose(Person)
   | take_back(Person)
+  | share(Person, is_on: Bool)
   | start
   | call_off(Person)
   | hand_over(Person)
@@ -29,7 +31,12 @@ type Minutes = Int where 0 <= it <= 10
 type OpeningSize = Int where 1 <= it <= 3
 type Steps = List<Step> where it.size <= 40
 
-data ModelSeat { holder: Person?, has_chosen: Bool = false }
+data ModelSeat {
+  holder: Person?,
+  has_chosen: Bool = false,
+  is_sharing: Bool = false,
+  rounds_shared: Int = 0,
+}
 
 data Model {
   seats: List<ModelSeat>,
@@ -71,6 +78,7 @@ fn Model.take_step(edit self, step: Step) -> Bool {
       }
 
       @seats[seat].holder = none
+      @seats[seat].is_sharing = false
       @left_seats[person] = seat
     }
     :choose(person) | :take_back(person) => {
@@ -78,11 +86,21 @@ fn Model.take_step(edit self, step: Step) -> Bool {
       if not @has_started { return false }
       @seats[seat].has_chosen = step is :choose(_)
       if @seats.all(it => it.has_chosen) {
-        for edit it in @seats { it.has_chosen = false }
+        for edit it in @seats {
+          it.has_chosen = false
+          if it.is_sharing { it.rounds_shared += 1 }
+        }
+
         @round += 1
         @minutes_waited = 0
         @is_over = @round > 14
       }
+    }
+    :share(person, is_on) => {
+      seat = @seat_of(person) else return false
+      if not @has_started { return false }
+      @seats[seat].is_sharing = is_on
+      if is_on { @seats[seat].rounds_shared = @round - 1 }
     }
     :start => {
       if @has_started { return false }
@@ -122,6 +140,7 @@ fn send_step(people: [TestClient], ids: [Text], id: Str, model: Model, step: Ste
       people[Int(person)].post_call(Server.nudges.choose(id, model.round, mirror, :up))
     }
     :take_back(person) => people[Int(person)].post_call(Server.nudges.take_back(id, model.round))
+    :share(person, is_on) => people[Int(person)].post_call(Server.pooling.set_sharing(id, is_on))
     :start =>
       host.post_call(Server.lobby.start(calls.Seen.of(host.send(Server.games.show(id)).lineup)))
     :call_off(person) => people[Int(person)].post_call(Server.nudges.call_off(id))
@@ -133,8 +152,10 @@ fn send_step(people: [TestClient], ids: [Text], id: Str, model: Model, step: Ste
   }
 }
 
-test "seats, hosts and rounds follow a plain model" (steps: Steps, opening_size: OpeningSize)
-    with scenarios {
+test "seats, hosts, rounds and switches follow a plain model" (
+  steps: Steps,
+  opening_size: OpeningSize,
+) with scenarios {
   set_time_limit(5m)
   play(() => {
     people = Person.all.map(person => joined(person.name))
@@ -160,6 +181,8 @@ test "seats, hosts and rounds follow a plain model" (steps: Steps, opening_size:
       if model.has_started {
         now = progress_of(host, id)
         expect now.has_chosen == model.seats.map(seat => seat.has_chosen)
+        expect now.pool.seats.map(seat => (seat.is_on, Int(seat.nudges.size)))
+          == model.seats.map(seat => (seat.is_sharing, seat.rounds_shared))
         expect now.pictures.size == model.round and (now.answer is not none) == model.is_over
       }
     }
