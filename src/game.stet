@@ -86,6 +86,7 @@ pub fn Game.add_player(edit self, user_id: Str) {
 pub fn Game.remove_player(edit self, user_id: Str) {
   claim @is_same_but_for(old self, user_id)
   claim if (old self).has_one_seat_each() { @has_one_seat_each() and not @has_player(user_id) }
+  claim if @has_started { @mirror_counts() == (old self).mirror_counts() }
 
   index = @seat_of(user_id) else return
   if not @has_started {

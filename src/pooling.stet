@@ -26,6 +26,7 @@ pub fn stop_sharing(edit db: State, player: Player, seat: Int) {
 // This takes the guess that's on the screen, so that it never shows the crew some other one.
 export mutation pin(user: User, edit db: State, id: Text, seen: Seen<Guess>) {
   claim only_pools(old db, db, id)
+  claim if succeeds { copies_guess(old db, db, user.id, id, seen.value) }
 
   player = access.player(db, user, id)
   guessed = access.notebook(db, player).guess_about(seen.value.mirror)
@@ -62,4 +63,16 @@ spec fn only_pools(before: State, after: State, id: Str) -> Bool {
     or (privacy.puzzle_in(before, id) is some(was)
       and privacy.puzzle_in(after, id) is some(now)
       and now.is_same_but_for_pool(was))
+}
+
+// Whether this guess is in the player's notebook, and is now their seat's pin on its mirror.
+spec fn copies_guess(before: State, after: State, user_id: Str, id: Str, guessed: Guess) -> Bool {
+  seat = before.games.row(id)?.seat_of(user_id) else return false
+  stored = before.notebooks.row((id, user_id)) else return false
+  notebook = stored.read(private_rows.read_as(user_id)) else return false
+  was = privacy.puzzle_in(before, id) else return false
+  now = privacy.puzzle_in(after, id) else return false
+  tag = guessed.tag else return false
+  pinned = Pin { mirror: guessed.mirror, seat, tag, is_backward: guessed.is_backward }
+  notebook.guesses.has(guessed) and now.has_just_pinned(was, pinned)
 }

@@ -72,6 +72,8 @@ pub fn Puzzle.is_sharing(self, seat: Int) -> Bool { @sharing.get(seat) is some(:
 // Whether only `own_seat`'s switch has gone on, and only it or an open seat's has gone off. One
 // that goes off has shared just the rounds that were played while it was on, or before.
 pub fn Puzzle.shares_by_choice(self, earlier: Puzzle, own_seat: Int, is_open: [Bool]) -> Bool {
+  claim if @sharing == earlier.sharing { result }
+
   every seat in 0..@choices.size {
     match (earlier.sharing.get(seat) else :off(0), @sharing.get(seat) else :off(0)) {
       (:on, :on) => true
@@ -85,6 +87,8 @@ pub fn Puzzle.shares_by_choice(self, earlier: Puzzle, own_seat: Int, is_open: [B
 
 // Whether only this seat's pins have come or gone, and each new one is a copy of one of `guesses`.
 pub fn Puzzle.pins_by_choice(self, earlier: Puzzle, seat: Int, guesses: [Guess]) -> Bool {
+  claim if @pins == earlier.pins { result }
+
   earlier.pins.all(pin => pin.seat == seat or @pins.has(pin)) and @pins.all(pin => {
     copied = Guess { mirror: pin.mirror, tag: pin.tag, is_backward: pin.is_backward }
     earlier.pins.has(pin) or (pin.seat == seat and guesses.has(copied))

@@ -47,12 +47,19 @@ pub fn Puzzle.pin(edit self, pin: Pin) {
   claim succeeds == (was.outcome() is :under_way and is_held_by(was.mirrors, pin.seat, pin.mirror))
   claim if fails { identical(self, was) }
   claim identical(self, Puzzle { ..was, pins: @pins })
-  claim if succeeds {
-    @pins == was.pins.filter(other => other.mirror != pin.mirror) + [pin]
-  }
+  claim if succeeds { @has_just_pinned(was, pin) }
+  claim every other in was.pins { other.seat == pin.seat or @pins.has(other) }
 
   @unpin(pin.seat, pin.mirror)
   @pins.push(pin)
+}
+
+// Whether all that's new is this pin, in place of any that its mirror had.
+pub spec fn Puzzle.has_just_pinned(self, earlier: Puzzle, pin: Pin) -> Bool {
+  identical(self, Puzzle { ..earlier, pins: @pins })
+    and @pins.has(pin)
+    and (every other in @pins { other == pin or earlier.pins.has(other) })
+    and every other in earlier.pins { other.mirror == pin.mirror or @pins.has(other) }
 }
 
 pub fn Puzzle.unpin(edit self, seat: Int, mirror: Int) {
@@ -61,6 +68,8 @@ pub fn Puzzle.unpin(edit self, seat: Int, mirror: Int) {
   claim if fails { identical(self, was) }
   claim identical(self, Puzzle { ..was, pins: @pins })
   claim if succeeds { @pins == was.pins.filter(other => other.mirror != mirror) }
+  claim every other in was.pins { other.seat == seat or @pins.has(other) }
+  claim every other in @pins { was.pins.has(other) }
 
   @check_open(@next_round())
   if not is_held_by(@mirrors, seat, mirror) { fail Refusal.not_your_mirror }
@@ -86,4 +95,28 @@ fn Puzzle.pool(self) -> Pool {
 
 pub spec fn Puzzle.is_same_but_for_pool(self, earlier: Puzzle) -> Bool {
   identical(self, Puzzle { ..earlier, sharing: @sharing, pins: @pins })
+}
+
+// The harm that the store's rules have to prevent. Whatever `own_seat`'s player saves, the crew is
+// shown no more from another seat that wasn't sharing, or from a switch that stays off, and it
+// loses nothing that it had been shown.
+pub proof fn shows_only_what_was_shared(
+  earlier: Puzzle,
+  later: Puzzle,
+  own_seat: Int,
+  is_open: [Bool],
+  seat: Int,
+) {
+  require later.keeps_rounds_of(earlier) and later.shares_by_choice(earlier, own_seat, is_open)
+  require 0 <= seat < earlier.choices.size and later.choices.size == earlier.choices.size
+  claim if earlier.pool() returns before and later.pool() returns after {
+    before.seats[seat].nudges.size <= after.seats[seat].nudges.size
+      and every n, nudge in before.seats[seat].nudges { after.seats[seat].nudges[n] == nudge }
+  }
+
+  claim if earlier.pool() returns before and later.pool() returns after {
+    before.seats[seat].is_on
+      or (seat == own_seat and after.seats[seat].is_on)
+      or (not after.seats[seat].is_on and after.seats[seat].nudges == before.seats[seat].nudges)
+  }
 }

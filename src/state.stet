@@ -22,6 +22,8 @@ pub data Note { number: Int, stage: Stage, text: Remark }
 pub data Notebook { notes: List<Note> = [], notes_written: Int = 0, guesses: List<Guess> = [] }
 
 pub fn Notebook.guess_about(self, mirror: Int) -> Guess {
+  claim result.mirror == mirror and (result.tag is none or @guesses.has(result))
+
   @guesses.first_where(guessed => guessed.mirror == mirror) else Guess { mirror }
 }
 
