@@ -21,4 +21,4 @@ p, .tips { margin: 0.2rem 0 0; color: var(--muted-foreground) }
 .tips li + li { margin-top: 0.4rem }
 
 /* This button gets the focus, so if it were out of view the rules would open at their end. */
-.primary { position: sticky; bottom: 0 }
+.primary { position: sticky; bottom: 0; width: 100%; box-shadow: 0 1rem 1rem 1.25rem var(--popover) }
