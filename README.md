@@ -2,7 +2,7 @@
 
 A cooperative telescope puzzle for up to six friends. Each mirror throws one unlabeled spot onto a shared grid. In every round, everyone secretly nudges one of their mirrors, and then sees a new picture. Some mirrors are backward. Work out which spots are yours, and gather them all at the center before the rounds run out.
 
-Players can talk, keep private notes, look back through the pictures, and tag the spot that they think is theirs. At the end, everyone is shown whose spot was whose. The host can hand the role to another player, and if the host goes away mid-game, another can take over after 10 minutes.
+Players can talk, keep private notes, look back through the pictures, and tag the spot that they think is theirs. They can share their played nudges in a crew log, pin guesses for the crew, and be warned when the pins clash. At the end, everyone is shown whose spot was whose, and which pins were right. The host can hand the role to another player, and if the host goes away mid-game, another can take over after 10 minutes.
 
     stet run --watch    # serves it at http://127.0.0.1:8081, and needs Node 22.15 or later
     stet test           # checks the code and runs its tests, some of which need Chromium
@@ -13,6 +13,7 @@ It needs no settings. Create an account with the code that the server prints in 
 ## Finding your way
 - NOTES.md has the rules, and the choices that were made where the brief is silent.
 - src/puzzle.stet is the game itself, src/deal.stet deals it, and src/puzzle_winning.stet proves that it can be won.
+- src/puzzle_pool.stet has the switches and the pins. share/pool.stet works out where pins are drawn and which clash, on the page, from the pictures and what has been pooled.
 - src/state.stet has the saved data, src/rules.stet how it may change, and src/access.stet who may see it. src/privacy.stet proves that the replies keep its secrets.
 - site/src/ is the page, and share/ is what both sides use. src/scenes/ has the longer tests through the page.
 - Accounts are the starter's. Admins give roles, and can demote or disable each other. Staff can invite members and disable them.
@@ -26,18 +27,22 @@ About the puzzle:
 - A spot moves only when its holder nudges its mirror, by one step, and always as that mirror is mounted.
 - A picture's counts are exact, its order comes from the grid alone, and later rounds don't change it.
 - The game is won exactly when every spot is at the center, and otherwise lost when the last round has been played. Ending it early is accepted exactly when it's on, and does end it.
-- The answer is given exactly when the game is over. It has each mirror's true holder, mounting and path, and every nudge that was played.
+- The answer is given exactly when the game is over. It has each mirror's true holder, mounting and path, every nudge that was played, and a true verdict on each pin.
+- A switch, a pin or an unpinning is accepted exactly when the game is on and, for a pin, the mirror is that seat's. A mirror has one pin at most.
+- The nudges that a seat is said to have shared are the ones that it really played, in rounds that are over. While its switch is on, that's all of them.
 - A crew that knew the deal could always win within the rounds. They would need exactly as many as the answer says, and no crew can win in fewer.
 
-These stop at the puzzle. That an export hands it the round and the nudge that were sent, saves the result, and shows what it says, is only tested.
+These stop at the puzzle. That an export hands it the round, the nudge or the switch's setting that was sent, saves the result, and shows what it says, is only tested.
 
 About every mutation, and also checked on every save:
-- A game starts with nothing played, and with a deal that can be won. That deal has the rounds, the distances and the number of backward mirrors that its difficulty sets.
-- After that its difficulty, its shares of mirrors, its deal and its past rounds never change, even for the host. Nor do a finished game's result, crew, host and code.
+- A game starts with nothing played, shared or pinned, and with a deal that can be won. That deal has the rounds, the distances and the number of backward mirrors that its difficulty sets.
+- After that its difficulty, its shares of mirrors, its deal and its past rounds never change, even for the host. Nor do a finished game's result, crew, host, code, switches and pins.
 - Nobody trades places in a game that has started, and someone who has left can come back only to their own seat.
 - Nobody makes, changes or takes back the choice of a seat that isn't theirs, and no round is played without everyone's.
 - Nobody is put in a game by someone else. Only the host divides the mirrors, changes a game's settings, its code or other players' seats, or ends it early.
 - The host changes only by the host's own choice, or when a player takes over. That player's seat has a choice locked in, the game is under way, and 10 minutes have passed on the server's clock since both the latest picture and the latest change of host. Each picture and each change of host is saved with its time, which only the next one replaces. An older build's picture has none, and counts as having waited.
+- Only a seat's player turns its switch on. It goes off only by them or as the seat is opened, and always when they leave or are removed. A switch that stays off shares no more, and nothing that was shared is taken back.
+- Only a seat's player adds or removes its pins, and a new pin is a copy of a guess in their notebook.
 - Only the crew talks, each in their own name, and only its owner writes in a notebook.
 - Nobody has two seats, the host has one, and each seat holds the mirrors that the crew is shown. A server also checks these three as it starts, on games that were saved without them.
 
@@ -47,9 +52,17 @@ About passing the role and changing the code:
 
 That these are accepted when they should be, and that the old code then finds no game, is only tested.
 
+About sharing and pinning:
+- Working a switch, pinning and unpinning save nothing but that game's switches and pins. So they change no choice, picture, note or guess, and don't restart the wait to take over.
+- A pin that's accepted is the guess that was sent, and the other mirrors' pins stay.
+- Given a seat's shared nudges, its pin has a place in its own picture, and in another exactly when they cover every round in between.
+- Given where the pins are drawn, the clashes that are found are just those of the earliest picture that has any, with the right mirrors and numbers of spots.
+
+Which cell a pin moves to, that it's given its own seat's nudges, and the warning about backward mirrors are only tested. The first two are compared with a plain model.
+
 About secrets, for every query and mutation about games, notes and talk:
-- While a game is on, no reply or refusal to a player depends on which spot is whose, which mirrors are backward, or what another seat nudged or chose, beyond what the pictures show and when the latest appeared. Someone who isn't in a game learns nothing of its puzzle but whether it's over.
-- No reply or refusal depends on another person's notes, tags or guesses, even after the game.
+- While a game is on, no reply or refusal to a player depends on which spot is whose, which mirrors are backward, or what another seat nudged or chose, beyond what the pictures show, when the latest appeared, the switches, the shared nudges and the pins. The page works out its warnings from those replies, so they can tell no more. Someone who isn't in a game learns nothing of its puzzle but whether it's over.
+- No reply or refusal depends on another person's notes, tags or guesses, even after the game, apart from the copies that were pinned.
 - No mutation copies what's hidden from its caller into a game's settings, its talk, a name or their own notebook. Choosing saves nothing but the puzzle, a note or a guess nothing but its owner's notebook, and a message nothing but its author, its words and the stage of the game.
 
 These stop at what an export returns. They say nothing about how long a reply takes, or about what a player can deduce from the pictures and the way that games are dealt, which is sometimes whose a spot is.
@@ -60,11 +73,11 @@ The compiler checks that only four functions in src/access.stet, and the store's
 - That only staff can set someone else's name.
 
 ## What's only tested
-- That the server accepts what it should. Joining, leaving, substitutes, changes of host and rounds are compared with a plain model.
+- That the server accepts what it should. Joining, leaving, substitutes, changes of host, rounds and switches are compared with a plain model.
 - That joining takes a game's code or a rematch's invitation, and that a stranger learns nothing of a game's name, crew or talk.
 - That the whole running server keeps the secrets above, on the accounts' routes too, and that only staff see email addresses.
 - Each difficulty's numbers, and that deals vary.
-- Accounts, who is offered a rematch and what its button does, crashes, lost replies and players who act at once. The search for a request that breaks a rule doesn't get staff's `withdraw` to save.
+- Accounts, who is offered a rematch and what its button does, crashes, lost replies and players who act at once. The search for a request that breaks a rule doesn't get staff's `withdraw` to save, and may not get a tag or a pin to.
 - Everything on the page, including how a tag follows its spot, and that it sends only the nudge that was chosen.
 
 Whoever runs the server can read its files, which hold the answers and the notes. Nothing limits how many games or messages one account saves, so anyone who can create an account can fill the server's memory. One account filled 512 MB in under three minutes, and other people's saves were then refused. To allow only invited people, set `anyone_may_join` to false in share/joining.stet and build the server again. Sign in as the admin (see Putting it online), and invite each friend at /people. Accounts that already exist still work, and can be disabled there.
