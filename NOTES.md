@@ -1,7 +1,9 @@
 # Notes
 
 ## Open questions
-There are none. The owner has decided these:
+- **Should the host be able to add rounds to a game that has run out of them?** The ticket that added them says "at any time after the start". But a finished game stays finished, and its crew has been shown the answer. So the press is refused once a game is over, and the host has to make it before the last round is played.
+
+The owner has decided these:
 - **Nobody sits a round out.** A player whose spots are home nudges one out and back. Every deal is made so that the whole crew can still arrive in the same round.
 - **The grid has no wall.** It grows when a spot strays.
 - **No timer moves for anyone.** If someone stops playing, the host can open their seat for a substitute, or end the game. If it's the host who stops, another player can take over.
@@ -19,14 +21,16 @@ Playing
 - A nudge that I chose for one round is never played in another.
 - A mirror moves its spot the way that it's nudged, or the opposite way if it's backward, and that never changes during a game.
 - Earlier pictures never change.
-- Once a game has started, its settings stay as they are and nobody changes seats, not even the host. Someone who has left can come back only to their own seat, and a finished game's crew doesn't change.
+- Once a game has started, its settings stay as they are, apart from extra rounds, and nobody changes seats, not even the host. Someone who has left can come back only to their own seat, and a finished game's crew doesn't change.
 - We win as soon as every spot is at the center, even in the last round. Otherwise the game ends when its rounds run out. A finished game stays finished.
-- Every game that's dealt could be won within its rounds.
+- Every game that's dealt could be won within its usual rounds.
 - The answer that we're shown at the end is the true one.
 
 Hosting
 - A game always has exactly one host, who has a seat. The host changes only by the host's own choice, or by a seated player's taking over after the full wait.
 - A change of host or of code changes no seat, mirror, setting, choice, picture or note, and tells nobody a secret.
+- Only the host adds rounds. A game never has more than 8 extra, and none is taken away.
+- Adding rounds changes no mirror, picture, choice, pin or note, and doesn't restart the wait to take over.
 
 Secrets
 - A picture shows exactly how many spots are in each cell, and nothing about whose they are.
@@ -44,12 +48,12 @@ Who may do what
 - **A visitor** can read how to play, create an account and sign in.
 - **Anyone who is signed in** can host a game. With a game's code they can see its name and who is in it, and take a free seat. They see nothing else of a game that they aren't in.
 - **A player** sees the pictures, who holds which mirrors, who has chosen, their own nudges, whose switch is on, the shared nudges, the pins and the crew's talk. They can talk, only in their own name, and can leave a game that isn't over unless they're its host.
-- **The host** is a player, and the only one who can divide the mirrors, set the difficulty, start the game, remove a player, change the code, make another player the host or end the game early.
+- **The host** is a player, and the only one who can divide the mirrors, set the difficulty, start the game, add rounds, remove a player, change the code, make another player the host or end the game early.
 - **Staff and admins** look after accounts. They have no more rights in a game than anyone else.
 
 ## Other rules that a player would notice
 - A game has 1 to 6 players, and the host gives each of them 1 to 3 mirrors. Who holds which mirror, and how many are backward, is public.
-- Spots start at least 2 steps from the center, and may overlap. The difficulty sets the rest, and the number of rounds goes by the player with the most mirrors:
+- Spots start at least 2 steps from the center, and may overlap. The difficulty sets the rest, and the usual number of rounds goes by the player with the most mirrors:
 
   | Difficulty | Most steps out | Backward, rounded up | Rounds |
   |-|-|-|-|
@@ -58,6 +62,9 @@ Who may do what
   | Dark matter | 5 | 1 in 2 | 5 for each mirror, and 2 more |
 
 - Each player's spots are, in total, an even number of steps from the center, or else each player's are an odd number. That's what lets everyone arrive together.
+- In a game under way, the host has an "Add 4 rounds" button until the game has 8 extra, whichever hosts added them. A press is refused if rounds have been added since that screen last showed their number, and a double click adds 4.
+- A game's page and the list of games count the extra rounds in its number of rounds, and the page says how many are extra. Every game starts with none, even a rematch, and so does one that was saved before rounds could be added.
+- A win after the usual last round is titled "You won in extra time", on the game's page and in the list, where it counts as a win. The page says how many extra rounds were played. An earlier win is an ordinary one, even if rounds were added.
 - A choice can be changed or taken back until the last player has chosen.
 - A game's tab is titled "Your move" until its player has locked in. A hidden tab catches up within a minute, as far as the browser lets it run.
 - Letter keys can pick a nudge, but it takes Shift+Enter or the button to lock it in. So a message that's typed outside its box never plays one.
@@ -80,5 +87,6 @@ Who may do what
 - A pin is drawn in the picture that was tagged. In another it's drawn only if its seat has shared every round in between, and follows those nudges. That goes for its owner too, and after the game. The grid grows to hold a pin that strays.
 - Hiding the pins lasts until the page is reloaded or left, and doesn't hide the warnings.
 - It's a clash when a picture has more pins drawn in a cell than spots there. Everyone is told of each clash in the earliest picture that has one, and warned when more mirrors are pinned as backward than the game has. A warning refuses nothing, and goes when its cause does, so one that's there at the end stays.
+- A warning lists its first 3 clashes, and says how many more there are. Pressing that shows the rest.
 - An open seat keeps its shared nudges and its pins. Whoever takes it can share the rest, including nudges that an earlier player chose, and change the pins.
 - The answer says that a pin was right if that mirror's spot was in that cell in that picture, and it's mounted as pinned. The answer's letters are at their spots in the picture that's shown.
