@@ -42,6 +42,10 @@ test "each difficulty is as NOTES.md says" {
   expect Difficulty.all.map(difficulty => difficulty.round_limit([1, 3])) == [20, 20, 17]
 }
 
+// Once a game is under way, its host can add this many rounds at a time, up to a limit.
+pub const rounds_per_addition = 4
+pub const max_extra_rounds = 8
+
 // The mirrors are numbered from 0, starting with the first seat's.
 pub fn first_mirror(mirror_counts: [MirrorCount], seat: Int) -> Int {
   require 0 <= seat <= mirror_counts.size

@@ -5,6 +5,7 @@ import server/scenarios { TestClient, anonymous, wait }
 import server/two_worlds
 import ./account { joined, signed_in }
 import ./crew { code_of, gather, id_in_seat }
+import ./extra_time
 import ./guesses { tag_a_spot }
 import ./hosting
 import ./lobby { begin }
@@ -72,6 +73,7 @@ fn set_up_users(name: Str) -> Customer {
   started = gather("{name}'s game", user, [copy friend, copy leaver])
   begin(user, started)
   user.send(Server.nudges.choose(started, 1, 0, :up))
+  user.send(Server.extra_time.add_rounds(started, 14))
   tag_a_spot(user, started)
   user.send(Server.pooling.set_sharing(started, true))
   user.send(Server.pooling.unpin(started, 0))

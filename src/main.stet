@@ -14,6 +14,7 @@ import server/private_rows
 import server/saved_state
 import ./access
 import ./crew
+import ./extra_time
 import ./games
 import ./guesses
 import ./hosting
@@ -42,6 +43,7 @@ claim never uses private_rows.read_as except [
 claim never uses access.puzzle_of except [
   crew.leave,
   crew.Removal.save,
+  extra_time.add_rounds,
   games.show,
   games.mine,
   hosting.take_over,

@@ -10,6 +10,7 @@ import ../share/sky { Direction }
 import ../share/writing { Remark }
 import ./access
 import ./crew
+import ./extra_time
 import ./games
 import ./guesses
 import ./hosting
@@ -140,6 +141,12 @@ pub fn Worlds.call_off(self, id: Text) -> ProofOnly<Bool> {
   claim result
 
   @saves_agree((edit db) => nudges.call_off(@user, edit db, id))
+}
+
+pub fn Worlds.add_rounds(self, id: Text, shown_limit: Int) -> ProofOnly<Bool> {
+  claim result
+
+  @saves_agree((edit db) => extra_time.add_rounds(@user, edit db, id, shown_limit))
 }
 
 pub fn Worlds.set_sharing(self, id: Text, is_on: Bool) -> ProofOnly<Bool> {

@@ -8,6 +8,7 @@ import ../share/guess { Guess, Tag }
 import ./account { joined, signed_in }
 import ./crew { code_of, gather, id_in_seat }
 import ./deal { Dice, DiceFirst, LoadedDice }
+import ./extra_time
 import ./hosting
 import ./lobby { begin }
 import ./main { play, play_with }
@@ -34,6 +35,7 @@ pub fn pry(outsiders: [TestClient], host: TestClient, id: Str) {
     }
 
     _ = outsider.post_call(Server.pooling.set_sharing(id, true))
+    _ = outsider.post_call(Server.extra_time.add_rounds(id, 14))
     _ = outsider.post_call(Server.lobby.give_mirrors(id, player_id, 1))
     _ = outsider.post_call(Server.hosting.take_over(id))
     _ = outsider.post_call(Server.rematch.play_again(id))
@@ -51,6 +53,7 @@ fn play_other_games(host: TestClient) {
   lit = progress_of(host, played).pictures[0].spots[0].cell
   tag_and_pin(host, played, 0, Tag { after_round: 0, cell: lit }, false)
   host.send(Server.pooling.unpin(played, 0))
+  host.send(Server.extra_time.add_rounds(played, 14))
   host.send(Server.crew.new_code(played))
   host.send(Server.hosting.hand_over(played, friend_id))
   wait(10m)

@@ -8,7 +8,9 @@ part puzzle_winning
 import server/store
 import ../share/guess { Guess }
 import ../share/pool { Pin, Pool, SharedNudges }
-import ../share/setup { Difficulty, MirrorCount, first_mirror }
+import ../share/setup {
+  Difficulty, MirrorCount, first_mirror, max_extra_rounds, rounds_per_addition,
+}
 import ../share/sky { Cell, Direction, Nudge, Picture, center, picture_of }
 
 pub data Mirror { seat: Int, start: Cell, is_backward: Bool }
@@ -19,6 +21,8 @@ pub data Round { nudges: List<Nudge> }
 pub type Outcome = under_way | aligned | out_of_rounds | called_off
 
 pub type Refusal = game_over | wrong_round | not_your_mirror
+
+pub type RefusalToAdd = game_over | no_more | already_added
 
 // No spot's position is saved. Each follows from where it started and the rounds that were played.
 pub type Puzzle {
@@ -31,8 +35,10 @@ pub type Puzzle {
   pictured: Moment? = none,
   sharing: List<Sharing> = [],  // by seat, or empty until a switch is worked
   pins: List<Pin> = [],
+  extra_rounds: Size = 0,  // how many of `round_limit` the host has added
 }
   claim @rounds.size <= @round_limit
+  claim @extra_rounds <= 8
   claim every mirror in @mirrors { 0 <= mirror.seat < @choices.size }
   // Every nudge that's chosen or played is of that player's own mirror, and each round has one from
   // everyone.
@@ -167,6 +173,7 @@ pub fn Puzzle.choose(edit self, seat: Int, round: Int, nudge: Nudge, now: Moment
   claim if fails { identical(self, was) }
   claim @mirrors == was.mirrors
     and @round_limit == was.round_limit
+    and @extra_rounds == was.extra_rounds
     and @is_called_off == was.is_called_off
     and @sharing == was.sharing
     and @pins == was.pins
@@ -224,11 +231,35 @@ pub fn Puzzle.call_off(edit self) {
   @is_called_off = true
 }
 
+// The host names the number of rounds on their screen, so that pressing twice doesn't add twice.
+pub fn Puzzle.add_rounds(edit self, shown_limit: Int) {
+  spec was = old self
+  claim succeeds
+    == (was.outcome() is :under_way
+      and was.extra_rounds + 4 <= 8
+      and shown_limit == was.round_limit)
+  claim if fails { identical(self, was) } else { @has_just_added_rounds(was) }
+
+  if @outcome() is not :under_way { fail RefusalToAdd.game_over }
+  if @extra_rounds + rounds_per_addition > max_extra_rounds { fail RefusalToAdd.no_more }
+  if shown_limit != @round_limit { fail RefusalToAdd.already_added }
+  @round_limit += rounds_per_addition
+  @extra_rounds += rounds_per_addition
+}
+
+// Whether all that's new is 4 more rounds, which count as extra.
+pub spec fn Puzzle.has_just_added_rounds(self, earlier: Puzzle) -> Bool {
+  identical(self, Puzzle { ..earlier, round_limit: @round_limit, extra_rounds: @extra_rounds })
+    and @round_limit == earlier.round_limit + 4
+    and @extra_rounds == earlier.extra_rounds + 4
+}
+
 // ## What a player is told
 
 pub data Progress {
   outcome: Outcome,
   round_limit: Int,
+  extra_rounds: Int,  // how many of those were added
   pictures: List<Picture>,
   has_chosen: List<Bool>,  // by seat
   my_nudges: List<Nudge>,  // by round
@@ -243,7 +274,8 @@ pub fn Puzzle.progress(self, seat: Int) -> Progress {
   claim if result.answer is some(shown) { shown == @answer() }
   claim result.pictures == @pictures() and result.outcome == @outcome()
   claim result.pool == @pool()
-  claim result.round_limit == @round_limit and result.my_choice == @choices[seat]
+  claim result.round_limit == @round_limit and result.extra_rounds == @extra_rounds
+  claim result.my_choice == @choices[seat]
   claim result.has_chosen.size == @choices.size
     and every other, choice in @choices { result.has_chosen[other] == (choice is not none) }
   claim result.my_nudges.size == @rounds.size
@@ -253,6 +285,7 @@ pub fn Puzzle.progress(self, seat: Int) -> Progress {
   Progress {
     outcome,
     round_limit: @round_limit,
+    extra_rounds: @extra_rounds,
     pictures: @pictures(),
     has_chosen: @choices.map(choice => choice is not none),
     my_nudges: @rounds.map(round => round.nudges[seat]),
@@ -273,6 +306,7 @@ pub spec fn look_alike(one: Puzzle, other: Puzzle, seat: Int) -> Bool {
     and one.pictures() == other.pictures()
     and one.pictured == other.pictured
     and one.round_limit == other.round_limit
+    and one.extra_rounds == other.extra_rounds
     and 0 <= seat < one.choices.size
     and one.choices.size == other.choices.size
     and (every i, choice in one.choices { (choice is none) == (other.choices[i] is none) })

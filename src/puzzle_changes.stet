@@ -3,7 +3,13 @@
 part of puzzle
 
 pub fn Puzzle.has_same_deal(self, earlier: Puzzle) -> Bool {
-  @mirrors == earlier.mirrors and @round_limit == earlier.round_limit
+  @mirrors == earlier.mirrors
+    and @round_limit - @extra_rounds == earlier.round_limit - earlier.extra_rounds
+}
+
+// Whether the extra rounds are as they were, or else the host has added to them.
+pub fn Puzzle.keeps_extra_rounds_of(self, earlier: Puzzle, is_host: Bool) -> Bool {
+  @extra_rounds == earlier.extra_rounds or (is_host and @extra_rounds > earlier.extra_rounds)
 }
 
 pub fn Puzzle.keeps_rounds_of(self, earlier: Puzzle) -> Bool {
@@ -31,6 +37,7 @@ pub fn Puzzle.is_unplayed(self) -> Bool {
     and not @is_called_off
     and @sharing.is_empty()
     and @pins.is_empty()
+    and @extra_rounds == 0
 }
 
 // Whether each seat holds this many mirrors, and they're the ones that the crew is shown.

@@ -4,6 +4,7 @@ import server/http
 import ./account
 import ./account_mail
 import ./crew
+import ./extra_time
 import ./games
 import ./guesses
 import ./hosting
@@ -27,6 +28,7 @@ pub fn config() -> http.Config {
 pub fn add(edit router: backend.Router) {
   account.add_routes(edit router)
   crew.add_routes(edit router)
+  extra_time.add_routes(edit router)
   games.add_routes(edit router)
   guesses.add_routes(edit router)
   hosting.add_routes(edit router)

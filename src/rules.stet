@@ -140,6 +140,12 @@ fn leaves_ending_to_host(before: State, after: State, user_id: Str) -> Bool {
   })
 }
 
+fn leaves_extra_rounds_to_host(before: State, after: State, user_id: Str) -> Bool {
+  all_moves(before, after, (id, was, now) => {
+    now.keeps_extra_rounds_of(was, before.games.get(id)?.host_id == user_id)
+  })
+}
+
 fn shares_only_own_nudges(before: State, after: State, user_id: Str) -> Bool {
   all_moves(before, after, (id, was, now) => {
     before.games.get(id)?.seat_of(user_id) is some(seat)

@@ -153,6 +153,12 @@ pub State is saved_state.Stored {
     )
     proved require kept_ending
 
+    kept_extra_rounds = tx.keeps_rule(
+      "only the host adds rounds, and none is taken away",
+      leaves_extra_rounds_to_host(before, after, user_id),
+    )
+    proved require kept_extra_rounds
+
     kept_settings =
       tx.keeps_rule("a game's settings are fixed once it starts", keeps_settings(before, after))
     proved require kept_settings

@@ -211,6 +211,31 @@ test "only the host ends a game early, and then it stays ended" {
   expect broken_by("ann", ended, small_puzzle()).contains("finished games")
 }
 
+fn extended(take played: Puzzle, shown_limit: Int) -> Puzzle {
+  played.add_rounds(shown_limit) catch _ { panic("refused") }
+  played
+}
+
+test "only the host adds rounds, and none is taken away" {
+  once = extended(small_puzzle(), 10)
+  twice = extended(once, 14)
+  expect broken_by("ann", small_puzzle(), once) == "" and broken_by("ann", once, twice) == ""
+
+  rule = "only the host adds rounds"
+  expect broken_by("bo", small_puzzle(), once).contains(rule)
+  expect broken_by("ann", twice, each(copy once, small_puzzle())).contains(rule)
+}
+
+test "a game starts with no extra rounds, and a finished one gets none" {
+  expect broken_by("ann", none, extended(dealt_with(round_limit: 10, _ => {}), 10))
+    .contains("starts with nothing")
+
+  nudges = [(0, nudge(0, :up)), (1, nudge(2, :up))]
+  var revived = extended(small_puzzle(round_limit: 1), 1)
+  for (seat, choice) in nudges { revived.choose(seat, 1, choice, noon) }
+  expect broken_by("ann", chosen(nudges, round_limit: 1), revived).contains("finished games")
+}
+
 test "a game's seats match its puzzle" {
   expect broken_by("ann", none, deal.new_puzzle([1, 2], :gentle, deal.draw_rolls(), noon))
     .contains("seats match")

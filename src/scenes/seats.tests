@@ -4,6 +4,7 @@ import calls
 import server/scenarios { Reply, TestClient, wait }
 import ../account { joined }
 import ../crew { code_of, gather, id_in_seat, names_in }
+import ../extra_time
 import ../games
 import ../hosting
 import ../lobby
@@ -21,6 +22,7 @@ type Step =
   | take_back(Person)
   | share(Person, is_on: Bool)
   | start
+  | add_rounds(Person, is_out_of_date: Bool)
   | call_off(Person)
   | hand_over(Person)
   | take_over(Person, minutes_later: Minutes)
@@ -44,6 +46,7 @@ data Model {
   has_started: Bool = false,
   is_over: Bool = false,
   round: Int = 1,
+  last_round: Int = 14,
   host: Person = :ann,
   minutes_waited: Int = 0,
 }
@@ -93,7 +96,7 @@ fn Model.take_step(edit self, step: Step) -> Bool {
 
         @round += 1
         @minutes_waited = 0
-        @is_over = @round > 14
+        @is_over = @round > @last_round
       }
     }
     :share(person, is_on) => {
@@ -106,6 +109,10 @@ fn Model.take_step(edit self, step: Step) -> Bool {
       if @has_started { return false }
       @has_started = true
       @minutes_waited = 0
+    }
+    :add_rounds(person, is_out_of_date) => {
+      if not @has_started or person != @host or is_out_of_date or @last_round == 22 { return false }
+      @last_round += 4
     }
     :call_off(person) => {
       if not @has_started or person != @host { return false }
@@ -143,6 +150,10 @@ fn send_step(people: [TestClient], ids: [Text], id: Str, model: Model, step: Ste
     :share(person, is_on) => people[Int(person)].post_call(Server.pooling.set_sharing(id, is_on))
     :start =>
       host.post_call(Server.lobby.start(calls.Seen.of(host.send(Server.games.show(id)).lineup)))
+    :add_rounds(person, is_out_of_date) => {
+      shown = model.last_round - if is_out_of_date { 4 } else { 0 }
+      people[Int(person)].post_call(Server.extra_time.add_rounds(id, shown))
+    }
     :call_off(person) => people[Int(person)].post_call(Server.nudges.call_off(id))
     :hand_over(person) => host.post_call(Server.hosting.hand_over(id, ids[Int(person)]))
     :take_over(person, minutes_later) => {
@@ -183,6 +194,7 @@ test "seats, hosts, rounds and switches follow a plain model" (
         expect now.has_chosen == model.seats.map(seat => seat.has_chosen)
         expect now.pool.seats.map(seat => (seat.is_on, Int(seat.nudges.size)))
           == model.seats.map(seat => (seat.is_sharing, seat.rounds_shared))
+        expect (now.round_limit, now.extra_rounds) == (model.last_round, model.last_round - 14)
         expect now.pictures.size == model.round and (now.answer is not none) == model.is_over
       }
     }
