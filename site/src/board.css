@@ -15,6 +15,11 @@ h1 { flex: 1 1 10rem; margin: 0; font-size: 1.4rem; overflow-wrap: anywhere }
 .score { display: flex; gap: 1.5rem; margin: 0 }
 .score dt { color: var(--muted-foreground); font-size: 0.75rem }
 .score dd { margin: 0; font-size: 1.1rem; font-weight: 600; font-variant-numeric: tabular-nums }
+.score small { font-size: 0.8rem; font-weight: 400 }
+
+/* The score widens when rounds are added, which mustn't move their button during a double tap. */
+@media (max-width: 47.99rem) { header:has(:global(button)) .score { flex-basis: 100% } }
+@media (min-width: 48rem) { header :global(button) { order: 1 } }
 
 .eyepiece { position: relative; display: grid; grid-template-columns: minmax(0, 1fr); gap: 0.4rem; align-content: start; scroll-margin-top: 5rem }
 .looking-back :global(.sky) { outline: 2px dashed var(--muted-foreground); outline-offset: -2px }

@@ -1,5 +1,6 @@
 // A game that has started.
 import widgets/shortcuts
+import ../../share/setup { max_extra_rounds }
 import ../../share/sky { Cell, Direction, Nudge, center }
 import ../../src/games { ShownGame }
 import ../../src/guesses
@@ -7,6 +8,7 @@ import ../../src/notes { ShownNotebook }
 import ../../src/nudges
 import ../../src/puzzle { Progress }
 import ./crew_card { CrewCard }
+import ./crew_controls { AddRoundsButton }
 import ./crew_log { CrewLog }
 import ./ending { AnswerTable, EndingCard, Letters, Starburst, Trails }
 import ./guess_card { GuessCard, Tags, tag_places }
@@ -91,6 +93,9 @@ pub view Board(game: ShownGame, progress: Progress, notebook: ShownNotebook) {
   >
     <header>
       <h1>{game.name}</h1>
+      if game.is_host and @is_under_way and progress.extra_rounds < max_extra_rounds {
+        <AddRoundsButton game_id={game.id} round_limit={progress.round_limit}/>
+      }
       <Score game={game} progress={progress}/>
     </header>
     <div id="eyepiece" class="eyepiece" class.looking-back={@shown < @latest}>
@@ -177,7 +182,11 @@ view Score(game: ShownGame, progress: Progress) {
 
   <dl class="score">
     <div class.warning={progress.outcome is :under_way and progress.round_limit - @played <= 3}>
-      <dt>"Round"</dt><dd>"{@round} of {progress.round_limit}"</dd>
+      <dt>"Round"</dt>
+      <dd>
+        "{@round} of {progress.round_limit}"
+        if progress.extra_rounds > 0 { " " <small>"({progress.extra_rounds} extra)"</small> }
+      </dd>
     </div>
     <div><dt>"Centered"</dt><dd>"{@centered} of {game.mirror_count}"</dd></div>
     <div><dt>"Backward"</dt><dd>"{game.backward_count} of {game.mirror_count}"</dd></div>

@@ -1,10 +1,13 @@
-// The controls that bring people into a game and take them out, and pass on the host's role.
+// The controls that bring people into a game and take them out, pass on the host's role, and make a
+// game longer or end it.
 import browser
 import icons { Icon }
 import router
 import widgets/dialog
 import widgets/toasts
+import ../../share/setup { rounds_per_addition }
 import ../../src/crew
+import ../../src/extra_time
 import ../../src/games { Crewmate, ShownGame }
 import ../../src/hosting
 import ../../src/nudges
@@ -126,6 +129,13 @@ pub view LeaveButton(game: ShownGame) {
   }
 
   <button class="ghost small" on.click={leave(game.id)}>"Leave game"</button>
+}
+
+// `round_limit` is the number of rounds that the screen shows.
+pub view AddRoundsButton(game_id: Text, round_limit: Int) {
+  <button class="small" on.click={await Server.extra_time.add_rounds(game_id, round_limit)}>
+    "Add {rounds_per_addition} rounds"
+  </button>
 }
 
 pub view EndButton(game: ShownGame) {

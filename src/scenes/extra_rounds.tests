@@ -1,0 +1,143 @@
+import test_tabs { BrowserTab, css, wait }
+import server/scenarios { kill, start }
+import ../crew { gather, id_in_seat }
+import ../deal { Dice, LoadedDice }
+import ../extra_time { dawdle, press_add }
+import ../hosting
+import ../nudges
+import ../pooling { KnownGame, play_known_game }
+import ../rematch
+
+with Dice = LoadedDice()
+
+const button = "Add 4 rounds"
+
+fn round_in(tab: BrowserTab) -> Text {
+  wait(1s)
+  copy tab.texts(css(".score dd"))[0]
+}
+
+test "rounds that are added in the last one let the crew play on, even across a restart"
+    with scenarios, test_tabs {
+  set_time_limit(2m)
+  play_known_game(known => {
+    KnownGame { ann, bo, cy, id } = known
+    dawdle(known, 1, 13)
+    bo.send(Server.nudges.choose(id, 14, 2, :left))
+    (anns, bos, bos_list) = (known.open_tab(ann), known.open_tab(bo), bo.open_tab("/"))
+    expect round_in(bos) == "14 of 14" and bos.count(css(".score .warning")) == 1
+
+    anns.click(button)
+    expect round_in(bos) == "14 of 18 (4 extra)" and bos.count(css(".score .warning")) == 0
+    expect bos.is_visible("You chose C left. Waiting for ann and cy.")
+    expect bos_list.is_visible("Round 14 of 18")
+
+    ann.send(Server.nudges.choose(id, 14, 0, :down))
+    cy.send(Server.nudges.choose(id, 14, 3, :down))
+    expect round_in(bos) == "15 of 18 (4 extra)" and bos.is_visible("You nudged C left")
+    expect bos.is_visible("Pick a direction") and not bos.received_text().contains(`"path":`)
+
+    kill()
+    start([])
+    expect round_in(known.open_tab(bo)) == "15 of 18 (4 extra)"
+  })
+}
+
+test "a game is out of rounds after its last extra one, and its rematch has the usual number"
+    with scenarios, test_tabs {
+  set_time_limit(2m)
+  play_known_game(known => {
+    press_add(known, 14)
+    dawdle(known, 1, 17)
+    tab = known.open_tab(known.ann)
+    expect round_in(tab) == "18 of 18 (4 extra)" and tab.is_visible("Pick a direction")
+
+    dawdle(known, 18, 18)
+    wait(1s)
+    expect tab.is_visible("Out of rounds") and not tab.is_visible(button)
+    expect tab.count(css(".crew-log tbody tr")) == 18
+
+    tab.click("Play again")
+    expect tab.texts(css(".terms dd"))[3] == "14"
+    for player in [copy known.bo, copy known.cy] {
+      _ = player.send(Server.rematch.play_again(known.id))
+    }
+
+    wait(1s)
+    tab.click("Start the game")
+    expect round_in(tab) == "1 of 14"
+  })
+}
+
+test "of two screens that show the same number, only one adds rounds" with scenarios, test_tabs {
+  play_known_game(known => {
+    dawdle(known, 1, 2)
+    (laptop, phone) = (known.open_tab(known.ann), known.open_tab(known.ann))
+    phone.set_network(:late_request(3s))
+    phone.click(button)
+    laptop.click(button)
+    wait(10s)
+    phone.set_network(:ok)
+    expect phone.has_text(css("body"), "Rounds have just been added.")
+    expect round_in(laptop) == "3 of 18 (4 extra)" and round_in(phone) == "3 of 18 (4 extra)"
+
+    phone.click(button)
+    for tab in [laptop, phone] {
+      expect round_in(tab) == "3 of 22 (8 extra)" and not tab.is_visible(button)
+    }
+
+    expect press_add(known, 22) fails e and e.kind is :invalid
+
+    // The button has gone, and the shortcuts are still heard.
+    phone.press("w")
+    expect phone.is_visible("Lock in A up")
+  })
+}
+
+type Press = double_click | double_tap | lost_reply
+
+test "a double click adds 4 rounds, however soon the first is answered" with scenarios, test_tabs {
+  set_time_limit(2m)
+  (press, width) = (each(Press.all), each(360, 600, 1280))
+  play_known_game(known => {
+    tab = known.open_tab(known.ann)
+    tab.resize(width, 740)
+    place = tab.bounding_box(button)
+    match press {
+      :double_click => tab.double_click(button)
+      :double_tap => {
+        tab.tap(button)
+        wait(200ms)
+        expect tab.is_visible("(4 extra)")
+        tab.tap(button)
+      }
+      :lost_reply => {
+        tab.set_network(:lost_reply(1))
+        tab.click(button)
+      }
+    }
+
+    wait(1m)
+    expect round_in(tab) == "1 of 18 (4 extra)" and tab.bounding_box(button) == place
+  })
+}
+
+test "the button goes with the host's role, and the limit stays with the game"
+    with scenarios, test_tabs {
+  play_known_game(known => {
+    KnownGame { ann, bo, cy: _, id } = known
+    lobby = ann.open_tab("/games/{gather("Lyra", ann, [copy bo])}")
+    expect lobby.is_visible("Start the game") and not lobby.is_visible(button)
+
+    (anns, bos) = (known.open_tab(ann), known.open_tab(bo))
+    expect not bos.is_visible(button)
+    anns.click(button)
+    ann.send(Server.hosting.hand_over(id, id_in_seat(ann, id, 1)))
+    expect round_in(anns) == "1 of 18 (4 extra)" and not anns.is_visible(button)
+    expect press_add(known, 18) fails e and e.kind is :forbidden
+
+    bos.click(button)
+    expect round_in(bos) == "1 of 22 (8 extra)" and not bos.is_visible(button)
+    expect bo.send(Server.extra_time.add_rounds(id, 22)) fails e and e.kind is :invalid
+  })
+}
