@@ -29,19 +29,17 @@ pub fn dawdle(known: KnownGame, first: Int, last: Int) {
   }
 }
 
-// Wins in the four rounds that end with `last`, if the spots are where they were dealt.
-pub fn gather_by(known: KnownGame, last: Int) {
-  rounds = [
+// Plays one round of a game that's won in round `last`, which has to be even.
+pub fn play_to_win_in(known: KnownGame, last: Int, round: Int) {
+  if round <= last - 4 { return dawdle(known, round, round) }
+  way_home = [
     [nudge(0, :left), nudge(2, :left), nudge(3, :down)],
     [nudge(0, :left), nudge(2, :left), nudge(3, :down)],
     [nudge(1, :up), nudge(2, :up), nudge(3, :up)],
     [nudge(1, :up), nudge(2, :down), nudge(3, :down)],
   ]
-  for n, nudges in rounds {
-    for seat, player in known.crew() {
-      chosen = nudges[seat]
-      player.send(Server.nudges.choose(known.id, last - 3 + n, chosen.mirror, chosen.direction))
-    }
+  for seat, chosen in way_home[round - (last - 3)] {
+    known.crew()[seat].send(Server.nudges.choose(known.id, round, chosen.mirror, chosen.direction))
   }
 }
 
@@ -102,7 +100,7 @@ test "a finished game stays finished" with scenarios {
   outcome = each(Outcome.aligned, :out_of_rounds, :called_off)
   play_known_game(known => {
     match outcome {
-      :aligned => gather_by(known, 4)
+      :aligned => for round in 1..=4 { play_to_win_in(known, 4, round) }
       :out_of_rounds => dawdle(known, 1, 14)
       else => known.ann.send(Server.nudges.call_off(known.id))
     }

@@ -153,6 +153,9 @@ pub fn Puzzle.outcome(self) -> Outcome {
 // The round that's being chosen for. They're numbered from 1.
 pub fn Puzzle.next_round(self) -> Int { @rounds.size + 1 }
 
+// How many rounds have been played after the usual last one.
+fn Puzzle.extra_rounds_played(self) -> Int { max(0, @rounds.size - (@round_limit - @extra_rounds)) }
+
 pub fn Puzzle.latest_picture_time(self) -> Moment? { @pictured }
 
 // A player names the round that they're looking at, so that a choice from
@@ -260,6 +263,7 @@ pub data Progress {
   outcome: Outcome,
   round_limit: Int,
   extra_rounds: Int,  // how many of those were added
+  extra_rounds_played: Int,
   pictures: List<Picture>,
   has_chosen: List<Bool>,  // by seat
   my_nudges: List<Nudge>,  // by round
@@ -275,6 +279,7 @@ pub fn Puzzle.progress(self, seat: Int) -> Progress {
   claim result.pictures == @pictures() and result.outcome == @outcome()
   claim result.pool == @pool()
   claim result.round_limit == @round_limit and result.extra_rounds == @extra_rounds
+  claim result.extra_rounds_played == @extra_rounds_played()
   claim result.my_choice == @choices[seat]
   claim result.has_chosen.size == @choices.size
     and every other, choice in @choices { result.has_chosen[other] == (choice is not none) }
@@ -286,6 +291,7 @@ pub fn Puzzle.progress(self, seat: Int) -> Progress {
     outcome,
     round_limit: @round_limit,
     extra_rounds: @extra_rounds,
+    extra_rounds_played: @extra_rounds_played(),
     pictures: @pictures(),
     has_chosen: @choices.map(choice => choice is not none),
     my_nudges: @rounds.map(round => round.nudges[seat]),
@@ -346,16 +352,24 @@ pub proof fn keeps_secrets(one: Puzzle, other: Puzzle, seat: Int) {
 }
 
 // Enough for a list of games.
-pub data Standing { outcome: Outcome, rounds_played: Int, round_limit: Int, has_chosen: Bool }
+pub data Standing {
+  outcome: Outcome,
+  rounds_played: Int,
+  extra_rounds_played: Int,
+  round_limit: Int,
+  has_chosen: Bool,
+}
 
 pub fn Puzzle.standing(self, seat: Int) -> Standing {
   require 0 <= seat < @choices.size
   claim result.outcome == @outcome() and result.rounds_played == @rounds.size
+  claim result.extra_rounds_played == @extra_rounds_played()
   claim result.round_limit == @round_limit and result.has_chosen == (@choices[seat] is not none)
 
   Standing {
     outcome: @outcome(),
     rounds_played: @rounds.size,
+    extra_rounds_played: @extra_rounds_played(),
     round_limit: @round_limit,
     has_chosen: @choices[seat] is not none,
   }

@@ -71,6 +71,18 @@ test "the game is lost if its rounds run out, even with the spots together off t
   expect puzzle.choose(0, 3, nudge(0, :up), noon) fails Refusal.game_over
 }
 
+test "only the rounds after the usual last one count as extra" {
+  var puzzle = small_puzzle(round_limit: 2)
+  puzzle.add_rounds(2)
+  puzzle.add_rounds(6)
+  for expected in [0, 0, 1, 2, 3, 4, 5, 6, 7, 8] {
+    puzzle.play_round([nudge(0, :up), nudge(2, :up)])
+    expect puzzle.extra_rounds_played() == expected
+  }
+
+  expect puzzle.outcome() is :out_of_rounds
+}
+
 // The model keeps each spot's coordinates, and moves them as it goes.
 test "every picture matches a plain model" (moves: List<(Bool, Direction, Direction)>) {
   var puzzle = small_puzzle(round_limit: 30), cells: List<Cell> = [at(1, 0), at(0, 1), at(1, 1)]

@@ -11,11 +11,12 @@ import ./pictures { cell_name }
 import ./sky_chart { Point, x_of, y_of }
 import ./telescope { MirrorChip, MirrorTag }
 
-pub table outcome_title(outcome: Outcome) -> Str {
-  :under_way     => "Under way"
-  :aligned       => "You won"
-  :out_of_rounds => "Out of rounds"
-  :called_off    => "Ended early"
+pub table outcome_title(outcome: Outcome, extra_rounds_played: Int) -> Str {
+  :under_way | _ => "Under way"
+  :aligned | 0 => "You won"
+  :aligned | _ => "You won in extra time"
+  :out_of_rounds | _ => "Out of rounds"
+  :called_off | _ => "Ended early"
 }
 
 pub view EndingCard(game: ShownGame, progress: Progress, answer: Reveal) {
@@ -23,10 +24,12 @@ pub view EndingCard(game: ShownGame, progress: Progress, answer: Reveal) {
   live centered = progress.pictures[answer.nudges.size].count_at(sky.center)
 
   <div class="card ending" class.won={progress.outcome is :aligned}>
-    <p class="verdict" role="status">{outcome_title(progress.outcome)}</p>
+    <p class="verdict" role="status">{outcome_title(progress.outcome, progress.extra_rounds_played)}</p>
     <p>
       if progress.outcome is :aligned {
-        "You gathered every spot into one star in {@played}."
+        "You gathered every spot into one star in {@played}"
+        if progress.extra_rounds_played > 0 { ", {progress.extra_rounds_played} of them extra" }
+        "."
       } else {
         "After {@played}, you had {@centered} of {game.mirror_count} at the center."
       }

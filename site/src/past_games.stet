@@ -22,7 +22,7 @@ fn past_game(listed: ListedGame) -> PastGame? {
   PastGame {
     id: listed.id,
     name: listed.name,
-    result: outcome_title(standing.outcome),
+    result: outcome_title(standing.outcome, standing.extra_rounds_played),
     rounds: standing.rounds_played,
     difficulty: listed.difficulty.title,
     crew: listed.crew.join(", "),

@@ -2,7 +2,7 @@ import test_tabs { BrowserTab, css, wait }
 import server/scenarios { kill, start }
 import ../crew { gather, id_in_seat }
 import ../deal { Dice, LoadedDice }
-import ../extra_time { dawdle, press_add }
+import ../extra_time { dawdle, play_to_win_in, press_add }
 import ../hosting
 import ../nudges
 import ../pooling { KnownGame, play_known_game }
@@ -139,5 +139,33 @@ test "the button goes with the host's role, and the limit stays with the game"
     bos.click(button)
     expect round_in(bos) == "1 of 22 (8 extra)" and not bos.is_visible(button)
     expect bo.send(Server.extra_time.add_rounds(id, 22)) fails e and e.kind is :invalid
+  })
+}
+
+test "a win is in extra time only if it comes after the usual last round"
+    with scenarios, test_tabs {
+  set_time_limit(2m)
+  (last, title, took) = each<(Int, Text, Text)>(
+    (4, "You won", "4 rounds"),
+    (14, "You won", "14 rounds"),
+    (16, "You won in extra time", "16 rounds, 2 of them extra"),
+    (18, "You won in extra time", "18 rounds, 4 of them extra"),
+  )
+  play_known_game(known => {
+    for round in 1..=last {
+      if round == min(13, last) { press_add(known, 14) }
+      play_to_win_in(known, last, round)
+    }
+
+    tab = known.open_tab(known.bo)
+    expect tab.texts(css(".ending p")) == [
+      title,
+      "You gathered every spot into one star in {took}. A crew that knew the answer would have needed 4.",
+    ]
+
+    tab.visit("/")
+    expect tab.texts(css("tbody tr"))
+      == ["Orion {title} {last} First light ann, bo, cy Mar 1, 2027"]
+    expect tab.is_visible("1 won of 1")
   })
 }
