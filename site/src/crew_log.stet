@@ -14,7 +14,10 @@ pub view CrewLog(game: ShownGame, progress: Progress, shown: Int, on.show: Int) 
   live columns = [data_table.column("round", "Round", sortable: false)]
     + game.crew.map(mate => data_table.column("{mate.seat}", mate.name, has_data: false))
   live rows = List.filled_by(progress.pictures.size - 1, n => LogRow { round: n + 1 })
-  live log = data_table.table(@rows, row => "{row.round}", @columns)
+
+  // A long game has more rounds than fit on a table's usual page.
+  live one_page = data_table.Query { page_size: progress.round_limit }
+  live log = data_table.table(@rows, row => "{row.round}", @columns, query: @one_page)
 
   <div class="card crew-log">
     <div class="heading">

@@ -1,9 +1,12 @@
 import test_tabs { BrowserTab, css, wait }
 import server/scenarios { kill, start }
+import ../account { joined }
 import ../crew { gather, id_in_seat }
 import ../deal { Dice, LoadedDice }
 import ../extra_time { dawdle, play_to_win_in, press_add }
 import ../hosting
+import ../lobby { begin }
+import ../main { play }
 import ../nudges
 import ../pooling { KnownGame, play_known_game }
 import ../rematch
@@ -167,5 +170,24 @@ test "a win is in extra time only if it comes after the usual last round"
     expect tab.texts(css("tbody tr"))
       == ["Orion {title} {last} First light ann, bo, cy Mar 1, 2027"]
     expect tab.is_visible("1 won of 1")
+  })
+}
+
+test "the longest game fits a phone, and its log has a row for every round"
+    with scenarios, test_tabs {
+  set_time_limit(2m)
+  play(() => {
+    ann = joined("ann")
+    id = gather("Orion", ann, [])
+    ann.send(Server.lobby.give_mirrors(id, id_in_seat(ann, id, 0), 3))
+    begin(ann, id)
+    for shown in [20, 24] { ann.send(Server.extra_time.add_rounds(id, shown)) }
+    for round in 1..=28 { ann.send(Server.nudges.choose(id, round, 0, :up)) }
+
+    tab = ann.open_tab("/games/{id}")
+    tab.resize(360, 740)
+    expect round_in(tab) == "28 of 28 (8 extra)" and tab.is_visible("Out of rounds")
+    expect tab.texts(css(".crew-log td:first-child")) == List.filled_by(28, n => "{n + 1}")
+    expect not tab.overflows_horizontally(css("html, .card"))
   })
 }
