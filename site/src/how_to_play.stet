@@ -1,6 +1,7 @@
 // The rules, for someone who has never played.
 import icons { Icon }
 import widgets/dialog
+import ../../share/setup { max_extra_rounds, rounds_per_addition }
 
 pub view Basics() {
   <ol class="basics">
@@ -44,6 +45,7 @@ pub view HelpButton() {
         <h2>"How to play"</h2>
         <Basics/>
         <Pooling/>
+        <ExtraTime/>
         <Tips/>
         <button class="primary" on.click={close()}>"Got it"</button>
       </div>
@@ -63,6 +65,16 @@ view Pooling() {
     <li>
       "Everyone is warned if a cell has more pins than spots, or too many mirrors are pinned as backward. No warning doesn't mean that a pin is right, which only the answer says."
     </li>
+  </ul>
+}
+
+view ExtraTime() {
+  <h3>"Extra time"</h3>
+  <ul class="tips">
+    <li>
+      "If you need longer, the host can press Add {rounds_per_addition} rounds, up to {max_extra_rounds} extra in a game, and you play on with the same sky. Add them before the last round is played, since a game that's over can't be picked up again."
+    </li>
+    <li>"A win after the usual last round is a win in extra time."</li>
   </ul>
 }
 

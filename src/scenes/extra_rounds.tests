@@ -191,3 +191,13 @@ test "the longest game fits a phone, and its log has a row for every round"
     expect not tab.overflows_horizontally(css("html, .card"))
   })
 }
+
+test "How to play explains extra rounds" with scenarios, test_tabs {
+  play_known_game(known => {
+    tab = known.open_tab(known.bo)
+    tab.click("How to play")
+    for words in ["Add 4 rounds, up to 8 extra", "before the last round", "win in extra time"] {
+      expect tab.has_text(css("dialog[open]"), words)
+    }
+  })
+}
