@@ -3,8 +3,8 @@
 /* With nothing to say it takes no room, but stays, so that a screen reader hears the next warning. */
 .warnings:not(:has(*)) { position: absolute }
 
-/* Many clashes would otherwise push the notes and the talk's box far down the page. */
-.clashes { display: grid; gap: 0.25rem; max-height: 7rem; overflow-y: auto }
+.clashes { display: grid; gap: 0.25rem; justify-items: start }
+.clashes button { margin: 0; font-size: inherit; text-decoration: underline }
 
 p { margin: 0 }
 button { margin-top: 0.4rem }

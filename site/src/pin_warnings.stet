@@ -17,9 +17,7 @@ pub view PinWarnings(progress: Progress, backward_count: Int, on.show: Int) {
           <p>
             if round == 0 { "In the first picture:" } else { "In the picture after round {round}:" }
           </p>
-          <div class="clashes">
-            for clash in clashes { <p>{describe(clash)}</p> }
-          </div>
+          <Clashes clashes={clashes}/>
           <button class="small" on.click={on.show(round)}>"Show that picture"</button>
         </div>
       </div>
@@ -28,6 +26,23 @@ pub view PinWarnings(progress: Progress, backward_count: Int, on.show: Int) {
       <p class="alert warning">
         "{@pinned_backward} mirrors are pinned as backward, and the game has {backward_count}."
       </p>
+    }
+  </div>
+}
+
+// Many clashes would push the notes and the talk's box far down the page.
+const most_shown_at_first = 3
+
+view Clashes(clashes: List<Clash>) {
+  var is_expanded = false
+  live more = clashes.size - most_shown_at_first
+
+  <div class="clashes">
+    for i, clash in clashes if @is_expanded or i < most_shown_at_first { <p>{describe(clash)}</p> }
+    if @more > 0 {
+      <button class="link" aria-expanded={@is_expanded} on.click={@is_expanded = not @is_expanded}>
+        if @is_expanded { "Show fewer" } else { "Show {@more.with_noun("more clash", "more clashes")}" }
+      </button>
     }
   </div>
 }

@@ -3,10 +3,10 @@ import server/scenarios { TestClient }
 import ../../share/guess { Tag }
 import ../account { joined }
 import ../crew { code_of, gather, id_in_seat }
-import ../deal { Dice, LoadedDice }
+import ../deal { Dice, DiceFirst, LoadedDice }
 import ../guesses
 import ../lobby { begin }
-import ../main { play }
+import ../main { play, play_with }
 import ../nudges { progress_of }
 import ../pooling { KnownGame, play_known_game, tag_and_pin }
 import ../rematch
@@ -308,5 +308,42 @@ test "eighteen pins and a full crew's log can be read on a phone" with scenarios
     wait(1s)
     expect_readable(tab, ".pin circle, .letters polygon", 36)
     expect not tab.overflows_horizontally(css("html, .card"))
+  })
+}
+
+// Checks that this many clashes are shown, and that each is whole.
+fn expect_whole_clashes(tab: BrowserTab, count: Int) {
+  (list, lines) = (tab.bounding_box(css(".clashes")), tab.bounding_boxes(css(".clashes p")))
+  expect lines.size == count and lines.all(line => line.y + line.height <= list.y + list.height)
+}
+
+test "a long list of clashes says how many more there are, and cuts none off on a phone"
+    with scenarios, test_tabs {
+  set_time_limit(2m)
+  (clash_count, more) =
+    each<(Int, Text?)>((3, none), (4, "Show 1 more clash"), (6, "Show 3 more clashes"))
+  play_with(DiceFirst {}, () => {
+    crew = List.filled_by(6, n => joined("player-{n}"))
+    id = gather("Orion", crew[0], crew[1..])
+    Dice.load([0, 1, 2, 3, 4, 5, 6, 6, 6, 6, 6, 6], backward: [0, 1, 2])
+    begin(crew[0], id)
+
+    // Each player pins both of their mirrors to a cell that has one spot.
+    lone_spots = progress_of(crew[0], id).pictures[0].spots.filter(spot => spot.count == 1)
+    for mirror in 0..clash_count * 2 {
+      tag = Tag { after_round: 0, cell: lone_spots[mirror / 2].cell }
+      tag_and_pin(crew[mirror / 2], id, mirror, tag, false)
+    }
+
+    tab = crew[0].open_tab("/games/{id}")
+    tab.resize(360, 740)
+    expect_whole_clashes(tab, 3)
+    expect tab.texts(css(".clashes button")).first() == more
+    if more is some(label) {
+      tab.click(label)
+      expect_whole_clashes(tab, clash_count)
+      tab.click("Show fewer")
+      expect_whole_clashes(tab, 3)
+    }
   })
 }
