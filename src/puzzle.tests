@@ -1,3 +1,5 @@
+import bytes
+import codec
 import ../share/guess { Tag }
 import ../share/sky { Direction, Spot }
 
@@ -81,6 +83,23 @@ test "only the rounds after the usual last one count as extra" {
   }
 
   expect puzzle.outcome() is :out_of_rounds
+}
+
+// The last build that couldn't add rounds saved this row. It's the small puzzle with 14 rounds, in
+// round 5, after the second seat has chosen.
+const old_row =
+  "iK4bqR8KQO2AcYNdxfjXPN0AYuCCBxgLbsCshAJgpAGFX6ICBxgLbsBjSADAOv4CogIHGAtuwGNIAMA6/gKiAgcY"
+    + "C27AY0gAwDr+AqICBxgLbsBjSADAOv4CowM4DPRhvH0Agout+LIBAAAAgout+LIAAQEBgout+LIBAQAcALDrDgpgDg=="
+
+test "a game that was saved before rounds could be added has none extra, and can be given some" {
+  row = codec.from_base64(old_row) else panic("it's base64")
+  var puzzle = bytes.read_row<Puzzle>(row) else panic("the old row can't be read")
+  told = puzzle.progress(1)
+  expect (puzzle.next_round(), told.round_limit, told.extra_rounds) == (5, 14, 0)
+  expect told.my_choice == nudge(2, :down)
+
+  puzzle.add_rounds(14)
+  expect puzzle.progress(1) == Progress { ..told, round_limit: 18, extra_rounds: 4 }
 }
 
 // The model keeps each spot's coordinates, and moves them as it goes.

@@ -2,6 +2,7 @@
 import test_tabs { wait }
 import server/scenarios { TestClient }
 import ../../share/guess { Tag }
+import ../extra_time
 import ../guesses
 import ../main { play }
 import ../notes
@@ -9,7 +10,7 @@ import ../nudges { game_for_two, progress_of }
 import ../pooling { tag_and_pin }
 import ../talk
 
-type Event = round | tag | backward | share | pin | note | message | call_off
+type Event = round | tag | backward | share | pin | note | message | more_rounds | call_off
 
 fn make_happen(event: Event, ann: TestClient, bo: TestClient, id: Str) {
   pictures = progress_of(bo, id).pictures
@@ -26,6 +27,7 @@ fn make_happen(event: Event, ann: TestClient, bo: TestClient, id: Str) {
     :pin => tag_and_pin(bo, id, 2, Tag { after_round: latest, cell: lit }, true)
     :note => bo.send(Server.notes.add(id, "Hm"))
     :message => ann.send(Server.talk.say(id, "Hello"))
+    :more_rounds => ann.send(Server.extra_time.add_rounds(id, 14))
     :call_off => ann.send(Server.nudges.call_off(id))
   }
 }
