@@ -88,6 +88,12 @@ pub fn Game.remove_player(edit self, user_id: Str) {
   claim if (old self).has_one_seat_each() { @has_one_seat_each() and not @has_player(user_id) }
   claim if @has_started { @mirror_counts() == (old self).mirror_counts() }
 
+  // The seat is left open, and remembers who had it.
+  claim if @has_started { @remembers_players_of(old self) }
+  claim if @has_started and (old self).seat_of(user_id) is some(left) {
+    @seats.map(seat => seat.player_id is none).get(left) == true
+  }
+
   index = @seat_of(user_id) else return
   if not @has_started {
     _ = @seats.remove(index)

@@ -243,6 +243,9 @@ pub fn Puzzle.add_rounds(edit self, shown_limit: Int) {
       and shown_limit == was.round_limit)
   claim if fails { identical(self, was) } else { @has_just_added_rounds(was) }
 
+  // A press never ends a game, and never reopens one whose crew has seen the answer.
+  claim if @outcome() returns outcome { outcome == was.outcome() }
+
   if @outcome() is not :under_way { fail RefusalToAdd.game_over }
   if @extra_rounds + rounds_per_addition > max_extra_rounds { fail RefusalToAdd.no_more }
   if shown_limit != @round_limit { fail RefusalToAdd.already_added }
