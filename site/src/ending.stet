@@ -12,11 +12,11 @@ import ./sky_chart { Point, x_of, y_of }
 import ./telescope { MirrorChip, MirrorTag }
 
 pub table outcome_title(outcome: Outcome, extra_rounds_played: Int) -> Str {
-  :under_way | _ => "Under way"
-  :aligned | 0 => "You won"
-  :aligned | _ => "You won in extra time"
+  :under_way     | _ => "Under way"
+  :aligned       | 0 => "You won"
+  :aligned       | _ => "You won in extra time"
   :out_of_rounds | _ => "Out of rounds"
-  :called_off | _ => "Ended early"
+  :called_off    | _ => "Ended early"
 }
 
 pub view EndingCard(game: ShownGame, progress: Progress, answer: Reveal) {
@@ -24,7 +24,9 @@ pub view EndingCard(game: ShownGame, progress: Progress, answer: Reveal) {
   live centered = progress.pictures[answer.nudges.size].count_at(sky.center)
 
   <div class="card ending" class.won={progress.outcome is :aligned}>
-    <p class="verdict" role="status">{outcome_title(progress.outcome, progress.extra_rounds_played)}</p>
+    <p class="verdict" role="status">
+      {outcome_title(progress.outcome, progress.extra_rounds_played)}
+    </p>
     <p>
       if progress.outcome is :aligned {
         "You gathered every spot into one star in {@played}"

@@ -41,7 +41,11 @@ view Clashes(clashes: List<Clash>) {
     for i, clash in clashes if @is_expanded or i < most_shown_at_first { <p>{describe(clash)}</p> }
     if @more > 0 {
       <button class="link" aria-expanded={@is_expanded} on.click={@is_expanded = not @is_expanded}>
-        if @is_expanded { "Show fewer" } else { "Show {@more.with_noun("more clash", "more clashes")}" }
+        if @is_expanded {
+          "Show fewer"
+        } else {
+          "Show {@more.with_noun("more clash", "more clashes")}"
+        }
       </button>
     }
   </div>
