@@ -2,7 +2,7 @@
 
 A cooperative telescope puzzle for up to six friends. Each mirror throws one unlabeled spot onto a shared grid. In every round, everyone secretly nudges one of their mirrors, and then sees a new picture. Some mirrors are backward. Work out which spots are yours, and gather them all at the center before the rounds run out.
 
-Players can talk, keep private notes, look back through the pictures, and tag the spot that they think is theirs. They can share their played nudges in a crew log, pin guesses for the crew, and be warned when the pins clash. At the end, everyone is shown whose spot was whose, and which pins were right. The host can hand the role to another player, and if the host goes away mid-game, another can take over after 10 minutes.
+Players can talk, keep private notes, look back through the pictures, and tag the spot that they think is theirs. They can share their played nudges in a crew log, pin guesses for the crew, and be warned when the pins clash. At the end, everyone is shown whose spot was whose, and which pins were right. The host can add up to 8 extra rounds, and can hand the role to another player. If the host goes away mid-game, another can take over after 10 minutes.
 
     stet run --watch    # serves it at http://127.0.0.1:8081, and needs Node 22.15 or later
     stet test           # checks the code and runs its tests, some of which need Chromium
@@ -13,6 +13,7 @@ It needs no settings. Create an account with the code that the server prints in 
 ## Finding your way
 - NOTES.md has the rules, and the choices that were made where the brief is silent.
 - src/puzzle.stet is the game itself, src/deal.stet deals it, and src/puzzle_winning.stet proves that it can be won.
+- src/extra_time.stet lets the host add rounds.
 - src/puzzle_pool.stet has the switches and the pins. share/pool.stet works out where pins are drawn and which clash, on the page, from the pictures and what has been pooled.
 - src/state.stet has the saved data, src/rules.stet how it may change, and src/access.stet who may see it. src/privacy.stet proves that the replies keep its secrets.
 - site/src/ is the page, and share/ is what both sides use. src/scenes/ has the longer tests through the page.
@@ -27,16 +28,18 @@ About the puzzle:
 - A spot moves only when its holder nudges its mirror, by one step, and always as that mirror is mounted.
 - A picture's counts are exact, its order comes from the grid alone, and later rounds don't change it.
 - The game is won exactly when every spot is at the center, and otherwise lost when the last round has been played. Ending it early is accepted exactly when it's on, and does end it.
+- Adding rounds is accepted exactly when the game is on, the number that was sent is its number of rounds, and it has room for 4 more. A game never has more than 8 extra, and a press never ends a game or reopens one.
 - The answer is given exactly when the game is over. It has each mirror's true holder, mounting and path, every nudge that was played, and a true verdict on each pin.
 - A switch, a pin or an unpinning is accepted exactly when the game is on and, for a pin, the mirror is that seat's. A mirror has one pin at most.
 - The nudges that a seat is said to have shared are the ones that it really played, in rounds that are over. While its switch is on, that's all of them.
-- A crew that knew the deal could always win within the rounds. They would need exactly as many as the answer says, and no crew can win in fewer.
+- A crew that knew the deal could always win within the usual rounds. They would need exactly as many as the answer says, and no crew can win in fewer.
 
-These stop at the puzzle. That an export hands it the round, the nudge or the switch's setting that was sent, saves the result, and shows what it says, is only tested.
+These stop at the puzzle. That an export hands it the round, the number of rounds, the nudge or the switch's setting that was sent, saves the result, and shows what it says, is only tested.
 
 About every mutation, and also checked on every save:
-- A game starts with nothing played, shared or pinned, and with a deal that can be won. That deal has the rounds, the distances and the number of backward mirrors that its difficulty sets.
-- After that its difficulty, its shares of mirrors, its deal and its past rounds never change, even for the host. Nor do a finished game's result, crew, host, code, switches and pins.
+- A game starts with nothing played, shared or pinned, with no extra rounds, and with a deal that can be won. That deal has the rounds, the distances and the number of backward mirrors that its difficulty sets.
+- After that its difficulty, its shares of mirrors, its deal, its usual number of rounds and its past rounds never change, even for the host. Nor do a finished game's result, number of rounds, crew, host, code, switches and pins.
+- Only the host adds rounds, and none is taken away.
 - Nobody trades places in a game that has started, and someone who has left can come back only to their own seat.
 - Nobody makes, changes or takes back the choice of a seat that isn't theirs, and no round is played without everyone's.
 - Nobody is put in a game by someone else. Only the host divides the mirrors, changes a game's settings, its code or other players' seats, or ends it early.
@@ -51,6 +54,11 @@ About passing the role and changing the code:
 - New code saves nothing but that game's code and its rematch's invitations. Afterward, nobody without a seat is invited.
 
 That these are accepted when they should be, and that the old code then finds no game, is only tested.
+
+About adding rounds:
+- A press that's accepted saves nothing but 4 more rounds for that game, which count as extra. So it changes no mirror, picture, choice, pin or note, and doesn't restart the wait to take over.
+
+That the host's press is accepted, and counting the extra rounds that were played, which decides a win's title, are only tested.
 
 About sharing and pinning:
 - Working a switch, pinning and unpinning save nothing but that game's switches and pins. So they change no choice, picture, note or guess, and don't restart the wait to take over.
@@ -73,12 +81,13 @@ The compiler checks that only four functions in src/access.stet, and the store's
 - That only staff can set someone else's name.
 
 ## What's only tested
-- That the server accepts what it should. Joining, leaving, substitutes, changes of host, rounds and switches are compared with a plain model.
+- That the server accepts what it should. Joining, leaving, substitutes, changes of host, rounds, extra rounds and switches are compared with a plain model.
 - That joining takes a game's code or a rematch's invitation, and that a stranger learns nothing of a game's name, crew or talk.
 - That the whole running server keeps the secrets above, on the accounts' routes too, and that only staff see email addresses.
 - Each difficulty's numbers, and that deals vary.
+- That a puzzle which was saved before there were extra rounds opens with none.
 - Accounts, who is offered a rematch and what its button does, crashes, lost replies and players who act at once. The search for a request that breaks a rule doesn't get staff's `withdraw` to save, and may not get a tag or a pin to.
-- Everything on the page, including how a tag follows its spot, and that it sends only the nudge that was chosen.
+- Everything on the page, including how a tag follows its spot, that it sends only the nudge that was chosen, and that a double click adds rounds once.
 
 Whoever runs the server can read its files, which hold the answers and the notes. Nothing limits how many games or messages one account saves, so anyone who can create an account can fill the server's memory. One account filled 512 MB in under three minutes, and other people's saves were then refused. To allow only invited people, set `anyone_may_join` to false in share/joining.stet and build the server again. Sign in as the admin (see Putting it online), and invite each friend at /people. Accounts that already exist still work, and can be disabled there.
 
