@@ -86,7 +86,7 @@ The compiler checks that only four functions in src/access.stet, and the store's
 - That the whole running server keeps the secrets above, on the accounts' routes too, and that only staff see email addresses.
 - Each difficulty's numbers, and that deals vary.
 - That a puzzle which was saved before there were extra rounds opens with none.
-- Accounts, who is offered a rematch and what its button does, crashes, lost replies and players who act at once. The search for a request that breaks a rule doesn't get staff's `withdraw` to save, and may not get a tag or a pin to.
+- Accounts, who is offered a rematch and what its button does, crashes, lost replies and players who act at once. The search for a request that breaks a rule doesn't get staff's `withdraw` to save, and may not get a change of role, a password reset, a tag or a pin to.
 - Everything on the page, including how a tag follows its spot, that it sends only the nudge that was chosen, and that a double click adds rounds once.
 
 Whoever runs the server can read its files, which hold the answers and the notes. Nothing limits how many games or messages one account saves, so anyone who can create an account can fill the server's memory. One account filled 512 MB in under three minutes, and other people's saves were then refused. To allow only invited people, set `anyone_may_join` to false in share/joining.stet and build the server again. Sign in as the admin (see Putting it online), and invite each friend at /people. Accounts that already exist still work, and can be disabled there.
