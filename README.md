@@ -20,62 +20,66 @@ It needs no settings. Create an account with the code that the server prints in 
 - Accounts are the starter's. Admins give roles, and can demote or disable each other. Staff can invite members and disable them.
 
 ## What's proved
-The proofs are about calls that return, so they don't rule out a panic. They take Stet's store on trust.
+The proofs don't rule out a panic, and they take Stet's store on trust. They go by account and by seat, so a substitute inherits a seat's nudges and its choice, even if that's the host with a second account.
 
-About the puzzle:
-- A choice is accepted exactly when the game is on, it's for the current round, and the mirror is held by that seat. Taking one back is accepted exactly when the game is on and it's for the current round, and clears only that seat's choice.
+### The puzzle
+- A player can choose a nudge exactly when the game is on, it's for the current round, and the mirror is theirs. They can take it back until that round is played or the game ends, which clears nobody else's.
 - A round is played exactly when the last choice comes in, from the choices that were made.
 - A spot moves only when its holder nudges its mirror, by one step, and always as that mirror is mounted.
-- A picture's counts are exact, its order comes from the grid alone, and later rounds don't change it.
-- The game is won exactly when every spot is at the center, and otherwise lost when the last round has been played. Ending it early is accepted exactly when it's on, and does end it.
-- Adding rounds is accepted exactly when the game is on, the number that was sent is its number of rounds, and it has room for 4 more. A game never has more than 8 extra, and a press never ends a game or reopens one.
+- A picture's counts are exact, it lists its spots by their places alone, and later rounds don't change it.
+- The game is won exactly when every spot is at the center. Otherwise it's lost once the last round has been played. It can be ended early exactly when it's on.
+- Rounds can be added exactly when the game is on, the press names its current number of rounds, and it has room for 4 more. A game never has more than 8 extra, and a press never ends a game or reopens one.
 - The answer is given exactly when the game is over. It has each mirror's true holder, mounting and path, every nudge that was played, and a true verdict on each pin.
-- A switch, a pin or an unpinning is accepted exactly when the game is on and, for a pin, the mirror is that seat's. A mirror has one pin at most.
-- The nudges that a seat is said to have shared are the ones that it really played, in rounds that are over. While its switch is on, that's all of them.
+- Sharing can be turned on or off exactly when the game is on. The same goes for pinning and unpinning one's own mirrors. A mirror has one pin at most.
+- A seat's shared nudges are ones that it really played, in rounds that are over. While it's sharing, that's all of them.
 - A crew that knew the deal could always win within the usual rounds. They would need exactly as many as the answer says, and no crew can win in fewer.
 
-These stop at the puzzle. That an export hands it the round, the number of rounds, the nudge or the switch's setting that was sent, saves the result, and shows what it says, is only tested.
+These are about the puzzle by itself. It's only tested that the server hands the puzzle what a player sent, saves the result, and shows it.
 
-About every mutation, and also checked on every save:
-- A game starts with nothing played, shared or pinned, with no extra rounds, and with a deal that can be won. That deal has the rounds, the distances and the number of backward mirrors that its difficulty sets.
-- After that its difficulty, its shares of mirrors, its deal, its usual number of rounds and its past rounds never change, even for the host. Nor do a finished game's result, number of rounds, crew, host, code, switches and pins.
-- Only the host adds rounds, and none is taken away.
-- Nobody trades places in a game that has started, and someone who has left can come back only to their own seat.
-- Nobody makes, changes or takes back the choice of a seat that isn't theirs, and no round is played without everyone's.
-- Nobody is put in a game by someone else. Only the host divides the mirrors, changes a game's settings, its code or other players' seats, or ends it early.
-- The host changes only by the host's own choice, or when a player takes over. That player's seat has a choice locked in, the game is under way, and 10 minutes have passed on the server's clock since both the latest picture and the latest change of host. Each picture and each change of host is saved with its time, which only the next one replaces. An older build's picture has none, and counts as having waited.
-- Only a seat's player turns its switch on. It goes off only by them or as the seat is opened, and always when they leave or are removed. A switch that stays off shares no more, and nothing that was shared is taken back.
+### Who can change what
+No request can break these rules, and they're also checked on every save.
+- A game starts with nothing played, shared or pinned, with no extra rounds, and with a deal that can be won. The deal has the rounds, the distances and the number of backward mirrors that its difficulty sets.
+- After the start, nobody can change the difficulty, a seat's mirrors, the deal, the usual number of rounds or a past round.
+- Once a game is over, its result, number of rounds, crew, host, code, sharing and pins never change.
+- Nobody has two seats, the host has one, and each seat holds the mirrors that it was given in the lobby. A server also checks this of older games as it starts.
+- Nobody trades places after the start, and someone who has left can come back only to their own seat.
+- Nobody makes, changes or takes back another seat's choice, and no round is played without everyone's.
+- Nobody is put in a game by someone else.
+- Only the host divides the mirrors, changes the settings or the code, removes a player, adds rounds or ends the game early. No extra round is taken away.
+- The host changes only when the host hands over, or a player takes over. To take over, that player must have locked in, in a game that's on. And 10 minutes must have passed on the server's clock since both the latest picture and the latest change of host.
+- Each picture and each change of host is saved with its true time. A picture that an older build saved without one counts as 10 minutes old.
+- Only a seat's player turns its sharing on. It goes off when they leave or are removed, and otherwise only they can turn it off. While it's off nothing more is shared, and nothing that was shared is taken back.
 - Only a seat's player adds or removes its pins, and a new pin is a copy of a guess in their notebook.
 - Only the crew talks, each in their own name, and only its owner writes in a notebook.
-- Nobody has two seats, the host has one, and each seat holds the mirrors that the crew is shown. A server also checks these three as it starts, on games that were saved without them.
 
-About passing the role and changing the code:
+These say whose request can make a change, and not that they asked for it. So it's only tested that locking in a nudge doesn't also turn on your sharing, for example.
+
+### What a press saves
+- Add 4 rounds saves nothing but 4 more rounds for that game, which count as extra.
+- Turning sharing on or off, pinning and unpinning save nothing but that game's sharing and pins. A new pin is the guess that was sent, and the other mirrors' pins stay.
+- So none of those changes a mirror, picture, choice, note or guess, or restarts the wait to take over.
 - Handing over or taking over saves nothing but that game's new host, and the time.
-- New code saves nothing but that game's code and its rematch's invitations. Afterward, nobody without a seat is invited.
+- New code saves nothing but that game's code and, in a rematch, who is invited. Afterward, nobody without a seat is.
+- Choosing a nudge saves nothing outside the puzzle, and a note or a guess nothing outside its owner's notebook. A message saves only its author, its words and its heading in the talk.
 
-That these are accepted when they should be, and that the old code then finds no game, is only tested.
+It's only tested that these presses are accepted when they should be, and that an old code stops working.
 
-About adding rounds:
-- A press that's accepted saves nothing but 4 more rounds for that game, which count as extra. So it changes no mirror, picture, choice, pin or note, and doesn't restart the wait to take over.
+### Pins on the picture
+- A pin is drawn in the picture that was tagged. It's drawn in another exactly when the shared nudges cover every round in between.
+- The clashes that are found are just those of the earliest picture that has any, and each names the mirrors that are pinned in its cell.
 
-That the host's press is accepted, and counting the extra rounds that were played, which decides a win's title, are only tested.
+Both rely on parts that are only tested: giving a pin its own seat's nudges, working out which cell it moves to, and looking up how many spots that cell has. The warning about backward mirrors is only tested too.
 
-About sharing and pinning:
-- Working a switch, pinning and unpinning save nothing but that game's switches and pins. So they change no choice, picture, note or guess, and don't restart the wait to take over.
-- A pin that's accepted is the guess that was sent, and the other mirrors' pins stay.
-- Given a seat's shared nudges, its pin has a place in its own picture, and in another exactly when they cover every round in between.
-- Given where the pins are drawn, the clashes that are found are just those of the earliest picture that has any, with the right mirrors and numbers of spots.
+### Secrets
+These hold for every request about games, notes and talk, and cover refusals as well as replies.
+- While a game is on, a player is told just this about its puzzle: the pictures, when the latest appeared, the number of rounds and how many are extra, who holds which mirrors, who has locked in, their own choice and nudges, who is sharing, the shared nudges and the pins. So they aren't told which spot is whose, which mirrors are backward, or another seat's choice or unshared nudges. The page works out its warnings from the same replies, so those tell no more.
+- Someone who isn't in a game is told nothing of its puzzle but whether it's over.
+- Nobody is told another person's notes, tags or guesses, even after the game, apart from the copies that were pinned.
+- No request copies what's hidden from its sender into a game's settings, its talk, a name or their own notebook.
 
-Which cell a pin moves to, that it's given its own seat's nudges, and the warning about backward mirrors are only tested. The first two are compared with a plain model.
+These are about one request at a time, and don't cover what it saves in the puzzle. So it's only tested that a secret has no say in whether a nudge or a pin is kept. They also say nothing about how long a reply takes, or about what a player can deduce from the pictures and the way that games are dealt, which is sometimes whose a spot is.
 
-About secrets, for every query and mutation about games, notes and talk:
-- While a game is on, no reply or refusal to a player depends on which spot is whose, which mirrors are backward, or what another seat nudged or chose, beyond what the pictures show, when the latest appeared, the switches, the shared nudges and the pins. The page works out its warnings from those replies, so they can tell no more. Someone who isn't in a game learns nothing of its puzzle but whether it's over.
-- No reply or refusal depends on another person's notes, tags or guesses, even after the game, apart from the copies that were pinned.
-- No mutation copies what's hidden from its caller into a game's settings, its talk, a name or their own notebook. Choosing saves nothing but the puzzle, a note or a guess nothing but its owner's notebook, and a message nothing but its author, its words and the stage of the game.
-
-These stop at what an export returns. They say nothing about how long a reply takes, or about what a player can deduce from the pictures and the way that games are dealt, which is sometimes whose a spot is.
-
-The compiler checks that only four functions in src/access.stet, and the store's rules, can open a saved puzzle, message or notebook. It also checks that only the exports listed in src/main.stet, which all have a proof, can get hold of a puzzle or a notebook.
+The compiler checks that only four functions in src/access.stet, and the store's rules, can open a saved puzzle, message or notebook. It also checks that only the requests listed in src/main.stet, which all have a proof about secrets, can get hold of a puzzle or a notebook.
 
 ## What's only checked on every save
 - That only staff can set someone else's name.
@@ -85,7 +89,7 @@ The compiler checks that only four functions in src/access.stet, and the store's
 - That joining takes a game's code or a rematch's invitation, and that a stranger learns nothing of a game's name, crew or talk.
 - That the whole running server keeps the secrets above, on the accounts' routes too, and that only staff see email addresses.
 - Each difficulty's numbers, and that deals vary.
-- That a puzzle which was saved before there were extra rounds opens with none.
+- Counting the extra rounds that were played, which decides a win's title, and that a puzzle which was saved before there were extra rounds opens with none.
 - Accounts, who is offered a rematch and what its button does, crashes, lost replies and players who act at once. The search for a request that breaks a rule doesn't get staff's `withdraw` to save, and may not get a change of role, a password reset, a tag or a pin to.
 - Everything on the page, including how a tag follows its spot, that it sends only the nudge that was chosen, and that a double click adds rounds once.
 
