@@ -97,7 +97,7 @@ test "of two screens that show the same number, only one adds rounds" with scena
   })
 }
 
-type Press = double_click | double_tap | lost_reply
+type Press = double_click | slow_double_click | double_tap | lost_reply
 
 test "a double click adds 4 rounds, however soon the first is answered" with scenarios, test_tabs {
   set_time_limit(2m)
@@ -108,6 +108,10 @@ test "a double click adds 4 rounds, however soon the first is answered" with sce
     place = tab.bounding_box(button)
     match press {
       :double_click => tab.double_click(button)
+      :slow_double_click => {
+        tab.set_network(:late_request(3s))
+        tab.double_click(button)
+      }
       :double_tap => {
         tab.tap(button)
         wait(200ms)
