@@ -1,19 +1,31 @@
 // A player changes their mind before the server has answered their first press.
 import test_tabs { BrowserTab, css, wait }
 import server/scenarios
-import ../account { joined }
+import ../../share/setup { Difficulty, mirror_name }
+import ../../share/sky { Direction }
+import ../account { joined, signed_in }
 import ../crew { gather }
+import ../deal { Dice, LoadedDice }
+import ../games
+import ../guesses
 import ../main { play }
+import ../notes
 import ../nudges { game_for_two, progress_of }
-import ../puzzle { nudge }
+import ../people { invited }
+import ../pooling { KnownGame, play_known_game }
+import ../puzzle { at, nudge }
+
+with Dice = LoadedDice()
 
 // How the connection treats the first press.
-type Connection = slow | offline
+type Connection = slow | offline | slow_reply | lost_reply
 
 fn begin_trouble(tab: BrowserTab, connection: Connection) {
   match connection {
     :slow => tab.set_network(:late_request(3s))
     :offline => tab.set_network(:offline)
+    :slow_reply => tab.set_network(:late_reply(3s))
+    :lost_reply => tab.set_network(:lost_reply(1))
   }
 }
 
@@ -71,5 +83,150 @@ test "the last press in the lobby counts" with scenarios, test_tabs {
 
     expect bos.texts(css(".instrument h2")) == ["Deep field"]
     expect bos.texts(css("[aria-label=Crew] .mirrors")) == ["A B", "C D E"]
+  })
+}
+
+data Attempt { mirror: Int where 0 <= it <= 1, direction: Direction, by_keys: Bool }
+type Attempts = List<Attempt> where 2 <= it.size <= 6
+
+table key_for(direction: Direction) -> Str {
+  :up    => "w"
+  :left  => "a"
+  :down  => "s"
+  :right => "d"
+}
+
+// Returns the words on the lock-in button as it was pressed, or none if there wasn't one.
+fn try_to_lock_in(tab: BrowserTab, attempt: Attempt) -> Text? {
+  if attempt.by_keys {
+    for key in ["{attempt.mirror + 1}", key_for(attempt.direction)] { tab.press(key) }
+  } else {
+    for button in ["Mirror {mirror_name(attempt.mirror)}", "Nudge {attempt.direction.name}"] {
+      if tab.is_enabled(button) { tab.click(button) }
+    }
+  }
+
+  offer = copy try tab.texts(lock_in_button).first()
+  if attempt.by_keys { tab.press("shift+enter") } else { tab.click(lock_in_button) }
+  offer
+}
+
+test "each round gets the last nudge that the page offered in it" (
+  attempts: Attempts,
+  connection: Connection,
+  is_last: Bool,
+) with scenarios, test_tabs {
+  set_time_limit(2m)
+  play(() => {
+    (ann, bo, id) = game_for_two()
+    if is_last { bo.send(Server.nudges.choose(id, 1, 2, :up)) }
+    tab = ann.open_tab("/games/{id}")
+    begin_trouble(tab, connection)
+    var offered = Map<Text, Text>()  // by the round that's shown
+    for attempt in attempts {
+      round = copy tab.texts(css(".score dd"))[0]
+      if tab.is_visible("Change my nudge") {
+        tab.click("Change my nudge")
+        _ = offered.swap_remove(round)
+      }
+
+      if try_to_lock_in(tab, attempt) is some(offer) { offered[round] = offer }
+      wait(600ms)
+    }
+
+    wait_out_trouble(tab)
+    var kept = progress_of(ann, id).my_nudges
+    if progress_of(ann, id).my_choice is some(choice) { kept.push(choice) }
+    expect offered.values()
+      == kept.map(it => "Lock in {mirror_name(it.mirror)} {it.direction.name}")
+  })
+}
+
+// Makes every series of three presses on buttons that set one thing, and passes `check` the places
+// of those that were pressed. A choice is among the buttons that the page offers at that moment.
+fn dither(tab: BrowserTab, buttons: [Text], check: fn([Int])) {
+  size = buttons.size
+  for series in 0..size.pow(3) {
+    wait(1s)
+    tab.set_network(:late_request(3s))
+    var pressed = List<Int>()
+    for pick in [series % size, series / size % size, series / size / size] {
+      offered = List.filled_by(size, i => i).filter(i => tab.is_visible(buttons[i]))
+      place = offered[pick % offered.size]
+      tab.click(buttons[place])
+      pressed.push(place)
+      wait(600ms)
+    }
+
+    wait(3s)
+    check(pressed)
+  }
+}
+
+test "the last press decides the difficulty, and a player's mirrors" with scenarios, test_tabs {
+  set_time_limit(3m)
+  play(() => {
+    ann = joined("ann")
+    id = gather("Orion", ann, [joined("bo")])
+    tab = ann.open_tab("/games/{id}")
+    dither(tab, ["First light", "Deep field", "Dark matter"], pressed => {
+      expect ann.send(Server.games.show(id)).difficulty == Difficulty.all[pressed[2]]
+    })
+
+    dither(tab, ["Give bo 1 mirror", "Give bo 2 mirrors", "Give bo 3 mirrors"], pressed => {
+      expect ann.send(Server.games.show(id)).crew[1].mirrors.size == pressed[2] + 1
+    })
+  })
+}
+
+test "the last press decides a tag" with scenarios, test_tabs {
+  set_time_limit(3m)
+  play_known_game(known => {
+    buttons: [Text] = ["Untag A", "1 spot at (2, 0)", "1 spot at (0, -2)"]
+    dither(known.open_tab(known.ann), buttons, pressed => {
+      expect known.ann.send(Server.notes.mine(known.id)).guesses[0].tag?.cell
+        == [none, some(at(2, 0)), some(at(0, -2))][pressed[2]]
+    })
+  })
+}
+
+test "the last press decides a pin" with scenarios, test_tabs {
+  set_time_limit(3m)
+  play_known_game(known => {
+    pin_and_retag(known)
+    dither(known.open_tab(known.ann), ["Unpin A", "Replace A's pin"], pressed => {
+      expect progress_of(known.ann, known.id).pool.pin_on(0)?.tag.cell
+        == [none, some(at(2, 0))][pressed[2]]
+      pin_and_retag(known)
+    })
+  })
+}
+
+// Ann's pin of A is then out of date, so she can either replace it or remove it.
+fn pin_and_retag(known: KnownGame) {
+  known.pin(known.ann, 0, 0, 0, 2)
+  known.ann.send(Server.guesses.tag(known.id, 0, 0, 2, 0))
+}
+
+test "every press of a switch counts" with scenarios, test_tabs {
+  set_time_limit(3m)
+  play_known_game(known => {
+    var are_on = [false, false]
+    dither(known.open_tab(known.ann), ["A is backward", "Share my nudges"], pressed => {
+      for place in pressed { are_on[place] = not are_on[place] }
+      expect known.ann.send(Server.notes.mine(known.id)).guesses[0].is_backward == are_on[0]
+      expect progress_of(known.ann, known.id).pool.seats[0].is_on == are_on[1]
+    })
+  })
+}
+
+test "the last press decides a role" with scenarios, test_tabs {
+  set_time_limit(3m)
+  play(() => {
+    (_, admin) = (invited("ann"), signed_in("admin"))
+    roles = ["member", "staff", "admin"]
+    dither(admin.open_tab("/people"), roles.map(it => "Make ann@example.com {it}"), pressed => {
+      expect admin.send(Server.people.list())[1].role.name == roles[pressed[2]]
+    })
   })
 }
