@@ -19,6 +19,7 @@ Playing
 - While I have my seat, nobody else can make, change or take back my choice.
 - The picture changes only after everyone has chosen, and then every nudge counts exactly once.
 - A nudge that I chose for one round is never played in another.
+- The page never seems to take my choice and then keeps a different one without telling me.
 - A mirror moves its spot the way that it's nudged, or the opposite way if it's backward, and that never changes during a game.
 - Earlier pictures never change.
 - Once a game has started, its settings stay as they are, apart from extra rounds, and nobody changes seats, not even the host. Someone who has left can come back only to their own seat, and a finished game's crew doesn't change.
@@ -65,7 +66,9 @@ Who may do what
 - In a game under way, the host has an "Add 4 rounds" button until the game has 8 extra, whichever hosts added them. A press is refused if rounds have been added since that screen last showed their number, and a double click adds 4.
 - A game's page and the list of games count the extra rounds in its number of rounds, and the page says how many are extra. Every game starts with none, even a rematch, and so does one that was saved before rounds could be added.
 - A win after the usual last round is titled "You won in extra time", on the game's page and in the list, where it counts as a win. The page says how many extra rounds were played. An earlier win is an ordinary one, even if rounds were added.
-- A choice can be changed or taken back until the last player has chosen.
+- A choice can be changed or taken back until the last player has chosen. While a nudge is being sent, the page goes on showing it, and offers no other.
+- Elsewhere my last press counts, even if an earlier one hasn't been answered: for the difficulty, a player's mirrors, a tag, Backward, a pin, sharing and an account's role. A double click on a button acts once.
+- The difficulty, mirror and Backward buttons show a press at once, and starting or pinning goes by what they show.
 - A game's tab is titled "Your move" until its player has locked in. A hidden tab catches up within a minute, as far as the browser lets it run.
 - Letter keys can pick a nudge, but it takes Shift+Enter or the button to lock it in. So a message that's typed outside its box never plays one.
 - The shortcuts do nothing while How to play is open. Closing it puts the focus on the game, so they work at once.

@@ -32,10 +32,17 @@ pub view Board(game: ShownGame, progress: Progress, notebook: ShownNotebook) {
   live commands = keys.commands(game.crew[game.my_seat].mirrors)
   live latest = progress.pictures.size - 1
   live shown = @looking_back_at else @latest
-  live planned = if @direction is some(way) and progress.my_choice is none {
+
+  // The nudge that's locked in, or is on its way to the server. No other is offered meanwhile.
+  live chosen = match Server.nudges.choose.pending_for(game.id) {
+    some(sent) => some(Nudge { mirror: sent.mirror, direction: sent.direction })
+    none => progress.my_choice
+  }
+
+  live planned = if @direction is some(way) and @chosen is none {
     Nudge { mirror: @mirror, direction: way }
   } else {
-    progress.my_choice
+    @chosen
   }
 
   // The pins that are drawn in each picture.
@@ -47,6 +54,7 @@ pub view Board(game: ShownGame, progress: Progress, notebook: ShownNotebook) {
   live radius = grid_radius(progress.pictures, @pinned_cells, game.difficulty.reach)
   live is_under_way = progress.outcome is :under_way
   live is_my_move = @is_under_way and progress.my_choice is none
+  live may_choose = @is_under_way and @chosen is none
 
   task begin_round {
     restart on @latest
@@ -67,18 +75,20 @@ pub view Board(game: ShownGame, progress: Progress, notebook: ShownNotebook) {
     Window.scroll_into_view("eyepiece")
   }
 
-  action lock_in(nudge: Nudge) {
+  action lock_in() {
     skip if running
 
-    await Server.nudges.choose(game.id, @latest + 1, nudge.mirror, nudge.direction)
+    if @may_choose and @planned is some(nudge) {
+      await Server.nudges.choose(game.id, @latest + 1, nudge.mirror, nudge.direction)
+    }
   }
 
   fn run(shortcut: Shortcut) {
     match shortcut {
       :pick(own) => @mirror = own
       :look(rounds) => @looking_back_at = (@shown + rounds).clamp(0, @latest)
-      :point(way) => if @is_my_move { @direction = way }
-      :lock_in => if @is_my_move and @planned is some(nudge) { lock_in(nudge) }
+      :point(way) => if @may_choose { @direction = way }
+      :lock_in => lock_in()
     }
   }
 
@@ -144,8 +154,11 @@ pub view Board(game: ShownGame, progress: Progress, notebook: ShownNotebook) {
         <NudgeCard
           game={game}
           progress={progress}
+          planned={@planned}
+          is_locked={not @may_choose}
           mirror={edit @mirror}
-          direction={edit @direction}
+          on.point={@direction = value}
+          on.lock_in={lock_in()}
         />
         <GuessCard
           game={game}

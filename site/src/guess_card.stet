@@ -18,45 +18,64 @@ pub view GuessCard(game: ShownGame, progress: Progress, my_guesses: List<Guess>,
   <div class="card">
     <h2>"Your guesses" <OnlyYou/></h2>
     <ul class="guesses" tabindex="-1">
-      for guessed in my_guesses {
-        name = mirror_name(guessed.mirror)
-        <li>
-          <MirrorChip mirror={guessed.mirror} seat={game.my_seat}/>
-          <Whereabouts
-            guessed={guessed}
-            progress={progress}
-            is_selected={guessed.mirror == selected}
-          />
-          if guessed.tag is not none {
-            <button
-              class="ghost icon small"
-              aria-label="Untag {name}"
-              data-tip="Remove the tag"
-              on.click={await Server.guesses.untag(game.id, guessed.mirror)}
-            >
-              <Icon name={icons.x}/>
-            </button>
-          }
-          <button
-            class="small mounting"
-            aria-label="{name} is backward"
-            aria-pressed={guessed.is_backward}
-            on.click={
-              await Server.guesses.set_backward(game.id, guessed.mirror, not guessed.is_backward)
-            }
-          >
-            <Icon name={if guessed.is_backward { icons.square_check } else { icons.square }}/>
-            "Backward"
-          </button>
-          <PinButtons
-            game_id={game.id}
-            guessed={guessed}
-            pin={progress.pool.pin_on(guessed.mirror)}
-          />
-        </li>
+      for saved in my_guesses {
+        <GuessRow
+          game={game}
+          progress={progress}
+          saved={saved}
+          is_selected={saved.mirror == selected}
+        />
       }
     </ul>
   </div>
+}
+
+view GuessRow(game: ShownGame, progress: Progress, saved: Guess, is_selected: Bool) {
+  live name = mirror_name(saved.mirror)
+
+  // Backward shows as it was last pressed, even if the server hasn't answered yet.
+  live sent = Server.guesses.set_backward.pending.last_where(
+    call => call.args.id == game.id and call.args.mirror == saved.mirror
+  )
+  live guessed = Guess { ..saved, is_backward: @sent?.args.is_backward else saved.is_backward }
+
+  action untag() {
+    overlap if running
+
+    await Server.guesses.untag(game.id, saved.mirror)
+  }
+
+  action set_backward(is_backward: Bool) {
+    overlap if running
+
+    await Server.guesses.set_backward(game.id, saved.mirror, is_backward)
+  }
+
+  <li>
+    <MirrorChip mirror={saved.mirror} seat={game.my_seat}/>
+    <Whereabouts guessed={@guessed} progress={progress} is_selected={is_selected}/>
+    if saved.tag is not none {
+      <button
+        class="ghost icon small"
+        aria-label="Untag {@name}"
+        aria-busy={untag.running}
+        data-tip="Remove the tag"
+        on.click={untag()}
+      >
+        <Icon name={icons.x}/>
+      </button>
+    }
+    <button
+      class="small mounting"
+      aria-label="{@name} is backward"
+      aria-pressed={@guessed.is_backward}
+      on.click={set_backward(not @guessed.is_backward)}
+    >
+      <Icon name={if @guessed.is_backward { icons.square_check } else { icons.square }}/>
+      "Backward"
+    </button>
+    <PinButtons game_id={game.id} guessed={@guessed} pin={progress.pool.pin_on(saved.mirror)}/>
+  </li>
 }
 
 // A pin can be there with no tag, as when it was made by the seat's last player.
@@ -64,6 +83,18 @@ view PinButtons(game_id: Text, guessed: Guess, pin: Pin?) {
   live name = mirror_name(guessed.mirror)
   live decision = calls.deciding_on(guessed)
   live is_as_pinned = pin?.tag == guessed.tag and pin?.is_backward == guessed.is_backward
+
+  action put_pin() {
+    overlap if running
+
+    await Server.pooling.pin(game_id, @decision.seen)
+  }
+
+  action unpin() {
+    overlap if running
+
+    await Server.pooling.unpin(game_id, guessed.mirror)
+  }
 
   if guessed.tag is not none or pin is not none {
     <div class="pinning">
@@ -75,7 +106,8 @@ view PinButtons(game_id: Text, guessed: Guess, pin: Pin?) {
           aria-label={
             if pin is none { "Pin {@name} for the crew" } else { "Replace {@name}'s pin" }
           }
-          on.click={await Server.pooling.pin(game_id, @decision.seen)}
+          aria-busy={put_pin.running}
+          on.click={put_pin()}
         >
           <Icon name={icons.map_pin}/>
           if pin is none { "Pin for the crew" } else { "Replace pin" }
@@ -85,7 +117,8 @@ view PinButtons(game_id: Text, guessed: Guess, pin: Pin?) {
         <button
           class="ghost small"
           aria-label="Unpin {@name}"
-          on.click={await Server.pooling.unpin(game_id, guessed.mirror)}
+          aria-busy={unpin.running}
+          on.click={unpin()}
         >
           "Unpin"
         </button>

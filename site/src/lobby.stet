@@ -3,13 +3,25 @@ import calls { Seen }
 import router
 import widgets/dialog
 import ../../share/setup { Difficulty, MirrorCount, max_mirrors_each, max_players }
-import ../../src/games { Crewmate, ShownGame }
+import ../../src/games { Crewmate, Lineup, ShownGame }
 import ../../src/lobby
 import ./crew_controls { Invite, LeaveButton, MateButtons, NewCodeButton }
 import ./talk_card { TalkCard }
 import ./telescope { MirrorChips, Telescope }
 
 pub view Lobby(game: ShownGame) {
+  // The settings as the host last pressed them, even if the server hasn't answered yet.
+  live lineup = Lineup {
+    ..game.lineup,
+    difficulty: Server.lobby.set_difficulty.pending_for(game.id)?.difficulty else game.difficulty,
+    mirror_counts: game.crew.map(mate => {
+      sent = Server.lobby.give_mirrors.pending.last_where(
+        call => call.args.id == game.id and call.args.player_id == mate.id
+      )
+      sent?.args.count else game.lineup.mirror_counts[mate.seat]
+    }),
+  }
+
   <title>{game.name}</title>
   <main id="game" tabindex="-1" class="flow">
     <header>
@@ -25,14 +37,14 @@ pub view Lobby(game: ShownGame) {
       </hgroup>
     </header>
     <div class="lobby">
-      <CrewCard game={game}/>
-      <TelescopeCard game={game}/>
+      <CrewCard game={game} lineup={@lineup}/>
+      <TelescopeCard game={game} lineup={@lineup}/>
       <TalkCard game_id={game.id}/>
     </div>
   </main>
 }
 
-view CrewCard(game: ShownGame) {
+view CrewCard(game: ShownGame, lineup: Lineup) {
   <div class="card stack">
     <div class="heading">
       <h2>
@@ -41,7 +53,9 @@ view CrewCard(game: ShownGame) {
       if game.is_host { <CancelButton game={game}/> } else { <LeaveButton game={game}/> }
     </div>
     <ul class="list" aria-label="Crew" tabindex="-1">
-      for mate in game.crew key mate.id else "" { <CrewRow game={game} mate={mate}/> }
+      for mate in game.crew key mate.id else "" {
+        <CrewRow game={game} mate={mate} mirror_count={lineup.mirror_counts[mate.seat]}/>
+      }
     </ul>
     <div class="row">
       <Invite code={game.code}/>
@@ -50,7 +64,13 @@ view CrewCard(game: ShownGame) {
   </div>
 }
 
-view CrewRow(game: ShownGame, mate: Crewmate) {
+view CrewRow(game: ShownGame, mate: Crewmate, mirror_count: MirrorCount) {
+  action give_mirrors(player_id: Text, count: MirrorCount) {
+    overlap if running
+
+    await Server.lobby.give_mirrors(game.id, player_id, count)
+  }
+
   <li>
     <div>
       <b>{mate.name}</b>
@@ -63,8 +83,8 @@ view CrewRow(game: ShownGame, mate: Crewmate) {
           <button
             class="small"
             aria-label="Give {mate.name} {count.with_noun("mirror", "mirrors")}"
-            aria-pressed={mate.mirrors.size == count}
-            on.click={await Server.lobby.give_mirrors(game.id, player_id, count)}
+            aria-pressed={mirror_count == count}
+            on.click={give_mirrors(player_id, count)}
           >
             "{count}"
           </button>
@@ -75,10 +95,14 @@ view CrewRow(game: ShownGame, mate: Crewmate) {
   </li>
 }
 
-view TelescopeCard(game: ShownGame) {
+view TelescopeCard(game: ShownGame, lineup: Lineup) {
   <div class="card stack instrument">
     <Telescope crew={game.crew}/>
-    if game.is_host { <DifficultyPicker game={game}/> } else { <h2>{game.difficulty.title}</h2> }
+    if game.is_host {
+      <DifficultyPicker game_id={game.id} picked={lineup.difficulty}/>
+    } else {
+      <h2>{game.difficulty.title}</h2>
+    }
     <dl class="terms">
       <div><dt>"Mirrors"</dt><dd>"{game.mirror_count}"</dd></div>
       <div><dt>"Backward"</dt><dd>"{game.backward_count}"</dd></div>
@@ -87,20 +111,26 @@ view TelescopeCard(game: ShownGame) {
     </dl>
     if game.is_host {
       // allow(unchecked-edit): the host watches friends arrive, and starts with whoever is shown.
-      <button class="primary" on.click={await Server.lobby.start(Seen.of(game.lineup))}>
+      <button class="primary" on.click={await Server.lobby.start(Seen.of(lineup))}>
         if game.crew.size == 1 { "Practice alone" } else { "Start the game" }
       </button>
     }
   </div>
 }
 
-view DifficultyPicker(game: ShownGame) {
+view DifficultyPicker(game_id: Text, picked: Difficulty) {
+  action pick(difficulty: Difficulty) {
+    overlap if running
+
+    await Server.lobby.set_difficulty(game_id, difficulty)
+  }
+
   <div class="segmented difficulty" role="group" aria-label="Difficulty">
     for difficulty in Difficulty.all {
       <button
         aria-label={difficulty.title}
-        aria-pressed={game.difficulty == difficulty}
-        on.click={await Server.lobby.set_difficulty(game.id, difficulty)}
+        aria-pressed={picked == difficulty}
+        on.click={pick(difficulty)}
       >
         {difficulty.title}
         <small>{difficulty.name}</small>

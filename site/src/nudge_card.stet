@@ -10,18 +10,17 @@ import ./keys { KeysButton }
 import ./pictures { nudge_name }
 import ./telescope { MirrorChip }
 
+// `planned` is the nudge that the player has in mind. It's locked from the moment that it's sent.
 pub view NudgeCard(
   game: ShownGame,
   progress: Progress,
+  planned: Nudge?,
+  is_locked: Bool,
   edit mirror: Int,
-  edit direction: Direction?,
+  on.point: Direction,
+  on.lock_in,
 ) {
   live round = progress.pictures.size
-  live is_locked = progress.my_choice is not none
-  live pressed = match progress.my_choice {
-    some(choice) => if choice.mirror == @mirror { some(choice.direction) } else { none }
-    none => @direction
-  }
 
   <div class="card nudge-card" tabindex="-1">
     <div class="heading">
@@ -45,9 +44,9 @@ pub view NudgeCard(
           <button
             class="icon way-{way.name}"
             aria-label="Nudge {way.name}"
-            aria-pressed={@pressed == way}
-            disabled={@is_locked}
-            on.click={@direction = way}
+            aria-pressed={planned == Nudge { mirror: @mirror, direction: way }}
+            disabled={is_locked}
+            on.click={on.point(way)}
           >
             <Icon name={arrow(way)}/>
           </button>
@@ -59,9 +58,9 @@ pub view NudgeCard(
         "You chose " <b>{nudge_name(choice)}</b> ". Waiting for {awaited(game, progress)}."
       </p>
       <button on.click={await Server.nudges.take_back(game.id, @round)}>"Change my nudge"</button>
-    } else if @direction is some(way) {
-      <button class="primary" on.click={await Server.nudges.choose(game.id, @round, @mirror, way)}>
-        "Lock in {nudge_name(Nudge { mirror: @mirror, direction: way })}"
+    } else if planned is some(nudge) {
+      <button class="primary" aria-busy={is_locked} on.click={on.lock_in()}>
+        "Lock in {nudge_name(nudge)}"
       </button>
     } else {
       <button disabled>"Pick a direction"</button>

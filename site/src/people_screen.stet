@@ -40,6 +40,12 @@ view PeopleScreen() at "/people" in Narrow {
 }
 
 view PersonRow(person: Person, is_admin: Bool) {
+  action set_role(role: Role) {
+    overlap if running for role
+
+    await Server.people.set_role(person.id, role)
+  }
+
   <li tabindex="-1">
     <div>
       "{person.name} ({person.email})"
@@ -52,7 +58,8 @@ view PersonRow(person: Person, is_admin: Bool) {
       for role in Role.all.filter(it => is_admin and it != person.role) key role {
         <button
           aria-label="Make {person.email} {role.name}"
-          on.click={await Server.people.set_role(person.id, role)}
+          aria-busy={set_role.running_for(role)}
+          on.click={set_role(role)}
         >
           "Make {role.name}"
         </button>

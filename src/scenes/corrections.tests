@@ -194,10 +194,14 @@ test "the last press decides a pin" with scenarios, test_tabs {
   set_time_limit(3m)
   play_known_game(known => {
     pin_and_retag(known)
-    dither(known.open_tab(known.ann), ["Unpin A", "Replace A's pin"], pressed => {
+    tab = known.open_tab(known.ann)
+    dither(tab, ["Unpin A", "Replace A's pin"], pressed => {
       expect progress_of(known.ann, known.id).pool.pin_on(0)?.tag.cell
         == [none, some(at(2, 0))][pressed[2]]
+
+      // Without the reload, the next pin would be refused, since the guess changed elsewhere.
       pin_and_retag(known)
+      tab.reload()
     })
   })
 }
@@ -228,5 +232,84 @@ test "the last press decides a role" with scenarios, test_tabs {
     dither(admin.open_tab("/people"), roles.map(it => "Make ann@example.com {it}"), pressed => {
       expect admin.send(Server.people.list())[1].role.name == roles[pressed[2]]
     })
+  })
+}
+
+test "a double click sets a switch or a role once" with scenarios, test_tabs {
+  is_slow = each(false, true)
+  play_known_game(known => {
+    (_, admin) = (invited("di"), signed_in("admin"))
+    for (tab, button) in [
+      (known.open_tab(known.ann), "A is backward"),
+      (admin.open_tab("/people"), "Make di@example.com staff"),
+    ] {
+      if is_slow { begin_trouble(tab, :slow) }
+      tab.double_click(button)
+      wait(10s)
+    }
+
+    expect known.ann.send(Server.notes.mine(known.id)).guesses[0].is_backward
+    expect admin.send(Server.people.list()).last()?.role == :staff
+  })
+}
+
+test "a game starts with the settings that are shown, and a later one is refused aloud"
+    with scenarios, test_tabs {
+  play(() => {
+    ann = joined("ann")
+    id = gather("Orion", ann, [joined("bo")])
+    tab = ann.open_tab("/games/{id}")
+    begin_trouble(tab, :slow)
+    for button in ["Deep field", "Give bo 3 mirrors"] {
+      tab.click(button)
+      expect tab.attribute(button, "aria-pressed") == "true"
+    }
+
+    for button in ["Start the game", "Dark matter"] { tab.click(button) }
+    wait(10s)
+    lineup = ann.send(Server.games.show(id)).lineup
+    expect lineup.difficulty == :tricky and lineup.mirror_counts == [2, 3]
+    expect tab.is_visible("Pick a direction")
+    expect tab.has_text(css("body"), "This game has already started.")
+  })
+}
+
+test "a pin is the guess that's shown, even before that's answered" with scenarios, test_tabs {
+  play_known_game(known => {
+    known.ann.send(Server.guesses.tag(known.id, 0, 0, 2, 0))
+    tab = known.open_tab(known.ann)
+    begin_trouble(tab, :slow)
+    for button in ["A is backward", "Pin A for the crew"] { tab.click(button) }
+    wait(10s)
+    expect progress_of(known.ann, known.id).pool.pin_on(0)?.is_backward == true
+  })
+}
+
+test "a nudge that can't be sent is given back, with a notice" with scenarios, test_tabs {
+  play(() => {
+    (ann, _, id) = game_for_two()
+    tab = ann.open_tab("/games/{id}")
+    begin_trouble(tab, :offline)
+    for key in ["w", "shift+enter"] { tab.press(key) }
+    wait(1m)
+    wait_out_trouble(tab)
+    expect progress_of(ann, id).my_choice is none and tab.is_visible("Dismiss")
+
+    for key in ["s", "shift+enter"] { tab.press(key) }
+    expect progress_of(ann, id).my_choice == nudge(0, :down)
+  })
+}
+
+test "taking a nudge back too late for its round is refused aloud" with scenarios, test_tabs {
+  play(() => {
+    (ann, bo, id) = game_for_two()
+    ann.send(Server.nudges.choose(id, 1, 0, :up))
+    tab = ann.open_tab("/games/{id}")
+    begin_trouble(tab, :slow)
+    tab.click("Change my nudge")
+    bo.send(Server.nudges.choose(id, 1, 2, :up))
+    wait(10s)
+    expect tab.has_text(css("body"), "The crew is on another round now.")
+    expect tab.is_visible("You nudged A up") and tab.is_visible("Pick a direction")
   })
 }
