@@ -1,25 +1,16 @@
 import test_tabs { BrowserTab, css, wait }
-import server/scenarios { TestClient, anonymous, checkpoint }
-import ../account { mailed_code, signed_in }
+import server/scenarios
 import ../crew { code_of, gather }
 import ../lobby { begin }
 import ../main { play }
 import ../notes
 import ../nudges
-import ../people
+import ../people { invited }
 import ../rematch
-import ../reset
 import ../talk
 
 // The widest letter, with nowhere to break a line.
 fn widest(size: Size) -> Text { "W".repeat(size) }
-
-fn with_widest_name(login: Str) -> TestClient {
-  (admin, since) = (signed_in("admin"), checkpoint())
-  admin.send(Server.people.invite(widest(100), "{login}@example.com", :member))
-  anonymous().send(Server.reset.set_password(mailed_code(login, since), "a-password"))
-  signed_in(login)
-}
 
 fn expect_to_fit(tab: BrowserTab) {
   wait(1s)
@@ -30,7 +21,7 @@ test "the longest names and remarks fit on every screen of a game" with scenario
   set_time_limit(2m)
   width = each(360, 800, 1280)
   play(() => {
-    (ann, bo) = (with_widest_name("ann"), with_widest_name("bo"))
+    (ann, bo) = (invited("ann", shown_as: widest(100)).0, invited("bo", shown_as: widest(100)).0)
     id = gather(widest(40), ann, [])
     (anns, bos) = (ann.open_tab("/games/{id}"), bo.open_tab("/join/{code_of(ann, id)}"))
     for tab in [anns, bos] { tab.resize(width, 800) }
