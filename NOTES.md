@@ -45,6 +45,9 @@ Sharing and pinning
 - Pins and warnings tell nobody more than follows from the pictures, the game's settings, the shared nudges and what was pinned.
 - Sharing and pinning change no choice, picture, note or private guess, and don't restart the wait to take over.
 
+Names
+- Nobody's name changes how their message reads. Nowhere on the page does a player's or a game's name reorder the words or numbers around it.
+
 Who may do what
 - **A visitor** can read how to play, create an account and sign in.
 - **Anyone who is signed in** can host a game. With a game's code they can see its name and who is in it, and take a free seat. They see nothing else of a game that they aren't in.
@@ -82,6 +85,7 @@ Who may do what
 - Whoever first presses Play again hosts the rematch, at the same difficulty. The rest of that crew can join it without its code.
 - The rematch is offered only to someone who is in it, or is still invited and could take a seat in it. For anyone else the button says Play again, and each press hosts a fresh game with the same name and difficulty, which others join by its code. What a press does goes by how the rematch stands when it arrives.
 - Messages and notes have up to 300 characters, and can't be edited. A notebook opens when the game starts and holds 200 notes, which can be deleted.
+- A message that is itself in Hebrew or Arabic is laid out as the browser does it.
 - The talk shows its last 100 messages, and Show earlier messages adds 100 above them. Neither that nor a new message moves the one that a player has scrolled back to.
 - A tag is only a guess. It follows that player's own nudges, and is checked only against the pictures.
 - "Share my nudges" starts off. Turning it on shares every nudge that the seat has played, and each later one as its round is played. Turning it off shares no more. Every game starts with nothing shared or pinned, and so does one that was saved before there was sharing.

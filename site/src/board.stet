@@ -14,6 +14,7 @@ import ./ending { AnswerTable, EndingCard, Letters, Starburst, Trails }
 import ./guess_card { GuessCard, Tags, tag_places }
 import ./keys { Shortcut }
 import ./labels
+import ./names
 import ./notes_card { NotesCard }
 import ./nudge_card { NudgeCard }
 import ./pictures { grid_radius }
@@ -93,7 +94,7 @@ pub view Board(game: ShownGame, progress: Progress, notebook: ShownNotebook) {
   }
 
   <title>
-    if @is_my_move { "Your move · {game.name}" } else { {game.name} }
+    if @is_my_move { "Your move · {names.isolated(game.name)}" } else { {game.name} }
   </title>
   <main
     id="game"

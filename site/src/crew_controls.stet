@@ -11,6 +11,7 @@ import ../../src/extra_time
 import ../../src/games { Crewmate, ShownGame }
 import ../../src/hosting
 import ../../src/nudges
+import ./names
 
 pub view Invite(code: Str) {
   fn copy_link() {
@@ -57,7 +58,8 @@ view HandOverButton(game: ShownGame, mate: Crewmate) {
   fn hand_over() {
     player_id = mate.id else return
     detail = "You'll keep your seat, as an ordinary player."
-    if await dialog.confirm("Make {mate.name} the host?", detail: detail, accept: "Make host") {
+    question = "Make {names.isolated(mate.name)} the host?"
+    if await dialog.confirm(question, detail: detail, accept: "Make host") {
       await Server.hosting.hand_over(game.id, player_id)
     }
   }
@@ -77,7 +79,7 @@ view RemoveButton(game: ShownGame, mate: Crewmate) {
     player_id = mate.id else return
     detail = "The game will get a new code, so links that you've sent will stop working."
     if await dialog.confirm(
-      "Remove {mate.name}?",
+      "Remove {names.isolated(mate.name)}?",
       detail: detail,
       accept: "Remove",
       is_destructive: true,

@@ -7,6 +7,7 @@ import ../../share/sky { Cell }
 import ../../src/games { ShownGame }
 import ../../src/puzzle { Outcome, Progress, Reveal, RevealedMirror }
 import ../../src/rematch
+import ./names
 import ./pictures { cell_name }
 import ./sky_chart { Point, x_of, y_of }
 import ./telescope { MirrorChip, MirrorTag }
@@ -44,7 +45,11 @@ pub view EndingCard(game: ShownGame, progress: Progress, answer: Reveal) {
         router.push("/games/{id}")
       }
     >
-      if game.rematch_host is some(name) { "Join {name}'s rematch" } else { "Play again" }
+      if game.rematch_host is some(name) {
+        "Join {names.isolated(name)}'s rematch"
+      } else {
+        "Play again"
+      }
     </button>
   </div>
 }

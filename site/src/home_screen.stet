@@ -1,11 +1,11 @@
 // The first screen has a player's games, and the ways into a new one.
-import locale
 import router
 import widgets/relative_time { RelativeTime }
 import ../../src/crew
 import ../../src/games { ListedGame }
 import ./how_to_play { Basics }
 import ./layout { Field, Shell }
+import ./names
 import ./past_games { PastGames }
 
 view HomeScreen() at "/" in Shell {
@@ -66,7 +66,7 @@ view JoinForm() {
 view GameCard(listed: ListedGame) {
   <li class="card game-card">
     <h3><a href="/games/{listed.id}">{listed.name}</a></h3>
-    <p>{locale.list(listed.crew)}</p>
+    <p>{names.list(listed.crew)}</p>
     <div class="row">
       if listed.standing is some(standing) {
         if standing.has_chosen {

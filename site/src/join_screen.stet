@@ -1,20 +1,20 @@
 // Where an invitation's link leads.
-import locale
 import router
 import ../../src/crew
 import ./layout { Shell }
+import ./names
 
 view JoinScreen(code: Text) at "/join/{code}" in Shell {
   live invitation = await Server.crew.invitation(code)
 
-  <title>"Join {@invitation.name}"</title>
+  <title>"Join {names.isolated(@invitation.name)}"</title>
   <main class="flow narrow">
     <div class="card stack">
       <hgroup>
-        <p>"{@invitation.host} invites you to"</p>
+        <p>"{names.isolated(@invitation.host)} invites you to"</p>
         <h1>{@invitation.name}</h1>
       </hgroup>
-      <p>"The crew so far: {locale.list(@invitation.crew)}."</p>
+      <p>"The crew so far: {names.list(@invitation.crew)}."</p>
       if @invitation.joined_id is some(id) {
         <a class="button primary" href="/games/{id}">"Go to the game"</a>
       } else if @invitation.refusal is some(reason) {

@@ -6,6 +6,7 @@ import ../../share/setup { Difficulty, MirrorCount, max_mirrors_each, max_player
 import ../../src/games { Crewmate, Lineup, ShownGame }
 import ../../src/lobby
 import ./crew_controls { Invite, LeaveButton, MateButtons, NewCodeButton }
+import ./names
 import ./talk_card { TalkCard }
 import ./telescope { MirrorChips, Telescope }
 
@@ -31,7 +32,7 @@ pub view Lobby(game: ShownGame) {
           if game.is_host {
             "Invite your friends, divide the mirrors, and start when everyone is here."
           } else if game.crew.first_where(mate => mate.is_host) is some(host) {
-            "You're in. Waiting for {host.name} to start the game."
+            "You're in. Waiting for {names.isolated(host.name)} to start the game."
           }
         </p>
       </hgroup>

@@ -1,12 +1,12 @@
 // Where a player chooses their nudge, and then waits for the others.
 import icons { Icon }
-import locale
 import ../../share/setup { mirror_name }
 import ../../share/sky { Direction, Nudge }
 import ../../src/games { ShownGame }
 import ../../src/nudges
 import ../../src/puzzle { Progress }
 import ./keys { KeysButton }
+import ./names
 import ./pictures { nudge_name }
 import ./telescope { MirrorChip }
 
@@ -70,7 +70,7 @@ pub view NudgeCard(
 
 fn awaited(game: ShownGame, progress: Progress) -> Text {
   undecided = game.crew.filter(mate => not progress.has_chosen[mate.seat])
-  locale.list(undecided.map(mate => if mate.id is none { "a substitute" } else { mate.name }))
+  names.list(undecided.map(mate => if mate.id is none { "a substitute" } else { mate.name }))
 }
 
 table arrow(direction: Direction) -> icons.Drawing {

@@ -4,6 +4,7 @@ import locale
 import extra/data_table
 import ../../src/games { ListedGame }
 import ./ending { outcome_title }
+import ./names
 
 data PastGame {
   id: Text,
@@ -25,7 +26,7 @@ fn past_game(listed: ListedGame) -> PastGame? {
     result: outcome_title(standing.outcome, standing.extra_rounds_played),
     rounds: standing.rounds_played,
     difficulty: listed.difficulty.title,
-    crew: listed.crew.join(", "),
+    crew: listed.crew.map(name => names.isolated(name)).join(", "),
     created: listed.created,
   }
 }

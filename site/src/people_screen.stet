@@ -3,6 +3,7 @@ import ../../src/account
 import ../../src/people { Person }
 import ../../src/roles { Role }
 import ./layout { Field, Narrow }
+import ./names
 
 view PeopleScreen() at "/people" in Narrow {
   live everyone = await Server.people.list()
@@ -48,7 +49,7 @@ view PersonRow(person: Person, is_admin: Bool) {
 
   <li tabindex="-1">
     <div>
-      "{person.name} ({person.email})"
+      "{names.isolated(person.name)} ({person.email})"
       <small>
         {person.role.name}
         if person.is_invited { ", invited" }
