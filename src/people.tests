@@ -76,3 +76,11 @@ test "staff can withdraw a member's invitation, but not an admin's, or an accoun
     expect scenarios.stored_rows("names").size == 4
   })
 }
+
+// With `anyone_may_join` off, every scene gets its players this way.
+test "someone can be invited at an address that has capitals" with scenarios {
+  play(() => {
+    (maria, _) = invited("Maria-Rodriguez")
+    expect maria.send(Server.account.my_name()) == "Maria-Rodriguez"
+  })
+}
