@@ -97,7 +97,7 @@ test "of two screens that show the same number, only one adds rounds" with scena
   })
 }
 
-type Press = double_click | slow_double_click | double_tap | lost_reply
+type Press = double_click | slow_double_click | double_tap | second_held | lost_reply
 
 test "a double click adds 4 rounds, however soon the first is answered" with scenarios, test_tabs {
   set_time_limit(2m)
@@ -117,6 +117,12 @@ test "a double click adds 4 rounds, however soon the first is answered" with sce
         wait(200ms)
         expect tab.is_visible("(4 extra)")
         tab.tap(button)
+      }
+      // The button still looks pressed at the end, as it may after any tap on a busy machine.
+      :second_held => {
+        tab.click(button)
+        tab.hover(button)
+        tab.pointer_down()
       }
       :lost_reply => {
         tab.set_network(:lost_reply(1))
