@@ -105,6 +105,9 @@ test "a double click adds 4 rounds, however soon the first is answered" with sce
   play_known_game(known => {
     tab = known.open_tab(known.ann)
     tab.resize(width, 740)
+
+    // Otherwise a pressed button shrinks a little, until some time on the real clock.
+    tab.set_reduced_motion(true)
     place = tab.bounding_box(button)
     match press {
       :double_click => tab.double_click(button)
@@ -115,7 +118,7 @@ test "a double click adds 4 rounds, however soon the first is answered" with sce
       :double_tap => {
         tab.tap(button)
         wait(200ms)
-        expect tab.is_visible("(4 extra)")
+        expect tab.is_visible("(4 extra)") and tab.bounding_box(button) == place
         tab.tap(button)
       }
       // The button still looks pressed at the end, as it may after any tap on a busy machine.
