@@ -1,5 +1,5 @@
 import tasks
-import test_tabs { css }
+import test_tabs { BrowserTab, css }
 import server/scenarios { TestClient, wait }
 import ./account { joined }
 import ./games
@@ -84,4 +84,43 @@ test "only the host removes a player, who can't come back by the old code" with 
     expect bo.send(Server.crew.join(old_code)) fails e and e.kind is :not_found
     expect ann.send(Server.crew.remove(id, bo_id)) fails e and e.message.contains("already left")
   })
+}
+
+fn ways_to_paste(code: Str) -> List<Text> {
+  lower = code.lower_ascii()
+  [
+    "https://app.example/join/{code}/",
+    "https://app.example/join/{code}?x=1",
+    "https://app.example/join/{code}#top",
+    "https://app.example/join/{lower}/?from=/a/b",
+    "{lower[..4]}-{lower[4..]}",
+  ]
+}
+
+test "a pasted link seats a friend however it ends, until there's a new code"
+    with scenarios, test_tabs {
+  set_time_limit(2m)
+  play(() => {
+    (ann, bo) = (joined("ann"), joined("bo"))
+    id = gather("Orion", ann, [])
+    (tab, pasted) = (bo.open_tab("/"), ways_to_paste(code_of(ann, id)))
+    for text in pasted {
+      join_by_box(tab, text)
+      expect tab.address() == "/games/{id}" and names_in(ann, id) == ["ann", "bo"]
+      bo.send(Server.crew.leave(id))
+    }
+
+    ann.send(Server.crew.new_code(id))
+    for text in pasted + ["https://app.example/join/"] {
+      join_by_box(tab, text)
+      expect tab.has_text(css("main"), "No game has that code.") and names_in(ann, id) == ["ann"]
+    }
+  })
+}
+
+fn join_by_box(tab: BrowserTab, text: Str) {
+  tab.visit("/")
+  tab.type("Have a friend's code?", "")
+  tab.paste("Have a friend's code?", text)
+  tab.click("Join their game")
 }
