@@ -18,3 +18,21 @@ pub fn from_typed(typed: Str) -> Text {
 
 expect from_typed(" k7qm-2x9d ") == "K7QM2X9D"
 expect from_typed("https://app.example/join/K7QM2X9D") == "K7QM2X9D"
+
+type SymbolNumber = Int where 0 <= it < symbols.size
+
+test "a code is found however it's written, and whatever is added to its link" (
+  numbers: [SymbolNumber; code_size],
+  rest: Text,
+) {
+  code = numbers.map(n => Text(symbols[n..n + 1])).join("")
+  for start in ["", " https://app.example/join/", "nas.lan:8080/games/join/"] {
+    for written in [copy code, "{code[..4]}-{code[4..]}".lower_ascii()] {
+      for slash in ["", "/"] {
+        for end in ["", " \n", "?{rest}", "#{rest}", "?a=/{rest}#/b", "#/{rest}?a=/b"] {
+          expect from_typed("{start}{written}{slash}{end}") == code
+        }
+      }
+    }
+  }
+}
