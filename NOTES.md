@@ -75,6 +75,7 @@ Who may do what
 - A game's tab is titled "Your move" until its player has locked in. A hidden tab catches up within a minute, as far as the browser lets it run.
 - Letter keys can pick a nudge, but it takes Shift+Enter or the button to lock it in. So a message that's typed outside its box never plays one.
 - The shortcuts do nothing while How to play is open. Closing it puts the focus on the game, so they work at once.
+- The code box takes a code in either case, with or without its dash, or a game's whole link. A final slash doesn't count, and nor does anything from the first `?` or `#`.
 - The host can press New code in any game that isn't over. The old code and link stop working, and in a rematch so does the invitation of everyone who isn't seated. Seated players stay.
 - Removing a player gives the game a new code too, but ends only that player's invitation.
 - The host can delete a game that hasn't started.

@@ -12,7 +12,8 @@ pub fn draw() -> Text {
 
 // Returns the code in what someone typed or pasted, which may be a whole link.
 pub fn from_typed(typed: Str) -> Text {
-  (whole, after_slash) = typed.cut_last('/')
+  path = typed.cut('?').0.cut('#').0.trim()
+  (whole, after_slash) = (path.strip_suffix("/") else path).cut_last('/')
   (after_slash else whole).trim().upper_ascii().replace("-", "").replace(" ", "")
 }
 
