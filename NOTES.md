@@ -1,7 +1,7 @@
 # Notes
 
 ## Open questions
-- **Should the host be able to add rounds to a game that has run out of them?** The ticket that added them says "at any time after the start". But a finished game stays finished, and its crew has been shown the answer. So the press is refused once a game is over, and the host has to make it before the last round is played.
+There are none.
 
 The owner has decided these:
 - **Nobody sits a round out.** A player whose spots are home nudges one out and back. Every deal is made so that the whole crew can still arrive in the same round.
@@ -9,6 +9,8 @@ The owner has decided these:
 - **No timer moves for anyone.** If someone stops playing, the host can open their seat for a substitute, or end the game. If it's the host who stops, another player can take over.
 - **The program reveals a seat's nudges before the end only if its player shares them.** Sharing and pinning are the only exceptions to the secrets.
 - **A player may take over from a host who has locked in,** since she may have gone too.
+- **A game that has run out of rounds is finished, and gets no more.** The host has to add them before the last round is played.
+- **Taking over needs a locked-in nudge in the last round too.** So if the host has gone, the last player to choose can finish the game, but can't add rounds to it.
 - **The rules go by account, and a substitute gets the seat's nudges.** So a host who removes a player and takes that seat with a second account sees its nudges and any choice that's locked in, though not its notes.
 - **The hint from even and odd steps is fair deduction.** If three players hold 1, 1 and 2 mirrors, and the spots are 2, 2, 3 and 3 steps out, the far two are the third player's.
 - **The game is for friends.** Sign-up stays open, with no allowance, and a game that has started is never deleted. README.md warns about memory, and says how to allow only invited people.
