@@ -17,6 +17,7 @@ It needs no settings. Create an account with the code that the server prints in 
 - src/puzzle_pool.stet has the switches and the pins. share/pool.stet works out where pins are drawn and which clash, on the page, from the pictures and what has been pooled.
 - src/state.stet has the saved data, src/rules.stet how it may change, and src/access.stet who may see it. src/privacy.stet proves that the replies keep its secrets.
 - site/src/ is the page, and share/ is what both sides use. src/scenes/ has the longer tests through the page.
+- slow/other_joining.sh runs the last commit's tests with `anyone_may_join` the other way, since a release has to pass with either.
 - Accounts are the starter's. Admins give roles, and can demote or disable each other. Staff can invite members and disable them.
 
 ## What's proved
@@ -86,12 +87,12 @@ The compiler checks that only four functions in src/access.stet, and the store's
 
 ## What's only tested
 - That the server accepts what it should. Joining, leaving, substitutes, changes of host, rounds, extra rounds and switches are compared with a plain model.
-- That joining takes a game's code or a rematch's invitation, and that a stranger learns nothing of a game's name, crew or talk.
+- Finding the code in a pasted link, that joining takes a game's code or a rematch's invitation, and that a stranger learns nothing of a game's name, crew or talk.
 - That the whole running server keeps the secrets above, on the accounts' routes too, and that only staff see email addresses.
 - Each difficulty's numbers, and that deals vary.
 - Counting the extra rounds that were played, which decides a win's title, and that a puzzle which was saved before there were extra rounds opens with none.
 - Accounts, who is offered a rematch and what its button does, crashes, lost replies and players who act at once. The search for a request that breaks a rule doesn't get staff's `withdraw` to save, and may not get a change of role, a password reset, a tag or a pin to.
-- Everything on the page, including how a tag follows its spot, that it sends only the nudge that was chosen, and that a double click adds rounds once.
+- Everything on the page, including how a tag follows its spot, that it sends only the nudge that was chosen, that a double click adds rounds once, that a change of mind on a slow connection isn't dropped, and that a right-to-left name doesn't reorder what's around it.
 
 Whoever runs the server can read its files, which hold the answers and the notes. Nothing limits how many games or messages one account saves, so anyone who can create an account can fill the server's memory. One account filled 512 MB in under three minutes, and other people's saves were then refused. To allow only invited people, set `anyone_may_join` to false in share/joining.stet and build the server again. Sign in as the admin (see Putting it online), and invite each friend at /people. Accounts that already exist still work, and can be disabled there.
 
