@@ -96,19 +96,9 @@ table key_for(direction: Direction) -> Str {
   :right => "d"
 }
 
-// Returns the words on the lock-in button as it was pressed, or none if there wasn't one.
-fn try_to_lock_in(tab: BrowserTab, attempt: Attempt) -> Text? {
-  if attempt.by_keys {
-    for key in ["{attempt.mirror + 1}", key_for(attempt.direction)] { tab.press(key) }
-  } else {
-    for button in ["Mirror {mirror_name(attempt.mirror)}", "Nudge {attempt.direction.name}"] {
-      if tab.is_enabled(button) { tab.click(button) }
-    }
-  }
-
-  offer = copy try tab.texts(lock_in_button).first()
-  if attempt.by_keys { tab.press("shift+enter") } else { tab.click(lock_in_button) }
-  offer
+// Presses the key or the button, as far as the page allows.
+fn Attempt.press(self, tab: BrowserTab, key: Str, button: Str) {
+  if @by_keys { tab.press(key) } else if tab.is_enabled(button) { tab.click(button) }
 }
 
 test "each round gets the last nudge that the page offered in it" (
@@ -124,13 +114,20 @@ test "each round gets the last nudge that the page offered in it" (
     begin_trouble(tab, connection)
     var offered = Map<Text, Text>()  // by the round that's shown
     for attempt in attempts {
+      // A step waits for any reply that's on its way, so the round is read only after this one.
+      attempt.press(tab, "{attempt.mirror + 1}", "Mirror {mirror_name(attempt.mirror)}")
       round = copy tab.texts(css(".score dd"))[0]
       if tab.is_visible("Change my nudge") {
         tab.click("Change my nudge")
         _ = offered.swap_remove(round)
       }
 
-      if try_to_lock_in(tab, attempt) is some(offer) { offered[round] = offer }
+      attempt.press(tab, key_for(attempt.direction), "Nudge {attempt.direction.name}")
+      if tab.texts(lock_in_button).first() is some(offer) {
+        offered[round] = offer
+        attempt.press(tab, "shift+enter", lock_in_button)
+      }
+
       wait(600ms)
     }
 
