@@ -4,19 +4,19 @@ import server/request_search
 import server/scenarios { TestClient, anonymous, wait }
 import server/two_worlds
 import ./account { joined, signed_in }
-import ./crew { code_of, gather, id_in_seat }
+import ./crew
 import ./extra_time
-import ./guesses { tag_a_spot }
 import ./hosting
-import ./lobby { begin }
+import ./lobby
 import ./main { play }
 import ./people { invited }
 import ./pooling
 import ./privacy { pry }
 import ./rematch
+import ./set_up { begin, code_of, gather, id_in_seat, tag_a_spot }
 import ./talk
 import ./notes
-import ./nudges { game_for_two }
+import ./nudges
 
 // This fails if a user can see or change what's another's, or use what's only for staff. It finds
 // each export by itself.

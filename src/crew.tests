@@ -4,23 +4,7 @@ import server/scenarios { TestClient, wait }
 import ./account { joined }
 import ./games
 import ./main { play }
-
-// Returns the id of a new game that these friends have joined, in this order.
-pub fn gather(name: Str, host: TestClient, friends: [TestClient]) -> Text {
-  id = host.send(Server.games.host(name))
-  for friend in friends { _ = friend.send(Server.crew.join(code_of(host, id))) }
-  id
-}
-
-pub fn code_of(player: TestClient, id: Str) -> Text { player.send(Server.games.show(id)).code }
-
-pub fn id_in_seat(player: TestClient, id: Str, seat: Int) -> Text {
-  copy player.send(Server.games.show(id)).crew[seat].id else panic("the seat is open")
-}
-
-pub fn names_in(player: TestClient, id: Str) -> List<Text> {
-  player.send(Server.games.show(id)).crew.map(mate => mate.name)
-}
+import ./set_up { code_of, gather, id_in_seat, names_in }
 
 test "friends join by the link or the code, and the host sees them come" with scenarios, test_tabs {
   play(() => {

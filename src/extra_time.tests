@@ -2,15 +2,16 @@ import tasks
 import server/scenarios { TestClient, stored_rows, wait }
 import ../share/sky { Direction }
 import ./account { joined }
-import ./crew { code_of, gather }
+import ./crew
 import ./deal { Dice, LoadedDice }
 import ./games
 import ./hosting
 import ./main { play }
 import ./notes
-import ./nudges { game_for_two, progress_of }
+import ./nudges
 import ./pooling { KnownGame, play_known_game }
 import ./puzzle { Outcome, Progress, nudge }
+import ./set_up { code_of, game_for_two, gather, progress_of }
 
 with Dice = LoadedDice()
 

@@ -1,10 +1,9 @@
 import test_tabs { css }
 import server/scenarios { anonymous, kill, start }
 import ./account { joined }
-import ./crew { gather }
-import ./lobby { begin }
 import ./main { play }
-import ./nudges { game_for_two }
+import ./nudges
+import ./set_up { begin, game_for_two, gather }
 
 test "a game is made once, even if it's sent again after the server is killed" with scenarios {
   play(() => {

@@ -2,16 +2,10 @@ import test_tabs { css, wait }
 import server/scenarios { TestClient }
 import ../share/sky { center }
 import ./account { joined }
-import ./crew { gather, id_in_seat }
-import ./lobby { begin }
+import ./lobby
 import ./main { play }
-import ./nudges { game_for_two, progress_of }
-
-// The host guesses that the first picture's first spot is from their first mirror.
-pub fn tag_a_spot(host: TestClient, id: Str) {
-  lit = progress_of(host, id).pictures[0].spots[0].cell
-  host.send(Server.guesses.tag(id, 0, 0, lit.x, lit.y))
-}
+import ./nudges
+import ./set_up { begin, game_for_two, gather, id_in_seat, progress_of }
 
 fn tag_at(x: Int, y: Int) -> Text { css(".tag[transform='translate({x * 40} {y * -40})']") }
 

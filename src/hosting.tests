@@ -2,11 +2,14 @@ import tasks
 import test_tabs { BrowserTab, css, wait }
 import server/scenarios { TestClient, kill, start }
 import ./account { joined }
-import ./crew { code_of, gather, id_in_seat, names_in }
+import ./crew
 import ./main { play }
-import ./nudges { game_for_three, game_for_two, play_round, progress_of }
+import ./nudges
 import ./puzzle { nudge }
 import ./games
+import ./set_up {
+  code_of, game_for_three, game_for_two, gather, id_in_seat, names_in, play_round, progress_of,
+}
 
 // The names that the crew list marks as the host.
 fn marked_hosts(tab: BrowserTab) -> List<Text> {

@@ -1,12 +1,9 @@
 import test_tabs { css, wait }
 import server/scenarios { TestClient }
 import ./account { joined }
-import ./crew { gather, id_in_seat }
+import ./crew
 import ./main { play }
-
-pub fn begin(host: TestClient, id: Str) {
-  host.send(Server.lobby.start(Seen.of(host.send(Server.games.show(id)).lineup)))
-}
+import ./set_up { begin, gather, id_in_seat }
 
 test "the host divides the mirrors and sets the difficulty, and the crew sees it"
     with scenarios, test_tabs {

@@ -1,8 +1,8 @@
 import test_tabs { css, wait }
 import server/scenarios
-import ./crew { gather }
 import ./main { play }
-import ./nudges { game_for_two }
+import ./nudges
+import ./set_up { game_for_two, gather }
 
 test "a player keeps notes by round, which no other player is sent" with scenarios, test_tabs {
   play(() => {

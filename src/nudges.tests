@@ -1,36 +1,11 @@
 import tasks
 import server/scenarios { Reply, TestClient, kill, power_loss, start }
 import ./account { joined }
-import ./crew { code_of, gather, id_in_seat }
-import ./games
-import ./lobby { begin }
+import ./crew
+import ./lobby
 import ./main { play }
 import ./puzzle { Progress, nudge }
-
-pub fn progress_of(player: TestClient, id: Str) -> Progress {
-  player.send(Server.games.show(id)).progress else panic("the game hasn't started")
-}
-
-// Ann, the host, holds mirrors 0 and 1, and Bo holds 2 and 3.
-pub fn game_for_two() -> (TestClient, TestClient, Text) {
-  (ann, bo) = (joined("ann"), joined("bo"))
-  id = gather("Orion", ann, [copy bo])
-  begin(ann, id)
-  (ann, bo, id)
-}
-
-// The same, with Cy holding 4 and 5.
-pub fn game_for_three() -> (TestClient, TestClient, TestClient, Text) {
-  (ann, bo, cy) = (joined("ann"), joined("bo"), joined("cy"))
-  id = gather("Orion", ann, [copy bo, copy cy])
-  begin(ann, id)
-  (ann, bo, cy, id)
-}
-
-// Everyone nudges their first mirror up.
-pub fn play_round(crew: [TestClient], id: Str, round: Int) {
-  for seat, player in crew { player.send(Server.nudges.choose(id, round, seat * 2, :up)) }
-}
+import ./set_up { begin, code_of, game_for_three, game_for_two, gather, id_in_seat, progress_of }
 
 // Everyone nudges their first mirror up in the first round, at the same time.
 fn choose_together(crew: [TestClient], id: Str) -> List<Reply> {
@@ -87,9 +62,8 @@ test "a choice from an out-of-date screen isn't played in the next round" with s
 
 test "when everyone chooses at once, exactly one round is played" with scenarios {
   play(() => {
-    crew = [joined("ann"), joined("bo"), joined("cy")]
-    id = gather("Orion", crew[0], crew[1..])
-    begin(crew[0], id)
+    (ann, bo, cy, id) = game_for_three()
+    crew = [ann, bo, cy]
     simulate(only: [], () => {
       expect choose_together(crew, id).all(reply => reply.status() == 200)
       for seat, player in crew {

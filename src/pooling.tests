@@ -4,16 +4,17 @@ import server/scenarios { TestClient, kill, start, stored_rows }
 import ../share/guess { Tag }
 import ../share/setup { mirror_name }
 import ./account { joined }
-import ./crew { code_of, gather, id_in_seat }
+import ./crew
 import ./deal { Dice, DiceFirst, LoadedDice }
 import ./guesses
 import ./hosting
-import ./lobby { begin }
+import ./lobby
 import ./main { play_with }
 import ./notes
-import ./nudges { progress_of }
+import ./nudges
 import ./puzzle { at, nudge }
 import ./games
+import ./set_up { begin, code_of, gather, id_in_seat, progress_of, tag_and_pin }
 
 with Dice = LoadedDice()
 
@@ -76,12 +77,6 @@ pub fn KnownGame.pin(
   is_backward: Bool = false,
 ) {
   tag_and_pin(player, @id, mirror, Tag { after_round: round, cell: at(x, y) }, is_backward)
-}
-
-pub fn tag_and_pin(player: TestClient, id: Str, mirror: Int, tag: Tag, is_backward: Bool) {
-  player.send(Server.guesses.tag(id, mirror, tag.after_round, tag.cell.x, tag.cell.y))
-  player.send(Server.guesses.set_backward(id, mirror, is_backward))
-  player.send(Server.pooling.pin(id, Seen.of(Guess { mirror, tag, is_backward })))
 }
 
 // Each seat's switch and shared nudges, as this player is sent them.

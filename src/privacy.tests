@@ -6,17 +6,20 @@ import server/scenarios { Reply, TestClient, anonymous, stored_rows, wait }
 import server/two_worlds
 import ../share/guess { Guess, Tag }
 import ./account { joined, signed_in }
-import ./crew { code_of, gather, id_in_seat }
+import ./crew
 import ./deal { Dice, DiceFirst, LoadedDice }
 import ./extra_time
 import ./hosting
-import ./lobby { begin }
+import ./lobby
 import ./main { play, play_with }
-import ./nudges { game_for_two, progress_of }
+import ./nudges
 import ./people { invited }
-import ./pooling { tag_and_pin }
+import ./pooling
 import ./puzzle { at }
 import ./rematch
+import ./set_up {
+  begin, code_of, game_for_three, game_for_two, gather, id_in_seat, progress_of, tag_and_pin,
+}
 
 // `two_worlds` needs to see these mutations work before it can aim them at the secret. So the host
 // sends each in some other games, and every outsider then sends it to the secret's game.
@@ -104,9 +107,7 @@ fn begin_and_peek(host: TestClient, cheat: TestClient, id: Str) -> Reply {
 test "nobody can tell what another player has chosen, not even the host" with scenarios {
   set_time_limit(5m)
   two_worlds.run(play, worlds => {
-    (ann, bo, cy) = (joined("ann"), joined("bo"), joined("cy"))
-    id = gather("Orion", ann, [copy bo, copy cy])
-    begin(ann, id)
+    (ann, bo, _, id) = game_for_three()
     outsiders = [copy ann, signed_in("admin")]
     _ = worlds.secretly_either(
       owner: bo,

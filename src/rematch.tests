@@ -2,11 +2,12 @@ import tasks
 import test_tabs { css, wait }
 import server/scenarios { TestClient }
 import ./account { joined }
-import ./crew { code_of, gather, id_in_seat, names_in }
+import ./crew
 import ./games
-import ./lobby { begin }
+import ./lobby
 import ./main { play }
-import ./nudges { game_for_two }
+import ./nudges
+import ./set_up { begin, code_of, game_for_two, gather, id_in_seat, names_in }
 
 test "one player starts a rematch, and another joins it from the old game"
     with scenarios, test_tabs {

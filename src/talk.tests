@@ -2,10 +2,11 @@ import tasks
 import test_tabs { css, wait }
 import server/scenarios
 import ./account { joined }
-import ./crew { gather }
-import ./lobby { begin }
+import ./crew
+import ./lobby
 import ./main { play }
-import ./nudges { game_for_two }
+import ./nudges
+import ./set_up { begin, game_for_two, gather }
 
 test "the crew sees what's said as it's said, under its round" with scenarios, test_tabs {
   play(() => {

@@ -2,7 +2,8 @@
 import test_tabs { wait }
 import server/scenarios
 import ../main { play }
-import ../nudges { game_for_three, play_round }
+import ../nudges
+import ../set_up { game_for_three, play_round }
 
 test "when the host goes away, another player can open her seat" with scenarios, test_tabs {
   play(() => {

@@ -2,10 +2,9 @@ import test_tabs { BrowserTab, css, wait }
 import server/scenarios
 import ../../share/sky { Picture }
 import ../account { joined }
-import ../crew { gather, id_in_seat }
-import ../lobby { begin }
 import ../main { play }
-import ../nudges { game_for_two, progress_of }
+import ../nudges
+import ../set_up { begin, full_lobby, game_for_two, gather, progress_of }
 
 // Checks that the drawing has just these spots, each in its place and with its count.
 fn expect_drawn(tab: BrowserTab, picture: Picture) {
@@ -132,13 +131,7 @@ test "chatting on as the game starts doesn't play a nudge" with scenarios, test_
 
 test "a full crew's game with every mirror fits a phone" with scenarios, test_tabs {
   play(() => {
-    crew = List.filled_by(6, n => joined("someone-with-a-long-name-{n}"))
-    id = gather("Orion", crew[0], crew[1..])
-    for seat in 0..6 {
-      crew[0].send(Server.lobby.give_mirrors(id, id_in_seat(crew[0], id, seat), 3))
-    }
-
-    crew[0].send(Server.lobby.set_difficulty(id, :fiendish))
+    (crew, id) = full_lobby()
     tab = crew[0].open_tab("/games/{id}")
     tab.resize(360, 740)
     expect tab.count(css(".telescope .held")) == 18 and not tab.overflows_horizontally(css("html"))

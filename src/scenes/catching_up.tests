@@ -6,8 +6,9 @@ import ../extra_time
 import ../guesses
 import ../main { play }
 import ../notes
-import ../nudges { game_for_two, progress_of }
-import ../pooling { tag_and_pin }
+import ../nudges
+import ../pooling
+import ../set_up { game_for_two, progress_of, tag_and_pin }
 import ../talk
 
 type Event = round | tag | backward | share | pin | note | message | more_rounds | call_off

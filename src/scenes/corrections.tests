@@ -4,16 +4,16 @@ import server/scenarios
 import ../../share/setup { Difficulty, mirror_name }
 import ../../share/sky { Direction }
 import ../account { joined, signed_in }
-import ../crew { gather }
 import ../deal { Dice, LoadedDice }
 import ../games
 import ../guesses
 import ../main { play }
 import ../notes
-import ../nudges { game_for_two, progress_of }
+import ../nudges
 import ../people { invited }
 import ../pooling { KnownGame, play_known_game }
 import ../puzzle { at, nudge }
+import ../set_up { game_for_two, gather, progress_of }
 
 with Dice = LoadedDice()
 

@@ -2,7 +2,7 @@
 import test_tabs { BrowserTab, css, wait }
 import server/scenarios { TestClient }
 import ../main { play }
-import ../nudges { game_for_two, play_round }
+import ../set_up { game_for_two, play_round }
 import ../talk
 
 fn say_numbers(player: TestClient, id: Str, first: Int, last: Int) {

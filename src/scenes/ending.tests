@@ -3,7 +3,8 @@ import test_tabs { BrowserTab, css, wait }
 import server/scenarios { TestClient, stored_rows }
 import ../../share/sky { Cell, Direction, center }
 import ../main { play }
-import ../nudges { game_for_two, progress_of }
+import ../nudges
+import ../set_up { game_for_two, progress_of }
 
 data Secret { start: Cell, is_backward: Bool }
 data SecretPuzzle { mirrors: List<Secret> }

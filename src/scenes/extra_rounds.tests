@@ -1,15 +1,15 @@
 import test_tabs { BrowserTab, css, wait }
 import server/scenarios { kill, start }
 import ../account { joined }
-import ../crew { gather, id_in_seat }
 import ../deal { Dice, LoadedDice }
 import ../extra_time { dawdle, play_to_win_in, press_add }
 import ../hosting
-import ../lobby { begin }
+import ../lobby
 import ../main { play }
 import ../nudges
 import ../pooling { KnownGame, play_known_game }
 import ../rematch
+import ../set_up { begin, gather, id_in_seat }
 
 with Dice = LoadedDice()
 

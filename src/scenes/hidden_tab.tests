@@ -2,10 +2,9 @@
 import test_tabs { becomes_true, wait }
 import server/scenarios { kill, start }
 import ../account { joined }
-import ../crew { gather }
-import ../lobby { begin }
 import ../main { play }
-import ../nudges { game_for_three }
+import ../nudges
+import ../set_up { begin, game_for_three, gather }
 
 test "a hidden tab says when it's my move" with scenarios, test_tabs {
   play(() => {

@@ -1,12 +1,11 @@
 import test_tabs { BrowserTab, css, wait }
 import server/scenarios
-import ../crew { code_of, gather }
-import ../lobby { begin }
 import ../main { play }
 import ../notes
 import ../nudges
 import ../people { invited }
 import ../rematch
+import ../set_up { begin, code_of, gather }
 import ../talk
 
 // The widest letter, with nowhere to break a line.

@@ -2,11 +2,11 @@
 import test_tabs { css, wait }
 import server/scenarios
 import ../account { joined }
-import ../crew { code_of, names_in }
-import ../lobby { begin }
+import ../crew
 import ../main { play }
-import ../nudges { game_for_three }
+import ../nudges
 import ../rematch
+import ../set_up { begin, code_of, game_for_three, names_in }
 
 test "a new code keeps out a player who has left, and lets in a substitute"
     with scenarios, test_tabs {

@@ -2,14 +2,14 @@ import test_tabs { BrowserTab, css, role, wait }
 import server/scenarios { TestClient }
 import ../../share/guess { Tag }
 import ../account { joined }
-import ../crew { code_of, gather, id_in_seat }
+import ../crew
 import ../deal { Dice, DiceFirst, LoadedDice }
 import ../guesses
-import ../lobby { begin }
 import ../main { play, play_with }
-import ../nudges { progress_of }
-import ../pooling { KnownGame, play_known_game, tag_and_pin }
+import ../nudges
+import ../pooling { KnownGame, play_known_game }
 import ../rematch
+import ../set_up { begin, code_of, full_lobby, gather, progress_of, tag_and_pin }
 
 with Dice = LoadedDice()
 
@@ -255,16 +255,9 @@ test "a rematch begins with nothing shared or pinned" with scenarios, test_tabs 
   })
 }
 
-// Six players with three mirrors each, who all share. They pin each mirror to one of the first
-// `spot_count` spots.
-pub fn fully_pinned(spot_count: Int) -> (List<TestClient>, Text) {
-  crew = List.filled_by(6, n => joined("someone-with-a-long-name-{n}"))
-  id = gather("Orion", crew[0], crew[1..])
-  for seat in 0..6 {
-    crew[0].send(Server.lobby.give_mirrors(id, id_in_seat(crew[0], id, seat), 3))
-  }
-
-  crew[0].send(Server.lobby.set_difficulty(id, :fiendish))
+// A full crew, who all share. They pin each mirror to one of the first `spot_count` spots.
+fn fully_pinned(spot_count: Int) -> (List<TestClient>, Text) {
+  (crew, id) = full_lobby()
   begin(crew[0], id)
   for seat, player in crew {
     player.send(Server.pooling.set_sharing(id, true))

@@ -2,12 +2,11 @@
 import test_tabs { BrowserTab, css, wait }
 import server/scenarios
 import ../account { joined, signed_in }
-import ../crew { code_of, gather }
-import ../lobby { begin }
 import ../main { play }
 import ../nudges
 import ../people { invited }
 import ../rematch
+import ../set_up { begin, code_of, gather }
 import ../talk
 
 // A message that's caught up in its author's name pushes some of the name to the right. So the name

@@ -3,14 +3,15 @@
 import calls
 import server/scenarios { Reply, TestClient, wait }
 import ../account { joined }
-import ../crew { code_of, gather, id_in_seat, names_in }
+import ../crew
 import ../extra_time
 import ../games
 import ../hosting
 import ../lobby
 import ../main { play }
-import ../nudges { progress_of }
+import ../nudges
 import ../pooling
+import ../set_up { code_of, gather, id_in_seat, names_in, progress_of }
 
 type Person = ann | bo | cy | di  // Ann is the first host.
 

@@ -1,9 +1,9 @@
 import test_tabs { BrowserTab, css, wait }
 import server/scenarios
-import ../crew { code_of }
 import ../deal { Dice, LoadedDice }
-import ../nudges { progress_of }
+import ../nudges
 import ../pooling { play_known_game }
+import ../set_up { code_of, progress_of }
 
 with Dice = LoadedDice()
 

@@ -2,10 +2,8 @@
 import test_tabs { BrowserTab, css, wait }
 import server/scenarios
 import ../account { joined }
-import ../crew { gather }
-import ../lobby { begin }
 import ../main { play }
-import ../nudges { game_for_two, progress_of }
+import ../set_up { begin, game_for_two, gather, progress_of }
 
 test "the shortcuts rest while How to play is open, and work once it's closed"
     with scenarios, test_tabs {

@@ -1,11 +1,11 @@
 import test_tabs { css, wait }
 import server/scenarios
 import ../account { joined }
-import ../crew { code_of, gather, id_in_seat, names_in }
-import ../lobby { begin }
+import ../crew
 import ../main { play }
 import ../notes
-import ../nudges { game_for_two, progress_of }
+import ../nudges
+import ../set_up { code_of, game_for_three, game_for_two, id_in_seat, names_in, progress_of }
 
 test "a substitute takes over a seat's mirrors but not its notes, and the round waits for them"
     with scenarios, test_tabs {
@@ -32,9 +32,7 @@ test "a substitute takes over a seat's mirrors but not its notes, and the round 
 
 test "someone who leaves can come back only to their own mirrors" with scenarios {
   play(() => {
-    (ann, bo, cy) = (joined("ann"), joined("bo"), joined("cy"))
-    id = gather("Orion", ann, [copy bo, copy cy])
-    begin(ann, id)
+    (ann, bo, cy, id) = game_for_three()
     code = code_of(ann, id)
     for player in [copy bo, copy cy] { player.send(Server.crew.leave(id)) }
     _ = cy.send(Server.crew.join(code))
@@ -60,9 +58,7 @@ test "a choice that was locked in still counts after its player leaves" with sce
 
 test "a finished game's crew doesn't change" with scenarios {
   play(() => {
-    (ann, bo, cy) = (joined("ann"), joined("bo"), joined("cy"))
-    id = gather("Orion", ann, [copy bo, copy cy])
-    begin(ann, id)
+    (ann, bo, cy, id) = game_for_three()
     cy.send(Server.crew.leave(id))
     ann.send(Server.nudges.call_off(id))
 

@@ -3,7 +3,7 @@
 import test_tabs { BrowserTab, wait }
 import server/scenarios
 import ../main { play }
-import ../nudges { game_for_two, progress_of }
+import ../set_up { game_for_two, progress_of }
 
 const alphabet = "abcdefghijklmnopqrstuvwxyz123.,?"
 

@@ -1,8 +1,8 @@
 import test_tabs { css, open_tab }
 import server/scenarios
 import ../account { join_by_form, joined }
-import ../crew { code_of, gather, names_in }
 import ../main { play }
+import ../set_up { code_of, gather, names_in }
 
 test "a newcomer follows an invitation, makes an account, and reads the rules"
     with scenarios, test_tabs {
