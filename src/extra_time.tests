@@ -1,48 +1,18 @@
 import tasks
 import server/scenarios { TestClient, stored_rows, wait }
-import ../share/sky { Direction }
 import ./account { joined }
 import ./crew
 import ./deal { Dice, LoadedDice }
 import ./games
 import ./hosting
+import ./known_game { KnownGame, play_known_game }
 import ./main { play }
 import ./notes
 import ./nudges
-import ./pooling { KnownGame, play_known_game }
 import ./puzzle { Outcome, Progress, nudge }
 import ./set_up { code_of, game_for_two, gather, progress_of }
 
 with Dice = LoadedDice()
-
-// Ann presses the button on a screen that shows this many rounds.
-pub fn press_add(known: KnownGame, shown_limit: Int) {
-  known.ann.send(Server.extra_time.add_rounds(known.id, shown_limit))
-}
-
-// In each odd round everyone nudges a mirror up, and in each even round they undo that.
-pub fn dawdle(known: KnownGame, first: Int, last: Int) {
-  for round in first..=last {
-    for seat, player in known.crew() {
-      way = if round % 2 == 1 { Direction.up } else { :down }
-      player.send(Server.nudges.choose(known.id, round, [0, 2, 3][seat], way))
-    }
-  }
-}
-
-// Plays one round of a game that's won in round `last`, which has to be even.
-pub fn play_to_win_in(known: KnownGame, last: Int, round: Int) {
-  if round <= last - 4 { return dawdle(known, round, round) }
-  way_home = [
-    [nudge(0, :left), nudge(2, :left), nudge(3, :down)],
-    [nudge(0, :left), nudge(2, :left), nudge(3, :down)],
-    [nudge(1, :up), nudge(2, :up), nudge(3, :up)],
-    [nudge(1, :up), nudge(2, :down), nudge(3, :down)],
-  ]
-  for seat, chosen in way_home[round - (last - 3)] {
-    known.crew()[seat].send(Server.nudges.choose(known.id, round, chosen.mirror, chosen.direction))
-  }
-}
 
 // The number of rounds, and how many of them are extra.
 fn rounds_of(player: TestClient, id: Str) -> (Int, Int) {
@@ -60,7 +30,7 @@ test "adding rounds changes nothing else that a player is told" with scenarios {
     before = known.crew().map(player => progress_of(player, known.id))
     notebook = known.bo.send(Server.notes.mine(known.id))
 
-    press_add(known, 14)
+    known.press_add(14)
     expect known.crew().map(player => progress_of(player, known.id))
       == before.map(was => Progress { ..was, round_limit: 18, extra_rounds: 4 })
     expect known.bo.send(Server.notes.mine(known.id)) == notebook
@@ -69,14 +39,14 @@ test "adding rounds changes nothing else that a player is told" with scenarios {
 
 test "a press is refused if it's out of date, or the game has 8 extra rounds" with scenarios {
   play_known_game(known => {
-    press_add(known, 14)
+    known.press_add(14)
     for shown in [14, 22, 0, -1] {
-      expect press_add(known, shown) fails e and e.message.contains("just been added")
+      expect known.press_add(shown) fails e and e.message.contains("just been added")
     }
 
     expect rounds_of(known.bo, known.id) == (18, 4)
-    press_add(known, 18)
-    expect press_add(known, 22) fails e and e.message.contains("all the extra rounds")
+    known.press_add(18)
+    expect known.press_add(22) fails e and e.message.contains("all the extra rounds")
     expect rounds_of(known.bo, known.id) == (22, 8)
   })
 }
@@ -101,12 +71,12 @@ test "a finished game stays finished" with scenarios {
   outcome = each(Outcome.aligned, :out_of_rounds, :called_off)
   play_known_game(known => {
     match outcome {
-      :aligned => for round in 1..=4 { play_to_win_in(known, 4, round) }
-      :out_of_rounds => dawdle(known, 1, 14)
+      :aligned => for round in 1..=4 { known.play_to_win_in(4, round) }
+      :out_of_rounds => known.dawdle(1, 14)
       else => known.ann.send(Server.nudges.call_off(known.id))
     }
 
-    expect press_add(known, 14) fails e and e.message == "This game is over."
+    expect known.press_add(14) fails e and e.message == "This game is over."
     expect progress_of(known.bo, known.id).outcome == outcome
     expect rounds_of(known.bo, known.id) == (14, 0)
   })
@@ -117,7 +87,7 @@ test "adding rounds doesn't restart the wait to take over" with scenarios {
     known.play_round(1)
     known.choose(2, [1])
     wait(9m)
-    press_add(known, 14)
+    known.press_add(14)
     expect not known.bo.send(Server.hosting.can_take_over(known.id))
     wait(1m)
     known.bo.send(Server.hosting.take_over(known.id))
@@ -141,7 +111,7 @@ test "a press as the last choice comes in either keeps the game going or is refu
   set_time_limit(2m)
   play_known_game(known => {
     KnownGame { ann, bo, cy, id } = known
-    dawdle(known, 1, 13)
+    known.dawdle(1, 13)
     ann.send(Server.nudges.choose(id, 14, 0, :down))
     bo.send(Server.nudges.choose(id, 14, 2, :down))
     simulate(only: [], () => {

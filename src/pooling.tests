@@ -1,5 +1,4 @@
 import tasks
-import test_tabs { BrowserTab }
 import server/scenarios { TestClient, kill, start, stored_rows }
 import ../share/guess { Tag }
 import ../share/setup { mirror_name }
@@ -8,8 +7,7 @@ import ./crew
 import ./deal { Dice, DiceFirst, LoadedDice }
 import ./guesses
 import ./hosting
-import ./lobby
-import ./main { play_with }
+import ./known_game { KnownGame, play_known_game }
 import ./notes
 import ./nudges
 import ./puzzle { at, nudge }
@@ -17,67 +15,6 @@ import ./games
 import ./set_up { begin, code_of, gather, id_in_seat, progress_of, tag_and_pin }
 
 with Dice = LoadedDice()
-
-// Ann hosts, and holds A and B. Bo holds C, which is the only backward mirror, and Cy holds D.
-//
-//   Picture   Nudges                    A        B         C         D
-//   First                               (2, 0)   (0, -2)   (-2, 0)   (0, 2)
-//   Round 1   A up, C down, D left      (2, 1)   (0, -2)   (-2, 1)   (-1, 2)
-//   Round 2   A left, C left, D down    (1, 1)   (0, -2)   (-1, 1)   (-1, 1)
-//   Round 3   B up, C up, D right       (1, 1)   (0, -1)   (-1, 0)   (0, 1)
-pub data KnownGame { ann: TestClient, bo: TestClient, cy: TestClient, id: Text }
-
-pub fn play_known_game(scene: fn(KnownGame)) {
-  play_with(DiceFirst {}, () => {
-    (ann, bo, cy) = (joined("ann"), joined("bo"), joined("cy"))
-    id = gather("Orion", ann, [copy bo, copy cy])
-    for seat in [1, 2] {
-      ann.send(Server.lobby.give_mirrors(id, id_in_seat(ann, id, seat), 1))
-    }
-
-    Dice.load([0, 3, 2, 1], backward: [2])
-    begin(ann, id)
-    scene(KnownGame { ann, bo, cy, id })
-  })
-}
-
-pub fn KnownGame.crew(self) -> List<TestClient> { [copy @ann, copy @bo, copy @cy] }
-
-pub fn KnownGame.open_tab(self, player: TestClient) -> BrowserTab {
-  player.open_tab("/games/{@id}")
-}
-
-// Locks in the table's nudge for each of these seats.
-pub fn KnownGame.choose(self, round: Int, seats: [Int]) {
-  rounds = [
-    [nudge(0, :up), nudge(2, :down), nudge(3, :left)],
-    [nudge(0, :left), nudge(2, :left), nudge(3, :down)],
-    [nudge(1, :up), nudge(2, :up), nudge(3, :right)],
-  ]
-  for seat in seats {
-    chosen = rounds[round - 1][seat]
-    @crew()[seat].send(Server.nudges.choose(@id, round, chosen.mirror, chosen.direction))
-  }
-}
-
-pub fn KnownGame.play_round(self, round: Int) { @choose(round, [0, 1, 2]) }
-
-pub fn KnownGame.share(self, player: TestClient, is_on: Bool = true) {
-  player.send(Server.pooling.set_sharing(@id, is_on))
-}
-
-// Tags the spot at (x, y) in the picture from after `round`, and pins that guess.
-pub fn KnownGame.pin(
-  self,
-  player: TestClient,
-  mirror: Int,
-  round: Int,
-  x: Int,
-  y: Int,
-  is_backward: Bool = false,
-) {
-  tag_and_pin(player, @id, mirror, Tag { after_round: round, cell: at(x, y) }, is_backward)
-}
 
 // Each seat's switch and shared nudges, as this player is sent them.
 fn KnownGame.shared(self, player: TestClient) -> List<Text> {

@@ -7,11 +7,11 @@ import ../account { joined, signed_in }
 import ../deal { Dice, LoadedDice }
 import ../games
 import ../guesses
+import ../known_game { KnownGame, play_known_game }
 import ../main { play }
 import ../notes
 import ../nudges
 import ../people { invited }
-import ../pooling { KnownGame, play_known_game }
 import ../puzzle { at, nudge }
 import ../set_up { game_for_two, gather, progress_of }
 

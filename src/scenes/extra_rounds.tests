@@ -2,12 +2,12 @@ import test_tabs { BrowserTab, css, wait }
 import server/scenarios { kill, start }
 import ../account { joined }
 import ../deal { Dice, LoadedDice }
-import ../extra_time { dawdle, play_to_win_in, press_add }
+import ../extra_time
 import ../hosting
+import ../known_game { KnownGame, play_known_game }
 import ../lobby
 import ../main { play }
 import ../nudges
-import ../pooling { KnownGame, play_known_game }
 import ../rematch
 import ../set_up { begin, gather, id_in_seat }
 
@@ -25,7 +25,7 @@ test "rounds that are added in the last one let the crew play on, even across a 
   set_time_limit(2m)
   play_known_game(known => {
     KnownGame { ann, bo, cy, id } = known
-    dawdle(known, 1, 13)
+    known.dawdle(1, 13)
     bo.send(Server.nudges.choose(id, 14, 2, :left))
     (anns, bos, bos_list) = (known.open_tab(ann), known.open_tab(bo), bo.open_tab("/"))
     expect round_in(bos) == "14 of 14" and bos.count(css(".score .warning")) == 1
@@ -50,12 +50,12 @@ test "a game is out of rounds after its last extra one, and its rematch has the 
     with scenarios, test_tabs {
   set_time_limit(2m)
   play_known_game(known => {
-    press_add(known, 14)
-    dawdle(known, 1, 17)
+    known.press_add(14)
+    known.dawdle(1, 17)
     tab = known.open_tab(known.ann)
     expect round_in(tab) == "18 of 18 (4 extra)" and tab.is_visible("Pick a direction")
 
-    dawdle(known, 18, 18)
+    known.dawdle(18, 18)
     wait(1s)
     expect tab.is_visible("Out of rounds") and not tab.is_visible(button)
     expect tab.count(css(".crew-log tbody tr")) == 18
@@ -74,7 +74,7 @@ test "a game is out of rounds after its last extra one, and its rematch has the 
 
 test "of two screens that show the same number, only one adds rounds" with scenarios, test_tabs {
   play_known_game(known => {
-    dawdle(known, 1, 2)
+    known.dawdle(1, 2)
     (laptop, phone) = (known.open_tab(known.ann), known.open_tab(known.ann))
     phone.set_network(:late_request(3s))
     phone.click(button)
@@ -89,7 +89,7 @@ test "of two screens that show the same number, only one adds rounds" with scena
       expect round_in(tab) == "3 of 22 (8 extra)" and not tab.is_visible(button)
     }
 
-    expect press_add(known, 22) fails e and e.kind is :invalid
+    expect known.press_add(22) fails e and e.kind is :invalid
 
     // The button has gone, and the shortcuts are still heard.
     phone.press("w")
@@ -150,7 +150,7 @@ test "the button goes with the host's role, and the limit stays with the game"
     anns.click(button)
     ann.send(Server.hosting.hand_over(id, id_in_seat(ann, id, 1)))
     expect round_in(anns) == "1 of 18 (4 extra)" and not anns.is_visible(button)
-    expect press_add(known, 18) fails e and e.kind is :forbidden
+    expect known.press_add(18) fails e and e.kind is :forbidden
 
     bos.click(button)
     expect round_in(bos) == "1 of 22 (8 extra)" and not bos.is_visible(button)
@@ -169,8 +169,8 @@ test "a win is in extra time only if it comes after the usual last round"
   )
   play_known_game(known => {
     for round in 1..=last {
-      if round == min(13, last) { press_add(known, 14) }
-      play_to_win_in(known, last, round)
+      if round == min(13, last) { known.press_add(14) }
+      known.play_to_win_in(last, round)
     }
 
     tab = known.open_tab(known.bo)

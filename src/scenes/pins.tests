@@ -5,9 +5,10 @@ import ../account { joined }
 import ../crew
 import ../deal { Dice, DiceFirst, LoadedDice }
 import ../guesses
+import ../known_game { KnownGame, play_known_game }
 import ../main { play, play_with }
 import ../nudges
-import ../pooling { KnownGame, play_known_game }
+import ../pooling
 import ../rematch
 import ../set_up { begin, code_of, full_lobby, gather, progress_of, tag_and_pin }
 

@@ -1,8 +1,8 @@
 import test_tabs { BrowserTab, css, wait }
 import server/scenarios
 import ../deal { Dice, LoadedDice }
+import ../known_game { play_known_game }
 import ../nudges
-import ../pooling { play_known_game }
 import ../set_up { code_of, progress_of }
 
 with Dice = LoadedDice()
