@@ -1,19 +1,10 @@
-import test_tabs { BrowserTab, css, wait }
+import test_tabs { css, wait }
 import server/scenarios
-import ../../share/sky { Picture }
 import ../account { joined }
 import ../main { play }
 import ../nudges
 import ../set_up { begin, full_lobby, game_for_two, gather, progress_of }
-
-// Checks that the drawing has just these spots, each in its place and with its count.
-fn expect_drawn(tab: BrowserTab, picture: Picture) {
-  expect tab.count(css(".light")) == picture.spots.size
-  for spot in picture.spots {
-    light = css(".light[transform='translate({spot.cell.x * 40} {spot.cell.y * -40})']")
-    expect tab.texts(light) == [if spot.count == 1 { "" } else { "{spot.count}" }]
-  }
-}
+import ./drawing { expect_drawn }
 
 test "two friends start a game and play a round" with scenarios, test_tabs {
   play(() => {
@@ -43,10 +34,10 @@ test "two friends start a game and play a round" with scenarios, test_tabs {
     expect anns.is_visible("You nudged B up") and bos.is_visible("You nudged C down")
 
     pictures = progress_of(ann, id).pictures
-    expect_drawn(anns, pictures[1])
+    expect_drawn(anns, pictures[1].spots)
     anns.click("Earlier picture")
     expect anns.is_visible("First picture")
-    expect_drawn(anns, pictures[0])
+    expect_drawn(anns, pictures[0].spots)
 
     // A new picture brings back someone who was looking at an old one.
     ann.send(Server.nudges.choose(id, 2, 0, :up))
@@ -140,6 +131,6 @@ test "a full crew's game with every mirror fits a phone" with scenarios, test_ta
     expect tab.texts(css(".score dd")) == ["1 of 17", "0 of 18", "9 of 18"]
     expect tab.texts(css(".crew .mirrors"))[5] == "P Q R"
       and not tab.overflows_horizontally(css("html"))
-    expect_drawn(tab, progress_of(crew[0], id).pictures[0])
+    expect_drawn(tab, progress_of(crew[0], id).pictures[0].spots)
   })
 }

@@ -1,10 +1,11 @@
 import json { Json }
 import test_tabs { BrowserTab, css, wait }
 import server/scenarios { TestClient, stored_rows }
-import ../../share/sky { Cell, Direction, center }
+import ../../share/sky { Cell, Direction, Spot, center }
 import ../main { play }
 import ../nudges
 import ../set_up { game_for_two, progress_of }
+import ./drawing { expect_drawn }
 
 data Secret { start: Cell, is_backward: Bool }
 data SecretPuzzle { mirrors: List<Secret> }
@@ -16,16 +17,11 @@ fn peek() -> List<Secret> {
   copy json.decode<SecretRow>(stored_rows("puzzles")[0].value).row.mirrors
 }
 
-// Checks the drawing and the score against where the test knows each spot to be.
-fn expect_shown(tab: BrowserTab, cells: [Cell]) {
-  wait(1s)
-  expect tab.texts(css(".score dd"))[1] == "{cells.count(cell => cell == center)} of 4"
-  expect tab.count(css(".light")) == Set.of(cells).size
-  for cell in cells {
-    count = cells.count(other => other == cell)
-    light = css(".light[transform='translate({cell.x * 40} {cell.y * -40})']")
-    expect tab.texts(light) == [if count == 1 { "" } else { "{count}" }]
-  }
+// This doesn't use `picture_of`, which is what it checks.
+fn counted(cells: [Cell]) -> List<Spot> {
+  var counts = Map<Cell, Int>()
+  for cell in cells { counts.get_or_insert(cell, 0) += 1 }
+  counts.map((cell, count) => Spot { cell, count })
 }
 
 // Plays the game for two as well as it can be played, while watching `tab`, and returns how many
@@ -42,7 +38,10 @@ fn play_perfectly(crew: [TestClient], id: Str, tab: BrowserTab) -> Int {
       spot.start = spot.start.nudged(way, spot.is_backward)
     }
 
-    expect_shown(tab, spots.map(spot => spot.start))
+    wait(1s)
+    cells = spots.map(spot => spot.start)
+    expect tab.texts(css(".score dd"))[1] == "{cells.count(cell => cell == center)} of 4"
+    expect_drawn(tab, counted(cells))
   }
 
   round
