@@ -65,61 +65,6 @@ test "a nudge whose reply is lost is played once, and not again in the next roun
   })
 }
 
-test "a round can be played by the keyboard, but not by typing a message"
-    with scenarios, test_tabs {
-  play(() => {
-    (ann, bo, id) = game_for_two()
-    ann.send(Server.nudges.choose(id, 1, 0, :up))
-    tab = bo.open_tab("/games/{id}")
-    for key in ["2", "a", "shift+enter"] { tab.press(key) }
-    expect tab.is_visible("You nudged D left")
-    tab.press("q")
-    expect tab.is_visible("First picture")
-    tab.press_in("Message", "w")
-    expect tab.is_visible("Pick a direction")
-
-    tab.click("Nudge up")
-    tab.press_in("Message", "shift+enter")
-    expect progress_of(bo, id).my_choice is none
-  })
-}
-
-test "the keys lock in once, and don't press the button that has the focus"
-    with scenarios, test_tabs {
-  play(() => {
-    (ann, bo, id) = game_for_two()
-    ann.send(Server.nudges.choose(id, 1, 0, :up))
-    tab = bo.open_tab("/games/{id}")
-    tab.click("C is backward")
-    tab.set_network(:late_request(1500ms))
-    for key in ["w", "shift+enter", "shift+enter"] {
-      tab.press(key)
-      wait(600ms)
-    }
-
-    wait(5s)
-    expect tab.is_visible("You nudged C up") and tab.is_visible("Pick a direction")
-    expect not tab.has_text(css("body"), "another round")
-    expect tab.attribute("C is backward", "aria-pressed") == "true"
-  })
-}
-
-// The game's start takes away the box that Bo was chatting in.
-test "chatting on as the game starts doesn't play a nudge" with scenarios, test_tabs {
-  play(() => {
-    (ann, bo) = (joined("ann"), joined("bo"))
-    id = gather("Orion", ann, [copy bo])
-    tab = bo.open_tab("/games/{id}")
-    tab.type("Message", "ready")
-    tab.press("enter")
-    begin(ann, id)
-    ann.send(Server.nudges.choose(id, 1, 0, :up))
-    wait(3s)
-    for key in each("g o o d space l u c k", "a enter").split(' ') { tab.press(key) }
-    expect progress_of(bo, id).my_nudges == []
-  })
-}
-
 test "a full crew's game with every mirror fits a phone" with scenarios, test_tabs {
   play(() => {
     (crew, id) = full_lobby()

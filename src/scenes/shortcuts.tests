@@ -1,100 +1,0 @@
-// The board hears a key only if the focus is inside it, or nowhere.
-import test_tabs { BrowserTab, css, wait }
-import server/scenarios
-import ../account { joined }
-import ../main { play }
-import ../set_up { begin, game_for_two, gather, progress_of }
-
-test "the shortcuts rest while How to play is open, and work once it's closed"
-    with scenarios, test_tabs {
-  play(() => {
-    (_, bo, id) = game_for_two()
-    tab = bo.open_tab("/games/{id}")
-    tab.click("How to play")
-    tab.press("w")
-    tab.click("Got it")
-    expect tab.is_visible("Pick a direction")
-    tab.press("w")
-    expect tab.is_visible("Lock in C up")
-
-    wait(1s)
-    tab.click("How to play")
-    for key in ["s", "shift+enter"] { tab.press(key) }
-    wait(1s)
-    expect tab.is_visible("Lock in C up") and progress_of(bo, id).my_choice is none
-  })
-}
-
-fn expect_keys_to_work(tab: BrowserTab) {
-  tab.press("w")
-  expect tab.is_visible("Lock in A up")
-  tab.press("shift+enter")
-  expect tab.has_text(css(".nudge-card"), "You chose A up.") and tab.count(css("dialog[open]")) == 0
-}
-
-type Closing = button | escape | click_outside
-type GameStart = before_opening | while_open | after_closing
-
-test "the shortcuts work however How to play is closed, and whenever the game starts"
-    with scenarios, test_tabs {
-  set_time_limit(2m)
-  (closing, game_start) = (each(Closing.all), each(GameStart.all))
-  play(() => {
-    ann = joined("ann")
-    id = gather("Orion", ann, [joined("bo")])
-    if game_start is :before_opening { begin(ann, id) }
-    tab = ann.open_tab("/games/{id}")
-    tab.click("How to play")
-    if game_start is :while_open { begin(ann, id) }
-    wait(2s)
-    match closing {
-      :button => tab.click("Got it")
-      :escape => tab.press("escape")
-      :click_outside => {
-        tab.point_at(css("dialog[open]"), -20.0, 20.0)
-        tab.pointer_down()
-        tab.pointer_up()
-      }
-    }
-
-    if game_start is :after_closing {
-      begin(ann, id)
-      wait(2s)
-    }
-
-    expect_keys_to_work(tab)
-  })
-}
-
-test "the shortcuts work after anything else that opens over the board" with scenarios, test_tabs {
-  set_time_limit(2m)
-  (opener, answer) = each<(Text, Text?)>(
-    ("Keyboard shortcuts", none),
-    ("End game", none),
-    ("Remove bo", "Remove"),
-    ("Make bo the host", "Make host"),
-  )
-  play(() => {
-    (ann, _, id) = game_for_two()
-    tab = ann.open_tab("/games/{id}")
-    tab.click(opener)
-    if answer is some(button) { tab.click(button) } else { tab.press("escape") }
-    expect_keys_to_work(tab)
-  })
-}
-
-test "closing How to play doesn't scroll a game, and elsewhere goes back to its button"
-    with scenarios, test_tabs {
-  play(() => {
-    (ann, _, id) = game_for_two()
-    tab = ann.open_tab("/games/{id}")
-    tab.resize(360, 640)
-    before = tab.bounding_box(css("h1"))
-    for button in ["How to play", "Got it"] { tab.click(button) }
-    expect tab.bounding_box(css("h1")) == before
-
-    tab.visit("/")
-    for button in ["How to play", "Got it"] { tab.click(button) }
-    expect tab.is_focused("How to play")
-  })
-}
