@@ -2,7 +2,9 @@ import tasks
 import test_tabs { BrowserTab, css }
 import server/scenarios { TestClient, wait }
 import ./account { joined }
+import ./deal { Dice, LoadedDice }
 import ./games
+import ./known_game { play_known_game }
 import ./main { play }
 import ./set_up { code_of, gather, id_in_seat, names_in }
 
@@ -107,4 +109,16 @@ fn join_by_box(tab: BrowserTab, text: Str) {
   tab.type("Have a friend's code?", "")
   tab.paste("Have a friend's code?", text)
   tab.click("Join their game")
+}
+
+test "once a game has started, its link leads a player to it, and offers nobody a seat"
+    with scenarios, test_tabs, Dice = LoadedDice() {
+  play_known_game(known => {
+    link: Text = "/join/{code_of(known.ann, known.id)}"
+    (bos, dis) = (known.bo.open_tab(link), joined("di").open_tab(link))
+    expect not bos.is_visible("Take a seat") and not dis.is_visible("Take a seat")
+    expect dis.is_visible("This game has already started, and every seat is taken.")
+    bos.click("Go to the game")
+    expect bos.address() == "/games/{known.id}" and bos.is_visible("Pick a direction")
+  })
 }

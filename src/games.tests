@@ -58,3 +58,17 @@ test "the first screen says where each game stands, and logs the finished ones"
     expect tab.is_visible("0 won of 1")
   })
 }
+
+test "a game's name has up to 40 characters, and isn't blank" with scenarios, test_tabs {
+  (name, is_accepted) =
+    each<(Text, Bool)>(("é".repeat(40), true), ("a".repeat(41), false), ("   ", false))
+  play(() => {
+    ann = joined("ann")
+    tab = ann.open_tab("/")
+    tab.type("Name your game", name)
+    tab.click("Host a game")
+    expect tab.is_visible("Enter a name of up to 40 characters.") == not is_accepted
+    expect ann.send(Server.games.mine()).map(it => it.name)
+      == if is_accepted { [copy name] } else { [] }
+  })
+}

@@ -3,7 +3,9 @@ import test_tabs { css, wait }
 import server/scenarios { TestClient }
 import ./account { joined }
 import ./crew
+import ./deal { Dice, LoadedDice }
 import ./games
+import ./known_game { KnownGame, play_known_game }
 import ./lobby
 import ./main { play }
 import ./nudges
@@ -145,5 +147,30 @@ test "whatever becomes of a rematch, the button gives the seat that it offers" w
     expect (offer == "ann") == sequel.is_open_to_cy and (entered == next) == sequel.is_open_to_cy
     expect names_in(ann, next).has("cy") == sequel.is_open_to_cy
     if not sequel.is_open_to_cy { expect offer is none and names_in(cy, entered) == ["cy"] }
+  })
+}
+
+test "once a rematch is deleted, anyone can host another for the whole crew"
+    with scenarios, test_tabs, Dice = LoadedDice() {
+  set_time_limit(2m)
+  play_known_game(known => {
+    KnownGame { ann, bo, cy, id } = known
+    ann.send(Server.nudges.call_off(id))
+    next = ann.send(Server.rematch.play_again(id))
+    _ = bo.send(Server.rematch.play_again(id))
+    ann.send(Server.crew.remove(next, id_in_seat(ann, next, 1)))
+    (anns, bos, cys) = (known.open_tab(ann), known.open_tab(bo), known.open_tab(cy))
+    button = css(".ending button")
+    expect bos.texts(button) == ["Play again"]
+    cys.click("Join ann's rematch")
+    expect cys.address() == "/games/{next}" and names_in(ann, next) == ["ann", "cy"]
+
+    ann.send(Server.lobby.cancel(next))
+    cys.visit("/games/{id}")
+    wait(1s)
+    expect anns.texts(button) == ["Play again"]
+    bos.click("Play again")
+    wait(1s)
+    for tab in [anns, cys] { expect tab.texts(button) == ["Join bo's rematch"] }
   })
 }

@@ -3,6 +3,8 @@ import test_tabs { css, wait }
 import server/scenarios
 import ./account { joined }
 import ./crew
+import ./deal { Dice, LoadedDice }
+import ./known_game { KnownGame, play_known_game }
 import ./lobby
 import ./main { play }
 import ./nudges
@@ -61,5 +63,37 @@ test "someone who has left can't read or talk, and deleting a game deletes its t
     expect bo.send(Server.talk.say(id, "Hello?")) fails e and e.kind is :not_found
     ann.send(Server.lobby.cancel(id))
     expect scenarios.stored_rows("messages").is_empty()
+  })
+}
+
+test "a leaver's message stays, and what's written after the end says so"
+    with scenarios, test_tabs, Dice = LoadedDice() {
+  play_known_game(known => {
+    KnownGame { ann, bo, cy, id } = known
+    cy.send(Server.talk.say(id, "Bye"))
+    cy.send(Server.crew.leave(id))
+    ann.send(Server.nudges.call_off(id))
+    tab = known.open_tab(bo)
+    tab.type("Message", "Again?")
+    tab.click("Send")
+    tab.type("New note", "C was backward")
+    tab.click("Add note")
+    expect tab.texts(css(".log > *")) == ["Round 1", "cy Bye", "After the game", "bo Again?"]
+    expect tab.texts(css(".message b.muted")) == ["cy"]
+    expect tab.texts(css(".notes li")) == ["C was backward After the game"]
+  })
+}
+
+test "a message has up to 300 characters, and isn't blank" with scenarios, test_tabs {
+  (text, is_sent) =
+    each<(Text, Bool)>(("é".repeat(300), true), ("a".repeat(301), false), ("   ", false))
+  play(() => {
+    (ann, _, id) = game_for_two()
+    tab = ann.open_tab("/games/{id}")
+    tab.type("Message", text)
+    tab.click("Send")
+    expect tab.is_visible("Write something of up to 300 characters.") == not is_sent
+    expect ann.send(Server.talk.latest(id, 10, none)).map(it => it.text)
+      == if is_sent { [copy text] } else { [] }
   })
 }

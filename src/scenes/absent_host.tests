@@ -1,9 +1,12 @@
 // People stop playing without a word, and the host is no exception.
 import test_tabs { wait }
 import server/scenarios
+import ../deal { Dice, LoadedDice }
+import ../hosting
+import ../known_game { KnownGame, play_known_game }
 import ../main { play }
 import ../nudges
-import ../set_up { game_for_three, play_round }
+import ../set_up { game_for_three, play_round, progress_of }
 
 test "when the host goes away, another player can open her seat" with scenarios, test_tabs {
   play(() => {
@@ -38,5 +41,22 @@ test "whoever is left at their screen can bring a game to its end" with scenario
     tab.click("End game")
     tab.click("End it")
     expect tab.is_visible("Ended early")
+  })
+}
+
+test "the last player to choose in the last round can't take over"
+    with scenarios, Dice = LoadedDice() {
+  play_known_game(known => {
+    KnownGame { ann, bo, cy, id } = known
+    known.dawdle(1, 13)
+    ann.send(Server.nudges.choose(id, 14, 0, :down))
+    cy.send(Server.nudges.choose(id, 14, 3, :down))
+    scenarios.wait(11m)
+    expect bo.send(Server.hosting.take_over(id)) fails e
+      and e.message == "Lock in your nudge first."
+
+    bo.send(Server.nudges.choose(id, 14, 2, :down))
+    expect progress_of(bo, id).outcome is :out_of_rounds
+    expect bo.send(Server.hosting.take_over(id)) fails e and e.message == "This game is over."
   })
 }

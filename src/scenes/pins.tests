@@ -202,6 +202,27 @@ test "each clashing cell in that picture is named" with scenarios, test_tabs {
   })
 }
 
+test "pins stay hidden until a reload, and a warning outlasts the game" with scenarios, test_tabs {
+  play_known_game(known => {
+    known.pin(known.ann, 0, 0, 2, 0)
+    known.pin(known.cy, 3, 0, 2, 0)
+    tab = known.open_tab(known.bo)
+    tab.click("Hide pins")
+    known.play_round(1)
+    expect pins_in(tab, 0) == []
+    tab.reload()
+    expect pins_in(tab, 0)
+      == ["A pinned at (2, 0), not backward", "D pinned at (2, 0), not backward"]
+
+    known.ann.send(Server.nudges.call_off(known.id))
+    expect_warnings(
+      [tab],
+      ["In the first picture:", "A and D are pinned at (2, 0), which has 1 spot."],
+    )
+    expect tab.is_visible("Ended early")
+  })
+}
+
 // Each of the answer's letters in the picture from after `round`, and the cell that it's tied to.
 fn letters_in(tab: BrowserTab, round: Int) -> List<Text> {
   tab.type("Picture", "{round}")
