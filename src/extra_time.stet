@@ -1,10 +1,8 @@
 // Giving a crew more rounds under the same sky.
-import calls
 import server/backend { User }
-import server/private_rows { Private }
 import ./access
 import ./privacy
-import ./puzzle { RefusalToAdd }
+import ./saved_puzzle
 import ./state { State }
 
 // `shown_limit` is the number of rounds on the host's screen.
@@ -19,13 +17,6 @@ export mutation add_rounds(user: User, edit db: State, id: Text, shown_limit: In
       and now.has_just_added_rounds(was)
   }
 
-  var played = access.started_puzzle(db, access.host(db, user, id))
-  played.add_rounds(shown_limit) catch refusal { fail calls.invalid(explain(refusal)) }
-  db.puzzles.put(id, Private(id, played))
-}
-
-table explain(refusal: RefusalToAdd) -> Str {
-  :game_over     => "This game is over."
-  :no_more       => "This game has all the extra rounds that it can have."
-  :already_added => "Rounds have just been added. Look at the new number before you add more."
+  host = access.host(db, user, id)
+  saved_puzzle.change(edit db, host, played => played.add_rounds(shown_limit))
 }

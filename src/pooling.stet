@@ -1,25 +1,25 @@
 // Sharing one's nudges with the crew, and pinning one's guesses.
 import calls { Seen }
 import server/backend { User }
-import server/private_rows { Private }
+import server/private_rows
 import ../share/guess { Guess }
 import ../share/pool { Pin }
 import ./access { Player }
 import ./privacy
-import ./puzzle { Puzzle, Refusal }
+import ./saved_puzzle
 import ./state { State }
 
 export mutation set_sharing(user: User, edit db: State, id: Text, is_on: Bool) {
   claim only_pools(old db, db, id)
 
   player = access.player(db, user, id)
-  revise(edit db, player, played => played.set_sharing(player.seat, is_on))
+  saved_puzzle.change(edit db, player, played => played.set_sharing(player.seat, is_on))
 }
 
 // Turns off the switch of a seat that's being left, so that its next player chooses for themselves.
 pub fn stop_sharing(edit db: State, player: Player, seat: Int) {
   if player.game.has_started {
-    revise(edit db, player, played => played.set_sharing(seat, false))
+    saved_puzzle.change(edit db, player, played => played.set_sharing(seat, false))
   }
 }
 
@@ -33,25 +33,14 @@ export mutation pin(user: User, edit db: State, id: Text, seen: Seen<Guess>) {
   seen.check_unchanged(guessed, message: "Your guess has changed. Look at it, and pin it again.")
   tag = guessed.tag else fail calls.invalid("You can pin only a mirror that you've tagged.")
   pinned = Pin { mirror: guessed.mirror, seat: player.seat, tag, is_backward: guessed.is_backward }
-  revise(edit db, player, played => played.pin(pinned))
+  saved_puzzle.change(edit db, player, played => played.pin(pinned))
 }
 
 export mutation unpin(user: User, edit db: State, id: Text, mirror: Int) {
   claim only_pools(old db, db, id)
 
   player = access.player(db, user, id)
-  revise(edit db, player, played => played.unpin(player.seat, mirror))
-}
-
-fn revise(edit db: State, player: Player, change: fn(edit Puzzle) fails Refusal) {
-  var played = access.started_puzzle(db, player)
-  change(edit played) catch refusal { fail calls.invalid(explain(refusal)) }
-  db.puzzles.put(player.game_id, Private(player.game_id, played))
-}
-
-table explain(refusal: Refusal) -> Str {
-  :game_over or :wrong_round => "This game is over."
-  :not_your_mirror           => "That isn't one of your mirrors."
+  saved_puzzle.change(edit db, player, played => played.unpin(player.seat, mirror))
 }
 
 // Whether nothing has changed but this game's switches and pins. So no choice, picture, note or

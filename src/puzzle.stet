@@ -20,9 +20,13 @@ pub data Round { nudges: List<Nudge> }
 
 pub type Outcome = under_way | aligned | out_of_rounds | called_off
 
-pub type Refusal = game_over | wrong_round | not_your_mirror
-
-pub type RefusalToAdd = game_over | no_more | already_added
+pub type Refusal =
+  | game_over
+  | wrong_round
+  | not_your_mirror
+  | not_your_pin
+  | no_more_rounds
+  | already_added
 
 // No spot's position is saved. Each follows from where it started and the rounds that were played.
 pub type Puzzle {
@@ -43,18 +47,18 @@ pub type Puzzle {
   // Every nudge that's chosen or played is of that player's own mirror, and each round has one from
   // everyone.
   claim every seat, choice in @choices {
-    if choice is some(nudge) { holds(@mirrors, seat, nudge) }
+    if choice is some(nudge) { holds(@mirrors, seat, nudge.mirror) }
   }
   claim every round in @rounds {
     round.nudges.size == @choices.size
-      and every seat, nudge in round.nudges { holds(@mirrors, seat, nudge) }
+      and every seat, nudge in round.nudges { holds(@mirrors, seat, nudge.mirror) }
   }
   // A switch that's off never shares a round that's still to come.
   claim every switch in @sharing {
     if switch is :off(count) { count <= @rounds.size }
   }
   // A pin is from its mirror's holder, and a mirror has one at most.
-  claim every pin in @pins { is_held_by(@mirrors, pin.seat, pin.mirror) }
+  claim every pin in @pins { holds(@mirrors, pin.seat, pin.mirror) }
   // allow(slow-guard): a telescope has 18 mirrors at most.
   claim every i, pin in @pins {
     every j, other in @pins { i == j or pin.mirror != other.mirror }
@@ -62,10 +66,11 @@ pub type Puzzle {
 
 pub Puzzle is store.Row
 
-fn holds(mirrors: [Mirror], seat: Int, nudge: Nudge) -> Bool {
-  claim result == (0 <= nudge.mirror < mirrors.size and mirrors[nudge.mirror].seat == seat)
+// Whether this seat holds the mirror that has this number.
+fn holds(mirrors: [Mirror], seat: Int, mirror: Int) -> Bool {
+  claim result == (0 <= mirror < mirrors.size and mirrors[mirror].seat == seat)
 
-  mirrors.get(nudge.mirror)?.seat == seat
+  mirrors.get(mirror)?.seat == seat
 }
 
 pub fn Puzzle.new(
@@ -158,10 +163,14 @@ fn Puzzle.extra_rounds_played(self) -> Int { max(0, @rounds.size - (@round_limit
 
 pub fn Puzzle.latest_picture_time(self) -> Moment? { @pictured }
 
-// A player names the round that they're looking at, so that a choice from
-// an out-of-date screen isn't played in a later round.
-fn Puzzle.check_open(self, round: Int) {
+fn Puzzle.check_under_way(self) {
   if @outcome() is not :under_way { fail Refusal.game_over }
+}
+
+// A player names the round that they're looking at, so that a choice from an out-of-date screen
+// isn't played in a later round.
+fn Puzzle.check_choosing_for(self, round: Int) {
+  @check_under_way()
   if round != @next_round() { fail Refusal.wrong_round }
 }
 
@@ -172,7 +181,7 @@ pub fn Puzzle.choose(edit self, seat: Int, round: Int, nudge: Nudge, now: Moment
   claim succeeds
     == (was.outcome() is :under_way
       and round == was.rounds.size + 1
-      and holds(was.mirrors, seat, nudge))
+      and holds(was.mirrors, seat, nudge.mirror))
   claim if fails { identical(self, was) }
   claim @mirrors == was.mirrors
     and @round_limit == was.round_limit
@@ -195,8 +204,8 @@ pub fn Puzzle.choose(edit self, seat: Int, round: Int, nudge: Nudge, now: Moment
       and every choice in @choices { choice is none }
   }
 
-  @check_open(round)
-  if not holds(@mirrors, seat, nudge) { fail Refusal.not_your_mirror }
+  @check_choosing_for(round)
+  if not holds(@mirrors, seat, nudge.mirror) { fail Refusal.not_your_mirror }
   @choices[seat] = nudge
   if @choices.any(choice => choice is none) { return }
 
@@ -219,7 +228,7 @@ pub fn Puzzle.take_back(edit self, seat: Int, round: Int) {
     @choices.get(other) == some(if other == seat and succeeds { none } else { choice })
   }
 
-  @check_open(round)
+  @check_choosing_for(round)
   @choices[seat] = none
 }
 
@@ -230,7 +239,7 @@ pub fn Puzzle.call_off(edit self) {
   claim if succeeds and @outcome() returns outcome { outcome is :called_off }
   claim identical(self, Puzzle { ..was, is_called_off: @is_called_off })
 
-  @check_open(@next_round())
+  @check_under_way()
   @is_called_off = true
 }
 
@@ -246,9 +255,9 @@ pub fn Puzzle.add_rounds(edit self, shown_limit: Int) {
   // A press never ends a game, and never reopens one whose crew has seen the answer.
   claim if @outcome() returns outcome { outcome == was.outcome() }
 
-  if @outcome() is not :under_way { fail RefusalToAdd.game_over }
-  if @extra_rounds + rounds_per_addition > max_extra_rounds { fail RefusalToAdd.no_more }
-  if shown_limit != @round_limit { fail RefusalToAdd.already_added }
+  @check_under_way()
+  if @extra_rounds + rounds_per_addition > max_extra_rounds { fail Refusal.no_more_rounds }
+  if shown_limit != @round_limit { fail Refusal.already_added }
   @round_limit += rounds_per_addition
   @extra_rounds += rounds_per_addition
 }

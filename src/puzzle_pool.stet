@@ -28,23 +28,17 @@ pub fn Puzzle.set_sharing(edit self, seat: Int, is_on: Bool) {
       and @rounds_shared(seat) == if is_on { @rounds.size } else { was.rounds_shared(seat) }
   }
 
-  @check_open(@next_round())
+  @check_under_way()
   switch: Sharing = if is_on { :on } else { :off(@rounds_shared(seat)) }
   @sharing = List.filled_by(@choices.size, other => {
     if other == seat { switch } else { @sharing_of(other) }
   })
 }
 
-fn is_held_by(mirrors: [Mirror], seat: Int, mirror: Int) -> Bool {
-  claim result == (0 <= mirror < mirrors.size and mirrors[mirror].seat == seat)
-
-  mirrors.get(mirror)?.seat == seat
-}
-
 // Makes or replaces a pin. Whether it's right or clashes has no say in whether it's accepted.
 pub fn Puzzle.pin(edit self, pin: Pin) {
   spec was = old self
-  claim succeeds == (was.outcome() is :under_way and is_held_by(was.mirrors, pin.seat, pin.mirror))
+  claim succeeds == (was.outcome() is :under_way and holds(was.mirrors, pin.seat, pin.mirror))
   claim if fails { identical(self, was) }
   claim identical(self, Puzzle { ..was, pins: @pins })
   claim if succeeds { @has_just_pinned(was, pin) }
@@ -64,15 +58,15 @@ pub spec fn Puzzle.has_just_pinned(self, earlier: Puzzle, pin: Pin) -> Bool {
 
 pub fn Puzzle.unpin(edit self, seat: Int, mirror: Int) {
   spec was = old self
-  claim succeeds == (was.outcome() is :under_way and is_held_by(was.mirrors, seat, mirror))
+  claim succeeds == (was.outcome() is :under_way and holds(was.mirrors, seat, mirror))
   claim if fails { identical(self, was) }
   claim identical(self, Puzzle { ..was, pins: @pins })
   claim if succeeds { @pins == was.pins.filter(other => other.mirror != mirror) }
   claim every other in was.pins { other.seat == seat or @pins.has(other) }
   claim every other in @pins { was.pins.has(other) }
 
-  @check_open(@next_round())
-  if not is_held_by(@mirrors, seat, mirror) { fail Refusal.not_your_mirror }
+  @check_under_way()
+  if not holds(@mirrors, seat, mirror) { fail Refusal.not_your_pin }
   @pins.retain(other => other.mirror != mirror)
 }
 

@@ -96,7 +96,7 @@ proof fn no_steps_left_means_home(mirrors: [Mirror], rounds: [Round], seat: Int)
 
 // A round takes the one spot that a seat nudged a step in or a step out.
 proof fn round_moves_one_step(mirrors: [Mirror], rounds: [Round], round: Round, seat: Int) {
-  require 0 <= seat < round.nudges.size and holds(mirrors, seat, round.nudges[seat])
+  require 0 <= seat < round.nudges.size and holds(mirrors, seat, round.nudges[seat].mirror)
 
   spec moved = round.nudges[seat].mirror
   spec change = spot_steps(mirrors, rounds + [round], moved) - spot_steps(mirrors, rounds, moved)
@@ -115,7 +115,7 @@ proof fn round_moves_one_step(mirrors: [Mirror], rounds: [Round], round: Round, 
 
 proof fn one_step_each_round(mirrors: [Mirror], rounds: [Round], seat: Int) {
   require every round in rounds {
-    round.nudges.get(seat) is some(nudge) and holds(mirrors, seat, nudge)
+    round.nudges.get(seat) is some(nudge) and holds(mirrors, seat, nudge.mirror)
   }
 
   claim steps_left(mirrors, rounds, seat) >= steps_at_start(mirrors, seat) - rounds.size
@@ -147,7 +147,7 @@ pub proof fn nobody_wins_sooner(won: Puzzle) {
 // Brings one of this seat's spots a step nearer. With all of them home, it has to take one out.
 fn Puzzle.best_nudge(self, seat: Int) -> Nudge {
   proved require @mirrors.any(mirror => mirror.seat == seat)
-  claim holds(@mirrors, seat, result)
+  claim holds(@mirrors, seat, result.mirror)
   claim every round: Round {
     if round.nudges.get(seat) == result and steps_left(@mirrors, @rounds, seat) > 0 {
       spot_steps(@mirrors, @rounds + [round], result.mirror)
@@ -183,7 +183,7 @@ fn Puzzle.choose_all(edit self, nudges: [Nudge]) {
   spec was = old self
   proved require @outcome() is :under_way and @choices.all(choice => choice is none)
   proved require nudges.size == @choices.size and nudges.size > 0
-  proved require every seat, nudge in nudges { holds(@mirrors, seat, nudge) }
+  proved require every seat, nudge in nudges { holds(@mirrors, seat, nudge.mirror) }
   claim succeeds
   claim @has_same_deal(was) and @is_called_off == was.is_called_off
   claim @choices.size == was.choices.size and @choices.all(choice => choice is none)
