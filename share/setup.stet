@@ -21,9 +21,9 @@ pub fn Difficulty.backward_count(self, mirror_count: Int) -> Int {
   mirror_count.ceil_div(@backward_one_in)
 }
 
-// The player with the most mirrors sets the pace. This uses nothing secret, so that the number of
-// rounds says nothing about the deal.
-pub fn Difficulty.round_limit(self, mirror_counts: [MirrorCount]) -> Int {
+// The number of rounds before any are added. The player with the most mirrors sets the pace. This
+// uses nothing secret, so that it says nothing about the deal.
+pub fn Difficulty.usual_rounds(self, mirror_counts: [MirrorCount]) -> Int {
   // There's time for every player to bring all of their spots in from as far out as they can start.
   claim every count in mirror_counts { result >= count * @reach }
 
@@ -31,15 +31,15 @@ pub fn Difficulty.round_limit(self, mirror_counts: [MirrorCount]) -> Int {
   most * (@reach + @spare_rounds_each) + 2
 }
 
-expect Difficulty.gentle.round_limit([1, 3, 2]) == 20
-expect Difficulty.fiendish.round_limit([2, 2]) == 12
+expect Difficulty.gentle.usual_rounds([1, 3, 2]) == 20
+expect Difficulty.fiendish.usual_rounds([2, 2]) == 12
 expect Difficulty.gentle.backward_count(1) == 1 and Difficulty.tricky.backward_count(7) == 3
 
 // The deal and the store's rules both use these numbers, so no proof would notice a slip in them.
 test "each difficulty is as NOTES.md says" {
   expect Difficulty.all.map(difficulty => difficulty.reach) == [3, 4, 5]
   expect Difficulty.all.map(difficulty => difficulty.backward_count(13)) == [4, 5, 7]
-  expect Difficulty.all.map(difficulty => difficulty.round_limit([1, 3])) == [20, 20, 17]
+  expect Difficulty.all.map(difficulty => difficulty.usual_rounds([1, 3])) == [20, 20, 17]
 }
 
 // Once a game is under way, its host can add this many rounds at a time, up to a limit.

@@ -43,6 +43,8 @@ export mutation join(user: User, edit db: State, code: Text) -> Text {
 
 pub fn take_seat(edit db: State, user: User, id: Str, take game: Game) {
   if access.refusal_to_seat(db, user.id, id, game) is some(reason) { fail calls.invalid(reason) }
+
+  // allow(slow-guard): the guard repeats the test above, once for each join, over 6 seats at most.
   game.add_player(user.id)
   db.games.put(id, game)
 }

@@ -27,11 +27,11 @@ pub fn new_puzzle(
   claim result.is_as_promised(mirror_counts, difficulty)
   claim if result.is_fair() returns is_fair { is_fair }
 
-  round_limit = difficulty.round_limit(mirror_counts)
+  usual_rounds = difficulty.usual_rounds(mirror_counts)
   mirrors = mirrors_for(mirror_counts, difficulty, rolls)
   prove every seat in 0..mirror_counts.size { mirrors.any(mirror => mirror.seat == seat) }
-  prove every seat in 0..mirror_counts.size { is_fair_to(mirrors, round_limit, seat) }
-  Puzzle(mirrors, mirror_counts.size, round_limit, now)
+  prove every seat in 0..mirror_counts.size { is_fair_to(mirrors, usual_rounds, seat) }
+  Puzzle(mirrors, mirror_counts.size, usual_rounds, now)
 }
 
 fn mirrors_for(

@@ -13,8 +13,8 @@ export mutation add_rounds(user: User, edit db: State, id: Text, shown_limit: In
   claim db.puzzles.differs_only_at(old db.puzzles, id)
   claim if succeeds {
     privacy.puzzle_in(old db, id) is some(was)
-      and privacy.puzzle_in(db, id) is some(now)
-      and now.has_just_added_rounds(was)
+      and privacy.puzzle_in(db, id) is some(edited)
+      and edited.has_just_added_rounds(was)
   }
 
   host = access.host(db, user, id)

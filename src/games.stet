@@ -61,7 +61,7 @@ pub data ShownGame {
   difficulty: Difficulty,
   mirror_count: Int,
   backward_count: Int,
-  round_limit: Int,
+  round_limit: Int,  // just the usual rounds, unlike `progress.round_limit`
   lineup: Lineup,
   rematch_host: Text?,  // none unless there's a rematch that's open to this player
   progress: Progress?,  // none until the game starts
@@ -81,7 +81,7 @@ export query show(user: User, db: State, id: Text) -> ShownGame {
     difficulty: game.difficulty,
     mirror_count,
     backward_count: game.difficulty.backward_count(mirror_count),
-    round_limit: game.difficulty.round_limit(game.mirror_counts()),
+    round_limit: game.difficulty.usual_rounds(game.mirror_counts()),
     lineup: lineup_of(id, game),
     rematch_host: access.open_rematch(db, player)
       .map(((_, next)) => account.name_of(db, next.host_id)),

@@ -50,8 +50,8 @@ spec fn only_pools(before: State, after: State, id: Str) -> Bool {
   if not after.puzzles.differs_only_at(before.puzzles, id) { return false }
   after.puzzles.row(id) == before.puzzles.row(id)
     or (privacy.puzzle_in(before, id) is some(was)
-      and privacy.puzzle_in(after, id) is some(now)
-      and now.is_same_but_for_pool(was))
+      and privacy.puzzle_in(after, id) is some(edited)
+      and edited.is_same_but_for_pool(was))
 }
 
 // Whether this guess is in the player's notebook, and is now their seat's pin on its mirror.
@@ -60,8 +60,8 @@ spec fn copies_guess(before: State, after: State, user_id: Str, id: Str, guessed
   stored = before.notebooks.row((id, user_id)) else return false
   notebook = stored.read(private_rows.read_as(user_id)) else return false
   was = privacy.puzzle_in(before, id) else return false
-  now = privacy.puzzle_in(after, id) else return false
+  edited = privacy.puzzle_in(after, id) else return false
   tag = guessed.tag else return false
   pinned = Pin { mirror: guessed.mirror, seat, tag, is_backward: guessed.is_backward }
-  notebook.guesses.has(guessed) and now.has_just_pinned(was, pinned)
+  notebook.guesses.has(guessed) and edited.has_just_pinned(was, pinned)
 }

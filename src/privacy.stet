@@ -55,16 +55,16 @@ pub spec fn puzzle_in(db: State, id: Str) -> Puzzle? {
   stored.read(private_rows.read_as(id))
 }
 
-type Outcome<T, E> = replied(T) | refused(E)
+type Response<T, E> = replied(T) | refused(E)
 
-fn outcome<T, E>(call: fn() -> T fails E) -> Outcome<T, E> {
+fn response_to<T, E>(call: fn() -> T fails E) -> Response<T, E> {
   :replied(call() catch refusal { return :refused(refusal) })
 }
 
 // ## Queries
 
 fn Worlds.replies_agree<T, E>(self, ask: fn(State) -> T fails E) -> ProofOnly<Bool> fails nothing {
-  (first, second) = (outcome(() => ask(@one)), outcome(() => ask(@other)))
+  (first, second) = (response_to(() => ask(@one)), response_to(() => ask(@other)))
   proof_only(identical(first, second))
 }
 
@@ -113,8 +113,8 @@ fn Worlds.saves_agree<T, E>(self, change: fn(edit State) -> T fails E) -> ProofO
   proof_only(identical(first, second) and have_same_open_rows(one, other, @user.id))
 }
 
-fn dry_run<T, E>(take db: State, change: fn(edit State) -> T fails E) -> (Outcome<T, E>, State) {
-  reply = outcome(() => change(edit db))
+fn dry_run<T, E>(take db: State, change: fn(edit State) -> T fails E) -> (Response<T, E>, State) {
+  reply = response_to(() => change(edit db))
   (reply, db)
 }
 

@@ -31,7 +31,7 @@ pub type Refusal =
 // No spot's position is saved. Each follows from where it started and the rounds that were played.
 pub type Puzzle {
   mirrors: List<Mirror>,
-  round_limit: Size,
+  round_limit: Size,  // the usual rounds and the extra ones
   rounds: List<Round> = [],
   choices: List<Nudge?>,  // for the round that's being played, by seat
   is_called_off: Bool = false,
@@ -273,7 +273,7 @@ pub spec fn Puzzle.has_just_added_rounds(self, earlier: Puzzle) -> Bool {
 
 pub data Progress {
   outcome: Outcome,
-  round_limit: Int,
+  round_limit: Int,   // the usual rounds and the extra ones
   extra_rounds: Int,  // how many of those were added
   extra_rounds_played: Int,
   pictures: List<Picture>,
@@ -368,7 +368,7 @@ pub data Standing {
   outcome: Outcome,
   rounds_played: Int,
   extra_rounds_played: Int,
-  round_limit: Int,
+  round_limit: Int,  // the usual rounds and the extra ones
   has_chosen: Bool,
 }
 

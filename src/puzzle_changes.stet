@@ -57,7 +57,7 @@ pub fn is_held_as_shown(mirror_counts: [MirrorCount], mirror: Int, seat: Int) ->
 
 // The crew is told these numbers from the game's settings, and not from the deal.
 pub fn Puzzle.is_as_promised(self, mirror_counts: [MirrorCount], difficulty: Difficulty) -> Bool {
-  @round_limit == difficulty.round_limit(mirror_counts)
+  @round_limit == difficulty.usual_rounds(mirror_counts)
     and @mirrors.count(mirror => mirror.is_backward) == difficulty.backward_count(@mirrors.size)
     and @mirrors.all(mirror => 2 <= mirror.start.steps_out() <= difficulty.reach)
 }

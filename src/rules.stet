@@ -1,5 +1,6 @@
 // The rules that every change to the store has to follow, whichever mutation made it. Each of these
-// says whether a change from `before` to `after`, made for `user_id`, follows one of them.
+// says whether a change from `before` to `after`, made for `user_id` at the time `now`, follows one
+// of them. `was` and `edited` are one game or puzzle, before and after that change.
 part of state
 
 fn opened<T: Copy + Owned>(stored: Private<T>) -> T {
@@ -10,7 +11,7 @@ fn opened<T: Copy + Owned>(stored: Private<T>) -> T {
 
 fn hosts_only_as_self(before: State, after: State, user_id: Str) -> Bool {
   after.games.all_changes(before.games, (_, old_game, new_game) => {
-    old_game is not none or (new_game is some(now) and now.host_id == user_id)
+    old_game is not none or (new_game is some(made) and made.host_id == user_id)
   })
 }
 
@@ -18,40 +19,42 @@ fn hosts_only_as_self(before: State, after: State, user_id: Str) -> Bool {
 fn all_host_changes(before: State, after: State, rule: fn(Text, Game, Game) -> Bool) -> Bool {
   after.games.all_changes(before.games, (id, old_game, new_game) => {
     was = old_game else return true
-    now = new_game else return true
-    (now.host_id == was.host_id and now.host_changed == was.host_changed) or rule(id, was, now)
+    edited = new_game else return true
+    (edited.host_id == was.host_id and edited.host_changed == was.host_changed)
+      or rule(id, was, edited)
   })
 }
 
 // The time can't be edited by itself, which would let a host put off being replaced.
-fn changes_host_alone(before: State, after: State, time: Moment) -> Bool {
-  all_host_changes(before, after, (_, was, now) => {
-    now.host_id != was.host_id and now == Game { ..was, host_id: now.host_id, host_changed: time }
+fn changes_host_alone(before: State, after: State, now: Moment) -> Bool {
+  all_host_changes(before, after, (_, was, edited) => {
+    edited.host_id != was.host_id
+      and edited == Game { ..was, host_id: edited.host_id, host_changed: now }
   })
 }
 
-fn takes_over_only_after_wait(before: State, after: State, user_id: Str, time: Moment) -> Bool {
-  all_host_changes(before, after, (id, was, now) => {
+fn takes_over_only_after_wait(before: State, after: State, user_id: Str, now: Moment) -> Bool {
+  all_host_changes(before, after, (id, was, edited) => {
     if was.host_id == user_id { return true }
     seat = was.seat_of(user_id) else return false
     played = opened(before.puzzles.get(id) else return false)
-    now.host_id == user_id
+    edited.host_id == user_id
       and played.outcome() is :under_way
       and played.has_choice_from(seat)
-      and is_ten_minutes_past(played.latest_picture_time(), time)
-      and is_ten_minutes_past(was.host_changed, time)
+      and is_ten_minutes_past(played.latest_picture_time(), now)
+      and is_ten_minutes_past(was.host_changed, now)
   })
 }
 
 // This doesn't use `Game.has_waited` or its constant, so that one slip can't be in both.
-fn is_ten_minutes_past(event: Moment?, time: Moment) -> Bool {
-  event is not some(then) or then <= time - 10m
+fn is_ten_minutes_past(event: Moment?, now: Moment) -> Bool {
+  event is not some(then) or then <= now - 10m
 }
 
 fn seats_only_self(before: State, after: State, user_id: Str) -> Bool {
   after.games.all_changes(before.games, (_, old_game, new_game) => {
-    now = new_game else return true
-    now.seats.all(seat => {
+    edited = new_game else return true
+    edited.seats.all(seat => {
       id = seat.player_id else return true
       id == user_id or (old_game is some(was) and was.seats.any(earlier => earlier.player_id == id))
     })
@@ -61,10 +64,10 @@ fn seats_only_self(before: State, after: State, user_id: Str) -> Bool {
 fn leaves_game_to_host(before: State, after: State, user_id: Str) -> Bool {
   after.games.all_changes(before.games, (_, old_game, new_game) => {
     was = old_game else return true
-    now = new_game else return was.host_id == user_id
+    edited = new_game else return was.host_id == user_id
 
-    // The two rules above govern a change of host.
-    was.host_id == user_id or now.host_id != was.host_id or now.is_same_but_for(was, user_id)
+    // `changes_host_alone` and `takes_over_only_after_wait` govern a change of host.
+    was.host_id == user_id or edited.host_id != was.host_id or edited.is_same_but_for(was, user_id)
   })
 }
 
@@ -72,22 +75,22 @@ fn leaves_game_to_host(before: State, after: State, user_id: Str) -> Bool {
 fn all_started(before: State, after: State, rule: fn(Text, Game, Game) -> Bool) -> Bool {
   after.games.all_changes(before.games, (id, old_game, new_game) => {
     was = old_game else return true
-    not was.has_started or (new_game is some(now) and rule(id, was, now))
+    not was.has_started or (new_game is some(edited) and rule(id, was, edited))
   })
 }
 
 fn keeps_settings(before: State, after: State) -> Bool {
-  all_started(before, after, (_, was, now) => now.has_same_settings(was))
+  all_started(before, after, (_, was, edited) => edited.has_same_settings(was))
 }
 
 fn remembers_players(before: State, after: State) -> Bool {
-  all_started(before, after, (_, was, now) => now.remembers_players_of(was))
+  all_started(before, after, (_, was, edited) => edited.remembers_players_of(was))
 }
 
 fn keeps_finished_games(before: State, after: State) -> Bool {
-  all_started(before, after, (id, was, now) => {
+  all_started(before, after, (id, was, edited) => {
     stored = before.puzzles.get(id) else return true
-    opened(stored).outcome() is :under_way or now == was
+    opened(stored).outcome() is :under_way or edited == was
   })
 }
 
@@ -95,8 +98,8 @@ fn keeps_finished_games(before: State, after: State) -> Bool {
 // that already broke the rule is let off. There's none, since the server tests them as it starts.
 fn all_stay(before: State, after: State, rule: fn(Game) -> Bool) -> Bool {
   after.games.all_changes(before.games, (_, old_game, new_game) => {
-    now = new_game else return true
-    rule(now) or (old_game is some(was) and not rule(was))
+    edited = new_game else return true
+    rule(edited) or (old_game is some(was) and not rule(was))
   })
 }
 
@@ -114,59 +117,59 @@ fn keeps_hosts_seated(before: State, after: State) -> Bool {
 fn all_moves(before: State, after: State, rule: fn(Text, Puzzle, Puzzle) -> Bool) -> Bool {
   after.puzzles.all_changes(before.puzzles, (id, old_row, new_row) => {
     was = old_row else return true
-    new_row is some(now) and rule(id, opened(was), opened(now))
+    new_row is some(edited) and rule(id, opened(was), opened(edited))
   })
 }
 
 fn keeps_deals(before: State, after: State) -> Bool {
-  all_moves(before, after, (_, was, now) => now.has_same_deal(was))
+  all_moves(before, after, (_, was, edited) => edited.has_same_deal(was))
 }
 
 fn keeps_history(before: State, after: State) -> Bool {
-  all_moves(before, after, (_, was, now) => {
-    was.outcome() is :under_way and now.keeps_rounds_of(was)
+  all_moves(before, after, (_, was, edited) => {
+    was.outcome() is :under_way and edited.keeps_rounds_of(was)
   })
 }
 
 fn chooses_only_for_self(before: State, after: State, user_id: Str) -> Bool {
-  all_moves(before, after, (id, was, now) => {
-    before.games.get(id)?.seat_of(user_id) is some(seat) and now.respects_others(was, seat)
+  all_moves(before, after, (id, was, edited) => {
+    before.games.get(id)?.seat_of(user_id) is some(seat) and edited.respects_others(was, seat)
   })
 }
 
 fn leaves_ending_to_host(before: State, after: State, user_id: Str) -> Bool {
-  all_moves(before, after, (id, was, now) => {
-    not now.was_called_off_since(was) or before.games.get(id)?.host_id == user_id
+  all_moves(before, after, (id, was, edited) => {
+    not edited.was_called_off_since(was) or before.games.get(id)?.host_id == user_id
   })
 }
 
 fn leaves_extra_rounds_to_host(before: State, after: State, user_id: Str) -> Bool {
-  all_moves(before, after, (id, was, now) => {
-    now.keeps_extra_rounds_of(was, before.games.get(id)?.host_id == user_id)
+  all_moves(before, after, (id, was, edited) => {
+    edited.keeps_extra_rounds_of(was, before.games.get(id)?.host_id == user_id)
   })
 }
 
 fn shares_only_own_nudges(before: State, after: State, user_id: Str) -> Bool {
-  all_moves(before, after, (id, was, now) => {
+  all_moves(before, after, (id, was, edited) => {
     before.games.get(id)?.seat_of(user_id) is some(seat)
       and after.games.get(id) is some(saved)
-      and now.shares_by_choice(was, seat, saved.seats.map(it => it.player_id is none))
+      and edited.shares_by_choice(was, seat, saved.seats.map(it => it.player_id is none))
   })
 }
 
 fn stops_sharing_for_leavers(before: State, after: State) -> Bool {
-  all_started(before, after, (id, was, now) => {
+  all_started(before, after, (id, was, edited) => {
     played = opened(after.puzzles.get(id) else return true)
     every index, seat in was.seats {
       seat.player_id is none
-        or now.seats.get(index)?.player_id == seat.player_id
+        or edited.seats.get(index)?.player_id == seat.player_id
         or not played.is_sharing(index)
     }
   })
 }
 
 fn pins_only_own_guesses(before: State, after: State, user_id: Str) -> Bool {
-  all_moves(before, after, (id, was, now) => {
+  all_moves(before, after, (id, was, edited) => {
     notebook = if before.notebooks.get((id, user_id)) is some(row) {
       opened(row)
     } else {
@@ -174,7 +177,7 @@ fn pins_only_own_guesses(before: State, after: State, user_id: Str) -> Bool {
     }
 
     before.games.get(id)?.seat_of(user_id) is some(seat)
-      and now.pins_by_choice(was, seat, notebook.guesses)
+      and edited.pins_by_choice(was, seat, notebook.guesses)
   })
 }
 
@@ -201,9 +204,9 @@ fn deals_fairly(before: State, after: State) -> Bool {
   all_deals(before, after, (_, dealt) => dealt.is_fair())
 }
 
-fn times_pictures(before: State, after: State, time: Moment) -> Bool {
-  all_deals(before, after, (_, dealt) => dealt.is_timed_truly(none, time))
-    and all_moves(before, after, (_, was, now) => now.is_timed_truly(was, time))
+fn times_pictures(before: State, after: State, now: Moment) -> Bool {
+  all_deals(before, after, (_, dealt) => dealt.is_timed_truly(none, now))
+    and all_moves(before, after, (_, was, edited) => edited.is_timed_truly(was, now))
 }
 
 // A game has a puzzle once it has started, and the two agree on who holds which mirrors.
