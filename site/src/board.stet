@@ -11,7 +11,7 @@ import ./crew_card { CrewCard }
 import ./crew_controls { AddRoundsButton }
 import ./crew_log { CrewLog }
 import ./ending { AnswerTable, EndingCard, Letters, Starburst, Trails }
-import ./guess_card { GuessCard, Tags, tag_places }
+import ./guess_card { GuessCard }
 import ./keys { Shortcut }
 import ./labels
 import ./names
@@ -21,6 +21,7 @@ import ./pictures { grid_radius }
 import ./pin_warnings { PinWarnings }
 import ./pins { HidePinsButton, PinList, Pins }
 import ./sky_chart { SkyChart }
+import ./tags { Tags }
 import ./talk_card { TalkCard }
 import ./timeline { Timeline }
 
@@ -123,15 +124,10 @@ pub view Board(game: ShownGame, progress: Progress, notebook: ShownNotebook) {
           <Pins drawn={@drawn[@shown]} radius={@radius} taken={places}/>
           <Letters answer={answer} round={@shown} places={places}/>
         } else {
-          <Pins
-            drawn={@drawn[@shown]}
-            radius={@radius}
-            taken={tag_places(notebook.guesses, progress, @shown)}
-          />
+          my_tags = tags.drawn(notebook.guesses, progress.my_nudges, @shown)
+          <Pins drawn={@drawn[@shown]} radius={@radius} taken={my_tags.map(it => it.place())}/>
           <Tags
-            my_guesses={notebook.guesses}
-            progress={progress}
-            round={@shown}
+            my_tags={my_tags}
             seat={game.my_seat}
             planned={if @shown == @latest { @planned } else { none }}
           />

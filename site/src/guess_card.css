@@ -9,6 +9,3 @@ p small { display: block }
 .pinning { display: flex; justify-content: space-between; align-items: center; width: 100%; padding-inline-start: 1.5rem }
 .pinning small { display: flex; gap: 0.35rem; align-items: center; padding-inline-start: 0.45rem }
 .pinning button { padding-inline: 0.45rem }
-
-.tag { pointer-events: none }
-.plan { fill: none; stroke: var(--seat); stroke-width: 2.5; stroke-linecap: round; stroke-linejoin: round }

@@ -1,18 +1,16 @@
-// A player's guesses about their own mirrors, as a list and as tags on the picture.
+// A player's guesses about their own mirrors, and the buttons that change or pin them.
 import calls
 import icons { Icon }
 import ../../share/guess { Guess }
 import ../../share/pool { Pin }
 import ../../share/setup { mirror_name }
-import ../../share/sky { Cell, Direction, Nudge }
 import ../../src/games { ShownGame }
 import ../../src/guesses
 import ../../src/pooling
 import ../../src/puzzle { Progress }
 import ./notes_card { OnlyYou }
 import ./pictures { cell_name }
-import ./sky_chart { Point, x_of, y_of }
-import ./telescope { MirrorChip, MirrorTag }
+import ./telescope { MirrorChip }
 
 pub view GuessCard(game: ShownGame, progress: Progress, my_guesses: List<Guess>, selected: Int) {
   <div class="card">
@@ -153,36 +151,4 @@ fn first_miss(guessed: Guess, progress: Progress) -> Int? {
   }
 
   none
-}
-
-// Each of a player's tags has its own corner of a cell, so that they never cover each other.
-const corners = [Point { x: 15, y: -15 }, Point { x: -15, y: -15 }, Point { x: 15, y: 15 }]
-
-// `planned` is the nudge that the player has in mind, which is drawn as an arrow from its tag.
-pub view Tags(my_guesses: List<Guess>, progress: Progress, round: Int, seat: Int, planned: Nudge?) {
-  for i, guessed in my_guesses {
-    cell = guessed.cell_after(round, progress.my_nudges) else continue
-    <g class="tag seat-{seat}" transform="translate({x_of(cell)} {y_of(cell)})">
-      if planned is some(nudge) and nudge.mirror == guessed.mirror {
-        step = sky.center.nudged(nudge.direction, guessed.is_backward)
-        <path
-          class="plan"
-          d="M14 0 H34 M28 -5 L34 0 L28 5"
-          transform="matrix({step.x} {-step.y} {step.y} {step.x} 0 0)"
-        />
-      }
-      <MirrorTag mirror={guessed.mirror} seat={seat} place={corners[i]}/>
-    </g>
-  }
-}
-
-// Where `Tags` draws its letters.
-pub fn tag_places(my_guesses: [Guess], progress: Progress, round: Int) -> List<Point> {
-  var places = List<Point>()
-  for i, guessed in my_guesses {
-    cell = guessed.cell_after(round, progress.my_nudges) else continue
-    places.push(Point { x: x_of(cell) + corners[i].x, y: y_of(cell) + corners[i].y })
-  }
-
-  places
 }
