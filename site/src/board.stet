@@ -8,9 +8,9 @@ import ../../src/notes { ShownNotebook }
 import ../../src/nudges
 import ../../src/puzzle { Progress }
 import ./crew_card { CrewCard }
-import ./crew_controls { AddRoundsButton }
 import ./crew_log { CrewLog }
 import ./ending { AnswerTable, EndingCard, Letters, Starburst, Trails }
+import ./game_length { AddRoundsButton }
 import ./guess_card { GuessCard }
 import ./keys { Shortcut }
 import ./labels

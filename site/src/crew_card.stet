@@ -2,9 +2,8 @@
 import ../../src/games { Crewmate, ShownGame }
 import ../../src/pooling
 import ../../src/puzzle { Progress }
-import ./crew_controls {
-  EndButton, Invite, LeaveButton, MateButtons, NewCodeButton, TakeOverButton,
-}
+import ./crew_controls { Invite, LeaveButton, MateButtons, NewCodeButton, TakeOverButton }
+import ./game_length { EndButton }
 import ./telescope { MirrorChips }
 
 pub view CrewCard(game: ShownGame, progress: Progress) {

@@ -1,16 +1,12 @@
-// The controls that bring people into a game and take them out, pass on the host's role, and make a
-// game longer or end it.
+// The controls that bring people into a game and take them out, and pass on the host's role.
 import browser
 import icons { Icon }
 import router
 import widgets/dialog
 import widgets/toasts
-import ../../share/setup { rounds_per_addition }
 import ../../src/crew
-import ../../src/extra_time
 import ../../src/games { Crewmate, ShownGame }
 import ../../src/hosting
-import ../../src/nudges
 import ./names
 
 pub view Invite(code: Str) {
@@ -131,27 +127,4 @@ pub view LeaveButton(game: ShownGame) {
   }
 
   <button class="ghost small" on.click={leave(game.id)}>"Leave game"</button>
-}
-
-// `round_limit` is the number of rounds that the screen shows.
-pub view AddRoundsButton(game_id: Text, round_limit: Int) {
-  <button class="small" on.click={await Server.extra_time.add_rounds(game_id, round_limit)}>
-    "Add {rounds_per_addition} rounds"
-  </button>
-}
-
-pub view EndButton(game: ShownGame) {
-  fn end_game() {
-    detail = "Everyone will be shown the answer, and the game can't be picked up again."
-    if await dialog.confirm(
-      "End this game now?",
-      detail: detail,
-      accept: "End it",
-      is_destructive: true,
-    ) {
-      await Server.nudges.call_off(game.id)
-    }
-  }
-
-  <button class="ghost small" on.click={await end_game()}>"End game"</button>
 }

@@ -37,6 +37,7 @@ view GuessRow(game: ShownGame, progress: Progress, saved: Guess, is_selected: Bo
   )
   live guessed = Guess { ..saved, is_backward: @sent?.args.is_backward else saved.is_backward }
 
+  // These are actions because a button that awaited its save would drop a change of mind.
   action untag() {
     overlap if running
 
@@ -82,6 +83,7 @@ view PinButtons(game_id: Text, guessed: Guess, pin: Pin?) {
   live decision = calls.deciding_on(guessed)
   live is_as_pinned = pin?.tag == guessed.tag and pin?.is_backward == guessed.is_backward
 
+  // These are actions because a button that awaited its save would drop a change of mind.
   action put_pin() {
     overlap if running
 

@@ -38,14 +38,14 @@ pub view Lobby(game: ShownGame) {
       </hgroup>
     </header>
     <div class="lobby">
-      <CrewCard game={game} lineup={@lineup}/>
+      <SeatsCard game={game} lineup={@lineup}/>
       <TelescopeCard game={game} lineup={@lineup}/>
       <TalkCard game_id={game.id}/>
     </div>
   </main>
 }
 
-view CrewCard(game: ShownGame, lineup: Lineup) {
+view SeatsCard(game: ShownGame, lineup: Lineup) {
   <div class="card stack">
     <div class="heading">
       <h2>
@@ -55,7 +55,7 @@ view CrewCard(game: ShownGame, lineup: Lineup) {
     </div>
     <ul class="list" aria-label="Crew" tabindex="-1">
       for mate in game.crew key mate.id else "" {
-        <CrewRow game={game} mate={mate} mirror_count={lineup.mirror_counts[mate.seat]}/>
+        <SeatRow game={game} mate={mate} mirror_count={lineup.mirror_counts[mate.seat]}/>
       }
     </ul>
     <div class="row">
@@ -65,7 +65,8 @@ view CrewCard(game: ShownGame, lineup: Lineup) {
   </div>
 }
 
-view CrewRow(game: ShownGame, mate: Crewmate, mirror_count: MirrorCount) {
+view SeatRow(game: ShownGame, mate: Crewmate, mirror_count: MirrorCount) {
+  // This is an action because a button that awaited the save would drop a change of mind.
   action give_mirrors(player_id: Text, count: MirrorCount) {
     overlap if running
 
@@ -120,6 +121,7 @@ view TelescopeCard(game: ShownGame, lineup: Lineup) {
 }
 
 view DifficultyPicker(game_id: Text, picked: Difficulty) {
+  // This is an action because a button that awaited the save would drop a change of mind.
   action pick(difficulty: Difficulty) {
     overlap if running
 

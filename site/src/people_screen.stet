@@ -41,6 +41,7 @@ view PeopleScreen() at "/people" in Narrow {
 }
 
 view PersonRow(person: Person, is_admin: Bool) {
+  // This is an action because a button that awaited the save would drop a change of mind.
   action set_role(role: Role) {
     overlap if running for role
 
