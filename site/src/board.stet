@@ -20,6 +20,7 @@ import ./nudge_card { NudgeCard }
 import ./pictures { grid_radius }
 import ./pin_warnings { PinWarnings }
 import ./pins { HidePinsButton, PinList, Pins }
+import ./rounds { next_round, rounds_played }
 import ./sky_chart { SkyChart }
 import ./tags { Tags }
 import ./talk_card { TalkCard }
@@ -32,7 +33,7 @@ pub view Board(game: ShownGame, progress: Progress, notebook: ShownNotebook) {
   var are_pins_hidden = false
   var listener = shortcuts.Listener()
   live commands = keys.commands(game.crew[game.my_seat].mirrors)
-  live latest = progress.pictures.size - 1
+  live latest = rounds_played(progress)
   live shown = @looking_back_at else @latest
 
   // The nudge that's locked in, or is on its way to the server. No other is offered meanwhile.
@@ -81,7 +82,7 @@ pub view Board(game: ShownGame, progress: Progress, notebook: ShownNotebook) {
     skip if running
 
     if @may_choose and @planned is some(nudge) {
-      await Server.nudges.choose(game.id, @latest + 1, nudge.mirror, nudge.direction)
+      await Server.nudges.choose(game.id, next_round(progress), nudge.mirror, nudge.direction)
     }
   }
 
@@ -176,7 +177,7 @@ pub view Board(game: ShownGame, progress: Progress, notebook: ShownNotebook) {
       <TalkCard game_id={game.id}/>
     </div>
     if progress.answer is some(answer) {
-      <div class="answer"><AnswerTable game={game} answer={answer}/></div>
+      <div class="answer"><AnswerTable game={game} progress={progress} answer={answer}/></div>
     }
     <div class="pooled">
       <CrewLog game={game} progress={progress} shown={@shown} on.show={go_to_picture(value)}/>
@@ -186,8 +187,8 @@ pub view Board(game: ShownGame, progress: Progress, notebook: ShownNotebook) {
 }
 
 view Score(game: ShownGame, progress: Progress) {
-  live played = progress.pictures.size - 1
-  live round = if progress.outcome is :under_way { @played + 1 } else { @played }
+  live played = rounds_played(progress)
+  live round = if progress.outcome is :under_way { next_round(progress) } else { @played }
   live centered = progress.pictures[@played].count_at(center)
 
   <dl class="score">

@@ -5,6 +5,7 @@ import extra/data_table
 import ../../src/games { ShownGame }
 import ../../src/puzzle { Progress }
 import ./pictures { nudge_name }
+import ./rounds { rounds_played }
 
 data LogRow { round: Int }
 LogRow is fields.Fields
@@ -13,7 +14,7 @@ LogRow is fields.Fields
 pub view CrewLog(game: ShownGame, progress: Progress, shown: Int, on.show: Int) {
   live columns = [data_table.column("round", "Round", sortable: false)]
     + game.crew.map(mate => data_table.column("{mate.seat}", mate.name, has_data: false))
-  live rows = List.filled_by(progress.pictures.size - 1, n => LogRow { round: n + 1 })
+  live rows = List.filled_by(rounds_played(progress), n => LogRow { round: n + 1 })
 
   // A long game has more rounds than fit on a table's usual page.
   live one_page = data_table.Query { page_size: progress.round_limit }

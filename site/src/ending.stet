@@ -9,6 +9,7 @@ import ../../src/puzzle { Outcome, Progress, Reveal, RevealedMirror }
 import ../../src/rematch
 import ./names
 import ./pictures { cell_name }
+import ./rounds { rounds_played }
 import ./sky_chart { Point, x_of, y_of }
 import ./telescope { MirrorChip, MirrorTag }
 
@@ -21,8 +22,8 @@ pub table outcome_title(outcome: Outcome, extra_rounds_played: Int) -> Str {
 }
 
 pub view EndingCard(game: ShownGame, progress: Progress, answer: Reveal) {
-  live played = answer.nudges.size.with_noun("round", "rounds")
-  live centered = progress.pictures[answer.nudges.size].count_at(sky.center)
+  live played = rounds_played(progress).with_noun("round", "rounds")
+  live centered = progress.pictures[rounds_played(progress)].count_at(sky.center)
 
   <div class="card ending" class.won={progress.outcome is :aligned}>
     <p class="verdict" role="status">
@@ -66,7 +67,7 @@ data AnswerRow {
 
 AnswerRow is fields.Fields
 
-pub view AnswerTable(game: ShownGame, answer: Reveal) {
+pub view AnswerTable(game: ShownGame, progress: Progress, answer: Reveal) {
   live columns = [
     data_table.column("mirror", "Mirror"),
     data_table.column("player", "Player"),
@@ -81,7 +82,7 @@ pub view AnswerTable(game: ShownGame, answer: Reveal) {
     player: game.crew[shown.seat].name,
     mounting: if shown.is_backward { "Backward" } else { "Normally" },
     start: cell_name(shown.path[0]),
-    finish: cell_name(shown.path[answer.nudges.size]),
+    finish: cell_name(shown.path[rounds_played(progress)]),
     pin: match answer.verdicts.first_where(verdict => verdict.mirror == shown.mirror) {
       some(verdict) => if verdict.is_right { "Right" } else { "Wrong" }
       none => "Not pinned"

@@ -10,6 +10,7 @@ import ../../src/pooling
 import ../../src/puzzle { Progress }
 import ./notes_card { OnlyYou }
 import ./pictures { cell_name }
+import ./rounds { rounds_played }
 import ./telescope { MirrorChip }
 
 pub view GuessCard(game: ShownGame, progress: Progress, my_guesses: List<Guess>, selected: Int) {
@@ -128,7 +129,7 @@ view PinButtons(game_id: Text, guessed: Guess, pin: Pin?) {
 }
 
 view Whereabouts(guessed: Guess, progress: Progress, is_selected: Bool) {
-  live latest = progress.pictures.size - 1
+  live latest = rounds_played(progress)
 
   <p>
     if guessed.cell_after(@latest, progress.my_nudges) is some(cell) {

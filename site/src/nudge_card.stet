@@ -8,6 +8,7 @@ import ../../src/puzzle { Progress }
 import ./keys { KeysButton }
 import ./names
 import ./pictures { nudge_name }
+import ./rounds { next_round }
 import ./telescope { MirrorChip }
 
 // `planned` is the nudge that the player has in mind. It's locked from the moment that it's sent.
@@ -20,7 +21,7 @@ pub view NudgeCard(
   on.point: Direction,
   on.lock_in,
 ) {
-  live round = progress.pictures.size
+  live round = next_round(progress)
 
   <div class="card nudge-card" tabindex="-1">
     <div class="heading">

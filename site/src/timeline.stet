@@ -2,11 +2,12 @@
 import icons { Icon }
 import ../../src/puzzle { Progress }
 import ./pictures { brighter, nudge_name, picture_name, spot_names }
+import ./rounds { rounds_played }
 
 // `shown` is the number of rounds that had been played when the picture was taken. The children
 // follow the buttons.
 pub view Timeline(progress: Progress, shown: Int, on.show: Int, children: view()) {
-  live latest = progress.pictures.size - 1
+  live latest = rounds_played(progress)
 
   <div class="timeline">
     <b class="when">{picture_name(shown)}</b>
