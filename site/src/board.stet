@@ -1,11 +1,10 @@
 // A game that has started.
 import widgets/shortcuts
 import ../../share/setup { max_extra_rounds }
-import ../../share/sky { Cell, Direction, Nudge, center }
+import ../../share/sky { Cell, center }
 import ../../src/games { ShownGame }
 import ../../src/guesses
 import ../../src/notes { ShownNotebook }
-import ../../src/nudges
 import ../../src/puzzle { Progress }
 import ./crew_card { CrewCard }
 import ./crew_log { CrewLog }
@@ -25,28 +24,16 @@ import ./sky_chart { SkyChart }
 import ./tags { Tags }
 import ./talk_card { TalkCard }
 import ./timeline { Timeline }
+import ./turn { own_turn }
 
 pub view Board(game: ShownGame, progress: Progress, notebook: ShownNotebook) {
-  var mirror = progress.my_choice?.mirror else game.crew[game.my_seat].mirrors[0]
-  var direction: Direction? = none
   var looking_back_at: Int? = none
   var are_pins_hidden = false
   var listener = shortcuts.Listener()
+  live turn = own_turn(game, progress)
   live commands = keys.commands(game.crew[game.my_seat].mirrors)
   live latest = rounds_played(progress)
   live shown = @looking_back_at else @latest
-
-  // The nudge that's locked in, or is on its way to the server. No other is offered meanwhile.
-  live chosen = match Server.nudges.choose.pending_for(game.id) {
-    some(sent) => some(Nudge { mirror: sent.mirror, direction: sent.direction })
-    none => progress.my_choice
-  }
-
-  live planned = if @direction is some(way) and @chosen is none {
-    Nudge { mirror: @mirror, direction: way }
-  } else {
-    @chosen
-  }
 
   // The pins that are drawn in each picture.
   live drawn = List.filled_by(@latest + 1, round => {
@@ -57,18 +44,16 @@ pub view Board(game: ShownGame, progress: Progress, notebook: ShownNotebook) {
   live radius = grid_radius(progress.pictures, @pinned_cells, game.difficulty.reach)
   live is_under_way = progress.outcome is :under_way
   live is_my_move = @is_under_way and progress.my_choice is none
-  live may_choose = @is_under_way and @chosen is none
 
   task begin_round {
     restart on @latest
 
     @looking_back_at = none
-    @direction = none
   }
 
   fn tag(cell: Cell) {
     if @is_under_way {
-      await Server.guesses.tag(game.id, @mirror, @shown, cell.x, cell.y)
+      await Server.guesses.tag(game.id, @turn.mirror, @shown, cell.x, cell.y)
     }
   }
 
@@ -78,20 +63,12 @@ pub view Board(game: ShownGame, progress: Progress, notebook: ShownNotebook) {
     Window.scroll_into_view("eyepiece")
   }
 
-  action lock_in() {
-    skip if running
-
-    if @may_choose and @planned is some(nudge) {
-      await Server.nudges.choose(game.id, next_round(progress), nudge.mirror, nudge.direction)
-    }
-  }
-
   fn run(shortcut: Shortcut) {
     match shortcut {
-      :pick(own) => @mirror = own
+      :pick(own) => @turn.select(own)
       :look(rounds) => @looking_back_at = (@shown + rounds).clamp(0, @latest)
-      :point(way) => if @may_choose { @direction = way }
-      :lock_in => lock_in()
+      :point(way) => @turn.point(way)
+      :lock_in => @turn.lock_in()
     }
   }
 
@@ -130,7 +107,7 @@ pub view Board(game: ShownGame, progress: Progress, notebook: ShownNotebook) {
           <Tags
             my_tags={my_tags}
             seat={game.my_seat}
-            planned={if @shown == @latest { @planned } else { none }}
+            planned={if @shown == @latest { @turn.choice.nudge() } else { none }}
           />
         }
       </SkyChart>
@@ -149,20 +126,12 @@ pub view Board(game: ShownGame, progress: Progress, notebook: ShownNotebook) {
       if progress.answer is some(answer) {
         <EndingCard game={game} progress={progress} answer={answer}/>
       } else {
-        <NudgeCard
-          game={game}
-          progress={progress}
-          planned={@planned}
-          is_locked={not @may_choose}
-          mirror={edit @mirror}
-          on.point={@direction = value}
-          on.lock_in={lock_in()}
-        />
+        <NudgeCard game={game} progress={progress} turn={@turn}/>
         <GuessCard
           game={game}
           progress={progress}
           my_guesses={notebook.guesses}
-          selected={@mirror}
+          selected={@turn.mirror}
         />
       }
       <PinWarnings

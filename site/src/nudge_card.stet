@@ -3,25 +3,15 @@ import icons { Icon }
 import ../../share/setup { mirror_name }
 import ../../share/sky { Direction, Nudge }
 import ../../src/games { ShownGame }
-import ../../src/nudges
 import ../../src/puzzle { Progress }
 import ./keys { KeysButton }
 import ./names
 import ./pictures { nudge_name }
-import ./rounds { next_round }
 import ./telescope { MirrorChip }
+import ./turn { own_turn }
 
-// `planned` is the nudge that the player has in mind. It's locked from the moment that it's sent.
-pub view NudgeCard(
-  game: ShownGame,
-  progress: Progress,
-  planned: Nudge?,
-  is_locked: Bool,
-  edit mirror: Int,
-  on.point: Direction,
-  on.lock_in,
-) {
-  live round = next_round(progress)
+pub view NudgeCard(game: ShownGame, progress: Progress, turn: own_turn) {
+  live is_locked = turn.choice is :locked(_)
 
   <div class="card nudge-card" tabindex="-1">
     <div class="heading">
@@ -33,8 +23,8 @@ pub view NudgeCard(
           <button
             class="plain"
             aria-label="Mirror {mirror_name(own)}"
-            aria-pressed={own == @mirror}
-            on.click={@mirror = own}
+            aria-pressed={own == turn.mirror}
+            on.click={turn.select(own)}
           >
             <MirrorChip mirror={own} seat={game.my_seat}/>
           </button>
@@ -45,22 +35,22 @@ pub view NudgeCard(
           <button
             class="icon way-{way.name}"
             aria-label="Nudge {way.name}"
-            aria-pressed={planned == Nudge { mirror: @mirror, direction: way }}
-            disabled={is_locked}
-            on.click={on.point(way)}
+            aria-pressed={turn.choice.nudge() == Nudge { mirror: turn.mirror, direction: way }}
+            disabled={@is_locked}
+            on.click={turn.point(way)}
           >
             <Icon name={arrow(way)}/>
           </button>
         }
       </div>
     </div>
-    if progress.my_choice is some(choice) {
+    if progress.my_choice is some(saved) {
       <p role="status">
-        "You chose " <b>{nudge_name(choice)}</b> ". Waiting for {awaited(game, progress)}."
+        "You chose " <b>{nudge_name(saved)}</b> ". Waiting for {awaited(game, progress)}."
       </p>
-      <button on.click={await Server.nudges.take_back(game.id, @round)}>"Change my nudge"</button>
-    } else if planned is some(nudge) {
-      <button class="primary" aria-busy={is_locked} on.click={on.lock_in()}>
+      <button on.click={await turn.take_back()}>"Change my nudge"</button>
+    } else if turn.choice.nudge() is some(nudge) {
+      <button class="primary" aria-busy={@is_locked} on.click={turn.lock_in()}>
         "Lock in {nudge_name(nudge)}"
       </button>
     } else {
