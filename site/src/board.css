@@ -21,10 +21,6 @@ h1 { flex: 1 1 10rem; margin: 0; font-size: 1.4rem; overflow-wrap: anywhere }
 @media (max-width: 47.99rem) { header:has(:global(button)) .score { flex-basis: 100% } }
 @media (min-width: 48rem) { header :global(button) { order: 1 } }
 
-.eyepiece { position: relative; display: grid; grid-template-columns: minmax(0, 1fr); gap: 0.4rem; align-content: start; scroll-margin-top: 5rem }
-.looking-back :global(.sky) { outline: 2px dashed var(--muted-foreground); outline-offset: -2px }
-.to-latest { position: absolute; top: -0.9rem; left: 50%; translate: -50% }
-
 .controls, .company { display: flex; flex-direction: column; gap: 1rem; min-width: 0 }
 .controls > :global(:last-child), .company > :global(:last-child) { flex: 1 }
 

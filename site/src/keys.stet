@@ -4,12 +4,14 @@ import widgets/menus
 import widgets/shortcuts { Command }
 import ../../share/setup { mirror_name }
 import ../../share/sky { Direction }
+import ./turn { own_turn }
+import ./viewing { picture_viewer }
 
-pub type Shortcut = pick(mirror: Int) | point(Direction) | lock_in | look(rounds: Int)
+type Shortcut = pick(mirror: Int) | point(Direction) | lock_in | look(rounds: Int)
 
 // `mirrors` are the player's own. The arrow keys are left to scroll the page and move the slider.
 // Locking in can't always be undone, so its keys aren't ones that a stray sentence would have.
-pub fn commands(mirrors: [Int]) -> List<Command<Shortcut>> {
+fn commands(mirrors: [Int]) -> List<Command<Shortcut>> {
   var all = List<Command<Shortcut>>()
   for i, mirror in mirrors {
     all.push(Command { id: :pick(mirror), label: "Mirror {mirror_name(mirror)}", keys: "{i + 1}" })
@@ -25,6 +27,21 @@ pub fn commands(mirrors: [Int]) -> List<Command<Shortcut>> {
     Command { id: :look(1), label: "Later picture", keys: "e" },
   ])
   all
+}
+
+pub helper game_keys(mirrors: List<Int>, turn: own_turn, viewer: picture_viewer) {
+  var listener = shortcuts.Listener()
+  live offered = commands(mirrors)
+
+  pub fn press(event: KeyEvent) {
+    shortcut = @listener.press(event, @offered) else return
+    match shortcut {
+      :pick(own) => turn.select(own)
+      :point(way) => turn.point(way)
+      :lock_in => turn.lock_in()
+      :look(rounds) => viewer.step(rounds)
+    }
+  }
 }
 
 pub view KeysButton(mirrors: List<Int>) {
