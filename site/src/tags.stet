@@ -4,7 +4,7 @@ import ../../share/sky { Cell, Nudge, center }
 import ./sky_chart { Point, x_of, y_of }
 import ./telescope { MirrorTag }
 
-// Each of a player's tags has its own corner of a cell, so that they never cover each other.
+// Each of a player's tags has its own corner, so that those in one cell don't cover each other.
 const corners = [Point { x: 15, y: -15 }, Point { x: -15, y: -15 }, Point { x: 15, y: 15 }]
 
 pub data DrawnTag { key mirror: Int, is_backward: Bool, cell: Cell, corner: Point }

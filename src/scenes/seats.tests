@@ -1,5 +1,5 @@
 // The store's rules would also be kept by a server that refused everything. So this compares what
-// the server accepts with a plain model of NOTES.md, as people come, go and play in any order.
+// the server accepts with a plain model of the rules, as people come, go and play in any order.
 import calls
 import server/scenarios { Reply, TestClient, wait }
 import ../account { joined }
